@@ -1,0 +1,14 @@
+# Notes
+
+## Open questions about the spec
+- **Can three nodes make a cut final?** Taken as no. Three are enough to find the durable point and read every acknowledged group. But two sets of three need not share a node, so the next recovery could miss a cut that only three had stored, and bring its records back. The cut is final, and writing resumes, once four nodes have stored it.
+- **What if three nodes of one set are destroyed?** The readings can still be recovered and read. Nothing more can be written or replaced, since the spec asks for quorums in the old set too.
+- **What does the writer remember after a crash?** Taken as nothing, so that losing its site loses no readings. Each start is only given the nodes' addresses and an epoch, which is a number above that of any earlier start.
+
+## Rules that must always hold
+1. My group is acknowledged only when it and every earlier record are each on four of the six nodes.
+2. No crash or recovery loses or changes a group that was acknowledged.
+3. Recovery never leaves me with part of a group.
+4. A record that recovery cut off never comes back, however late a node or a message turns up.
+5. While a node is being replaced, quorums hold in both the old set and the new, so I lose nothing by finishing the swap or by abandoning it.
+6. If I lose a whole site, I can still write. If I lose one more node, I can still recover my readings.
