@@ -1,0 +1,101 @@
+// Readings, the records that carry them, and a log that may have holes.
+
+// Each start of the writer has a higher epoch than the ones before it.
+pub type Epoch = Size
+
+// Records are numbered from 1. A "point" is the last position of a prefix, or 0 if that's empty.
+pub type Position = Int where it >= 1
+
+pub data Reading { pile: Size, value: Int }
+
+pub Reading is Shown {
+  fn text(self) -> Text { "P{@pile}={@value}" }
+}
+
+// A position is used again after a cut, so it takes the epoch too to identify a record.
+pub data Record { epoch: Epoch, position: Position, reading: Reading, ends_group: Bool }
+
+// A set of positions: all of them up to `complete`, and some after that.
+pub data Holdings { complete: Size = 0, beyond: Set<Int> = Set() }
+
+pub fn Holdings.has(self, position: Int) -> Bool {
+  1 <= position <= @complete or @beyond.has(position)
+}
+
+pub fn Holdings.add_all(edit self, other: Holdings) {
+  claim every position: Int {
+    @has(position) == ((old self).has(position) or other.has(position))
+  }
+
+  @complete = max(@complete, other.complete)
+  @beyond.add_all(other.beyond)
+}
+
+pub type SparseLog { pub readonly slots: List<Record?> = [], pub readonly complete: Size = 0 }
+  claim every at, slot in @slots {
+    if slot is some(record) { record.position == at + 1 }
+  }
+  // The complete point is just before the first hole.
+  claim @complete <= @slots.size and every at in 0..@complete { @slots[at] is not none }
+  claim if @complete < @slots.size { @slots[@complete] is none }
+
+pub fn SparseLog.new() -> SparseLog { SparseLog {} }
+
+pub fn SparseLog.get(self, position: Int) -> Record? {
+  if 1 <= position <= @slots.size { @slots[position - 1] } else { none }
+}
+
+pub fn SparseLog.has(self, position: Int) -> Bool { @get(position) is not none }
+
+// Stores the record, unless its position is already filled.
+pub fn SparseLog.put(edit self, record: Record) {
+  claim @get(record.position) == ((old self).get(record.position) else record)
+  claim every other: Int {
+    other == record.position or @get(other) == (old self).get(other)
+  }
+
+  if @has(record.position) { return }
+  @slots.grow_to(record.position, none)
+  @slots[record.position - 1] = record
+  while @complete < @slots.size and @slots[@complete] is not none { @complete += 1 }
+}
+
+// Removes the records that `is_unwanted` picks, and returns their positions.
+pub fn SparseLog.remove_where(edit self, is_unwanted: fn(Record) -> Bool) -> List<Int> {
+  var removed = List<Int>()
+  for at in 0..@slots.size {
+    if @slots[at] is some(record) and is_unwanted(record) {
+      removed.push(record.position)
+      @slots[at] = none
+      @complete = min(@complete, at)
+    }
+  }
+
+  removed
+}
+
+// The highest position that's filled, or 0.
+pub fn SparseLog.highest(self) -> Size {
+  if @slots.find_last_where(slot => slot is not none) is some(at) { at + 1 } else { 0 }
+}
+
+pub fn SparseLog.holdings(self) -> Holdings {
+  var beyond = Set<Int>()
+  for slot in @slots[@complete..] {
+    if slot is some(record) { beyond.add(record.position) }
+  }
+
+  Holdings { complete: @complete, beyond }
+}
+
+// The records here that another log lacks, in order.
+pub fn SparseLog.missing_from(self, other: Holdings) -> List<Record> {
+  var missing = List<Record>()
+  for at in other.complete..@slots.size {
+    if @slots[at] is some(record) and not other.has(record.position) { missing.push(record) }
+  }
+
+  missing
+}
+
+pub fn SparseLog.records(self) -> List<Record> { @slots.filter_map(slot => slot) }
