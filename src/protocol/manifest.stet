@@ -1,0 +1,79 @@
+// The manifest says who the members are, and what recoveries have cut off. Only a writer makes one,
+// and it travels with every record, so a node learns of a cut before it stores anything newer.
+import ./membership { Membership }
+import ./records { Epoch, Record }
+
+// A recovery starts an epoch, and each step of a swap is a new revision within it.
+pub data Version { epoch: Epoch, revision: Size }
+
+pub Version is Ordered
+
+// The recovery that started `epoch` cut off every older record after the point `kept`.
+data Cut { epoch: Epoch, kept: Size }
+
+pub type Manifest {
+  pub readonly version: Version,
+  pub readonly membership: Membership,
+  cuts: Frozen<List<Cut>>,
+}
+  claim every cut in @cuts.value { cut.epoch <= @version.epoch }
+  claim is_rising(@cuts.value)
+
+spec fn is_rising(cuts: [Cut]) -> Bool {
+  every j in 0..cuts.size {
+    every i in 0..j {
+      cuts[i].epoch < cuts[j].epoch and cuts[i].kept < cuts[j].kept
+    }
+  }
+}
+
+pub fn Manifest.founding() -> Manifest {
+  Manifest {
+    version: Version { epoch: 1, revision: 0 },
+    membership: Membership.founding(),
+    cuts: Frozen.of(List<Cut>()),
+  }
+}
+
+pub fn Manifest.epoch(self) -> Epoch { @version.epoch }
+
+pub spec fn Manifest.is_cut(self, record: Record) -> Bool {
+  any cut in @cuts.value { record.epoch < cut.epoch and record.position > cut.kept }
+}
+
+pub fn Manifest.cuts_off(self, record: Record) -> Bool {
+  claim result == @is_cut(record)
+
+  // Of the cuts since the record was written, the first is the deepest.
+  first = @cuts.value.partition_point(cut => cut.epoch <= record.epoch)
+  @cuts.value.get(first) is some(cut) and record.position > cut.kept
+}
+
+pub fn Manifest.after_recovery(self, epoch: Epoch, kept: Size) -> Manifest {
+  require epoch > @epoch()
+
+  // What was cut off stays cut off, and nothing else up to `kept` is.
+  claim every record: Record {
+    result.is_cut(record) == (@is_cut(record) or (record.epoch < epoch and record.position > kept))
+  }
+
+  // An earlier cut adds nothing to the new one unless it's deeper.
+  deeper = @cuts.value.partition_point(cut => cut.kept < kept)
+  var cuts = copy @cuts.value[..deeper]
+  cuts.push(Cut { epoch, kept })
+  Manifest {
+    version: Version { epoch, revision: 0 },
+    membership: @membership,
+    cuts: Frozen.of(cuts),
+  }
+}
+
+pub fn Manifest.with_membership(self, membership: Membership) -> Manifest {
+  claim every record: Record { result.is_cut(record) == @is_cut(record) }
+
+  Manifest {
+    version: Version { ..@version, revision: @version.revision + 1 },
+    membership,
+    cuts: @cuts,
+  }
+}
