@@ -15,6 +15,8 @@ pub Reading is Shown {
 // A position is used again after a cut, so it takes the epoch too to identify a record.
 pub data Record { epoch: Epoch, position: Position, reading: Reading, ends_group: Bool }
 
+pub fn positions(records: [Record]) -> List<Int> { records.map(record => Int(record.position)) }
+
 // A set of positions: all of them up to `complete`, and some after that.
 pub data Holdings { complete: Size = 0, beyond: Set<Int> = Set() }
 

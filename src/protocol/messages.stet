@@ -1,0 +1,28 @@
+// What the writer and the nodes say to each other. Any letter may be lost, repeated or late.
+import ./manifest { Manifest, Version }
+import ./membership { NodeId }
+import ./records { Epoch, Holdings, Record }
+
+// Some records, with the manifest that their sender follows.
+pub data Batch { manifest: Manifest, records: List<Record> }
+
+// A node's manifest, and positions that it holds. It may hold others too.
+pub data Receipt { version: Version, holdings: Holdings }
+
+pub type Request = store(Batch) | fence(Epoch)
+pub type Reply = stored(Receipt) | fenced(Epoch, whole_log: Batch)
+pub type Gossip = ask(Receipt) | offer(Batch)
+
+pub type Letter =
+  | request(to: NodeId, Request)
+  | reply(from: NodeId, Reply)
+  | gossip(from: NodeId, to: NodeId, Gossip)
+
+// What an onlooker is told.
+pub type Event =
+  | filled(NodeId, peer: NodeId, positions: List<Int>)
+  | dropped(NodeId, positions: List<Int>)
+  | refused(NodeId, positions: List<Int>)
+
+// The rules do no input or output. They leave it here for whoever drives them.
+pub data Outbox { letters: List<Letter> = [], events: List<Event> = [] }

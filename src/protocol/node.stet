@@ -1,0 +1,121 @@
+// The rules that each storage node follows. All of a Node is on its disk before it sends a letter,
+// so it's the same after a crash.
+import ./manifest { Manifest }
+import ./membership { NodeId }
+import ./messages { Batch, Gossip, Outbox, Receipt, Request }
+import ./records { Epoch, Holdings, SparseLog }
+
+pub type Node {
+  pub readonly id: NodeId,
+  pub readonly fence: Epoch,  // Nothing is accepted from an epoch below this one.
+  pub readonly manifest: Manifest,
+  pub readonly log: SparseLog,
+}
+  claim @fence >= @manifest.epoch()
+  // A node never holds a record that its manifest cuts off.
+  claim every slot in @log.slots {
+    if slot is some(record) { not @manifest.is_cut(record) }
+  }
+  // It never goes back to an older writer or an older manifest.
+  claim every method {
+    @fence >= old @fence and @manifest.version >= old @manifest.version
+  }
+  // It only ever gives up a record that has been cut off.
+  claim every method {
+    every slot in old @log.slots {
+      if slot is some(record) {
+        @log.get(record.position) == record or @manifest.is_cut(record)
+      }
+    }
+  }
+
+// A newcomer starts like this too, and stays idle until a manifest names it.
+pub fn Node.new(id: NodeId) -> Node {
+  manifest = Manifest.founding()
+  Node { id, fence: manifest.epoch(), manifest, log: SparseLog.new() }
+}
+
+pub fn Node.hear_writer(edit self, request: Request, edit out: Outbox) {
+  // A writer that has been fenced out changes nothing, and gets no receipt.
+  claim if request is :store(batch) and batch.manifest.epoch() < old @fence {
+    identical(self, old self) and identical(out.letters, old out.letters)
+  }
+
+  match request {
+    :store(batch) => if @store(batch, edit out) {
+      out.letters.push(:reply(@id, :stored(@receipt_for(batch))))
+    }
+    :fence(epoch) => if epoch >= @fence {
+      @fence = epoch
+      whole_log = Batch { manifest: @manifest, records: @log.records() }
+      out.letters.push(:reply(@id, :fenced(epoch, whole_log)))
+    }
+  }
+}
+
+// Asks a peer for whatever this node lacks. Successive turns go round all of its peers.
+pub fn Node.gossip(self, turn: Size, edit out: Outbox) {
+  nodes = @manifest.membership.nodes()
+  seat = nodes.find(@id) else return
+  peer = nodes[(seat + 1 + turn % (nodes.size - 1)) % nodes.size]
+  receipt = Receipt { version: @manifest.version, holdings: @log.holdings() }
+  out.letters.push(:gossip(@id, peer, :ask(receipt)))
+}
+
+pub fn Node.hear_peer(edit self, peer: NodeId, gossip: Gossip, edit out: Outbox) {
+  match gossip {
+    :ask(theirs) => {
+      missing = @log.missing_from(theirs.holdings)
+      if not missing.is_empty() or theirs.version < @manifest.version {
+        out.letters.push(:gossip(@id, peer, :offer(Batch {
+          manifest: @manifest,
+          records: missing,
+        })))
+      }
+    }
+    :offer(batch) => {
+      lacked = batch.records.filter(record => @log.get(record.position) != record)
+      _ = @store(batch, edit out)
+      filled = lacked.filter(record => @log.get(record.position) == record)
+      if not filled.is_empty() {
+        out.events.push(:filled(@id, peer, records.positions(filled)))
+      }
+    }
+  }
+}
+
+// Returns false if the batch comes from an epoch that has been fenced out.
+fn Node.store(edit self, batch: Batch, edit out: Outbox) -> Bool {
+  if batch.manifest.epoch() < @fence {
+    late = batch.records.filter(record => @manifest.cuts_off(record))
+    if not late.is_empty() { out.events.push(:refused(@id, records.positions(late))) }
+    return false
+  }
+
+  @fence = batch.manifest.epoch()
+  if batch.manifest.version > @manifest.version {
+    @manifest = batch.manifest
+    dropped = @log.remove_where(record => batch.manifest.cuts_off(record))
+    if not dropped.is_empty() { out.events.push(:dropped(@id, dropped)) }
+  }
+
+  for record in batch.records {
+    if not @manifest.cuts_off(record) { @log.put(record) }
+  }
+
+  true
+}
+
+// Beyond the complete point, it names only the batch's records, so it stays small behind a hole.
+fn Node.receipt_for(self, batch: Batch) -> Receipt {
+  claim every position: Int {
+    if result.holdings.has(position) { @log.has(position) }
+  }
+
+  var beyond = Set<Int>()
+  for record in batch.records {
+    if @log.has(record.position) { beyond.add(record.position) }
+  }
+
+  Receipt { version: @manifest.version, holdings: Holdings { complete: @log.complete, beyond } }
+}

@@ -1,0 +1,85 @@
+import ./records { Record }
+import ./samples { a1, a2, b1, b2, c1, c2, c3, record }
+
+fn first_epoch(held: [Record]) -> Batch { Batch { manifest: Manifest.founding(), records: held } }
+
+// A batch from after a recovery that kept only record 1.
+fn second_epoch(held: [Record]) -> Batch {
+  Batch { manifest: Manifest.founding().after_recovery(2, 1), records: held }
+}
+
+fn Node.told(edit self, request: Request) -> Outbox {
+  var out = Outbox {}
+  @hear_writer(request, edit out)
+  out
+}
+
+fn holding(id: NodeId, batch: Batch) -> Node {
+  var node = Node.new(id)
+  _ = node.told(:store(batch))
+  node
+}
+
+// Runs one exchange with the peer that this node asks first.
+fn Node.ask(edit self, edit peer: Node) -> List<messages.Event> {
+  var out = Outbox {}
+  @gossip(0, edit out)
+  while out.letters.pop() is some(:gossip(from, to, gossip)) {
+    if to == peer.id {
+      peer.hear_peer(from, gossip, edit out)
+    } else {
+      @hear_peer(from, gossip, edit out)
+    }
+  }
+
+  out.events
+}
+
+test "a node stores a record beyond a hole, and says so" {
+  var node = holding(a1, first_epoch([record(1, 1)]))
+  holdings = Holdings { complete: 1, beyond: Set.of([3]) }
+  expect node.told(:store(first_epoch([record(1, 3)]))).letters
+    == [:reply(a1, :stored(Receipt { version: Manifest.founding().version, holdings }))]
+}
+
+test "a fenced node hands over its log, and ignores older writers" {
+  var node = holding(a1, first_epoch([record(1, 2)]))
+  expect node.told(:fence(3)).letters == [:reply(a1, :fenced(3, first_epoch([record(1, 2)])))]
+  expect node.told(:store(first_epoch([record(1, 1)]))) == Outbox {}
+  expect node.told(:fence(2)) == Outbox {}
+  expect node.log.records() == [record(1, 2)]
+}
+
+test "gossip fills a hole" {
+  var node = holding(a1, first_epoch([record(1, 1), record(1, 3)]))
+  var peer = holding(a2, first_epoch([record(1, 2), record(1, 3)]))
+  expect node.ask(edit peer) == [:filled(a1, a2, [2])]
+  expect node.log.complete == 3
+}
+
+test "a late node can't hand on a record that was cut off" {
+  var node = holding(a1, second_epoch([record(1, 1)]))
+  var late = holding(a2, first_epoch([record(1, 1), record(1, 2)]))
+  expect node.ask(edit late) == [:refused(a1, [2])]
+  expect node.log.records() == [record(1, 1)]
+}
+
+test "a late node learns of a cut from a peer, and takes the new record in its place" {
+  var late = holding(a1, first_epoch([record(1, 1), record(1, 2)]))
+  var peer = holding(a2, second_epoch([record(1, 1), record(2, 2)]))
+  expect late.ask(edit peer) == [:dropped(a1, [2])]
+  expect late.ask(edit peer) == [:filled(a1, a2, [2])]
+  expect late.log.records() == [record(1, 1), record(2, 2)]
+}
+
+test "a member asks each peer in turn, and an outsider asks nobody" {
+  var out = Outbox {}
+  for turn in 0..6 {
+    Node.new(b1).gossip(turn, edit out)
+    Node.new(c3).gossip(turn, edit out)
+  }
+
+  asked =
+    out.letters.filter_map(letter => if letter is :gossip(_, to, _) { some(to) } else { none })
+  expect asked == [b2, c1, c2, a1, a2, b2]
+}
