@@ -20,6 +20,7 @@ pub type Letter =
 
 // What an onlooker is told.
 pub type Event =
+  | acknowledged(first: Int, last: Int)
   | filled(NodeId, peer: NodeId, positions: List<Int>)
   | dropped(NodeId, positions: List<Int>)
   | refused(NodeId, positions: List<Int>)

@@ -1,0 +1,44 @@
+// What the nodes have told one writer that they hold.
+//
+// Within an epoch a node only gains records, so its receipts can be added up in any order.
+import ./manifest { Version }
+import ./membership { Membership, NodeId }
+import ./messages { Receipt }
+
+pub type Receipts { by_node: Map<NodeId, Receipt> }
+
+pub fn Receipts.new() -> Receipts { Receipts { by_node: Map() } }
+
+pub fn Receipts.add(edit self, node: NodeId, receipt: Receipt) {
+  // A node is credited with exactly what it has reported.
+  claim every other: NodeId {
+    every position: Int {
+      @holds(other, position)
+        == ((old self).holds(other, position) or (other == node and receipt.holdings.has(position)))
+    }
+  }
+
+  edit known = @by_node.get(node) else {
+    @by_node[node] = receipt
+    return
+  }
+
+  if receipt.version > known.version { known.version = receipt.version }
+  known.holdings.add_all(receipt.holdings)
+}
+
+pub fn Receipts.holds(self, node: NodeId, position: Int) -> Bool {
+  @by_node.get(node) is some(known) and known.holdings.has(position)
+}
+
+pub fn Receipts.follows(self, node: NodeId, version: Version) -> Bool {
+  @by_node.get(node) is some(known) and known.version == version
+}
+
+pub fn Receipts.is_complete_to(self, node: NodeId, point: Size) -> Bool {
+  @by_node.get(node) is some(known) and known.holdings.complete >= point
+}
+
+pub fn Receipts.has_quorum(self, membership: Membership, position: Int) -> Bool {
+  membership.has_quorum(:write, node => @holds(node, position))
+}

@@ -1,0 +1,90 @@
+// The rules that the writer follows for one epoch. It has no disk, so a crash loses all of this.
+import ./manifest { Manifest }
+import ./membership { NodeId, NodeSet }
+import ./messages { Batch, Outbox, Receipt }
+import ./receipts { Receipts }
+import ./records { Holdings, Reading, Record }
+
+// How many records after the covered point are sent again at a time.
+const resend_window = 256
+
+pub type Group = List<Reading> where not it.is_empty()
+
+pub type Writer {
+  pub readonly manifest: Manifest,
+  pub readonly log: List<Record>,
+  pub readonly covered: Size = 0,  // Each record up to here has a write quorum.
+  pub readonly durable: Size = 0,  // Each group up to here is acknowledged.
+  receipts: Receipts,
+}
+  claim @covered <= @log.size and @durable <= @log.size
+  claim every position in 1..=@covered { @receipts.has_quorum(@manifest.membership, position) }
+  // The durable point is never partway through a group.
+  claim @durable == 0 or @log[@durable - 1].ends_group
+  // It never moves back, and only moves on if four nodes of each set have every record up to it.
+  claim every method {
+    @durable == old @durable
+      or (@durable > old @durable
+        and is_on_four(@receipts, @manifest.membership.old_set, @durable)
+        and is_on_four(@receipts, @manifest.membership.new_set, @durable))
+  }
+
+spec fn is_on_four(receipts: Receipts, set: NodeSet, point: Int) -> Bool {
+  every position in 1..=point { set.count(node => receipts.holds(node, position)) >= 4 }
+}
+
+// The first writer has nothing to recover, and knows what the nodes were set up with.
+pub fn Writer.founding() -> Writer {
+  manifest = Manifest.founding()
+  var receipts = Receipts.new()
+  for node in manifest.membership.nodes() {
+    receipts.add(node, Receipt { version: manifest.version, holdings: Holdings {} })
+  }
+
+  Writer { manifest, log: [], receipts }
+}
+
+// Each record goes in a letter of its own, so a node may get any part of a group.
+pub fn Writer.write(edit self, group: Group, edit out: Outbox) {
+  nodes = @manifest.membership.nodes()
+  for at, reading in group {
+    ends_group = at == group.size - 1
+    record = Record { epoch: @manifest.epoch(), position: @log.size + 1, reading, ends_group }
+    @log.push(record)
+    for node in nodes { @send(node, [record], edit out) }
+  }
+}
+
+pub fn Writer.hear(edit self, node: NodeId, receipt: Receipt, edit out: Outbox) {
+  // In another epoch, the same positions may have held other records.
+  if receipt.version.epoch != @manifest.epoch() { return }
+  @receipts.add(node, receipt)
+  while @covered < @log.size and @receipts.has_quorum(@manifest.membership, @covered + 1) {
+    @covered += 1
+  }
+
+  @acknowledge(edit out)
+}
+
+fn Writer.acknowledge(edit self, edit out: Outbox) {
+  for at in @durable..@covered {
+    if @log[at].ends_group {
+      out.events.push(:acknowledged(@durable + 1, at + 1))
+      @durable = at + 1
+    }
+  }
+}
+
+// Sends again what still lacks a quorum. Holes before that are left to the nodes' gossip.
+pub fn Writer.resend(self, edit out: Outbox) {
+  waiting = @log[@covered..].first_items(resend_window)
+  for node in @manifest.membership.nodes() {
+    if not @receipts.is_complete_to(node, @log.size) {
+      @send(node, waiting.filter(record => not @receipts.holds(node, record.position)), edit out)
+    }
+  }
+}
+
+fn Writer.send(self, node: NodeId, take records: List<Record>, edit out: Outbox) {
+  out.letters.push(:request(node, :store(Batch { manifest: @manifest, records })))
+}

@@ -1,0 +1,68 @@
+import ./manifest { Version }
+import ./messages { Event }
+import ./samples { a1, a2, b1, b2, c1, c2 }
+
+fn Writer.write_groups(edit self, sizes: [Size]) {
+  var out = Outbox {}
+  for size in sizes {
+    @write(List.filled(size, Reading { pile: 1, value: 0 }), edit out)
+  }
+}
+
+fn having_written(sizes: [Size]) -> Writer {
+  var writer = Writer.founding()
+  writer.write_groups(sizes)
+  writer
+}
+
+// Has each of the nodes report that it has the writer's manifest, and these positions.
+fn Writer.hear_from(edit self, nodes: [NodeId], positions: [Int]) -> List<Event> {
+  var out = Outbox {}
+  receipt = Receipt { version: @manifest.version, holdings: Holdings { beyond: Set.of(positions) } }
+  for node in nodes { @hear(node, receipt, edit out) }
+  out.events
+}
+
+test "the fourth different node's receipt acknowledges a group, once" {
+  var writer = having_written([2])
+  expect writer.hear_from([a1, a2, b1, b1], [1, 2]) == []
+  expect writer.hear_from([c2], [1, 2]) == [:acknowledged(1, 2)]
+  expect writer.hear_from([c1], [1, 2]) == []
+}
+
+test "a group waits for all of its records, which may be on different nodes" {
+  var writer = having_written([2])
+  expect writer.hear_from([a1, a2, b1, b2], [1]) == []
+  expect writer.hear_from([b1, b2, c1, c2], [2]) == [:acknowledged(1, 2)]
+}
+
+test "a group waits for every earlier record" {
+  var writer = having_written([1, 2])
+  expect writer.hear_from([a1, a2, b1, b2, c1, c2], [2, 3]) == []
+  expect writer.hear_from([a1, a2, b1, b2], [1]) == [:acknowledged(1, 1), :acknowledged(2, 3)]
+}
+
+test "a receipt from another epoch doesn't count" {
+  var writer = having_written([1]), out = Outbox {}
+  receipt = Receipt {
+    version: Version { epoch: 2, revision: 0 },
+    holdings: Holdings { complete: 1 },
+  }
+
+  for node in [a1, a2, b1, b2] { writer.hear(node, receipt, edit out) }
+  expect writer.covered == 0
+}
+
+test "a record is only sent again while it lacks a quorum, to the nodes that lack it" {
+  var writer = having_written([1, 1]), out = Outbox {}
+  _ = writer.hear_from([a1, a2, b1, b2], [1])
+  _ = writer.hear_from([a1, a2, c1], [2])
+  writer.resend(edit out)
+  var resent = List<(NodeId, Int)>()
+  for letter in out.letters {
+    :request(node, :store(batch)) = letter else panic("a writer only asks nodes to store")
+    for record in batch.records { resent.push((node, record.position)) }
+  }
+
+  expect resent == [(b1, 2), (b2, 2), (c2, 2)]
+}
