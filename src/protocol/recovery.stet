@@ -1,0 +1,134 @@
+// How a writer that has just started finds the durable point.
+//
+// It fences the nodes and collects their logs. Once three have answered, no older writer can get
+// four receipts, and each record that ever had four is in one of the answers.
+import ./manifest { Manifest }
+import ./membership { NodeId }
+import ./messages { Batch, Outbox }
+import ./records { Epoch, Position, Record, SparseLog }
+
+data Answer { node: NodeId, manifest: Manifest, records: List<Record> }
+
+pub type Recovery { pub readonly epoch: Epoch, directory: List<NodeId>, answers: List<Answer> }
+
+// The log to carry on from, and the manifest that cuts off the rest.
+pub type Finding {
+  pub readonly manifest: Manifest,
+  pub readonly log: List<Record>,
+  pub readonly sources: List<NodeId>,
+}
+  // A recovery never ends partway through a group, or leaves a hole.
+  claim is_whole(@log)
+
+spec fn is_whole(log: [Record]) -> Bool {
+  (every at, record in log { record.position == at + 1 })
+    and (log.is_empty() or log[log.size - 1].ends_group)
+}
+
+// The directory lists every node that might be a member. The answers say which ones are.
+pub fn Recovery.new(epoch: Epoch, take directory: List<NodeId>) -> Recovery {
+  Recovery { epoch, directory, answers: [] }
+}
+
+pub fn Recovery.resend(self, edit out: Outbox) {
+  for node in @directory {
+    if not @has_heard(node) { out.letters.push(:request(node, :fence(@epoch))) }
+  }
+}
+
+pub fn Recovery.hear(edit self, node: NodeId, fenced_at: Epoch, take whole_log: Batch) {
+  // An answer to an earlier start may leave out what has been written since.
+  if fenced_at != @epoch or @has_heard(node) { return }
+  @answers.push(Answer { node, manifest: whole_log.manifest, records: whole_log.records })
+}
+
+fn Recovery.has_heard(self, node: NodeId) -> Bool { @answers.any(answer => answer.node == node) }
+
+// Returns none until the members named by the newest manifest have a recovery quorum.
+pub fn Recovery.finding(self) -> Finding? {
+  claim if result is some(found) {
+    found.manifest.membership.old_set.count(node => @has_heard(node)) >= 3
+      and found.manifest.membership.new_set.count(node => @has_heard(node)) >= 3
+  }
+
+  newest = try @answers.max_by(answer => answer.manifest.version)
+  if not newest.manifest.membership.has_quorum(:recovery, node => @has_heard(node)) { return none }
+  log = surviving_groups(newest.manifest, @answers)
+  Finding {
+    manifest: newest.manifest.after_recovery(@epoch, log.size),
+    log,
+    sources: newest.manifest.membership.nodes().filter(node => @has_heard(node)),
+  }
+}
+
+// Three answers can't tell whether a group was acknowledged, so any that might have been is kept.
+fn surviving_groups(manifest: Manifest, answers: [Answer]) -> List<Record> {
+  claim is_whole(result)
+
+  // Each record that's kept was reported, and no earlier recovery in the manifest cut it off.
+  claim every record in result { is_reported(answers, record) and not manifest.is_cut(record) }
+
+  // A group is kept if the answers have all of it between them, and everything before it.
+  claim every point: Position {
+    if ends_whole_group(manifest, answers, point) { point <= result.size }
+  }
+
+  merged = merge(manifest, answers)
+  prove not is_filled(manifest, answers, merged.complete + 1)
+  var log = List<Record>()
+  for slot in merged.slots[..last_group_end(merged)] {
+    log.push(slot else panic("there's no hole before the complete point"))
+  }
+
+  log
+}
+
+spec fn is_reported(answers: [Answer], record: Record) -> Bool {
+  any answer in answers { answer.records.has(record) }
+}
+
+spec fn is_filled(manifest: Manifest, answers: [Answer], position: Int) -> Bool {
+  any answer in answers {
+    any record in answer.records { record.position == position and not manifest.is_cut(record) }
+  }
+}
+
+spec fn ends_whole_group(manifest: Manifest, answers: [Answer], point: Int) -> Bool {
+  has_no_hole = every position in 1..=point { is_filled(manifest, answers, position) }
+  has_no_hole and every answer in answers {
+    every record in answer.records {
+      record.position != point or manifest.is_cut(record) or record.ends_group
+    }
+  }
+}
+
+fn merge(manifest: Manifest, answers: [Answer]) -> SparseLog {
+  // A hole is left only where no answer has a record that still stands.
+  claim every answer in answers {
+    every record in answer.records { manifest.is_cut(record) or result.has(record.position) }
+  }
+
+  claim every slot in result.slots {
+    if slot is some(record) { is_reported(answers, record) and not manifest.is_cut(record) }
+  }
+
+  var merged = SparseLog.new()
+  for answer in answers {
+    for record in answer.records {
+      if not manifest.cuts_off(record) { merged.put(record) }
+    }
+  }
+
+  merged
+}
+
+fn last_group_end(log: SparseLog) -> Size {
+  // No whole group before the first hole is left out.
+  claim every position in 1..=log.complete {
+    if log.get(position) is some(record) and record.ends_group { position <= result }
+  }
+
+  last =
+    log.slots[..log.complete].find_last_where(slot => slot is some(record) and record.ends_group)
+  if last is some(at) { at + 1 } else { 0 }
+}

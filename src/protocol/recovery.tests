@@ -1,0 +1,55 @@
+import ./membership { Membership, Swap }
+import ./samples { a1, a2, b1, b2, c1, c2, c3, record }
+
+fn started() -> Recovery { Recovery.new(3, [a1, a2, b1, b2, c1, c2, c3]) }
+
+fn Recovery.hear_log(
+  edit self,
+  node: NodeId,
+  held: [Record],
+  manifest: Manifest = Manifest.founding(),
+) {
+  @hear(node, @epoch, Batch { manifest, records: held })
+}
+
+test "three logs with holes add up to one, which stops at the last whole group before a hole" {
+  var recovery = started()
+  recovery.hear_log(a1, [record(1, 1, false), record(1, 3, false)])
+  recovery.hear_log(b1, [record(1, 2), record(1, 5)])
+  expect recovery.finding() is none
+  recovery.hear_log(c1, [])
+  found = recovery.finding() else panic("three have answered")
+  expect found.log == [record(1, 1, false), record(1, 2)]
+  expect found.sources == [a1, b1, c1]
+  expect found.manifest.cuts_off(record(1, 3)) and not found.manifest.cuts_off(record(1, 2))
+}
+
+test "late nodes don't bring back what an earlier recovery cut off" {
+  var recovery = started()
+  for late in [a1, c1] {
+    recovery.hear_log(late, [record(1, 1), record(1, 2), record(1, 3)])
+  }
+
+  recovery.hear_log(b1, [record(2, 2)], Manifest.founding().after_recovery(2, 1))
+  expect recovery.finding()?.log == [record(1, 1), record(2, 2)]
+}
+
+test "repeats, outsiders and answers to an earlier start make no quorum" {
+  var recovery = started(), out = Outbox {}
+  for node in [a1, a2, a2, c3] { recovery.hear_log(node, []) }
+  recovery.hear(b1, 2, Batch { manifest: Manifest.founding(), records: [] })
+  expect recovery.finding() is none
+  recovery.resend(edit out)
+  expect out.letters == [b1, b2, c1, c2].map(node => messages.Letter.request(node, :fence(3)))
+}
+
+test "an answer that reveals a swap calls for three nodes of each set" {
+  swapping =
+    Membership.founding().begun(Swap { doubtful: c2, newcomer: c3 }) else panic("c3 can replace c2")
+  var recovery = started()
+  recovery.hear_log(a1, [], Manifest.founding().with_membership(swapping))
+  for node in [a2, c2] { recovery.hear_log(node, []) }
+  expect recovery.finding() is none
+  recovery.hear_log(c3, [])
+  expect recovery.finding()?.manifest.membership == swapping
+}
