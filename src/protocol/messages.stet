@@ -21,6 +21,8 @@ pub type Letter =
 // What an onlooker is told.
 pub type Event =
   | acknowledged(first: Int, last: Int)
+  | found(point: Size, sources: List<NodeId>)
+  | sealed(point: Size)
   | filled(NodeId, peer: NodeId, positions: List<Int>)
   | dropped(NodeId, positions: List<Int>)
   | refused(NodeId, positions: List<Int>)

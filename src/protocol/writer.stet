@@ -4,13 +4,23 @@ import ./membership { NodeId, NodeSet }
 import ./messages { Batch, Outbox, Receipt }
 import ./receipts { Receipts }
 import ./records { Holdings, Reading, Record }
+import ./recovery { Finding }
 
 // How many records after the covered point are sent again at a time.
 const resend_window = 256
 
 pub type Group = List<Reading> where not it.is_empty()
 
+pub table Refusal | reason: Str {
+  recovering      | "the writer is still recovering"
+}
+
+// Two sets of three nodes needn't overlap, so the next recovery could reach another verdict. While
+// `sealing`, the writer rules that out by getting its cut and the records it kept onto four nodes.
+pub type Stage = sealing | settled
+
 pub type Writer {
+  pub readonly stage: Stage,
   pub readonly manifest: Manifest,
   pub readonly log: List<Record>,
   pub readonly covered: Size = 0,  // Each record up to here has a write quorum.
@@ -19,6 +29,7 @@ pub type Writer {
 }
   claim @covered <= @log.size and @durable <= @log.size
   claim every position in 1..=@covered { @receipts.has_quorum(@manifest.membership, position) }
+  claim @log.is_empty() or @log[@log.size - 1].ends_group
   // The durable point is never partway through a group.
   claim @durable == 0 or @log[@durable - 1].ends_group
   // It never moves back, and only moves on if four nodes of each set have every record up to it.
@@ -41,16 +52,28 @@ pub fn Writer.founding() -> Writer {
     receipts.add(node, Receipt { version: manifest.version, holdings: Holdings {} })
   }
 
-  Writer { manifest, log: [], receipts }
+  Writer { stage: :settled, manifest, log: [], receipts }
+}
+
+pub fn Writer.after_recovery(found: Finding) -> Writer {
+  Writer { stage: :sealing, manifest: found.manifest, log: found.log, receipts: Receipts.new() }
 }
 
 // Each record goes in a letter of its own, so a node may get any part of a group.
 pub fn Writer.write(edit self, group: Group, edit out: Outbox) {
+  claim fails == (old @stage is :sealing)
+
+  if @stage is :sealing { fail Refusal.recovering }
+  added = List.filled_by(group.size, at => Record {
+    epoch: @manifest.epoch(),
+    position: @log.size + at + 1,
+    reading: group[at],
+    ends_group: at == group.size - 1,
+  })
+
+  @log.extend(added)
   nodes = @manifest.membership.nodes()
-  for at, reading in group {
-    ends_group = at == group.size - 1
-    record = Record { epoch: @manifest.epoch(), position: @log.size + 1, reading, ends_group }
-    @log.push(record)
+  for record in added {
     for node in nodes { @send(node, [record], edit out) }
   }
 }
@@ -59,18 +82,30 @@ pub fn Writer.hear(edit self, node: NodeId, receipt: Receipt, edit out: Outbox) 
   // In another epoch, the same positions may have held other records.
   if receipt.version.epoch != @manifest.epoch() { return }
   @receipts.add(node, receipt)
-  while @covered < @log.size and @receipts.has_quorum(@manifest.membership, @covered + 1) {
-    @covered += 1
+
+  // Nothing is promised under a manifest that a recovery could miss.
+  if not @manifest.membership.has_quorum(
+    :write,
+    member => @receipts.follows(member, @manifest.version),
+  ) {
+    return
   }
 
-  @acknowledge(edit out)
+  @cover_records(edit out)
+  if @stage is :sealing and @covered == @log.size {
+    @durable = @covered
+    @stage = :settled
+    out.events.push(:sealed(@durable))
+  }
 }
 
-fn Writer.acknowledge(edit self, edit out: Outbox) {
-  for at in @durable..@covered {
-    if @log[at].ends_group {
-      out.events.push(:acknowledged(@durable + 1, at + 1))
-      @durable = at + 1
+// Moves the covered point on, and acknowledges each new group that it passes.
+fn Writer.cover_records(edit self, edit out: Outbox) {
+  while @covered < @log.size and @receipts.has_quorum(@manifest.membership, @covered + 1) {
+    @covered += 1
+    if @stage is not :sealing and @covered > @durable and @log[@covered - 1].ends_group {
+      out.events.push(:acknowledged(@durable + 1, @covered))
+      @durable = @covered
     }
   }
 }
@@ -79,7 +114,8 @@ fn Writer.acknowledge(edit self, edit out: Outbox) {
 pub fn Writer.resend(self, edit out: Outbox) {
   waiting = @log[@covered..].first_items(resend_window)
   for node in @manifest.membership.nodes() {
-    if not @receipts.is_complete_to(node, @log.size) {
+    if not (@receipts.follows(node, @manifest.version)
+        and @receipts.is_complete_to(node, @log.size)) {
       @send(node, waiting.filter(record => not @receipts.holds(node, record.position)), edit out)
     }
   }

@@ -1,6 +1,6 @@
 import ./manifest { Version }
 import ./messages { Event }
-import ./samples { a1, a2, b1, b2, c1, c2 }
+import ./samples { a1, a2, b1, b2, c1, c2, record }
 
 fn Writer.write_groups(edit self, sizes: [Size]) {
   var out = Outbox {}
@@ -65,4 +65,22 @@ test "a record is only sent again while it lacks a quorum, to the nodes that lac
   }
 
   expect resent == [(b1, 2), (b2, 2), (c2, 2)]
+}
+
+// A writer whose recovery found records 1 and 2.
+fn recovered() -> Writer {
+  var search = recovery.Recovery.new(2, [])
+  whole_log = Batch { manifest: Manifest.founding(), records: [record(1, 1), record(1, 2)] }
+  for node in [a1, b1, c1] { search.hear(node, 2, whole_log) }
+  Writer.after_recovery(search.finding() else panic("three have answered"))
+}
+
+test "writing resumes once four nodes have the cut, and each record that was kept" {
+  var writer = recovered()
+  expect writer.hear_from([a1, b1, c1], [1, 2]) == []
+  expect writer.hear_from([c2], [1]) == []
+  expect writer.write_groups([1]) fails :recovering
+  expect writer.hear_from([c2], [2]) == [:sealed(2)]
+  writer.write_groups([1])
+  expect writer.hear_from([a1, b1, c1, c2], [3]) == [:acknowledged(3, 3)]
 }
