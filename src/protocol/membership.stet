@@ -21,6 +21,7 @@ pub fn Quorum.is_met(self, set: NodeSet, agrees: fn(NodeId) -> Bool) -> Bool {
 }
 
 pub data Swap { doubtful: NodeId, newcomer: NodeId }
+pub type SwapStep = begun | finished | abandoned
 
 // Six different nodes, two at each site.
 spec fn is_spread(set: NodeSet) -> Bool {

@@ -1,6 +1,6 @@
 // What the writer and the nodes say to each other. Any letter may be lost, repeated or late.
 import ./manifest { Manifest, Version }
-import ./membership { NodeId }
+import ./membership { NodeId, Swap, SwapStep }
 import ./records { Epoch, Holdings, Record }
 
 // Some records, with the manifest that their sender follows.
@@ -23,6 +23,7 @@ pub type Event =
   | acknowledged(first: Int, last: Int)
   | found(point: Size, sources: List<NodeId>)
   | sealed(point: Size)
+  | swapped(SwapStep, Swap)
   | filled(NodeId, peer: NodeId, positions: List<Int>)
   | dropped(NodeId, positions: List<Int>)
   | refused(NodeId, positions: List<Int>)

@@ -1,6 +1,6 @@
 // The rules that the writer follows for one epoch. It has no disk, so a crash loses all of this.
 import ./manifest { Manifest }
-import ./membership { NodeId, NodeSet }
+import ./membership { Membership, NodeId, NodeSet, Swap, SwapStep }
 import ./messages { Batch, Outbox, Receipt }
 import ./receipts { Receipts }
 import ./records { Holdings, Reading, Record }
@@ -11,13 +11,18 @@ const resend_window = 256
 
 pub type Group = List<Reading> where not it.is_empty()
 
-pub table Refusal | reason: Str {
-  recovering      | "the writer is still recovering"
+pub table Refusal  | reason: Str {
+  recovering       | "the writer is still recovering"
+  unconfirmed      | "the last step of a replacement has no write quorum yet"
+  already_swapping | "another replacement is under way"
+  not_swapping     | "no replacement is under way"
+  ineligible       | "only a member can be replaced, by a new node at its site"
+  not_caught_up    | "the new set hasn't caught up"
 }
 
 // Two sets of three nodes needn't overlap, so the next recovery could reach another verdict. While
 // `sealing`, the writer rules that out by getting its cut and the records it kept onto four nodes.
-pub type Stage = sealing | settled
+pub type Stage = sealing | confirming(SwapStep, Swap) | settled
 
 pub type Writer {
   pub readonly stage: Stage,
@@ -32,7 +37,11 @@ pub type Writer {
   claim @log.is_empty() or @log[@log.size - 1].ends_group
   // The durable point is never partway through a group.
   claim @durable == 0 or @log[@durable - 1].ends_group
-  // It never moves back, and only moves on if four nodes of each set have every record up to it.
+  // What's acknowledged is on four nodes of the set in use, also when a swap is finished or
+  // abandoned.
+  claim is_on_four(@receipts, @manifest.membership.old_set, @durable)
+  // The durable point never moves back, and only moves on if four nodes of each set have every
+  // record up to it.
   claim every method {
     @durable == old @durable
       or (@durable > old @durable
@@ -91,6 +100,11 @@ pub fn Writer.hear(edit self, node: NodeId, receipt: Receipt, edit out: Outbox) 
     return
   }
 
+  if @stage is :confirming(step, swap) {
+    out.events.push(:swapped(step, swap))
+    @stage = :settled
+  }
+
   @cover_records(edit out)
   if @stage is :sealing and @covered == @log.size {
     @durable = @covered
@@ -110,12 +124,61 @@ fn Writer.cover_records(edit self, edit out: Outbox) {
   }
 }
 
+pub fn Writer.begin_swap(edit self, swap: Swap) {
+  @check_settled()
+  if @manifest.membership.swap() is not none { fail Refusal.already_swapping }
+  both = @manifest.membership.begun(swap) else fail Refusal.ineligible
+  @covered = 0  // Each record now needs a quorum in the new set too.
+  @propose(both, :begun, swap)
+}
+
+pub fn Writer.finish_swap(edit self) {
+  @check_settled()
+  swap = @manifest.membership.swap() else fail Refusal.not_swapping
+
+  // Safety only needs the quorums, but a copy shouldn't be given up for one that has holes.
+  if @covered < @durable or not @is_caught_up(swap.newcomer, @durable) {
+    fail Refusal.not_caught_up
+  }
+
+  @propose(@manifest.membership.finished(), :finished, swap)
+}
+
+// This needs only the old set, so it also frees a writer whose new set never reached a quorum.
+pub fn Writer.abandon_swap(edit self) {
+  if @stage is not :confirming(:begun, _) { @check_settled() }
+  swap = @manifest.membership.swap() else fail Refusal.not_swapping
+  @propose(@manifest.membership.abandoned(), :abandoned, swap)
+}
+
+// A recovery may miss a manifest that has no write quorum. If the writer took another step from
+// there, the sets that it then used could miss the ones that such a recovery asks.
+fn Writer.check_settled(self) {
+  match @stage {
+    :sealing => fail Refusal.recovering
+    :confirming(_, _) => fail Refusal.unconfirmed
+    :settled => {}
+  }
+}
+
+// The nodes hear of it at the next `resend` or `write`.
+fn Writer.propose(edit self, membership: Membership, step: SwapStep, swap: Swap) {
+  proved require is_on_four(@receipts, membership.old_set, @durable)
+  proved require every position in 1..=@covered { @receipts.has_quorum(membership, position) }
+
+  @manifest = @manifest.with_membership(membership)
+  @stage = :confirming(step, swap)
+}
+
+fn Writer.is_caught_up(self, node: NodeId, point: Size) -> Bool {
+  @receipts.follows(node, @manifest.version) and @receipts.is_complete_to(node, point)
+}
+
 // Sends again what still lacks a quorum. Holes before that are left to the nodes' gossip.
 pub fn Writer.resend(self, edit out: Outbox) {
   waiting = @log[@covered..].first_items(resend_window)
   for node in @manifest.membership.nodes() {
-    if not (@receipts.follows(node, @manifest.version)
-        and @receipts.is_complete_to(node, @log.size)) {
+    if not @is_caught_up(node, @log.size) {
       @send(node, waiting.filter(record => not @receipts.holds(node, record.position)), edit out)
     }
   }

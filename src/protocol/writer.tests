@@ -1,6 +1,6 @@
 import ./manifest { Version }
 import ./messages { Event }
-import ./samples { a1, a2, b1, b2, c1, c2, record }
+import ./samples { a1, a2, b1, b2, c1, c2, c3, record }
 
 fn Writer.write_groups(edit self, sizes: [Size]) {
   var out = Outbox {}
@@ -83,4 +83,72 @@ test "writing resumes once four nodes have the cut, and each record that was kep
   expect writer.hear_from([c2], [2]) == [:sealed(2)]
   writer.write_groups([1])
   expect writer.hear_from([a1, b1, c1, c2], [3]) == [:acknowledged(3, 3)]
+}
+
+const swap_c2 = Swap { doubtful: c2, newcomer: c3 }
+
+// Record 1 was acknowledged on the doubtful node's word, and then the swap was begun.
+fn swapping() -> Writer {
+  var writer = having_written([1])
+  _ = writer.hear_from([a1, a2, b1, c2], [1])
+  writer.begin_swap(swap_c2)
+  writer
+}
+
+fn Writer.hear_complete(edit self, node: NodeId) {
+  var out = Outbox {}
+  @hear(
+    node,
+    Receipt { version: @manifest.version, holdings: Holdings { complete: @log.size } },
+    edit out,
+  )
+}
+
+test "during a swap, four nodes of just one set don't acknowledge a group" {
+  (first, second) = each((c2, c3), (c3, c2))
+  var writer = swapping()
+  expect writer.hear_from([a1, a2, b1, b2], [1]) == [:swapped(:begun, swap_c2)]
+  writer.write_groups([1])
+  expect writer.hear_from([a1, a2, b1, first], [2]) == []
+  expect writer.hear_from([second], [2]) == [:acknowledged(2, 2)]
+}
+
+test "during a swap, earlier records need a quorum in the new set too" {
+  var writer = swapping()
+  writer.write_groups([1])
+  expect writer.hear_from([a1, a2, b1, b2], [2]) == [:swapped(:begun, swap_c2)]
+  expect writer.hear_from([c3], [1]) == [:acknowledged(2, 2)]
+}
+
+test "a swap is only finished once it's confirmed, and the newcomer has caught up" {
+  var writer = swapping()
+  expect writer.finish_swap() fails :unconfirmed
+  _ = writer.hear_from([a1, a2, b1, b2], [1])
+  expect writer.finish_swap() fails :not_caught_up
+  writer.hear_complete(c3)
+  writer.finish_swap()
+  expect writer.abandon_swap() fails :unconfirmed
+  expect writer.hear_from([a1, a2, b1, c2], []) == []
+  expect writer.hear_from([c3], []) == [:swapped(:finished, swap_c2)]
+}
+
+test "a swap whose new set has no quorum can be abandoned, and writing goes on" {
+  var writer = swapping()
+  writer.write_groups([1])
+  expect writer.hear_from([a1, a2, b1, c2], [2]) == []
+  writer.abandon_swap()
+  expect writer.hear_from([a1, a2, b1, c2], [])
+    == [:swapped(:abandoned, swap_c2), :acknowledged(2, 2)]
+}
+
+test "steps out of turn are refused" {
+  var writer = swapping(), idle = Writer.founding(), sealing = recovered()
+  expect writer.begin_swap(swap_c2) fails :unconfirmed
+  _ = writer.hear_from([a1, a2, b1, b2], [])
+  expect writer.begin_swap(swap_c2) fails :already_swapping
+  expect idle.finish_swap() fails :not_swapping
+  expect idle.abandon_swap() fails :not_swapping
+  expect idle.begin_swap(Swap { doubtful: a1, newcomer: c3 }) fails :ineligible
+  expect sealing.begin_swap(swap_c2) fails :recovering
+  expect sealing.abandon_swap() fails :recovering
 }
