@@ -1,0 +1,108 @@
+// The nodes and the writer, on machines that can fail, joined by the simulated network.
+import random { Rng }
+import ../protocol/membership { NodeId, Swap }
+import ../protocol/messages { Event, Letter, Outbox }
+import ../protocol/node { Node }
+import ../protocol/records { Epoch }
+import ../protocol/recovery { Recovery }
+import ../protocol/session { Session }
+import ../protocol/writer { Group, Refusal, Writer }
+import ./network { Network }
+
+// The milliseconds between the writer's resends, and between a node's turns at gossip.
+const turn_length = 20
+
+// A node that's down keeps its disk. One that's destroyed never runs again.
+pub type Health = up | down | destroyed
+
+pub data Machine { node: Node, health: Health = :up }
+
+// What the writer can be asked to do.
+pub type Order = write(Group) | replace(NodeId) | finish | abandon
+
+pub type WriterIsDown {}
+
+pub type Cluster {
+  pub readonly now: Size = 0,
+  pub readonly machines: Map<NodeId, Machine>,
+  pub readonly session: Session?,  // This is none while the writer is down.
+  pub readonly epoch: Epoch,
+  pub network: Network,
+}
+
+pub fn Cluster.new(take rng: Rng) -> Cluster {
+  first = Writer.founding()
+  Cluster {
+    machines: Map.of(first.manifest.membership.nodes(), id => (id, Machine { node: Node.new(id) })),
+    epoch: first.manifest.epoch(),
+    session: Session.writing(first),
+    network: Network.new(rng),
+  }
+}
+
+// The writer, if it's up and has found the durable point.
+pub fn Cluster.writer(self) -> read Writer? {
+  if @session is some(:writing(active)) { active } else { none }
+}
+
+pub fn Cluster.order(edit self, order: Order) {
+  some(running) = edit @session else fail WriterIsDown {}
+  :writing(active) = edit running else fail Refusal.recovering
+  var out = Outbox {}
+  match order {
+    :write(group) => active.write(group, edit out)
+    :replace(doubtful) => {
+      number = @machines.count((id, _) => id.site == doubtful.site) + 1
+      newcomer = NodeId { site: doubtful.site, number }
+      active.begin_swap(Swap { doubtful, newcomer })
+      @machines[newcomer] = Machine { node: Node.new(newcomer) }
+    }
+    :finish => active.finish_swap()
+    :abandon => active.abandon_swap()
+  }
+
+  for letter in take out.letters { @network.send(letter) }
+}
+
+// Does nothing to a node that has been destroyed.
+pub fn Cluster.set_health(edit self, id: NodeId, health: Health) {
+  edit machine = @machines[id]
+  if machine.health is not :destroyed { machine.health = health }
+}
+
+// The letters that it has already sent still arrive.
+pub fn Cluster.crash_writer(edit self) { @session = none }
+
+pub fn Cluster.start_writer(edit self) {
+  if @session is not none { return }
+  @epoch += 1
+  @session = Session.recovering(Recovery.new(@epoch, @machines.keys()))
+}
+
+// Runs for a millisecond.
+pub fn Cluster.advance(edit self) -> List<Event> {
+  @now += 1
+  var out = Outbox {}
+  for letter in take @network.advance() { @deliver(letter, edit out) }
+  if @now % turn_length == 0 {
+    if @session is some(running) { running.resend(edit out) }
+    for _, machine in @machines {
+      if machine.health is :up { machine.node.gossip(@now / turn_length, edit out) }
+    }
+  }
+
+  for letter in take out.letters { @network.send(letter) }
+  out.events
+}
+
+fn Cluster.deliver(edit self, take letter: Letter, edit out: Outbox) {
+  match take letter {
+    :request(to, request) => if @is_up(to) { @machines[to].node.hear_writer(request, edit out) }
+    :gossip(from, to, gossip) => if @is_up(to) {
+      @machines[to].node.hear_peer(from, gossip, edit out)
+    }
+    :reply(from, reply) => if edit @session is some(running) { running.hear(from, reply, edit out) }
+  }
+}
+
+fn Cluster.is_up(self, id: NodeId) -> Bool { @machines[id].health is :up }
