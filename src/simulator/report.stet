@@ -1,0 +1,109 @@
+// Puts events, and the state of the cluster, into words.
+import unicode
+import ../protocol/membership { Membership, NodeId }
+import ../protocol/messages { Event }
+import ../protocol/records
+import ../protocol/writer { Writer }
+import ./cluster { Cluster, Machine }
+
+pub fn describe_event(event: Event) -> Text {
+  match event {
+    :acknowledged(first, last) => "group {span(first, last)} is acknowledged: durable point {last}"
+    :found(point, sources) => "recovery reads {names(sources)} and finds durable point {point}"
+    :sealed(point) => "recovery is final: durable point {point}, and anything later is cut off"
+    :swapped(step, swap) => "replacement of {swap.doubtful} by {swap.newcomer} is {step.name}"
+    :filled(node, peer, positions) => "{node} fills in {numbered(positions)} from {peer}"
+    :dropped(node, positions) => "{node} drops stale {numbered(positions)}"
+    :refused(node, positions) => "{node} refuses stale {numbered(positions)}"
+  }
+}
+
+pub fn describe_cluster(cluster: Cluster) -> Text {
+  var text = "writer: {writer_state(cluster)}\n"
+  if cluster.writer() is some(active) { text.add(describe_sets(active.manifest.membership)) }
+  var rows: List<List<Text>> = [["node", "state", "epoch", "complete", "holds", "holes"]]
+  for id in cluster.machines.keys().sorted_by(id => (Int(id.site), id.number)) {
+    rows.push(machine_row(cluster, cluster.machines[id]))
+  }
+
+  text + unicode.format_table(rows, [:left, :left, :right, :right, :left, :left])
+}
+
+fn writer_state(cluster: Cluster) -> Text {
+  if cluster.session is none { return "down" }
+  epoch = "epoch {cluster.epoch}"
+  active = cluster.writer() else return "{epoch}, waiting for a recovery quorum"
+  progress = "{epoch}, durable point {active.durable}, written to {active.log.size}"
+  match active.stage {
+    :sealing => "{epoch}, found durable point {active.log.size}, waiting for a write quorum"
+    :confirming(step, _) => "{progress}, waiting to confirm that the replacement is {step.name}"
+    :settled => progress
+  }
+}
+
+fn describe_sets(membership: Membership) -> Text {
+  if membership.swap() is none { return "members: {names(membership.old_set)}\n" }
+  "old set: {names(membership.old_set)}\nnew set: {names(membership.new_set)}\n"
+}
+
+fn machine_row(cluster: Cluster, machine: Machine) -> List<Text> {
+  node = machine.node
+  if machine.health is :destroyed { return ["{node.id}", "destroyed", "-", "-", "-", "-"] }
+  var state: Text = machine.health.name
+  if cluster.network.isolated.has(node.id) { state.add(", isolated") }
+  if cluster.writer() is some(active) and not active.manifest.membership.has(node.id) {
+    state.add(", not a member")
+  }
+
+  var holes = List<Int>()
+  for position in node.log.complete + 1..node.log.highest() {
+    if not node.log.has(position) { holes.push(position) }
+  }
+
+  held = records.positions(node.log.records())
+  ["{node.id}", state, "{node.manifest.epoch()}", "{node.log.complete}", spans(held), spans(holes)]
+}
+
+// A line for each durable group. Until a recovery is final, that's each group that it found.
+pub fn describe_readings(active: Writer) -> Text {
+  is_provisional = active.stage is :sealing
+  point = if is_provisional { active.log.size } else { active.durable }
+  var text = "", start = 0
+  for at, record in active.log[..point] {
+    if not record.ends_group { continue }
+    readings = active.log[start..at + 1].map(member => "{member.reading}")
+    text.add("group {span(start + 1, at + 1)}: {readings.join(" ")}\n")
+    start = at + 1
+  }
+
+  if point == 0 { text.add("no group is durable\n") }
+  if is_provisional {
+    text.add("(recovery isn't final: unacknowledged groups may yet be kept or cut off)\n")
+  }
+
+  text
+}
+
+fn names(nodes: [NodeId]) -> Text { nodes.map(node => "{node}").join(" ") }
+
+pub fn span(first: Int, last: Int) -> Text {
+  if first == last { "{first}" } else { "{first}-{last}" }
+}
+
+// Rising positions, as in "1-3, 5".
+fn spans(positions: [Int]) -> Text {
+  if positions.is_empty() { return "-" }
+  var parts = List<Text>(), start = 0
+  for at, position in positions {
+    if positions.get(at + 1) != position + 1 {
+      parts.push(span(positions[start], position))
+      start = at + 1
+    }
+  }
+
+  parts.join(", ")
+}
+
+fn numbered(positions: [Int]) -> Text {
+  "{if positions.size == 1 { "record" } else { "records" }} {spans(positions)}"
+}
