@@ -3,7 +3,7 @@
 import ../protocol/membership { NodeId, NodeSet }
 import ../protocol/records { Record }
 
-pub table Breach | message: Str {
+pub table Breach | message: LogLine {
   too_few_copies | "a record was promised without being on four nodes of each set"
   lost           | "an acknowledged group was lost"
   split          | "the durable point is partway through a group"

@@ -66,8 +66,7 @@ pub fn Cluster.order(edit self, order: Order) {
 
 // Does nothing to a node that has been destroyed.
 pub fn Cluster.set_health(edit self, id: NodeId, health: Health) {
-  edit machine = @machines[id]
-  if machine.health is not :destroyed { machine.health = health }
+  if not @is_destroyed(id) { @machines[id].health = health }
 }
 
 // The letters that it has already sent still arrive.
@@ -106,3 +105,4 @@ fn Cluster.deliver(edit self, take letter: Letter, edit out: Outbox) {
 }
 
 fn Cluster.is_up(self, id: NodeId) -> Bool { @machines[id].health is :up }
+pub fn Cluster.is_destroyed(self, id: NodeId) -> Bool { @machines[id].health is :destroyed }

@@ -25,7 +25,7 @@ pub type Command =
   | show
   | read
 
-pub table Problem | message: Str {
+pub table Problem | message: LogLine {
   bad_command     | "unknown command, or the wrong number of words after it"
   bad_reading     | "expected readings such as P3=412"
   bad_node        | "expected a node such as a1"

@@ -1,0 +1,60 @@
+import server/scenarios { CommandResult, run_command, write_file }
+
+fn with_tool(scene: fn()) { scenarios.run(main, autostart: false, scene) }
+
+const examples = embed "../examples/"
+
+fn example(name: Str) -> Text {
+  (_, contents) = examples.first_where(file => file.0 == name) else panic("there's such an example")
+  contents.utf8_lossy()
+}
+
+test "each example prints its transcript" with scenarios {
+  name = each("holes", "late-node", "replacement")
+  with_tool(() => {
+    write_file("script", example("{name}.txt"))
+    expect run_command("run script") == CommandResult { stdout: example("{name}.out") }
+  })
+}
+
+test "what can't be done is refused, and the script goes on" with scenarios {
+  with_tool(() => {
+    input = "read\nfinish\ndestroy a1\nstart a1\nstart a\ncrash writer\nwrite P1=1\nread\n"
+    stdout = """
+      > read
+      no group is durable
+      > finish
+      refused: no replacement is under way
+      > destroy a1
+      > start a1
+      refused: a1 has been destroyed
+      > start a
+      > crash writer
+      > write P1=1
+      refused: the writer is down
+      > read
+      refused: no running writer has found the durable point
+      audit: no rule was broken in 0 acknowledged groups and 0 recoveries
+
+      """
+    expect run_command("run", input: input) == CommandResult { stdout }
+  })
+}
+
+test "a mistake in a script is reported with its line" with scenarios {
+  with_tool(() => {
+    expect run_command("run", input: "show\n\nwrite 12\n") == CommandResult {
+      exit_code: 2,
+      stderr: "six-copies: line 3: expected readings such as P3=412\n",
+    }
+
+    expect run_command("run -", input: "crash a7\nshow\n") == CommandResult {
+      exit_code: 2,
+      stdout: "> crash a7\n",
+      stderr: "six-copies: line 1: there's no node a7\n",
+    }
+
+    expect run_command("run missing")
+      == CommandResult { exit_code: 2, stderr: "six-copies: \"missing\": no such file or folder\n" }
+  })
+}
