@@ -3,17 +3,25 @@ import io
 import ./simulator/audit { Breach }
 import ./simulator/script { Command, Problem }
 import ./simulator/simulation { NoSuchNode, Simulation }
+import ./simulator/storm
 
 // Simulates failures in a store that keeps six copies of each reading, at three sites.
 type Mode =
   | run(Scripted)  // carry out a script of writes and failures
+  | storm(Stormy)  // make up a script at random, and carry it out
 
 data Scripted {
   file: cli.FileOrDash?,  // the script, or else standard input
   seed: Int = 1,          // chooses the network's delays and losses
 }
 
+data Stormy {
+  seed: Int = 1,      // chooses the commands, and the network's delays and losses
+  steps: Size = 100,  // how many commands to make up
+}
+
 Mode is cli.Cli
+Stormy is cli.Cli
 Scripted is cli.Cli { file as "FILE" }
 
 data Line { number: Int, command: Command }
@@ -57,9 +65,19 @@ fn run_script(options: Scripted) -> u8 {
   0
 }
 
+fn run_storm(options: Stormy) -> u8 {
+  world = storm.run(options.seed, options.steps, text => Console.print(text)) catch breach {
+    return report_breach(breach)
+  }
+
+  Console.print(world.verdict())
+  0
+}
+
 fn main() -> u8 {
   mode = cli.read<Mode>("six-copies") catch e { return cli.report(e) }
   match mode {
     :run(options) => run_script(options)
+    :storm(options) => run_storm(options)
   }
 }

@@ -58,3 +58,12 @@ test "a mistake in a script is reported with its line" with scenarios {
       == CommandResult { exit_code: 2, stderr: "six-copies: \"missing\": no such file or folder\n" }
   })
 }
+
+test "the commands that a storm prints replay it exactly" with scenarios {
+  with_tool(() => {
+    stdout = run_command("storm --seed 7 --steps 300").stdout
+    commands = stdout.lines().filter_map(line => line.strip_prefix("> "))
+    expect commands.size == 306
+    expect run_command("run --seed 7", input: commands.join("\n")) == CommandResult { stdout }
+  })
+}
