@@ -52,3 +52,13 @@ test "a blocked record reaches its node from neither the writer nor a peer" {
     == [:gossip(b1, a1, :offer(batch([])))]
   expect network.carry([:request(a2, :store(batch([2])))]) == [:request(a2, :store(batch([2])))]
 }
+
+test "a long isolation keeps only the oldest letters" {
+  var network = Network.new(random.new(1))
+  network.isolate(a1)
+  sent = List.filled_by(max_held + 1, epoch => Letter.request(a1, :fence(epoch)))
+  for letter in sent { expect network.carry([letter]) == [] }
+  network.heal()
+  arrived = network.carry([])
+  expect arrived.size == max_held and not arrived.has(sent[max_held])
+}

@@ -50,7 +50,7 @@ fn machine_row(cluster: Cluster, machine: Machine) -> List<Text> {
   node = machine.node
   if machine.health is :destroyed { return ["{node.id}", "destroyed", "-", "-", "-", "-"] }
   var state: Text = machine.health.name
-  if cluster.network.isolated.has(node.id) { state.add(", isolated") }
+  if cluster.network.is_isolated(node.id) { state.add(", isolated") }
   if cluster.writer() is some(active) and not active.manifest.membership.has(node.id) {
     state.add(", not a member")
   }

@@ -48,6 +48,10 @@ fn carry_out(edit world: Simulation, command: Command, say: fn(Str)) {
 
 fn next_command(cluster: Cluster, edit rng: Rng) -> Command {
   if cluster.session is none and rng.chance(0.5) { return :start_writer }
+
+  // A crash while a group is waiting is the only kind that leaves anything to cut off.
+  is_waiting = cluster.writer() is some(active) and active.durable < active.log.size
+  if is_waiting and rng.chance(0.08) { return :crash_writer }
   weights = Move.all.map(move => move.weight)
   loop {
     move = Move.all[rng.weighted(weights) else panic("the weights are positive")]
@@ -73,7 +77,7 @@ fn command_for(move: Move, cluster: Cluster, edit rng: Rng) -> Command? {
     :isolate => :act(:isolate, [:node(node)])
     :lose => {
       position = (try cluster.writer()).log.size + rng.between(1, 4)
-      count = rng.between(1, 2)
+      count = rng.between(1, 3)
       :act(:lose(position), rng.sample(Site.all, count).map(site => Target.site(site)))
     }
     :loss => :loss(rng.between(5, 50))
