@@ -12,12 +12,12 @@ table Move     | weight: F64 {
   wait         | 36.0
   crash_node   | 4.0
   crash_site   | 1.0
-  start_site   | 10.0
+  start_site   | 14.0
   isolate      | 2.0
   lose         | 3.0
   loss         | 2.0
-  heal         | 5.0
-  crash_writer | 3.0
+  heal         | 9.0
+  crash_writer | 1.0
   swap         | 6.0
   destroy      | 2.0
 }
@@ -64,6 +64,7 @@ fn command_for(move: Move, cluster: Cluster, edit rng: Rng) -> Command? {
   node = try rng.choice(cluster.machines.keys().filter(id => not cluster.is_destroyed(id)))
   match move {
     :write => {
+      if (try cluster.writer()).stage is :sealing { return none }
       size = rng.between(1, 4)
       :order(:write(List.filled_by(size, at => Reading {
         pile: at + 1,
