@@ -51,6 +51,15 @@ pub fn Recovery.finding(self) -> Finding? {
       and found.manifest.membership.new_set.count(node => @has_heard(node)) >= 3
   }
 
+  // It goes by the newest manifest, keeps the groups that survive, and cuts off all that's later.
+  claim if result is some(found) {
+    any chosen in @answers {
+      (every answer in @answers { answer.manifest.version <= chosen.manifest.version })
+        and found.log == surviving_groups(chosen.manifest, @answers)
+        and found.manifest == chosen.manifest.after_recovery(@epoch, found.log.size)
+    }
+  }
+
   newest = try @answers.max_by(answer => answer.manifest.version)
   if not newest.manifest.membership.has_quorum(:recovery, node => @has_heard(node)) { return none }
   log = surviving_groups(newest.manifest, @answers)

@@ -88,18 +88,17 @@ pub fn Writer.write(edit self, group: Group, edit out: Outbox) {
 }
 
 pub fn Writer.hear(edit self, node: NodeId, receipt: Receipt, edit out: Outbox) {
+  // Nothing beyond the durable point is announced as acknowledged.
+  claim every at in old out.events.size..out.events.size {
+    if out.events[at] is :acknowledged(_, last) { last <= @durable }
+  }
+
   // In another epoch, the same positions may have held other records.
   if receipt.version.epoch != @manifest.epoch() { return }
   @receipts.add(node, receipt)
 
   // Nothing is promised under a manifest that a recovery could miss.
-  if not @manifest.membership.has_quorum(
-    :write,
-    member => @receipts.follows(member, @manifest.version),
-  ) {
-    return
-  }
-
+  if not @is_manifest_stored() { return }
   if @stage is :confirming(step, swap) {
     out.events.push(:swapped(step, swap))
     @stage = :settled
@@ -111,6 +110,10 @@ pub fn Writer.hear(edit self, node: NodeId, receipt: Receipt, edit out: Outbox) 
     @stage = :settled
     out.events.push(:sealed(@durable))
   }
+}
+
+fn Writer.is_manifest_stored(self) -> Bool {
+  @manifest.membership.has_quorum(:write, node => @receipts.follows(node, @manifest.version))
 }
 
 // Moves the covered point on, and acknowledges each new group that it passes.
