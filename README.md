@@ -52,7 +52,7 @@ src/protocol has these rules, which do no input or output. src/simulator has the
 - The durable point never moves back during a writer's run, and is always at a record that ends a group. It only moves on when four nodes of each set have reported every record up to it. Nothing beyond it is announced as acknowledged.
 - When a swap is finished or abandoned, four nodes of the remaining set have reported each acknowledged record.
 - A recovery has heard from three nodes of each set, by the newest manifest in their answers. It keeps every group that those answers have in full with no hole before it. It ends at the end of a group, and keeps nothing that the manifest cuts off. Its own manifest keeps those cuts.
-- A node holds no record that its manifest cuts off, and gives up no other. A writer that it has fenced out can't store anything on it, or get a receipt.
+- A node holds no record that its manifest cuts off, and gives up no other. Records sent to it by a writer that it has fenced out change nothing, and get no receipt.
 - Each set has two nodes at each site. Losing a site leaves a write quorum, and losing one more node leaves a recovery quorum. A write quorum and a recovery quorum of the same set share a node.
 
 **Only tested:** that these add up, over many crashes and swaps, to no acknowledged group being lost and no cut record returning, and that writing gets going again after a repair. The tests try every choice of nodes for a write and for its recovery, random storms, and rival writers whose messages come late and more than once. The simulator, and what it prints, are only tested too.
