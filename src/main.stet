@@ -42,7 +42,7 @@ fn report_breach(breach: Breach) -> u8 {
   io.report(1, "six-copies: a rule was broken: {breach.message}")
 }
 
-fn run_script(options: Scripted) -> u8 {
+fn run_script(options: Scripted, take world: Simulation) -> u8 {
   lines = read_script(options.file) catch failure {
     return match failure {
       BadLine(bad) => io.report(2, "six-copies: line {bad.number}: {bad.problem.message}")
@@ -50,7 +50,6 @@ fn run_script(options: Scripted) -> u8 {
     }
   }
 
-  var world = Simulation.new(options.seed)
   for line in lines {
     world.run(line.command, text => Console.print(text)) catch failure {
       return match failure {
@@ -65,8 +64,8 @@ fn run_script(options: Scripted) -> u8 {
   0
 }
 
-fn run_storm(options: Stormy) -> u8 {
-  world = storm.run(options.seed, options.steps, text => Console.print(text)) catch breach {
+fn run_storm(options: Stormy, take world: Simulation) -> u8 {
+  storm.run(edit world, options.seed, options.steps, text => Console.print(text)) catch breach {
     return report_breach(breach)
   }
 
@@ -74,10 +73,13 @@ fn run_storm(options: Stormy) -> u8 {
   0
 }
 
-fn main() -> u8 {
+// No script should be able to break a rule, so a test passes in a world where one is broken.
+fn run_tool(new_world: fn(Int) -> Simulation) -> u8 {
   mode = cli.read<Mode>("six-copies") catch e { return cli.report(e) }
   match mode {
-    :run(options) => run_script(options)
-    :storm(options) => run_storm(options)
+    :run(options) => run_script(options, new_world(options.seed))
+    :storm(options) => run_storm(options, new_world(options.seed))
   }
 }
+
+fn main() -> u8 { run_tool(Simulation.new) }

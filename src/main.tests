@@ -1,4 +1,7 @@
+import random
 import server/scenarios { CommandResult, run_command, write_file }
+import ./protocol/records { Reading }
+import ./simulator/cluster { Cluster }
 
 fn with_tool(scene: fn()) { scenarios.run(main, autostart: false, scene) }
 
@@ -65,5 +68,32 @@ test "the commands that a storm prints replay it exactly" with scenarios {
     commands = stdout.lines().filter_map(line => line.strip_prefix("> "))
     expect commands.size == 306
     expect run_command("run --seed 7", input: commands.join("\n")) == CommandResult { stdout }
+  })
+}
+
+// Its writer has sent a group that the audit never saw.
+fn tampered_main() -> u8 {
+  run_tool(seed => {
+    var tampered = Cluster.new(random.new(seed))
+    tampered.order(:write([Reading { pile: 1, value: 1 }])) catch _ { panic("a new writer writes") }
+    Simulation.watching(tampered)
+  })
+}
+
+test "a broken rule stops a script or a storm there, and it exits with 1" with scenarios {
+  (mode, last_event, breach) = each(
+    ("run", "is acknowledged: durable point 1", "the durable point is partway through a group"),
+    (
+      "storm",
+      "finds durable point 2",
+      "recovery found a record that had been cut off, or was never written",
+    ),
+  )
+
+  scenarios.run(tampered_main, autostart: false, () => {
+    ended = run_command(mode, input: "wait\nshow\n")
+    expect ended.exit_code == 1
+    expect ended.stderr == "six-copies: a rule was broken: {breach}\n"
+    expect ended.stdout.ends_with("{last_event}\n")
   })
 }

@@ -18,7 +18,12 @@ pub type Simulation {
 }
 
 pub fn Simulation.new(seed: Int) -> Simulation {
-  Simulation { cluster: Cluster.new(random.new(seed)), audit: Audit.new() }
+  Simulation.watching(Cluster.new(random.new(seed)))
+}
+
+// The audit takes it that nothing has been written to the cluster yet.
+pub fn Simulation.watching(take cluster: Cluster) -> Simulation {
+  Simulation { cluster, audit: Audit.new() }
 }
 
 // `say` gets one or more lines at a time, without the last line break.

@@ -23,8 +23,8 @@ table Move     | weight: F64 {
 }
 
 // The choices have a generator of their own, so the script that's printed replays exactly.
-pub fn run(seed: Int, steps: Size, say: fn(Str)) -> Simulation {
-  var world = Simulation.new(seed), rng = random.stream(seed, 1)
+pub fn run(edit world: Simulation, seed: Int, steps: Size, say: fn(Str)) {
+  var rng = random.stream(seed, 1)
   for _ in 0..steps {
     carry_out(edit world, next_command(world.cluster, edit rng), say)
   }
@@ -39,7 +39,6 @@ pub fn run(seed: Int, steps: Size, say: fn(Str)) -> Simulation {
     :show,
   ]
   for command in repair { carry_out(edit world, command, say) }
-  world
 }
 
 fn carry_out(edit world: Simulation, command: Command, say: fn(Str)) {

@@ -1,5 +1,6 @@
 test "a storm breaks no rule, and after the repair every member has the whole log" (seed: Int) {
-  world = run(seed, 500, _ => {})
+  var world = Simulation.new(seed)
+  run(edit world, seed, 500, _ => {})
   active = world.cluster.writer() else panic("the repair lets the writer recover")
   expect active.stage is :settled and active.durable == active.log.size
   for id in active.manifest.membership.nodes() {
@@ -9,8 +10,8 @@ test "a storm breaks no rule, and after the repair every member has the whole lo
 }
 
 test "a long storm has every kind of event" {
-  var transcript = ""
-  _ = run(1, 3000, text => transcript.add("{text}\n"))
+  var world = Simulation.new(1), transcript = ""
+  run(edit world, 1, 3000, text => transcript.add("{text}\n"))
   for words in [
     "is acknowledged", "is final", "is finished", "is abandoned", "fills in", "drops", "refuses",
   ] {
