@@ -4,6 +4,7 @@
 - **Can three nodes make a cut final?** Taken as no. Three are enough to find the durable point and read every acknowledged group. But two sets of three need not share a node, so the next recovery could miss a cut that only three had stored, and bring its records back. The cut is final, and writing resumes, once four nodes have stored it.
 - **What if three nodes of one set are destroyed?** The readings can still be recovered and read. Nothing more can be written or replaced, since the spec asks for quorums in the old set too.
 - **What does the writer remember after a crash?** Taken as nothing, so that losing its site loses no readings. Each start is only given the nodes' addresses and an epoch, which is a number above that of any earlier start.
+- **Does a copy on a destroyed node count toward a write quorum?** Taken as yes, but only for a writer that got that node's receipt for it. A writer can't tell a destroyed node from a quiet one, so it may acknowledge a group that has fewer than four copies left. Any three surviving members still recover it. The next writer needs four copies of its own before its recovery is final.
 
 ## Rules that must always hold
 1. My group is acknowledged only when it and every earlier record are each on four of the six nodes.

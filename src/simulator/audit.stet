@@ -1,5 +1,5 @@
 // An onlooker who remembers what was written, and checks each promise as the writer makes it. It
-// looks at the nodes' disks and not at their receipts, and uses none of the protocol's rules.
+// looks at the nodes' disks and not at the writer's tally, and uses none of the protocol's rules.
 import ../protocol/membership { NodeId, NodeSet }
 import ../protocol/records { Record }
 
@@ -29,13 +29,13 @@ pub fn Audit.check_promise(
   edit self,
   point: Size,
   sets: [NodeSet],
-  is_on_disk: fn(NodeId, Record) -> Bool,
+  has_copy: fn(NodeId, Record) -> Bool,
 ) {
   @check_point(point)
   for set in sets {
     edit counted = @counted.get_or_insert(set, 0)
     for record in @history[counted..point] {
-      if set.count(node => is_on_disk(node, record)) < 4 { fail Breach.too_few_copies }
+      if set.count(node => has_copy(node, record)) < 4 { fail Breach.too_few_copies }
     }
 
     counted = point
@@ -43,6 +43,9 @@ pub fn Audit.check_promise(
 
   @promised = point
 }
+
+// Has the next check count the copies of every record again, and not just those of the new ones.
+pub fn Audit.forget_counts(edit self) { @counted.clear() }
 
 pub fn Audit.check_recovery(self, found: [Record]) {
   if found != @history.first_items(found.size) { fail Breach.unexpected }

@@ -3,7 +3,7 @@ import random { Rng }
 import ../protocol/membership { NodeId, Swap }
 import ../protocol/messages { Event, Letter, Outbox }
 import ../protocol/node { Node }
-import ../protocol/records { Epoch }
+import ../protocol/records { Epoch, Holdings, Record }
 import ../protocol/recovery { Recovery }
 import ../protocol/session { Session }
 import ../protocol/writer { Group, Refusal, Writer }
@@ -15,7 +15,25 @@ const turn_length = 20
 // A node that's down keeps its disk. One that's destroyed never runs again.
 pub type Health = up | down | destroyed
 
-pub data Machine { node: Node, health: Health = :up }
+pub data Machine {
+  node: Node,
+  health: Health = :up,
+  reported: Holdings = Holdings {},  // What its receipts have told the latest writer.
+}
+
+// A writer can't know that a node was destroyed after it sent a receipt, so the audit still counts
+// that copy. It counts nothing else on a destroyed node's disk.
+pub fn Machine.counts_as_copy(self, record: Record) -> Bool {
+  @node.log.get(record.position) == record
+    and (@health is not :destroyed or @reported.has(record.position))
+}
+
+fn Machine.note_receipt(edit self, holdings: Holdings) {
+  @reported.complete = max(@reported.complete, holdings.complete)
+  for position in holdings.beyond {
+    if position > @reported.complete { @reported.beyond.add(position) }
+  }
+}
 
 // What the writer can be asked to do.
 pub type Order = write(Group) | replace(NodeId) | finish | abandon
@@ -75,6 +93,7 @@ pub fn Cluster.crash_writer(edit self) { @session = none }
 pub fn Cluster.start_writer(edit self) {
   if @session is not none { return }
   @epoch += 1
+  for _, edit machine in @machines { machine.reported = Holdings {} }
   @session = Session.recovering(Recovery.new(@epoch, @machines.keys()))
 }
 
@@ -100,7 +119,13 @@ fn Cluster.deliver(edit self, take letter: Letter, edit out: Outbox) {
     :gossip(from, to, gossip) => if @is_up(to) {
       @machines[to].node.hear_peer(from, gossip, edit out)
     }
-    :reply(from, reply) => if edit @session is some(running) { running.hear(from, reply, edit out) }
+    :reply(from, reply) => if edit @session is some(running) {
+      if reply is :stored(receipt) and receipt.version.epoch == @epoch {
+        @machines[from].note_receipt(receipt.holdings)
+      }
+
+      running.hear(from, reply, edit out)
+    }
   }
 }
 

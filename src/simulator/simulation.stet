@@ -112,24 +112,23 @@ fn Simulation.check(edit self, event: Event) {
       @recoveries += 1
     }
     :sealed(point) => {
+      @audit.forget_counts()
       @check_promise(point)
       @audit.note_cut()
     }
-    :swapped(:finished | :abandoned, _) => @check_promise(@audit.promised)
+    :swapped(:finished | :abandoned, _) => {
+      @audit.forget_counts()
+      @check_promise(@audit.promised)
+    }
     :swapped(:begun, _) | :filled(_, _, _) | :dropped(_, _) | :refused(_, _) => {}
   }
 }
 
-// A destroyed node's disk still counts, since its receipt may have been on its way.
 fn Simulation.check_promise(edit self, point: Size) {
   active = @cluster.writer() else panic("only a running writer makes promises")
   sets = [active.manifest.membership.old_set, active.manifest.membership.new_set]
   machines = @cluster.machines
-  @audit.check_promise(
-    point,
-    sets,
-    (id, record) => machines[id].node.log.get(record.position) == record,
-  )
+  @audit.check_promise(point, sets, (id, record) => machines[id].counts_as_copy(record))
 }
 
 pub fn Simulation.verdict(self) -> Text {

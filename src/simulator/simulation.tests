@@ -1,7 +1,7 @@
 // The real rules never give the audit anything to find. So these tests announce what isn't so, or
 // put another cluster in the place of the one that it has been watching.
 import ../protocol/membership { Swap, SwapStep }
-import ../protocol/samples { c2, c3 }
+import ../protocol/samples { a1, c2, c3 }
 import ./audit { Breach }
 
 // The commands are separated by semicolons.
@@ -67,4 +67,41 @@ test "a recovery is caught if it brings back a group that was cut off" {
   var world = after("{written}; crash c; start writer; wait")
   world.cluster = after(written).cluster
   expect world.play("crash a b1; start writer; wait") fails Breach.unexpected
+}
+
+test "a destroyed node's copy counts if its receipt arrived, even afterward" {
+  // The record comes after a hole, so the receipt names it by itself.
+  var world = after("lose 1 a1; lose 2 a2 b; write P1=1; write P1=2")
+  while not world.cluster.machines[a1].node.log.has(2) { world.play("wait 1") }
+  world.play("{each("wait", "isolate a1")}; destroy a1; crash b; wait; heal; wait")
+  expect world.audit.promised == 2
+}
+
+test "a destroyed node's copy doesn't count if its receipt never arrived" {
+  var world = after("lose 1 c; write P1=1; loss 100; wait")
+  var intact = copy world
+  expect intact.check(:acknowledged(1, 1)) succeeds
+  world.play("destroy a1")
+  expect world.check(:acknowledged(1, 1)) fails Breach.too_few_copies
+}
+
+test "a destroyed node's copy doesn't count for a later writer, which has to make another" {
+  var world = after("lose 1 c; write P1=1; wait; destroy a1; crash writer; start writer; wait")
+  expect world.audit.promised == 1
+  expect world.check(:sealed(1)) fails Breach.too_few_copies
+  world.play("heal; wait")
+  expect world.cluster.writer()?.durable == 1
+}
+
+test "a destroyed node's copy doesn't count if its receipt was meant for an earlier writer" {
+  var world = after("lose 1 c; write P1=1")
+  while not world.cluster.machines[a1].node.log.has(1) { world.play("wait 1") }
+  world.play("destroy a1; crash writer; start writer; wait")
+  expect world.check(:sealed(1)) fails Breach.too_few_copies
+}
+
+test "the end of a swap counts again the copies that were counted before" {
+  var world = after("write P1=1; wait")
+  world.cluster = after("lose 1 a b1; write P1=1; wait").cluster
+  expect world.play("replace c2; abandon; wait") fails Breach.too_few_copies
 }
