@@ -2,8 +2,8 @@
 // so it's the same after a crash.
 import ./manifest { Manifest }
 import ./membership { NodeId }
-import ./messages { Batch, Gossip, Outbox, Receipt, Request }
-import ./records { Epoch, Holdings, SparseLog }
+import ./messages { Batch, Gossip, Letter, Outbox, Receipt, Request }
+import ./records { Epoch, Holdings, Record, SparseLog }
 
 pub type Node {
   pub readonly id: NodeId,
@@ -29,6 +29,39 @@ pub type Node {
     }
   }
 
+// The letter is one that a node may send, and what it says of this node is true.
+pub spec fn Node.stands_by(self, letter: Letter) -> Bool {
+  match letter {
+    :reply(from, :stored(receipt)) => from == @id and @bears_out(receipt)
+    :reply(from, :fenced(epoch, whole_log)) =>
+      from == @id and @fence == epoch and @is_copied_in(whole_log.manifest, whole_log.records)
+    :gossip(from, _, :ask(_)) => from == @id
+    :gossip(from, _, :offer(batch)) => from == @id
+      and batch.manifest == @manifest
+      and every record in batch.records { @log.holds(record) }
+    :request(_, _) => false
+  }
+}
+
+pub spec fn Node.bears_out(self, receipt: Receipt) -> Bool {
+  receipt.version == @manifest.version and @fence == receipt.version.epoch and every position: Int {
+    if receipt.holdings.has(position) { @log.has(position) }
+  }
+}
+
+pub spec fn Node.is_copied_in(self, manifest: Manifest, whole_log: [Record]) -> Bool {
+  manifest == @manifest and every record: Record { whole_log.has(record) == @log.holds(record) }
+}
+
+// Whatever it has gained came from the batch, and it took records only from the epoch that it's in.
+pub spec fn Node.took_only(self, batch: Batch, before: Node) -> Bool {
+  (@manifest == before.manifest or @manifest == batch.manifest) and every record: Record {
+    if @log.holds(record) and not before.log.holds(record) {
+      batch.records.has(record) and batch.manifest.epoch() == @manifest.epoch()
+    }
+  }
+}
+
 // A newcomer starts like this too, and stays idle until a manifest names it.
 pub fn Node.new(id: NodeId) -> Node {
   manifest = Manifest.founding()
@@ -39,6 +72,27 @@ pub fn Node.hear_writer(edit self, request: Request, edit out: Outbox) {
   // A writer that has been fenced out changes nothing, and gets no receipt.
   claim if request is :store(batch) and batch.manifest.epoch() < old @fence {
     identical(self, old self) and identical(out.letters, old out.letters)
+  }
+
+  // Any other request gets one reply, which is true.
+  claim every at in old out.letters.size..out.letters.size { @stands_by(out.letters[at]) }
+  claim if request is :store(batch) and batch.manifest.epoch() >= old @fence {
+    out.letters.size == old out.letters.size + 1
+      and out.letters[old out.letters.size] is :reply(_, :stored(receipt))
+      and every record in batch.records {
+        @manifest.is_cut(record) or receipt.holdings.has(record.position)
+      }
+  }
+
+  claim if request is :fence(epoch) and epoch >= old @fence {
+    @fence == epoch
+      and out.letters.size == old out.letters.size + 1
+      and out.letters[old out.letters.size] is :reply(_, :fenced(_, _))
+  }
+
+  claim match request {
+    :store(batch) => @took_only(batch, old self)
+    :fence(_) => @manifest == old @manifest and @log == old @log
   }
 
   match request {
@@ -55,6 +109,8 @@ pub fn Node.hear_writer(edit self, request: Request, edit out: Outbox) {
 
 // Asks a peer for whatever this node lacks. Successive turns go round all of its peers.
 pub fn Node.gossip(self, turn: Size, edit out: Outbox) {
+  claim every at in old out.letters.size..out.letters.size { @stands_by(out.letters[at]) }
+
   nodes = @manifest.membership.nodes()
   seat = nodes.find(@id) else return
   peer = nodes[(seat + 1 + turn % (nodes.size - 1)) % nodes.size]
@@ -63,6 +119,13 @@ pub fn Node.gossip(self, turn: Size, edit out: Outbox) {
 }
 
 pub fn Node.hear_peer(edit self, peer: NodeId, gossip: Gossip, edit out: Outbox) {
+  claim every at in old out.letters.size..out.letters.size { @stands_by(out.letters[at]) }
+  claim if gossip is :offer(batch) and batch.manifest.epoch() >= old @fence {
+    @took_only(batch, old self)
+  } else {
+    self == old self
+  }
+
   match gossip {
     :ask(theirs) => {
       missing = @log.missing_from(theirs.holdings)
@@ -86,6 +149,11 @@ pub fn Node.hear_peer(edit self, peer: NodeId, gossip: Gossip, edit out: Outbox)
 
 // Returns false if the batch comes from an epoch that has been fenced out.
 fn Node.store(edit self, batch: Batch, edit out: Outbox) -> Bool {
+  claim @took_only(batch, old self)
+  claim if result {
+    every record in batch.records { @manifest.is_cut(record) or @log.has(record.position) }
+  }
+
   if batch.manifest.epoch() < @fence {
     late = batch.records.filter(record => @manifest.cuts_off(record))
     if not late.is_empty() { out.events.push(:refused(@id, records.positions(late))) }
@@ -110,6 +178,10 @@ fn Node.store(edit self, batch: Batch, edit out: Outbox) -> Bool {
 fn Node.receipt_for(self, batch: Batch) -> Receipt {
   claim every position: Int {
     if result.holdings.has(position) { @log.has(position) }
+  }
+
+  claim every record in batch.records {
+    if @log.has(record.position) { result.holdings.has(record.position) }
   }
 
   var beyond = Set<Int>()

@@ -49,6 +49,8 @@ pub fn SparseLog.get(self, position: Int) -> Record? {
 
 pub fn SparseLog.has(self, position: Int) -> Bool { @get(position) is not none }
 
+pub spec fn SparseLog.holds(self, record: Record) -> Bool { @get(record.position) == record }
+
 // Stores the record, unless its position is already filled.
 pub fn SparseLog.put(edit self, record: Record) {
   claim @get(record.position) == ((old self).get(record.position) else record)
@@ -92,6 +94,8 @@ pub fn SparseLog.holdings(self) -> Holdings {
 
 // The records here that another log lacks, in order.
 pub fn SparseLog.missing_from(self, other: Holdings) -> List<Record> {
+  claim every record in result { @holds(record) }
+
   var missing = List<Record>()
   for at in other.complete..@slots.size {
     if @slots[at] is some(record) and not other.has(record.position) { missing.push(record) }
@@ -100,4 +104,8 @@ pub fn SparseLog.missing_from(self, other: Holdings) -> List<Record> {
   missing
 }
 
-pub fn SparseLog.records(self) -> List<Record> { @slots.filter_map(slot => slot) }
+pub fn SparseLog.records(self) -> List<Record> {
+  claim every record: Record { result.has(record) == @holds(record) }
+
+  @slots.filter_map(slot => slot)
+}
