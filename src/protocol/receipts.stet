@@ -2,7 +2,7 @@
 //
 // Within an epoch a node only gains records, so its receipts can be added up in any order.
 import ./manifest { Version }
-import ./membership { Membership, NodeId }
+import ./membership { Membership, NodeId, NodeSet }
 import ./messages { Receipt }
 
 pub type Receipts { by_node: Map<NodeId, Receipt> }
@@ -15,6 +15,14 @@ pub fn Receipts.add(edit self, node: NodeId, receipt: Receipt) {
     every position: Int {
       @holds(other, position)
         == ((old self).holds(other, position) or (other == node and receipt.holdings.has(position)))
+    }
+  }
+
+  claim every other: NodeId {
+    every version: Version {
+      @has_reached(other, version)
+        == ((old self).has_reached(other, version)
+          or (other == node and receipt.version >= version))
     }
   }
 
@@ -33,6 +41,15 @@ pub fn Receipts.holds(self, node: NodeId, position: Int) -> Bool {
 
 pub fn Receipts.follows(self, node: NodeId, version: Version) -> Bool {
   @by_node.get(node) is some(known) and known.version == version
+}
+
+// The node has reported this version of the manifest, or a later one.
+pub spec fn Receipts.has_reached(self, node: NodeId, version: Version) -> Bool {
+  @by_node.get(node) is some(known) and known.version >= version
+}
+
+pub spec fn Receipts.four_have_reached(self, set: NodeSet, version: Version) -> Bool {
+  set.count(node => @has_reached(node, version)) >= 4
 }
 
 pub fn Receipts.is_complete_to(self, node: NodeId, point: Size) -> Bool {

@@ -37,6 +37,14 @@ pub fn Recovery.resend(self, edit out: Outbox) {
 }
 
 pub fn Recovery.hear(edit self, node: NodeId, fenced_at: Epoch, take whole_log: Batch) {
+  claim @epoch == old @epoch
+  claim @answers
+    == if fenced_at == @epoch and not (old self).has_heard(node) {
+      old @answers + [Answer { node, manifest: whole_log.manifest, records: whole_log.records }]
+    } else {
+      old @answers
+    }
+
   // An answer to an earlier start may leave out what has been written since.
   if fenced_at != @epoch or @has_heard(node) { return }
   @answers.push(Answer { node, manifest: whole_log.manifest, records: whole_log.records })

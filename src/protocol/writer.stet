@@ -34,6 +34,7 @@ pub type Writer {
 }
   claim @covered <= @log.size and @durable <= @log.size
   claim every position in 1..=@covered { @receipts.has_quorum(@manifest.membership, position) }
+  claim every at, record in @log { record.position == at + 1 }
   claim @log.is_empty() or @log[@log.size - 1].ends_group
   // The durable point is never partway through a group.
   claim @durable == 0 or @log[@durable - 1].ends_group
@@ -48,6 +49,14 @@ pub type Writer {
         and is_on_four(@receipts, @manifest.membership.old_set, @durable)
         and is_on_four(@receipts, @manifest.membership.new_set, @durable))
   }
+  // A cut is only final, or a step of a swap confirmed, once four nodes of each set have its
+  // manifest.
+  claim if @stage is :settled { is_confirmed(@receipts, @manifest) }
+
+spec fn is_confirmed(receipts: Receipts, manifest: Manifest) -> Bool {
+  receipts.four_have_reached(manifest.membership.old_set, manifest.version)
+    and receipts.four_have_reached(manifest.membership.new_set, manifest.version)
+}
 
 spec fn is_on_four(receipts: Receipts, set: NodeSet, point: Int) -> Bool {
   every position in 1..=point { set.count(node => receipts.holds(node, position)) >= 4 }
@@ -71,6 +80,20 @@ pub fn Writer.after_recovery(found: Finding) -> Writer {
 // Each record goes in a letter of its own, so a node may get any part of a group.
 pub fn Writer.write(edit self, group: Group, edit out: Outbox) {
   claim fails == (old @stage is :sealing)
+  claim if fails { identical(self, old self) and identical(out, old out) }
+
+  // It adds the readings after the earlier log, in order, and only the last one ends the group.
+  claim identical(self, Writer { ..old self, log: @log })
+  claim if succeeds {
+    @log.size == old @log.size + group.size
+      and (old @log).is_prefix_of(@log)
+      and every at, reading in group {
+        added = @log[old @log.size + at]
+        added.reading == reading
+          and added.epoch == @manifest.epoch()
+          and added.ends_group == (at == group.size - 1)
+      }
+  }
 
   if @stage is :sealing { fail Refusal.recovering }
   added = List.filled_by(group.size, at => Record {
@@ -91,6 +114,16 @@ pub fn Writer.hear(edit self, node: NodeId, receipt: Receipt, edit out: Outbox) 
   // Nothing beyond the durable point is announced as acknowledged.
   claim every at in old out.events.size..out.events.size {
     if out.events[at] is :acknowledged(_, last) { last <= @durable }
+  }
+
+  // A cut or a step of a swap is only announced as it's settled.
+  claim every at in old out.events.size..out.events.size {
+    match out.events[at] {
+      :sealed(point) =>
+        old @stage is :sealing and @stage is :settled and point == @durable and point == @log.size
+      :swapped(step, swap) => old @stage == :confirming(step, swap) and @stage is :settled
+      else => true
+    }
   }
 
   // In another epoch, the same positions may have held other records.
@@ -118,6 +151,15 @@ fn Writer.is_manifest_stored(self) -> Bool {
 
 // Moves the covered point on, and acknowledges each new group that it passes.
 fn Writer.cover_records(edit self, edit out: Outbox) {
+  claim out.events.size >= old out.events.size
+  claim every at in 0..out.events.size {
+    if at < old out.events.size {
+      out.events[at] == (old out.events)[at]
+    } else {
+      out.events[at] is :acknowledged(_, last) and last <= @durable
+    }
+  }
+
   while @covered < @log.size and @receipts.has_quorum(@manifest.membership, @covered + 1) {
     @covered += 1
     if @stage is not :sealing and @covered > @durable and @log[@covered - 1].ends_group {
