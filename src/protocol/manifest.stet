@@ -49,6 +49,24 @@ pub fn Manifest.cuts_off(self, record: Record) -> Bool {
   @cuts.value.get(first) is some(cut) and record.position > cut.kept
 }
 
+// This is the first manifest of a later epoch, whose recovery kept the records up to `kept`.
+pub spec fn Manifest.adds_cut_to(self, earlier: Manifest, kept: Int) -> Bool {
+  @epoch() > earlier.epoch()
+    and @version.revision == 0
+    and @membership == earlier.membership
+    and every record: Record {
+      @is_cut(record)
+        == (earlier.is_cut(record) or (record.epoch < @epoch() and record.position > kept))
+    }
+}
+
+// This is the earlier manifest, or what steps of swaps have made of it in the same epoch.
+pub spec fn Manifest.revises(self, earlier: Manifest) -> Bool {
+  @epoch() == earlier.epoch()
+    and @cuts == earlier.cuts
+    and (self == earlier or @version.revision > earlier.version.revision)
+}
+
 pub fn Manifest.after_recovery(self, epoch: Epoch, kept: Size) -> Manifest {
   require epoch > @epoch()
 

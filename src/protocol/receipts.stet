@@ -1,7 +1,7 @@
 // What the nodes have told one writer that they hold.
 //
 // Within an epoch a node only gains records, so its receipts can be added up in any order.
-import ./manifest { Version }
+import ./manifest { Manifest, Version }
 import ./membership { Membership, NodeId, NodeSet }
 import ./messages { Receipt }
 
@@ -23,6 +23,12 @@ pub fn Receipts.add(edit self, node: NodeId, receipt: Receipt) {
       @has_reached(other, version)
         == ((old self).has_reached(other, version)
           or (other == node and receipt.version >= version))
+    }
+  }
+
+  claim every set: NodeSet {
+    every version: Version {
+      if (old self).four_have_reached(set, version) { @four_have_reached(set, version) }
     }
   }
 
@@ -49,7 +55,13 @@ pub spec fn Receipts.has_reached(self, node: NodeId, version: Version) -> Bool {
 }
 
 pub spec fn Receipts.four_have_reached(self, set: NodeSet, version: Version) -> Bool {
+  opaque
   set.count(node => @has_reached(node, version)) >= 4
+}
+
+pub spec fn Receipts.confirm(self, manifest: Manifest) -> Bool {
+  @four_have_reached(manifest.membership.old_set, manifest.version)
+    and @four_have_reached(manifest.membership.new_set, manifest.version)
 }
 
 pub fn Receipts.is_complete_to(self, node: NodeId, point: Size) -> Bool {

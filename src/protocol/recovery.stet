@@ -7,18 +7,47 @@ import ./membership { NodeId }
 import ./messages { Batch, Outbox }
 import ./records { Epoch, Position, Record, SparseLog }
 
-data Answer { node: NodeId, manifest: Manifest, records: List<Record> }
+pub data Answer { node: NodeId, manifest: Manifest, records: List<Record> }
 
-pub type Recovery { pub readonly epoch: Epoch, directory: List<NodeId>, answers: List<Answer> }
+pub type Recovery {
+  pub readonly epoch: Epoch,
+  directory: List<NodeId>,
+  pub readonly answers: List<Answer>,
+}
 
 // The log to carry on from, and the manifest that cuts off the rest.
 pub type Finding {
   pub readonly manifest: Manifest,
   pub readonly log: List<Record>,
   pub readonly sources: List<NodeId>,
+  pub readonly answers: ProofOnly<List<Answer>>,
+  pub readonly newest: ProofOnly<Manifest>,  // The manifest that it went by.
 }
   // A recovery never ends partway through a group, or leaves a hole.
   claim is_whole(@log)
+  claim is_newest_of_quorum(@newest, @answers)
+  claim keeps_what_survives(@log, @newest, @answers)
+  claim @manifest.adds_cut_to(@newest, @log.size)
+
+pub spec fn is_newest_of_quorum(newest: Manifest, answers: [Answer]) -> Bool {
+  opaque
+  (any answer in answers { answer.manifest == newest })
+    and (every answer in answers { answer.manifest.version <= newest.version })
+    and newest.membership.old_set.count(node => has_answered(answers, node)) >= 3
+    and newest.membership.new_set.count(node => has_answered(answers, node)) >= 3
+}
+
+pub spec fn has_answered(answers: [Answer], node: NodeId) -> Bool {
+  any answer in answers { answer.node == node }
+}
+
+pub spec fn keeps_what_survives(log: [Record], manifest: Manifest, answers: [Answer]) -> Bool {
+  opaque
+  (every record in log { is_reported(answers, record) and not manifest.is_cut(record) })
+    and every point: Position {
+      if ends_whole_group(manifest, answers, point) { point <= log.size }
+    }
+}
 
 spec fn is_whole(log: [Record]) -> Bool {
   (every at, record in log { record.position == at + 1 })
@@ -75,6 +104,8 @@ pub fn Recovery.finding(self) -> Finding? {
     manifest: newest.manifest.after_recovery(@epoch, log.size),
     log,
     sources: newest.manifest.membership.nodes().filter(node => @has_heard(node)),
+    answers: proof_only(@answers),
+    newest: proof_only(newest.manifest),
   }
 }
 
@@ -100,17 +131,17 @@ fn surviving_groups(manifest: Manifest, answers: [Answer]) -> List<Record> {
   log
 }
 
-spec fn is_reported(answers: [Answer], record: Record) -> Bool {
+pub spec fn is_reported(answers: [Answer], record: Record) -> Bool {
   any answer in answers { answer.records.has(record) }
 }
 
-spec fn is_filled(manifest: Manifest, answers: [Answer], position: Int) -> Bool {
+pub spec fn is_filled(manifest: Manifest, answers: [Answer], position: Int) -> Bool {
   any answer in answers {
     any record in answer.records { record.position == position and not manifest.is_cut(record) }
   }
 }
 
-spec fn ends_whole_group(manifest: Manifest, answers: [Answer], point: Int) -> Bool {
+pub spec fn ends_whole_group(manifest: Manifest, answers: [Answer], point: Int) -> Bool {
   has_no_hole = every position in 1..=point { is_filled(manifest, answers, position) }
   has_no_hole and every answer in answers {
     every record in answer.records {

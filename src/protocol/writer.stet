@@ -30,7 +30,8 @@ pub type Writer {
   pub readonly log: List<Record>,
   pub readonly covered: Size = 0,  // Each record up to here has a write quorum.
   pub readonly durable: Size = 0,  // Each group up to here is acknowledged.
-  receipts: Receipts,
+  pub readonly receipts: Receipts,
+  pub readonly start: ProofOnly<Finding?> = proof_only(none),  // The first writer has none.
 }
   claim @covered <= @log.size and @durable <= @log.size
   claim every position in 1..=@covered { @receipts.has_quorum(@manifest.membership, position) }
@@ -51,11 +52,28 @@ pub type Writer {
   }
   // A cut is only final, or a step of a swap confirmed, once four nodes of each set have its
   // manifest.
-  claim if @stage is :settled { is_confirmed(@receipts, @manifest) }
+  claim if @stage is :settled { @receipts.confirm(@manifest) }
+  claim match @start {
+    some(found) => @grew_from(found)
+    none => @manifest.epoch() == 1 and @is_final() and every record in @log { record.epoch == 1 }
+  }
+  claim if @stage is :sealing { @durable == 0 }
 
-spec fn is_confirmed(receipts: Receipts, manifest: Manifest) -> Bool {
-  receipts.four_have_reached(manifest.membership.old_set, manifest.version)
-    and receipts.four_have_reached(manifest.membership.new_set, manifest.version)
+// Its recovery's cut is final, or it had nothing to recover.
+pub spec fn Writer.is_final(self) -> Bool { @stage is not :sealing }
+
+pub spec fn Writer.holds(self, record: Record) -> Bool { @log.get(record.position - 1) == record }
+
+// It has only added records of its own to what it found, and nothing until its cut was final.
+pub spec fn Writer.grew_from(self, found: Finding) -> Bool {
+  @manifest.revises(found.manifest)
+    and found.log.is_prefix_of(@log)
+    and (every at in found.log.size..@log.size { @log[at].epoch == @manifest.epoch() })
+    and if @is_final() {
+      @receipts.confirm(found.manifest)
+    } else {
+      @manifest == found.manifest and @log.size == found.log.size
+    }
 }
 
 spec fn is_on_four(receipts: Receipts, set: NodeSet, point: Int) -> Bool {
@@ -74,7 +92,13 @@ pub fn Writer.founding() -> Writer {
 }
 
 pub fn Writer.after_recovery(found: Finding) -> Writer {
-  Writer { stage: :sealing, manifest: found.manifest, log: found.log, receipts: Receipts.new() }
+  Writer {
+    stage: :sealing,
+    manifest: found.manifest,
+    log: found.log,
+    receipts: Receipts.new(),
+    start: proof_only(found),
+  }
 }
 
 // Each record goes in a letter of its own, so a node may get any part of a group.
@@ -146,6 +170,8 @@ pub fn Writer.hear(edit self, node: NodeId, receipt: Receipt, edit out: Outbox) 
 }
 
 fn Writer.is_manifest_stored(self) -> Bool {
+  claim if result { @receipts.confirm(@manifest) }
+
   @manifest.membership.has_quorum(:write, node => @receipts.follows(node, @manifest.version))
 }
 
@@ -208,6 +234,7 @@ fn Writer.check_settled(self) {
 
 // The nodes hear of it at the next `resend` or `write`.
 fn Writer.propose(edit self, membership: Membership, step: SwapStep, swap: Swap) {
+  proved require @is_final()
   proved require is_on_four(@receipts, membership.old_set, @durable)
   proved require every position in 1..=@covered { @receipts.has_quorum(membership, position) }
 
