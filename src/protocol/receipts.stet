@@ -9,28 +9,28 @@ pub type Receipts { by_node: Map<NodeId, Receipt> }
 
 pub fn Receipts.new() -> Receipts { Receipts { by_node: Map() } }
 
-pub fn Receipts.add(edit self, node: NodeId, receipt: Receipt) {
-  // A node is credited with exactly what it has reported.
-  claim every other: NodeId {
+// A node is credited with exactly what it has reported.
+pub spec fn Receipts.are_sum_of(self, before: Receipts, node: NodeId, receipt: Receipt) -> Bool {
+  of_records = every other: NodeId {
     every position: Int {
       @holds(other, position)
-        == ((old self).holds(other, position) or (other == node and receipt.holdings.has(position)))
+        == (before.holds(other, position) or (other == node and receipt.holdings.has(position)))
     }
   }
 
-  claim every other: NodeId {
+  of_versions = every other: NodeId {
     every version: Version {
       @has_reached(other, version)
-        == ((old self).has_reached(other, version)
-          or (other == node and receipt.version >= version))
+        == (before.has_reached(other, version) or (other == node and receipt.version >= version))
     }
   }
 
-  claim every set: NodeSet {
-    every version: Version {
-      if (old self).four_have_reached(set, version) { @four_have_reached(set, version) }
-    }
-  }
+  of_records and of_versions
+}
+
+pub fn Receipts.add(edit self, node: NodeId, receipt: Receipt) {
+  claim @are_sum_of(old self, node, receipt)
+  claim @confirm_as_much_as(old self)
 
   edit known = @by_node.get(node) else {
     @by_node[node] = receipt
@@ -62,6 +62,14 @@ pub spec fn Receipts.four_have_reached(self, set: NodeSet, version: Version) -> 
 pub spec fn Receipts.confirm(self, manifest: Manifest) -> Bool {
   @four_have_reached(manifest.membership.old_set, manifest.version)
     and @four_have_reached(manifest.membership.new_set, manifest.version)
+}
+
+pub spec fn Receipts.confirm_as_much_as(self, before: Receipts) -> Bool {
+  every set: NodeSet {
+    every version: Version {
+      if before.four_have_reached(set, version) { @four_have_reached(set, version) }
+    }
+  }
 }
 
 pub fn Receipts.is_complete_to(self, node: NodeId, point: Size) -> Bool {

@@ -60,6 +60,10 @@ pub fn Recovery.new(epoch: Epoch, take directory: List<NodeId>) -> Recovery {
 }
 
 pub fn Recovery.resend(self, edit out: Outbox) {
+  claim every at in old out.letters.size..out.letters.size {
+    out.letters[at] is :request(_, :fence(epoch)) and epoch == @epoch
+  }
+
   for node in @directory {
     if not @has_heard(node) { out.letters.push(:request(node, :fence(@epoch))) }
   }

@@ -1,12 +1,90 @@
 // One run of the writer, from its start to its crash. It recovers first, and then writes.
+import ./manifest { Version }
 import ./membership { NodeId }
-import ./messages { Outbox, Reply }
-import ./recovery { Recovery }
+import ./messages { Letter, Outbox, Reply }
+import ./recovery { Answer, Recovery }
 import ./writer { Writer }
 
 pub type Session = recovering(Recovery) | writing(Writer)
 
+pub spec fn Session.epoch(self) -> Int {
+  match self {
+    :recovering(search) => search.epoch
+    :writing(active) => active.manifest.epoch()
+  }
+}
+
+// The answers that its recovery has so far, or that it went by.
+pub spec fn Session.answers(self) -> [Answer] {
+  match self {
+    :recovering(search) => search.answers
+    :writing(active) => if active.start is some(found) { found.answers } else { [] }
+  }
+}
+
+pub spec fn Session.credits_record(self, node: NodeId, position: Int) -> Bool {
+  self is :writing(active) and active.receipts.holds(node, position)
+}
+
+pub spec fn Session.credits_version(self, node: NodeId, version: Version) -> Bool {
+  self is :writing(active) and active.receipts.has_reached(node, version)
+}
+
+pub spec fn Session.continues(self, before: Session) -> Bool {
+  match before {
+    :recovering(search) => @epoch() == search.epoch
+    :writing(earlier) => self is :writing(active) and active.continues(earlier)
+  }
+}
+
+// Whatever it has come to believe of the nodes is in this reply, which was meant for its epoch.
+pub spec fn Session.learned_only(self, sender: NodeId, reply: Reply, before: Session) -> Bool {
+  of_answers = every answer in @answers() {
+    before.answers().has(answer)
+      or (reply is :fenced(epoch, whole_log)
+        and epoch == @epoch()
+        and answer.node == sender
+        and answer.manifest == whole_log.manifest
+        and answer.records == whole_log.records)
+  }
+
+  of_records = every node: NodeId {
+    every position: Int {
+      if @credits_record(node, position) and not before.credits_record(node, position) {
+        node == sender
+          and reply is :stored(receipt)
+          and receipt.version.epoch == @epoch()
+          and receipt.holdings.has(position)
+      }
+    }
+  }
+
+  of_versions = every node: NodeId {
+    every version: Version {
+      if @credits_version(node, version) and not before.credits_version(node, version) {
+        node == sender
+          and reply is :stored(receipt)
+          and receipt.version.epoch == @epoch()
+          and receipt.version >= version
+      }
+    }
+  }
+
+  of_answers and of_records and of_versions
+}
+
+pub spec fn Session.stands_by(self, letter: Letter) -> Bool {
+  match self {
+    :recovering(search) => letter is :request(_, :fence(epoch)) and epoch == search.epoch
+    :writing(active) => active.stands_by(letter)
+  }
+}
+
 pub fn Session.hear(edit self, node: NodeId, take reply: Reply, edit out: Outbox) {
+  claim @continues(old self)
+  claim @learned_only(node, reply, old self)
+  claim every at in old out.letters.size..out.letters.size { @stands_by(out.letters[at]) }
+
   match take reply {
     :stored(receipt) => if edit self is :writing(active) { active.hear(node, receipt, edit out) }
     :fenced(epoch, whole_log) => {
@@ -22,6 +100,8 @@ pub fn Session.hear(edit self, node: NodeId, take reply: Reply, edit out: Outbox
 
 // Call this when the session starts, and at intervals after that.
 pub fn Session.resend(self, edit out: Outbox) {
+  claim every at in old out.letters.size..out.letters.size { @stands_by(out.letters[at]) }
+
   match self {
     :recovering(search) => search.resend(edit out)
     :writing(active) => active.resend(edit out)

@@ -1,7 +1,7 @@
 // The rules that the writer follows for one epoch. It has no disk, so a crash loses all of this.
-import ./manifest { Manifest }
+import ./manifest { Manifest, Version }
 import ./membership { Membership, NodeId, NodeSet, Swap, SwapStep }
-import ./messages { Batch, Outbox, Receipt }
+import ./messages { Batch, Letter, Outbox, Receipt }
 import ./receipts { Receipts }
 import ./records { Holdings, Reading, Record }
 import ./recovery { Finding }
@@ -58,6 +58,7 @@ pub type Writer {
     none => @manifest.epoch() == 1 and @is_final() and every record in @log { record.epoch == 1 }
   }
   claim if @stage is :sealing { @durable == 0 }
+  claim every pub method { @continues(old self) }
 
 // Its recovery's cut is final, or it had nothing to recover.
 pub spec fn Writer.is_final(self) -> Bool { @stage is not :sealing }
@@ -76,12 +77,41 @@ pub spec fn Writer.grew_from(self, found: Finding) -> Bool {
     }
 }
 
+// It takes nothing back, and only leaves the set in use for the new set of a confirmed swap.
+pub spec fn Writer.continues(self, before: Writer) -> Bool {
+  identical(@start, before.start)
+    and before.log.is_prefix_of(@log)
+    and (@is_final() or not before.is_final())
+    and @receipts.confirm_as_much_as(before.receipts)
+    and @manifest.revises(before.manifest)
+    and (@manifest.membership.old_set == before.manifest.membership.old_set
+      or (before.stage is :settled
+        and @manifest.membership.old_set == before.manifest.membership.new_set))
+}
+
+// It only sends its own manifest, with records from its log.
+pub spec fn Writer.stands_by(self, letter: Letter) -> Bool {
+  letter is :request(_, :store(batch))
+    and batch.manifest == @manifest
+    and every record in batch.records { @holds(record) }
+}
+
 spec fn is_on_four(receipts: Receipts, set: NodeSet, point: Int) -> Bool {
   every position in 1..=point { set.count(node => receipts.holds(node, position)) >= 4 }
 }
 
 // The first writer has nothing to recover, and knows what the nodes were set up with.
 pub fn Writer.founding() -> Writer {
+  claim every node: NodeId {
+    every position: Int { not result.receipts.holds(node, position) }
+  }
+
+  claim every node: NodeId {
+    every version: Version {
+      if result.receipts.has_reached(node, version) { version <= result.manifest.version }
+    }
+  }
+
   manifest = Manifest.founding()
   var receipts = Receipts.new()
   for node in manifest.membership.nodes() {
@@ -119,6 +149,8 @@ pub fn Writer.write(edit self, group: Group, edit out: Outbox) {
       }
   }
 
+  claim every at in old out.letters.size..out.letters.size { @stands_by(out.letters[at]) }
+
   if @stage is :sealing { fail Refusal.recovering }
   added = List.filled_by(group.size, at => Record {
     epoch: @manifest.epoch(),
@@ -148,6 +180,13 @@ pub fn Writer.hear(edit self, node: NodeId, receipt: Receipt, edit out: Outbox) 
       :swapped(step, swap) => old @stage == :confirming(step, swap) and @stage is :settled
       else => true
     }
+  }
+
+  claim identical(out.letters, old out.letters)
+  claim if receipt.version.epoch == @manifest.epoch() {
+    @receipts.are_sum_of(old @receipts, node, receipt)
+  } else {
+    identical(self, old self)
   }
 
   // In another epoch, the same positions may have held other records.
@@ -248,6 +287,8 @@ fn Writer.is_caught_up(self, node: NodeId, point: Size) -> Bool {
 
 // Sends again what still lacks a quorum. Holes before that are left to the nodes' gossip.
 pub fn Writer.resend(self, edit out: Outbox) {
+  claim every at in old out.letters.size..out.letters.size { @stands_by(out.letters[at]) }
+
   waiting = @log[@covered..].first_items(resend_window)
   for node in @manifest.membership.nodes() {
     if not @is_caught_up(node, @log.size) {
