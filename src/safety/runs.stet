@@ -1,0 +1,128 @@
+// Every start of the writer, as it is now or as it was when it crashed. Each manifest and record
+// that's anywhere was made by one of them, and stays so whatever they go on to do.
+import ../protocol/manifest { Manifest, Version }
+import ../protocol/membership { NodeSet }
+import ../protocol/messages { Letter }
+import ../protocol/node { Node }
+import ../protocol/records { Record }
+import ../protocol/session { Session }
+import ../protocol/writer { Writer }
+
+// The session of epoch 1 comes first.
+pub spec data Runs { sessions: List<Session> }
+
+// The run of this epoch got as far as finding the durable point.
+pub spec fn Runs.has_writer(self, epoch: Int) -> Bool {
+  1 <= epoch <= @sessions.size and @sessions[epoch - 1] is :writing(_)
+}
+
+pub spec fn Runs.writer(self, epoch: Int) -> Writer {
+  require @has_writer(epoch)
+
+  :writing(active) = @sessions[epoch - 1] else never
+  active
+}
+
+pub spec fn Runs.is_final(self, epoch: Int) -> Bool {
+  @has_writer(epoch) and @writer(epoch).is_final()
+}
+
+pub spec fn names_set(manifest: Manifest, set: NodeSet) -> Bool {
+  manifest.membership.old_set == set or manifest.membership.new_set == set
+}
+
+// Four nodes of one of its sets have told the writer that they follow a later revision.
+pub spec fn is_superseded(manifest: Manifest, writer: Writer) -> Bool {
+  opaque
+  any later: Version { is_superseded_by(manifest, writer, later) }
+}
+
+pub spec fn is_superseded_by(manifest: Manifest, writer: Writer, later: Version) -> Bool {
+  later.epoch == manifest.epoch()
+    and later.revision > manifest.version.revision
+    and (writer.receipts.four_have_reached(manifest.membership.old_set, later)
+      or writer.receipts.four_have_reached(manifest.membership.new_set, later))
+}
+
+// This is why swaps are safe. A recovery that comes upon any of a writer's manifests either asks
+// the set that the writer has in use, or is bound to hear of a later manifest.
+pub spec fn leads_to(manifest: Manifest, writer: Writer) -> Bool {
+  writer.manifest.revises(manifest)
+    and (names_set(manifest, writer.manifest.membership.old_set) or is_superseded(manifest, writer))
+}
+
+proof fn still_leads_to(manifest: Manifest, before: Writer, after: Writer) {
+  require leads_to(manifest, before), after.continues(before)
+  claim leads_to(manifest, after)
+
+  if is_superseded(manifest, before) {
+    prove every later: Version {
+      if is_superseded_by(manifest, before, later) { is_superseded_by(manifest, after, later) }
+    }
+
+    prove is_superseded(manifest, after)
+  } else if before.stage is :settled and manifest != before.manifest {
+    prove is_superseded_by(manifest, after, before.manifest.version)
+    prove is_superseded(manifest, after)
+  }
+}
+
+pub spec fn Runs.issued(self, manifest: Manifest) -> Bool {
+  opaque
+  @has_writer(manifest.epoch()) and leads_to(manifest, @writer(manifest.epoch()))
+}
+
+pub spec fn Runs.wrote(self, record: Record) -> Bool {
+  opaque
+  @is_final(record.epoch) and @writer(record.epoch).holds(record)
+}
+
+// No record travels with a manifest that's older than its epoch.
+pub spec fn Runs.made(self, manifest: Manifest, batch: [Record]) -> Bool {
+  @issued(manifest)
+    and every record in batch { @wrote(record) and record.epoch <= manifest.epoch() }
+}
+
+pub spec fn Runs.explain_node(self, state: Node) -> Bool {
+  opaque
+  @issued(state.manifest) and every record: Record {
+    if state.log.holds(record) { @wrote(record) and record.epoch <= state.manifest.epoch() }
+  }
+}
+
+pub spec fn Runs.explain_letter(self, letter: Letter) -> Bool {
+  opaque
+  if letter is :request(_, :store(batch)) | :gossip(_, _, :offer(batch)) {
+    @made(batch.manifest, batch.records)
+  }
+}
+
+pub spec fn Runs.continues(self, before: Runs) -> Bool {
+  every epoch in 1..=before.sessions.size {
+    if before.has_writer(epoch) {
+      @has_writer(epoch) and @writer(epoch).continues(before.writer(epoch))
+    }
+  }
+}
+
+pub proof fn still_explained(before: Runs, after: Runs) {
+  require after.continues(before)
+  claim every state: Node {
+    if before.explain_node(state) { after.explain_node(state) }
+  }
+
+  claim every letter: Letter {
+    if before.explain_letter(letter) { after.explain_letter(letter) }
+  }
+
+  prove every manifest: Manifest {
+    if before.issued(manifest) { after.issued(manifest) }
+  } by {
+    unfold before.issued(manifest)
+    still_leads_to(manifest, before.writer(manifest.epoch()), after.writer(manifest.epoch()))
+  }
+
+  prove every record: Record {
+    if before.wrote(record) { after.wrote(record) }
+  }
+}
