@@ -22,7 +22,7 @@ pub spec fn Session.answers(self) -> [Answer] {
   }
 }
 
-pub spec fn Session.credits_record(self, node: NodeId, position: Int) -> Bool {
+pub spec fn Session.credits_record(self, node: NodeId, position: Size) -> Bool {
   self is :writing(active) and active.receipts.holds(node, position)
 }
 
@@ -49,7 +49,7 @@ pub spec fn Session.learned_only(self, sender: NodeId, reply: Reply, before: Ses
   }
 
   of_records = every node: NodeId {
-    every position: Int {
+    every position: Size {
       if @credits_record(node, position) and not before.credits_record(node, position) {
         node == sender
           and reply is :stored(receipt)

@@ -21,7 +21,7 @@ pub spec fn is_life(life: [Node]) -> Bool {
   every at in 1..life.size { is_next_state(life[at - 1], life[at]) }
 }
 
-pub spec fn has_held(life: [Node], epoch: Int, position: Int) -> Bool {
+pub spec fn has_held(life: [Node], epoch: Int, position: Size) -> Bool {
   opaque
   any state in life {
     state.fence == epoch and state.manifest.epoch() == epoch and state.log.has(position)
@@ -161,7 +161,7 @@ pub spec fn Lives.bear_out(self, run: Session) -> Bool {
   opaque
   of_answers = every answer in run.answers() { has_given(@of(answer.node), run.epoch(), answer) }
   of_records = every id: NodeId {
-    every position: Int {
+    every position: Size {
       if run.credits_record(id, position) { has_held(@of(id), run.epoch(), position) }
     }
   }
@@ -181,7 +181,7 @@ pub spec fn Lives.bear_out(self, run: Session) -> Bool {
 
 proof fn past_stays(life: [Node], state: Node) {
   claim every epoch: Int {
-    every position: Int {
+    every position: Size {
       if has_held(life, epoch, position) { has_held(life + [state], epoch, position) }
     }
   }

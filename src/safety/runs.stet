@@ -5,6 +5,7 @@ import ../protocol/membership { NodeSet }
 import ../protocol/messages { Letter }
 import ../protocol/node { Node }
 import ../protocol/records { Record }
+import ../protocol/recovery { Finding }
 import ../protocol/session { Session }
 import ../protocol/writer { Writer }
 
@@ -25,6 +26,16 @@ pub spec fn Runs.writer(self, epoch: Int) -> Writer {
 
 pub spec fn Runs.is_final(self, epoch: Int) -> Bool {
   @has_writer(epoch) and @writer(epoch).is_final()
+}
+
+pub spec fn Runs.has_finding(self, epoch: Int) -> Bool {
+  @has_writer(epoch) and @writer(epoch).start is not none
+}
+
+pub spec fn Runs.finding(self, epoch: Int) -> Finding {
+  require @has_finding(epoch)
+
+  @writer(epoch).start else never
 }
 
 pub spec fn names_set(manifest: Manifest, set: NodeSet) -> Bool {
@@ -107,6 +118,10 @@ pub spec fn Runs.continues(self, before: Runs) -> Bool {
 
 pub proof fn still_explained(before: Runs, after: Runs) {
   require after.continues(before)
+  claim every manifest: Manifest {
+    if before.issued(manifest) { after.issued(manifest) }
+  }
+
   claim every state: Node {
     if before.explain_node(state) { after.explain_node(state) }
   }

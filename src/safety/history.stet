@@ -1,0 +1,134 @@
+// All that has happened in a world, and how each kind of step keeps it sound: everything in it
+// came from somewhere. What follows from that is in agreement.stet.
+import ../protocol/manifest { Manifest }
+import ../protocol/membership { NodeId }
+import ../protocol/messages { Letter }
+import ../protocol/node { Node }
+import ../protocol/recovery { Answer, Finding, is_reported }
+import ../protocol/session { Session }
+import ./lives { Lives, has_given, is_life, is_next_state, still_borne_out }
+import ./runs { Runs, still_explained }
+
+pub spec data History { runs: Runs, lives: Lives, letters: List<Letter> }
+
+pub spec fn History.is_sound(self) -> Bool {
+  opaque
+  @runs.is_final(1)
+    and @runs.issued(Manifest.founding())
+    and (every at, run in @runs.sessions { run.epoch() == at + 1 and @lives.bear_out(run) })
+    and (every id: NodeId { is_life(@lives.of(id)) })
+    and (every state in @lives.states { @runs.explain_node(state) })
+    and every letter in @letters {
+      @runs.explain_letter(letter) and is_from_sender(@lives, letter)
+    }
+}
+
+pub spec fn is_from_sender(past: Lives, letter: Letter) -> Bool {
+  if letter is :reply(from, reply) { past.have_sent(from, reply) }
+}
+
+// A node is now in this state, and has sent these letters.
+pub proof fn node_steps(before: History, state: Node, sent: [Letter], after: History) {
+  require before.is_sound(), before.runs.explain_node(state)
+  require if before.lives.of(state.id).last() is some(previous) { is_next_state(previous, state) }
+  require every letter in sent { state.stands_by(letter) }
+  require identical(after.runs, before.runs), identical(after.letters, before.letters + sent)
+  require after.lives == before.lives.with_state(state)
+  claim after.is_sound()
+
+  unfold before.is_sound()
+  prove every run in after.runs.sessions { after.lives.bear_out(run) } by {
+    still_borne_out(before.lives, state, run)
+  }
+
+  prove is_life(before.lives.of(state.id))
+  prove is_life(before.lives.of(state.id) + [state])
+  prove every id: NodeId { is_life(after.lives.of(id)) }
+  prove every past in after.lives.states { after.runs.explain_node(past) }
+  prove every letter in before.letters { is_from_sender(after.lives, letter) }
+  prove every letter in sent { is_from_sender(after.lives, letter) }
+  prove every letter in sent { after.runs.explain_letter(letter) }
+  unfold after.is_sound()
+}
+
+// The session at this index has begun or gone on, and has sent these letters.
+pub proof fn session_steps(before: History, at: Int, run: Session, sent: [Letter], after: History) {
+  require before.is_sound(), before.lives.bear_out(run), 0 <= at <= before.runs.sessions.size
+  require if at < before.runs.sessions.size {
+    run.continues(before.runs.sessions[at])
+      and identical(after.runs.sessions, before.runs.sessions.with_item_at(at, run))
+  } else {
+    run.epoch() == at + 1 and identical(after.runs.sessions, before.runs.sessions + [run])
+  }
+
+  require every letter in sent { run.stands_by(letter) }
+  require after.lives == before.lives, identical(after.letters, before.letters + sent)
+  claim after.is_sound()
+
+  unfold before.is_sound()
+  still_explained(before.runs, after.runs)
+  unsent = History { ..after, letters: before.letters }
+  prove unsent.is_sound() by { unfold unsent.is_sound() }
+  prove every letter in sent { after.runs.explain_letter(letter) } by {
+    if run is :writing(active) {
+      log_was_written(unsent, at + 1)
+      prove after.runs.issued(active.manifest)
+    }
+  }
+
+  unfold after.is_sound()
+}
+
+pub proof fn writer_is_borne_out(history: History, epoch: Int) {
+  require history.is_sound(), history.runs.has_writer(epoch)
+  claim history.runs.writer(epoch).manifest.epoch() == epoch
+  claim history.lives.bear_out(history.runs.sessions[epoch - 1])
+}
+
+// Each answer that a recovery went by was once a node's whole log.
+pub proof fn answers_were_given(history: History, epoch: Int) {
+  require history.is_sound(), history.runs.has_finding(epoch)
+
+  spec found = history.runs.finding(epoch)
+  claim every answer in found.answers {
+    has_given(history.lives.of(answer.node), epoch, answer)
+      and history.runs.made(answer.manifest, answer.records)
+  }
+
+  writer_is_borne_out(history, epoch)
+  prove every answer in found.answers { has_given(history.lives.of(answer.node), epoch, answer) }
+  prove every answer in found.answers { history.runs.made(answer.manifest, answer.records) } by {
+    answer_was_made(history, epoch, answer)
+  }
+}
+
+proof fn answer_was_made(history: History, epoch: Int, answer: Answer) {
+  require history.is_sound(), has_given(history.lives.of(answer.node), epoch, answer)
+  claim history.runs.made(answer.manifest, answer.records)
+
+  state = history.lives.of(answer.node)
+      .first_where(past => past.is_copied_in(answer.manifest, answer.records))
+    else never
+  prove history.runs.explain_node(state)
+}
+
+pub proof fn finding_was_made(history: History, epoch: Int) {
+  require history.is_sound(), history.runs.has_finding(epoch)
+
+  spec found = history.runs.finding(epoch)
+  claim history.runs.made(found.newest, found.log)
+
+  answers_were_given(history, epoch)
+  prove every record in found.log { is_reported(found.answers, record) }
+  prove every answer in found.answers { answer.manifest.epoch() <= found.newest.epoch() }
+}
+
+pub proof fn log_was_written(history: History, epoch: Int) {
+  require history.is_sound(), history.runs.has_writer(epoch)
+
+  spec writer = history.runs.writer(epoch)
+  claim every record in writer.log { history.runs.wrote(record) and record.epoch <= epoch }
+
+  writer_is_borne_out(history, epoch)
+  if history.runs.has_finding(epoch) { finding_was_made(history, epoch) }
+}

@@ -1,0 +1,131 @@
+// The real nodes and writers, in the worst world that the rules are meant for. Old writers never
+// stop, and any letter that was ever sent may arrive at any time, any number of times. A machine
+// that's down or destroyed is one that takes no steps. The claims hold after any steps at all.
+import ../protocol/membership { NodeId, Swap }
+import ../protocol/messages { Letter, Outbox }
+import ../protocol/node { Node }
+import ../protocol/recovery { Recovery }
+import ../protocol/session { Session }
+import ../protocol/writer { Group, Writer }
+import ./history { History, node_steps, session_steps }
+import ./lives { Lives, reply_is_borne_out }
+import ./runs { Runs }
+
+pub type World {
+  pub readonly nodes: Map<NodeId, Node> = Map(),
+  pub readonly sessions: List<Session>,     // Every start of the writer, in order.
+  pub readonly letters: List<Letter> = [],  // Every letter that was ever sent.
+  past: ProofOnly<Lives> = proof_only(Lives { states: [] }),
+}
+  claim history_of(@sessions, @past, @letters).is_sound()
+  claim every id: NodeId { @nodes.get(id) == @past.of(id).last() }
+
+spec fn history_of(sessions: [Session], past: Lives, letters: [Letter]) -> History {
+  History { runs: Runs { sessions }, lives: past, letters }
+}
+
+spec fn World.history(self) -> History { history_of(@sessions, @past, @letters) }
+
+pub type Order = write(Group) | begin_swap(Swap) | finish_swap | abandon_swap
+
+pub fn World.new() -> World { World { sessions: [:writing(Writer.founding())] } }
+
+// Does nothing if the name has been used.
+pub fn World.add_node(edit self, id: NodeId) {
+  if @nodes.has(id) { return }
+  @update_node(Node.new(id), [])
+}
+
+pub fn World.start_writer(edit self, take directory: List<NodeId>) {
+  spec before = @history()
+  at = @sessions.size
+  @sessions.push(:recovering(Recovery.new(at + 1, directory)))
+  proof session_steps(before, at, @sessions[at], [], @history())
+}
+
+// Fails if the writer refuses.
+pub fn World.order(edit self, at: Size, order: Order) {
+  var run = copy @sessions[at], out = Outbox {}
+  :writing(active) = edit run else return
+  match order {
+    :write(group) => active.write(group, edit out)
+    :begin_swap(swap) => active.begin_swap(swap)
+    :finish_swap => active.finish_swap()
+    :abandon_swap => active.abandon_swap()
+  }
+
+  @update_session(at, run, out.letters)
+}
+
+pub fn World.resend(edit self, at: Size) {
+  var out = Outbox {}
+  @sessions[at].resend(edit out)
+  @update_session(at, @sessions[at], out.letters)
+}
+
+pub fn World.gossip(edit self, id: NodeId, turn: Size) {
+  var out = Outbox {}
+  @nodes[id].gossip(turn, edit out)
+  @update_node(@nodes[id], out.letters)
+}
+
+// A reply isn't addressed to one start of the writer, so `listener` picks the session that gets it.
+pub fn World.deliver(edit self, letter: Size, listener: Size) {
+  require letter < @letters.size
+
+  var out = Outbox {}
+  prove @history().runs.explain_letter(@letters[letter])
+  match @letters[letter] {
+    :request(to, request) => {
+      var state = copy @nodes[to]
+      prove @history().runs.explain_node(state)
+      state.hear_writer(request, edit out)
+      @update_node(state, out.letters)
+    }
+    :gossip(from, to, gossip) => {
+      var state = copy @nodes[to]
+      prove @history().runs.explain_node(state)
+      state.hear_peer(from, gossip, edit out)
+      @update_node(state, out.letters)
+    }
+    :reply(from, reply) => {
+      var run = copy @sessions[listener]
+      run.hear(from, reply, edit out)
+      proof reply_is_borne_out(@past, @sessions[listener], from, reply, run)
+      @update_session(listener, run, out.letters)
+    }
+  }
+}
+
+fn World.update_node(edit self, take state: Node, sent: [Letter]) {
+  proved require @history().runs.explain_node(state)
+  proved require if @nodes.get(state.id) is some(previous) { lives.is_next_state(previous, state) }
+  proved require every letter in sent { state.stands_by(letter) }
+
+  spec before = @history()
+  spec now = state
+  @past = proof_only(@past.with_state(state))
+  @letters.extend(sent)
+  @nodes[state.id] = state
+  spec after = history_of(@sessions, @past, @letters)
+  prove before.is_sound()
+  prove identical(after.runs, before.runs)
+  prove identical(after.letters, before.letters + sent)
+  prove after.lives == before.lives.with_state(now)
+  prove if before.lives.of(now.id).last() is some(previous) { lives.is_next_state(previous, now) }
+  proof node_steps(before, now, sent, after)
+}
+
+fn World.update_session(edit self, at: Size, take run: Session, sent: [Letter]) {
+  proved require at < @sessions.size and run.continues(@sessions[at]) and @past.bear_out(run)
+  proved require every letter in sent { run.stands_by(letter) }
+
+  spec before = @history()
+  @letters.extend(sent)
+  @sessions[at] = run
+  spec after = history_of(@sessions, @past, @letters)
+  prove before.is_sound()
+  prove identical(after.letters, before.letters + sent)
+  prove identical(after.runs.sessions, before.runs.sessions.with_item_at(at, @sessions[at]))
+  proof session_steps(before, at, @sessions[at], sent, after)
+}
