@@ -24,7 +24,7 @@ spec fn history_of(sessions: [Session], past: Lives, letters: [Letter]) -> Histo
   History { runs: Runs { sessions }, lives: past, letters }
 }
 
-spec fn World.history(self) -> History { history_of(@sessions, @past, @letters) }
+pub spec fn World.history(self) -> History { history_of(@sessions, @past, @letters) }
 
 pub type Order = write(Group) | begin_swap(Swap) | finish_swap | abandon_swap
 
