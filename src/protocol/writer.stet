@@ -71,7 +71,7 @@ pub spec fn Writer.grew_from(self, found: Finding) -> Bool {
     and found.log.is_prefix_of(@log)
     and (every at in found.log.size..@log.size { @log[at].epoch == @manifest.epoch() })
     and if @is_final() {
-      @receipts.confirm(found.manifest)
+      @receipts.confirm(found.manifest) and @durable >= found.log.size
     } else {
       @manifest == found.manifest and @log.size == found.log.size
     }

@@ -15,7 +15,7 @@ import ./lives {
 import ./runs { Runs, is_superseded, is_superseded_by, leads_to, names_set }
 
 // The latest epoch up to this one whose cut is final, or 0.
-spec fn last_final(all: Runs, epoch: Int) -> Int {
+pub spec fn last_final(all: Runs, epoch: Int) -> Int {
   claim result == 0 or (result <= epoch and all.is_final(result))
   claim every other in 1..=epoch {
     if all.is_final(other) { other <= result }
@@ -25,13 +25,13 @@ spec fn last_final(all: Runs, epoch: Int) -> Int {
 }
 
 // The epoch of the manifest that this epoch's recovery went by.
-spec fn parent(all: Runs, epoch: Int) -> Int {
+pub spec fn parent(all: Runs, epoch: Int) -> Int {
   require all.has_finding(epoch)
 
   all.finding(epoch).newest.epoch()
 }
 
-proof fn descends_from_parent(past: History, epoch: Int) {
+pub proof fn descends_from_parent(past: History, epoch: Int) {
   require past.is_sound(), past.runs.has_finding(epoch)
 
   spec found = past.runs.finding(epoch)
@@ -74,7 +74,7 @@ proof fn hears_of_confirmed(past: History, set: NodeSet, version: Version, epoch
 }
 
 // A writer whose cut isn't final changes no members, so the set is handed down through those.
-proof fn asks_the_set_in_use(past: History, epoch: Int) {
+pub proof fn asks_the_set_in_use(past: History, epoch: Int) {
   require past.is_sound(), past.runs.has_finding(epoch)
   decreases (epoch, 0)
 
@@ -139,7 +139,7 @@ proof fn misses_no_final_cut(past: History, epoch: Int, up_to: Int) {
 }
 
 // So of all the records that were ever written at one position, a manifest leaves at most one.
-proof fn holds_what_is_not_cut(past: History, epoch: Int, record: Record) {
+pub proof fn holds_what_is_not_cut(past: History, epoch: Int, record: Record) {
   require past.is_sound(),
     past.runs.has_writer(epoch),
     past.runs.wrote(record),

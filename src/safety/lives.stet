@@ -119,6 +119,18 @@ pub proof fn answer_shows_record(
   keeps_what_is_not_cut(life, from, to, record)
 }
 
+pub proof fn still_holds(life: [Node], reported_in: Int, record: Record) {
+  require is_life(life), has_held(life, reported_in, record.position), not life.is_empty()
+  require is_safe_with(life, record, reported_in, life[life.size - 1].manifest.epoch())
+  claim life[life.size - 1].log.holds(record)
+
+  unfold has_held(life, reported_in, record.position)
+  from = life.find_where(
+    state => state.manifest.epoch() == reported_in and state.log.has(record.position)
+  ) else never
+  keeps_what_is_not_cut(life, from, life.size - 1, record)
+}
+
 // In the first of these epochs the node had no other record in its place, and in none was it cut
 // off.
 pub spec fn is_safe_with(life: [Node], record: Record, first: Int, last: Int) -> Bool {

@@ -2,9 +2,92 @@
 //
 // A world keeps each writer as it last was, and a writer never takes back a record, its durable
 // point or its cut. So what's said here of `earlier` covers all that it has ever announced.
+import ../protocol/membership { NodeId, NodeSet }
+import ../protocol/records { Record }
 import ./agreement { follows_as_written, holds_nothing_cut, was_kept }
+import ./durability { acknowledged_stays, four_reported, node_agrees, reported_stays }
 import ./history { log_was_written }
 import ./world { World }
+
+// A receipt that a writer has counted stands for its own record at that position. The node still
+// has that record, unless it's unacknowledged and the node has gone on to a later writer.
+pub proof fn a_receipt_stands_for_the_record(world: World, epoch: Int, id: NodeId, at: Size) {
+  spec runs = world.history().runs
+
+  require runs.has_writer(epoch)
+
+  spec writer = runs.writer(epoch)
+
+  require at < writer.log.size, writer.receipts.holds(id, at + 1)
+
+  claim world.nodes.get(id) is some(node)
+    and (node.log.get(at + 1) == writer.log[at]
+      or (at >= writer.durable and node.manifest.epoch() > epoch))
+
+  reported_stays(world.history(), epoch, id, writer.log[at])
+}
+
+spec fn has_copy(world: World, id: NodeId, record: Record) -> Bool {
+  opaque
+  world.nodes.get(id) is some(node) and node.log.get(record.position) == record
+}
+
+spec fn copies(world: World, set: NodeSet, record: Record) -> Int {
+  set.count(id => has_copy(world, id, record))
+}
+
+// Each acknowledged record is on four disks of the set in use, and stays there. It's on four of the
+// new set too, unless a swap has begun since and the writer has yet to cover it again.
+pub proof fn acknowledged_records_have_four_copies(world: World, epoch: Int, at: Size) {
+  spec runs = world.history().runs
+
+  require runs.has_writer(epoch)
+
+  spec writer = runs.writer(epoch)
+
+  require at < writer.durable
+
+  claim copies(world, writer.manifest.membership.old_set, writer.log[at]) >= 4
+  claim if at < writer.covered {
+    copies(world, writer.manifest.membership.new_set, writer.log[at]) >= 4
+  }
+
+  four_reported(writer, at + 1)
+  has_a_copy_for_each_receipt(world, epoch, at, writer.manifest.membership.old_set)
+  has_a_copy_for_each_receipt(world, epoch, at, writer.manifest.membership.new_set)
+}
+
+proof fn has_a_copy_for_each_receipt(world: World, epoch: Int, at: Size, set: NodeSet) {
+  spec runs = world.history().runs
+
+  require runs.has_writer(epoch)
+
+  spec writer = runs.writer(epoch)
+
+  require at < writer.durable
+
+  claim copies(world, set, writer.log[at]) >= set.count(id => writer.receipts.holds(id, at + 1))
+
+  prove every seat in 0..6 {
+    if writer.receipts.holds(set[seat], at + 1) { has_copy(world, set[seat], writer.log[at]) }
+  } by {
+    a_receipt_stands_for_the_record(world, epoch, set[seat], at)
+  }
+}
+
+// Every later recovery finds all that a writer has acknowledged, unchanged. That's so even if the
+// writer acknowledges it after that recovery, or if the recovery never becomes final.
+pub proof fn no_acknowledged_group_is_lost(world: World, earlier: Int, later: Int) {
+  spec runs = world.history().runs
+
+  require earlier < later, runs.has_writer(earlier), runs.has_writer(later)
+
+  claim every at in 0..runs.writer(earlier).durable {
+    runs.writer(later).log.get(at) == runs.writer(earlier).log[at]
+  } by {
+    acknowledged_stays(world.history(), earlier, later, runs.writer(earlier).log[at])
+  }
+}
 
 // Once a cut is final, no later writer has a record from before it, except those that it kept.
 pub proof fn no_cut_record_returns(world: World, earlier: Int, later: Int) {
@@ -18,6 +101,29 @@ pub proof fn no_cut_record_returns(world: World, earlier: Int, later: Int) {
     log_was_written(world.history(), later)
     holds_nothing_cut(world.history(), later, record)
     was_kept(world.history(), earlier, later, record)
+  }
+}
+
+// Nor does a node that has the manifest of that cut, or a later one.
+pub proof fn no_cut_record_returns_to_a_node(
+  world: World,
+  earlier: Int,
+  id: NodeId,
+  record: Record,
+) {
+  spec runs = world.history().runs
+
+  require runs.is_final(earlier), world.nodes.has(id), world.nodes[id].manifest.epoch() >= earlier
+  require world.nodes[id].log.get(record.position) == record, record.epoch < earlier
+
+  claim runs.writer(earlier).log.get(record.position - 1) == record
+
+  node = world.nodes[id]
+  prove world.history().lives.of(id).last() == node
+  prove runs.explain_node(node)
+  node_agrees(world.history(), node, record)
+  if node.manifest.epoch() > earlier {
+    no_cut_record_returns(world, earlier, node.manifest.epoch())
   }
 }
 

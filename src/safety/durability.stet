@@ -1,0 +1,197 @@
+// Why an acknowledged record is never lost. If each writer so far has kept it, no manifest has cut
+// it off, so it's still on the four nodes that reported it. One of those answers the next recovery.
+import ../protocol/membership { NodeId }
+import ../protocol/node { Node }
+import ../protocol/records { Record }
+import ../protocol/recovery { ends_whole_group, has_answered, is_filled }
+import ../protocol/writer { Writer }
+import ./agreement {
+  asks_the_set_in_use, descends_from_parent, holds_nothing_cut, holds_what_is_not_cut, last_final,
+  parent,
+}
+import ./history { History, answers_were_given, log_was_written, writer_is_borne_out }
+import ./lives { answer_shows_record, has_held, is_safe_in, is_safe_with, still_holds }
+import ./runs { Runs, names_set }
+
+pub spec fn is_acknowledged(all: Runs, epoch: Int, record: Record) -> Bool {
+  all.has_writer(epoch)
+    and all.writer(epoch).holds(record)
+    and record.position <= all.writer(epoch).durable
+}
+
+spec fn is_kept(all: Runs, record: Record, first: Int, last: Int) -> Bool {
+  every epoch in first..=last {
+    if all.has_writer(epoch) { all.writer(epoch).holds(record) }
+  }
+}
+
+// A node's log is part of the log of the writer whose manifest it follows.
+pub proof fn node_agrees(past: History, state: Node, record: Record) {
+  require past.is_sound(), past.runs.explain_node(state)
+
+  spec epoch = state.manifest.epoch()
+  claim past.runs.has_writer(epoch)
+  claim if state.log.holds(record) { past.runs.writer(epoch).holds(record) }
+  claim if past.runs.writer(epoch).holds(record) { not state.manifest.is_cut(record) }
+
+  prove past.runs.issued(state.manifest)
+  prove past.runs.has_writer(epoch)
+  prove past.runs.writer(epoch).manifest.is_cut(record) == state.manifest.is_cut(record)
+  if state.log.holds(record) { holds_what_is_not_cut(past, epoch, record) }
+  if past.runs.writer(epoch).holds(record) { holds_nothing_cut(past, epoch, record) }
+}
+
+proof fn is_safe_on_disk(past: History, id: NodeId, record: Record, first: Int, last: Int) {
+  require past.is_sound(), past.runs.has_writer(first), past.runs.writer(first).holds(record)
+  require is_kept(past.runs, record, first, last)
+
+  claim is_safe_with(past.lives.of(id), record, first, last)
+
+  prove every state in past.lives.of(id) { is_safe_in(state, record, first, last) } by {
+    prove past.runs.explain_node(state)
+    node_agrees(past, state, record)
+    if state.log.get(record.position) is some(held) { node_agrees(past, state, held) }
+  }
+}
+
+pub proof fn four_reported(writer: Writer, position: Size) {
+  require 1 <= position <= writer.durable
+
+  spec members = writer.manifest.membership
+  claim members.old_set.count(node => writer.receipts.holds(node, position)) >= 4
+  claim if position <= writer.covered {
+    members.new_set.count(node => writer.receipts.holds(node, position)) >= 4
+  }
+
+  if position <= writer.covered { prove writer.receipts.has_quorum(members, position) }
+}
+
+proof fn receipt_was_true(past: History, epoch: Int, id: NodeId, position: Size) {
+  require past.is_sound(),
+    past.runs.has_writer(epoch),
+    past.runs.writer(epoch).receipts.holds(id, position)
+  claim has_held(past.lives.of(id), epoch, position)
+
+  writer_is_borne_out(past, epoch)
+  prove past.runs.sessions[epoch - 1].credits_record(id, position)
+}
+
+proof fn is_in_an_answer(past: History, last: Int, epoch: Int, record: Record) {
+  require past.is_sound(), past.runs.has_finding(epoch), is_acknowledged(past.runs, last, record)
+  require last == last_final(past.runs, epoch - 1), is_kept(past.runs, record, last, epoch - 1)
+
+  spec found = past.runs.finding(epoch)
+  claim is_filled(found.newest, found.answers, record.position)
+
+  descends_from_parent(past, epoch)
+  asks_the_set_in_use(past, epoch)
+  receipts = past.runs.writer(last).receipts
+  set = past.runs.writer(last).manifest.membership.old_set
+  four_reported(past.runs.writer(last), record.position)
+  prove set.count(node => has_answered(found.answers, node)) >= 3
+  witness = set.first_where(
+    node => receipts.holds(node, record.position) and has_answered(found.answers, node)
+  ) else never
+  answer = found.answers.first_where(given => given.node == witness) else never
+  receipt_was_true(past, last, witness, record.position)
+  answers_were_given(past, epoch)
+  prove answer.manifest.epoch() < epoch
+  is_safe_on_disk(past, witness, record, last, answer.manifest.epoch())
+  answer_shows_record(past.lives.of(witness), last, record, epoch, answer)
+  holds_nothing_cut(past, parent(past.runs, epoch), record)
+}
+
+proof fn finds_the_durable_point(past: History, last: Int, epoch: Int) {
+  require past.is_sound(), past.runs.has_finding(epoch), past.runs.has_writer(last)
+  require last == last_final(past.runs, epoch - 1)
+  require every record: Record {
+    if is_acknowledged(past.runs, last, record) { is_kept(past.runs, record, last, epoch - 1) }
+  }
+
+  spec earlier = past.runs.writer(last)
+  spec found = past.runs.finding(epoch)
+  claim earlier.durable <= found.log.size
+
+  if earlier.durable == 0 { return }
+  prove every position in 1..=earlier.durable {
+    is_filled(found.newest, found.answers, position)
+  } by {
+    is_in_an_answer(past, last, epoch, earlier.log[position - 1])
+  }
+
+  // No answer has a rival to the record that ends the last acknowledged group.
+  descends_from_parent(past, epoch)
+  asks_the_set_in_use(past, epoch)
+  ending = earlier.log[earlier.durable - 1]
+  prove is_acknowledged(past.runs, last, ending)
+  prove past.runs.writer(parent(past.runs, epoch)).holds(ending)
+  prove every answer in found.answers {
+    every record in answer.records {
+      record.position != earlier.durable or found.newest.is_cut(record) or record == ending
+    }
+  } by {
+    answers_were_given(past, epoch)
+    prove answer.manifest.epoch() <= found.newest.epoch()
+    holds_what_is_not_cut(past, parent(past.runs, epoch), record)
+  }
+
+  prove ends_whole_group(found.newest, found.answers, earlier.durable)
+}
+
+pub proof fn acknowledged_stays(past: History, earlier: Int, later: Int, record: Record) {
+  require past.is_sound(), is_acknowledged(past.runs, earlier, record)
+  require past.runs.has_writer(later), earlier <= later
+  decreases (later, later - earlier)
+  claim past.runs.writer(later).holds(record)
+
+  if earlier == later { return }
+  log_was_written(past, earlier)
+  prove past.runs.wrote(record) and record.epoch <= earlier
+  prove past.runs.is_final(earlier)
+  last = last_final(past.runs, later - 1)
+  if earlier < last {
+    // That writer made the record durable again before its cut was final.
+    acknowledged_stays(past, earlier, last, record)
+    writer_is_borne_out(past, last)
+    acknowledged_stays(past, last, later, record)
+    return
+  }
+
+  prove every other: Record {
+    every epoch in earlier..later {
+      if is_acknowledged(past.runs, earlier, other) and past.runs.has_writer(epoch) {
+        past.runs.writer(epoch).holds(other)
+      }
+    }
+  } by {
+    acknowledged_stays(past, earlier, epoch, other)
+  }
+
+  writer_is_borne_out(past, later)
+  finds_the_durable_point(past, earlier, later)
+  descends_from_parent(past, later)
+  asks_the_set_in_use(past, later)
+  holds_nothing_cut(past, parent(past.runs, later), record)
+  holds_what_is_not_cut(past, later, record)
+}
+
+// A node has a record that it reported, unless a later writer may have cut it off.
+pub proof fn reported_stays(past: History, epoch: Int, id: NodeId, record: Record) {
+  require past.is_sound(), past.runs.has_writer(epoch), past.runs.writer(epoch).holds(record)
+  require past.runs.writer(epoch).receipts.holds(id, record.position)
+  claim past.lives.of(id).last() is some(state)
+    and (state.log.holds(record)
+      or (state.manifest.epoch() > epoch and not is_acknowledged(past.runs, epoch, record)))
+
+  receipt_was_true(past, epoch, id, record.position)
+  now = (past.lives.of(id).last() else never).manifest.epoch()
+  if now > epoch and not is_acknowledged(past.runs, epoch, record) { return }
+  prove every later in epoch + 1..=now {
+    if past.runs.has_writer(later) { past.runs.writer(later).holds(record) }
+  } by {
+    acknowledged_stays(past, epoch, later, record)
+  }
+
+  is_safe_on_disk(past, id, record, epoch, now)
+  still_holds(past.lives.of(id), epoch, record)
+}
