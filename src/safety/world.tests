@@ -11,6 +11,7 @@ type Adversary {
   world: World,
   in_flight: List<Size> = [],  // These are indexes into the world's letters.
   collected: Size = 0,         // How many of those have been put in flight.
+  destroyed: Set<NodeId> = Set(),
   odds: Odds,
   rng: Rng,
 }
@@ -28,6 +29,32 @@ fn Adversary.new(take rng: Rng) -> Adversary {
   Adversary { world, odds, rng }
 }
 
+fn Adversary.survivors(self) -> List<Node> {
+  @world.nodes.values().filter(node => not @destroyed.has(node.id))
+}
+
+// The members, by the newest manifest that has survived.
+fn Adversary.members(self) -> Membership {
+  survivors = @survivors()
+  (survivors.max_by(node => node.manifest.version) else panic("some survive")).manifest.membership
+}
+
+// How many nodes are left of the set that has lost more.
+fn Adversary.members_left(self) -> Int {
+  members = @members()
+  min(
+    members.old_set.count(id => not @destroyed.has(id)),
+    members.new_set.count(id => not @destroyed.has(id)),
+  )
+}
+
+// Unlike a storm, it doesn't wait for a writer to be settled. So a manifest that's still on its way
+// may name fewer survivors than `spared`.
+fn Adversary.destroy(edit self, spared: Int) {
+  id = @rng.choice(@world.nodes.keys()) else panic("there are nodes")
+  if @members_left() > spared or not @members().has(id) { @destroyed.add(id) }
+}
+
 // One of the last two writers does something, or another one starts.
 fn Adversary.act(edit self) {
   if @rng.chance(@odds.restart) { @world.start_writer(@world.nodes.keys()) }
@@ -35,7 +62,8 @@ fn Adversary.act(edit self) {
   :writing(active) = @world.sessions[at] else return
   match @rng.below(8) {
     0 | 1 => {
-      doubtful = active.manifest.membership.old_set[@rng.below(6)]
+      set = active.manifest.membership.old_set
+      doubtful = set.first_where(id => @destroyed.has(id)) else set[@rng.below(6)]
       newcomer = NodeId { site: doubtful.site, number: @world.nodes.size }
       @world.order(at, :begin_swap(Swap { doubtful, newcomer }))
       @world.add_node(newcomer)
@@ -61,10 +89,12 @@ fn Adversary.pick_letter(edit self) -> Size? {
   @in_flight.swap_remove(@rng.below(@in_flight.size))
 }
 
-// Every session hears a reply.
+// Every session hears a reply, even if its sender has since been destroyed.
 fn Adversary.deliver(edit self, letter: Size) {
-  listeners = if @world.letters[letter] is :reply(_, _) { @world.sessions.size } else { 1 }
-  for listener in 0..listeners { @world.deliver(letter, listener) }
+  match @world.letters[letter] {
+    :reply(_, _) => for listener in 0..@world.sessions.size { @world.deliver(letter, listener) }
+    :request(to, _) | :gossip(_, to, _) => if not @destroyed.has(to) { @world.deliver(letter, 0) }
+  }
 }
 
 // Delivers some of the letters within a random part of the network. The rest wait, or are lost.
@@ -73,7 +103,7 @@ fn Adversary.exchange(edit self) {
   starts = @world.sessions.size
   for at in max(starts - 2, 0)..starts { @world.resend(at) }
   for id in reached {
-    if @rng.chance(@odds.gossip) { @world.gossip(id, @rng.below(30)) }
+    if not @destroyed.has(id) and @rng.chance(@odds.gossip) { @world.gossip(id, @rng.below(30)) }
   }
 
   var late = List<Size>()
@@ -90,10 +120,10 @@ fn Adversary.exchange(edit self) {
   @in_flight = late
 }
 
-// What a recovery would find now, if the nodes answered in a random order.
-fn Adversary.trial_recovery(edit self) -> List<Record> {
+// What a recovery would find now, if the survivors answered in a random order.
+fn Adversary.trial_recovery(edit self) -> List<Record>? {
   epoch = @world.sessions.size + 1
-  var trial = Session.recovering(Recovery.new(epoch, [])), order = @world.nodes.values()
+  var trial = Session.recovering(Recovery.new(epoch, [])), order = @survivors()
   @rng.shuffle(edit order)
   for edit asked in order {
     var out = Outbox {}
@@ -103,7 +133,7 @@ fn Adversary.trial_recovery(edit self) -> List<Record> {
     if trial is :writing(active) { return active.log }
   }
 
-  panic("all of the nodes are a quorum")
+  none
 }
 
 fn check_later_log(earlier: Writer, later: [Record]) {
@@ -116,7 +146,8 @@ fn check_later_log(earlier: Writer, later: [Record]) {
 }
 
 fn Adversary.check(edit self) {
-  trials = List.filled_by(4, _ => @trial_recovery())
+  trials = List.filled_by(4, _ => @trial_recovery()).filter_map(found => found)
+  expect trials.size == 4 or @members_left() < 3
   for at, running in @world.sessions {
     :writing(earlier) = running else continue
     for found in trials { check_later_log(earlier, found) }
@@ -132,15 +163,66 @@ fn Adversary.check(edit self) {
   }
 }
 
+fn Adversary.take_turn(edit self) {
+  @act() catch writer.Refusal(_) {}
+  @exchange()
+  @check()
+}
+
+// Runs a new writer on a network that loses nothing, and says whether it gets a group acknowledged.
+fn Adversary.can_write_again(edit self) -> Bool {
+  at = @world.sessions.size
+  @world.start_writer(@world.nodes.keys())
+  @exchange()
+  @world.order(at, :write([Reading { pile: 9, value: 0 }])) catch writer.Refusal(_) { return false }
+  @exchange()
+  @check()
+  @world.sessions[at] is :writing(active) and active.log[..active.durable].last()?.reading.pile == 9
+}
+
 test "acknowledged groups stay, and cut records stay gone, whatever the order of letters" (
   seed: u64,
 ) {
   for index in 0..12 {
     var adversary = Adversary.new(random.stream(seed, index))
-    for _ in 0..50 {
-      adversary.act() catch writer.Refusal(_) {}
-      adversary.exchange()
-      adversary.check()
-    }
+    for _ in 0..50 { adversary.take_turn() }
   }
+}
+
+fn after_destruction(take rng: Rng) -> Adversary {
+  var adversary = Adversary.new(rng)
+  for turn in 0..50 {
+    if adversary.rng.chance(0.15) {
+      adversary.destroy(if turn < 45 { 4 } else { 3 })
+    }
+
+    adversary.take_turn()
+  }
+
+  adversary
+}
+
+test "as nodes are destroyed, three survivors of each set recover, and four write again" (
+  seed: u64,
+) {
+  for index in 0..12 {
+    var adversary = after_destruction(random.stream(seed, index))
+    adversary.odds = Odds { restart: 0.0, reach: 1.0, arrival: 1.0, gossip: 0.0 }
+    adversary.exchange()
+    if adversary.members_left() >= 4 { expect adversary.can_write_again() }
+  }
+}
+
+test "those worlds acknowledge, cut and swap, and some lose half of a set" {
+  ends = List.filled_by(40, index => after_destruction(random.stream(1, index)))
+  expect ends.any(end => end.members_left() == 3)
+  expect ends.any(end => {
+    some(:writing(last)) = end.world.sessions.last() else return false
+    replaced =
+      Membership.founding().nodes().count(id => end.destroyed.has(id) and not end.members().has(id))
+    was_cut = end.world.sessions.any(
+      run => run is :writing(earlier) and last.log.first_items(earlier.log.size) != earlier.log
+    )
+    replaced >= 2 and was_cut and last.durable > 0
+  })
 }
