@@ -1,7 +1,7 @@
 // One run of the writer, from its start to its crash. It recovers first, and then writes.
 import ./manifest { Version }
 import ./membership { NodeId }
-import ./messages { Letter, Outbox, Reply }
+import ./messages { Event, Letter, Outbox, Reply }
 import ./recovery { Answer, Recovery }
 import ./writer { Writer }
 
@@ -80,10 +80,22 @@ pub spec fn Session.stands_by(self, letter: Letter) -> Bool {
   }
 }
 
+spec fn Session.can_announce(self, event: Event) -> Bool {
+  self is :writing(active) and match event {
+    :found(point, _) => not active.is_final() and point == active.log.size
+    :sealed(point) =>
+      active.stage is :settled and point == active.durable and point == active.log.size
+    :acknowledged(_, last) => last <= active.durable
+    :swapped(_, _) => active.stage is :settled
+    :filled(_, _, _) | :dropped(_, _) | :refused(_, _) => false
+  }
+}
+
 pub fn Session.hear(edit self, node: NodeId, take reply: Reply, edit out: Outbox) {
   claim @continues(old self)
   claim @learned_only(node, reply, old self)
   claim every at in old out.letters.size..out.letters.size { @stands_by(out.letters[at]) }
+  claim every at in old out.events.size..out.events.size { @can_announce(out.events[at]) }
 
   match take reply {
     :stored(receipt) => if edit self is :writing(active) { active.hear(node, receipt, edit out) }

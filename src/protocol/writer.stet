@@ -178,7 +178,8 @@ pub fn Writer.hear(edit self, node: NodeId, receipt: Receipt, edit out: Outbox) 
       :sealed(point) =>
         old @stage is :sealing and @stage is :settled and point == @durable and point == @log.size
       :swapped(step, swap) => old @stage == :confirming(step, swap) and @stage is :settled
-      else => true
+      :acknowledged(_, _) => true
+      else => false
     }
   }
 
@@ -235,6 +236,14 @@ fn Writer.cover_records(edit self, edit out: Outbox) {
 }
 
 pub fn Writer.begin_swap(edit self, swap: Swap) {
+  claim if fails {
+    identical(self, old self)
+  } else {
+    old @stage is :settled
+      and (old @manifest.membership).begun(swap) == @manifest.membership
+      and @stage == :confirming(:begun, swap)
+  }
+
   @check_settled()
   if @manifest.membership.swap() is not none { fail Refusal.already_swapping }
   both = @manifest.membership.begun(swap) else fail Refusal.ineligible
@@ -242,7 +251,17 @@ pub fn Writer.begin_swap(edit self, swap: Swap) {
   @propose(both, :begun, swap)
 }
 
+spec fn Writer.uses_only(self, set: NodeSet) -> Bool {
+  @manifest.membership.old_set == set and @manifest.membership.new_set == set
+}
+
 pub fn Writer.finish_swap(edit self) {
+  claim if fails {
+    identical(self, old self)
+  } else {
+    @uses_only(old @manifest.membership.new_set) and @stage is :confirming(:finished, _)
+  }
+
   @check_settled()
   swap = @manifest.membership.swap() else fail Refusal.not_swapping
 
@@ -256,6 +275,12 @@ pub fn Writer.finish_swap(edit self) {
 
 // This needs only the old set, so it also frees a writer whose new set never reached a quorum.
 pub fn Writer.abandon_swap(edit self) {
+  claim if fails {
+    identical(self, old self)
+  } else {
+    @uses_only(old @manifest.membership.old_set) and @stage is :confirming(:abandoned, _)
+  }
+
   if @stage is not :confirming(:begun, _) { @check_settled() }
   swap = @manifest.membership.swap() else fail Refusal.not_swapping
   @propose(@manifest.membership.abandoned(), :abandoned, swap)
