@@ -3,15 +3,11 @@
 // 2. So a writer's log is exactly the records that were written and that its manifest doesn't cut.
 // 3. So what a final cut took stays cut, and what was acknowledged is found.
 import ../protocol/manifest { Version }
-import ../protocol/membership { NodeId, NodeSet }
+import ../protocol/membership { NodeSet }
 import ../protocol/records { Record }
-import ../protocol/recovery { Answer, ends_whole_group, has_answered, is_filled }
-import ./history {
-  History, answers_were_given, finding_was_made, log_was_written, writer_is_borne_out,
-}
-import ./lives {
-  answer_shows_record, answer_shows_version, has_followed, has_held, is_safe_in, is_safe_with,
-}
+import ../protocol/recovery { has_answered }
+import ./history { History, answers_were_given, finding_was_made, writer_is_borne_out }
+import ./lives { answer_shows_version, has_followed }
 import ./runs { Runs, is_superseded, is_superseded_by, leads_to, names_set }
 
 // The latest epoch up to this one whose cut is final, or 0.
@@ -60,8 +56,6 @@ proof fn hears_of_confirmed(past: History, set: NodeSet, version: Version, epoch
 
   found = past.runs.finding(epoch)
   receipts = past.runs.writer(version.epoch).receipts
-  prove set.count(node => receipts.has_reached(node, version)) >= 4
-  prove set.count(node => has_answered(found.answers, node)) >= 3
   witness = set.first_where(
     node => receipts.has_reached(node, version) and has_answered(found.answers, node)
   ) else never
@@ -148,14 +142,11 @@ pub proof fn holds_what_is_not_cut(past: History, epoch: Int, record: Record) {
   decreases epoch
   claim past.runs.writer(epoch).holds(record)
 
-  unfold past.runs.wrote(record)
   if record.epoch == epoch { return }
-  writer_is_borne_out(past, epoch)
   descends_from_parent(past, epoch)
   asks_the_set_in_use(past, epoch)
   finding_was_made(past, epoch)
   kept = past.runs.finding(epoch).log[record.position - 1]
-  prove not past.runs.finding(epoch).newest.is_cut(kept)
   holds_what_is_not_cut(past, parent(past.runs, epoch), record)
   holds_what_is_not_cut(past, parent(past.runs, epoch), kept)
 }
@@ -163,12 +154,6 @@ pub proof fn holds_what_is_not_cut(past: History, epoch: Int, record: Record) {
 pub proof fn holds_nothing_cut(past: History, epoch: Int, record: Record) {
   require past.is_sound(), past.runs.has_writer(epoch), past.runs.writer(epoch).holds(record)
   claim not past.runs.writer(epoch).manifest.is_cut(record)
-
-  if past.runs.has_finding(epoch) and record.position <= past.runs.finding(epoch).log.size {
-    prove record == past.runs.finding(epoch).log[record.position - 1]
-    prove not past.runs.finding(epoch).newest.is_cut(record)
-    prove not past.runs.finding(epoch).manifest.is_cut(record)
-  }
 }
 
 proof fn final_cut_stays(past: History, earlier: Int, later: Int, record: Record) {
@@ -181,7 +166,6 @@ proof fn final_cut_stays(past: History, earlier: Int, later: Int, record: Record
   claim past.runs.writer(later).manifest.is_cut(record)
 
   if earlier == later { return }
-  writer_is_borne_out(past, later)
   descends_from_parent(past, later)
   asks_the_set_in_use(past, later)
   final_cut_stays(past, earlier, parent(past.runs, later), record)
@@ -210,10 +194,10 @@ pub proof fn follows_as_written(past: History, epoch: Int, first: Record, second
 
   if second.epoch == epoch { return }
   writer_is_borne_out(past, epoch)
-  descends_from_parent(past, epoch)
-  prove second.position <= past.runs.finding(epoch).log.size
-  parent_holds(past, epoch, first)
+
+  // Neither is this writer's own, so both come from the log that its recovery went by.
   parent_holds(past, epoch, second)
+  parent_holds(past, epoch, first)
   follows_as_written(past, parent(past.runs, epoch), first, second)
 }
 
@@ -226,7 +210,5 @@ proof fn parent_holds(past: History, epoch: Int, record: Record) {
 
   descends_from_parent(past, epoch)
   finding_was_made(past, epoch)
-  prove record == past.runs.finding(epoch).log[record.position - 1]
-  holds_nothing_cut(past, epoch, record)
   holds_what_is_not_cut(past, earlier, record)
 }

@@ -9,9 +9,9 @@ import ./agreement {
   asks_the_set_in_use, descends_from_parent, holds_nothing_cut, holds_what_is_not_cut, last_final,
   parent,
 }
-import ./history { History, answers_were_given, log_was_written, writer_is_borne_out }
+import ./history { History, answers_were_given, log_was_written }
 import ./lives { answer_shows_record, has_held, is_safe_in, is_safe_with, still_holds }
-import ./runs { Runs, names_set }
+import ./runs { Runs }
 
 pub spec fn is_acknowledged(all: Runs, epoch: Int, record: Record) -> Bool {
   all.has_writer(epoch)
@@ -35,10 +35,7 @@ pub proof fn node_agrees(past: History, state: Node, record: Record) {
   claim if past.runs.writer(epoch).holds(record) { not state.manifest.is_cut(record) }
 
   prove past.runs.issued(state.manifest)
-  prove past.runs.has_writer(epoch)
-  prove past.runs.writer(epoch).manifest.is_cut(record) == state.manifest.is_cut(record)
   if state.log.holds(record) { holds_what_is_not_cut(past, epoch, record) }
-  if past.runs.writer(epoch).holds(record) { holds_nothing_cut(past, epoch, record) }
 }
 
 proof fn is_safe_on_disk(past: History, id: NodeId, record: Record, first: Int, last: Int) {
@@ -48,7 +45,6 @@ proof fn is_safe_on_disk(past: History, id: NodeId, record: Record, first: Int, 
   claim is_safe_with(past.lives.of(id), record, first, last)
 
   prove every state in past.lives.of(id) { is_safe_in(state, record, first, last) } by {
-    prove past.runs.explain_node(state)
     node_agrees(past, state, record)
     if state.log.get(record.position) is some(held) { node_agrees(past, state, held) }
   }
@@ -71,9 +67,6 @@ proof fn receipt_was_true(past: History, epoch: Int, id: NodeId, position: Size)
     past.runs.has_writer(epoch),
     past.runs.writer(epoch).receipts.holds(id, position)
   claim has_held(past.lives.of(id), epoch, position)
-
-  writer_is_borne_out(past, epoch)
-  prove past.runs.sessions[epoch - 1].credits_record(id, position)
 }
 
 proof fn is_in_an_answer(past: History, last: Int, epoch: Int, record: Record) {
@@ -87,6 +80,8 @@ proof fn is_in_an_answer(past: History, last: Int, epoch: Int, record: Record) {
   asks_the_set_in_use(past, epoch)
   receipts = past.runs.writer(last).receipts
   set = past.runs.writer(last).manifest.membership.old_set
+
+  // The quorums meet: of the same six nodes, four reported the record and three answered.
   four_reported(past.runs.writer(last), record.position)
   prove set.count(node => has_answered(found.answers, node)) >= 3
   witness = set.first_where(
@@ -95,7 +90,6 @@ proof fn is_in_an_answer(past: History, last: Int, epoch: Int, record: Record) {
   answer = found.answers.first_where(given => given.node == witness) else never
   receipt_was_true(past, last, witness, record.position)
   answers_were_given(past, epoch)
-  prove answer.manifest.epoch() < epoch
   is_safe_on_disk(past, witness, record, last, answer.manifest.epoch())
   answer_shows_record(past.lives.of(witness), last, record, epoch, answer)
   holds_nothing_cut(past, parent(past.runs, epoch), record)
@@ -123,7 +117,6 @@ proof fn finds_the_durable_point(past: History, last: Int, epoch: Int) {
   descends_from_parent(past, epoch)
   asks_the_set_in_use(past, epoch)
   ending = earlier.log[earlier.durable - 1]
-  prove is_acknowledged(past.runs, last, ending)
   prove past.runs.writer(parent(past.runs, epoch)).holds(ending)
   prove every answer in found.answers {
     every record in answer.records {
@@ -131,7 +124,6 @@ proof fn finds_the_durable_point(past: History, last: Int, epoch: Int) {
     }
   } by {
     answers_were_given(past, epoch)
-    prove answer.manifest.epoch() <= found.newest.epoch()
     holds_what_is_not_cut(past, parent(past.runs, epoch), record)
   }
 
@@ -146,13 +138,10 @@ pub proof fn acknowledged_stays(past: History, earlier: Int, later: Int, record:
 
   if earlier == later { return }
   log_was_written(past, earlier)
-  prove past.runs.wrote(record) and record.epoch <= earlier
-  prove past.runs.is_final(earlier)
   last = last_final(past.runs, later - 1)
   if earlier < last {
     // That writer made the record durable again before its cut was final.
     acknowledged_stays(past, earlier, last, record)
-    writer_is_borne_out(past, last)
     acknowledged_stays(past, last, later, record)
     return
   }
@@ -167,7 +156,6 @@ pub proof fn acknowledged_stays(past: History, earlier: Int, later: Int, record:
     acknowledged_stays(past, earlier, epoch, other)
   }
 
-  writer_is_borne_out(past, later)
   finds_the_durable_point(past, earlier, later)
   descends_from_parent(past, later)
   asks_the_set_in_use(past, later)
@@ -193,5 +181,5 @@ pub proof fn reported_stays(past: History, epoch: Int, id: NodeId, record: Recor
   }
 
   is_safe_on_disk(past, id, record, epoch, now)
-  still_holds(past.lives.of(id), epoch, record)
+  still_holds(past.lives.of(id), epoch, record)  // A node only gives up what's cut off.
 }

@@ -4,7 +4,7 @@ import ../protocol/manifest { Manifest }
 import ../protocol/membership { NodeId }
 import ../protocol/messages { Letter }
 import ../protocol/node { Node }
-import ../protocol/recovery { Answer, Finding, is_reported }
+import ../protocol/recovery { Answer, is_reported }
 import ../protocol/session { Session }
 import ./lives { Lives, has_given, is_life, is_next_state, still_borne_out }
 import ./runs { Runs, still_explained }
@@ -36,19 +36,12 @@ pub proof fn node_steps(before: History, state: Node, sent: [Letter], after: His
   require after.lives == before.lives.with_state(state)
   claim after.is_sound()
 
-  unfold before.is_sound()
   prove every run in after.runs.sessions { after.lives.bear_out(run) } by {
     still_borne_out(before.lives, state, run)
   }
 
-  prove is_life(before.lives.of(state.id))
-  prove is_life(before.lives.of(state.id) + [state])
-  prove every id: NodeId { is_life(after.lives.of(id)) }
-  prove every past in after.lives.states { after.runs.explain_node(past) }
   prove every letter in before.letters { is_from_sender(after.lives, letter) }
-  prove every letter in sent { is_from_sender(after.lives, letter) }
   prove every letter in sent { after.runs.explain_letter(letter) }
-  unfold after.is_sound()
 }
 
 // The session at this index has begun or gone on, and has sent these letters.
@@ -65,18 +58,15 @@ pub proof fn session_steps(before: History, at: Int, run: Session, sent: [Letter
   require after.lives == before.lives, identical(after.letters, before.letters + sent)
   claim after.is_sound()
 
-  unfold before.is_sound()
   still_explained(before.runs, after.runs)
   unsent = History { ..after, letters: before.letters }
-  prove unsent.is_sound() by { unfold unsent.is_sound() }
+  prove unsent.is_sound()
   prove every letter in sent { after.runs.explain_letter(letter) } by {
     if run is :writing(active) {
       log_was_written(unsent, at + 1)
       prove after.runs.issued(active.manifest)
     }
   }
-
-  unfold after.is_sound()
 }
 
 pub proof fn writer_is_borne_out(history: History, epoch: Int) {
@@ -96,7 +86,6 @@ pub proof fn answers_were_given(history: History, epoch: Int) {
   }
 
   writer_is_borne_out(history, epoch)
-  prove every answer in found.answers { has_given(history.lives.of(answer.node), epoch, answer) }
   prove every answer in found.answers { history.runs.made(answer.manifest, answer.records) } by {
     answer_was_made(history, epoch, answer)
   }
@@ -120,7 +109,6 @@ pub proof fn finding_was_made(history: History, epoch: Int) {
 
   answers_were_given(history, epoch)
   prove every record in found.log { is_reported(found.answers, record) }
-  prove every answer in found.answers { answer.manifest.epoch() <= found.newest.epoch() }
 }
 
 pub proof fn log_was_written(history: History, epoch: Int) {

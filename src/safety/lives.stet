@@ -48,10 +48,7 @@ proof fn never_goes_back(life: [Node], from: Int, to: Int) {
   claim life[from].fence <= life[to].fence
   claim life[from].manifest.version <= life[to].manifest.version
 
-  if from < to {
-    never_goes_back(life, from, to - 1)
-    prove is_next_state(life[to - 1], life[to])
-  }
+  if from < to { never_goes_back(life, from, to - 1) }
 }
 
 proof fn keeps_what_is_not_cut(life: [Node], from: Int, to: Int, record: Record) {
@@ -65,11 +62,7 @@ proof fn keeps_what_is_not_cut(life: [Node], from: Int, to: Int, record: Record)
   decreases to
   claim life[to].log.holds(record)
 
-  if from < to {
-    prove is_next_state(life[to - 1], life[to])
-    never_goes_back(life, from, to)
-    keeps_what_is_not_cut(life, from, to - 1, record)
-  }
+  if from < to { keeps_what_is_not_cut(life, from, to - 1, record) }
 }
 
 // A node gives no receipt to a writer after it has answered a later one. So its answer shows each
@@ -79,8 +72,6 @@ pub proof fn answer_shows_version(life: [Node], version: Version, epoch: Int, an
   require version.epoch < epoch
   claim answer.manifest.version >= version
 
-  unfold has_followed(life, version)
-  unfold has_given(life, epoch, answer)
   from = life.find_where(
     state => state.fence == version.epoch and state.manifest.version >= version
   ) else never
@@ -105,8 +96,6 @@ pub proof fn answer_shows_record(
   require is_safe_with(life, record, reported_in, answer.manifest.epoch())
   claim answer.records.has(record)
 
-  unfold has_held(life, reported_in, record.position)
-  unfold has_given(life, epoch, answer)
   from = life.find_where(
     state => state.fence == reported_in
       and state.manifest.epoch() == reported_in
@@ -124,7 +113,6 @@ pub proof fn still_holds(life: [Node], reported_in: Int, record: Record) {
   require is_safe_with(life, record, reported_in, life[life.size - 1].manifest.epoch())
   claim life[life.size - 1].log.holds(record)
 
-  unfold has_held(life, reported_in, record.position)
   from = life.find_where(
     state => state.manifest.epoch() == reported_in and state.log.has(record.position)
   ) else never
@@ -214,8 +202,6 @@ pub proof fn still_borne_out(lives: Lives, state: Node, run: Session) {
   claim lives.with_state(state).bear_out(run)
 
   past_stays(lives.of(state.id), state)
-  unfold lives.bear_out(run)
-  unfold lives.with_state(state).bear_out(run)
 }
 
 pub proof fn reply_is_borne_out(
@@ -228,8 +214,4 @@ pub proof fn reply_is_borne_out(
   require lives.bear_out(before), lives.have_sent(from, reply)
   require after.epoch() == before.epoch(), after.learned_only(from, reply, before)
   claim lives.bear_out(after)
-
-  unfold lives.bear_out(before)
-  unfold lives.have_sent(from, reply)
-  unfold lives.bear_out(after)
 }

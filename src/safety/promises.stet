@@ -4,7 +4,7 @@
 // point or its cut. So what's said here of `earlier` covers all that it has ever announced.
 import ../protocol/membership { NodeId, NodeSet }
 import ../protocol/records { Record }
-import ./agreement { follows_as_written, holds_nothing_cut, was_kept }
+import ./agreement { follows_as_written, was_kept }
 import ./durability { acknowledged_stays, four_reported, node_agrees, reported_stays }
 import ./history { log_was_written }
 import ./world { World }
@@ -54,6 +54,8 @@ pub proof fn acknowledged_records_have_four_copies(world: World, epoch: Int, at:
 
   four_reported(writer, at + 1)
   has_a_copy_for_each_receipt(world, epoch, at, writer.manifest.membership.old_set)
+
+  // During a swap, the same goes for the other set.
   has_a_copy_for_each_receipt(world, epoch, at, writer.manifest.membership.new_set)
 }
 
@@ -99,7 +101,6 @@ pub proof fn no_cut_record_returns(world: World, earlier: Int, later: Int) {
     if record.epoch < earlier { runs.writer(earlier).log.get(at) == record }
   } by {
     log_was_written(world.history(), later)
-    holds_nothing_cut(world.history(), later, record)
     was_kept(world.history(), earlier, later, record)
   }
 }
@@ -119,8 +120,6 @@ pub proof fn no_cut_record_returns_to_a_node(
   claim runs.writer(earlier).log.get(record.position - 1) == record
 
   node = world.nodes[id]
-  prove world.history().lives.of(id).last() == node
-  prove runs.explain_node(node)
   node_agrees(world.history(), node, record)
   if node.manifest.epoch() > earlier {
     no_cut_record_returns(world, earlier, node.manifest.epoch())

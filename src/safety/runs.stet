@@ -66,15 +66,9 @@ proof fn still_leads_to(manifest: Manifest, before: Writer, after: Writer) {
   require leads_to(manifest, before), after.continues(before)
   claim leads_to(manifest, after)
 
-  if is_superseded(manifest, before) {
-    prove every later: Version {
-      if is_superseded_by(manifest, before, later) { is_superseded_by(manifest, after, later) }
-    }
-
-    prove is_superseded(manifest, after)
-  } else if before.stage is :settled and manifest != before.manifest {
-    prove is_superseded_by(manifest, after, before.manifest.version)
-    prove is_superseded(manifest, after)
+  // It can only leave a set when it's settled, and by then that set has a newer manifest.
+  prove if before.stage is :settled and manifest != before.manifest {
+    is_superseded(manifest, before)
   }
 }
 
@@ -133,11 +127,6 @@ pub proof fn still_explained(before: Runs, after: Runs) {
   prove every manifest: Manifest {
     if before.issued(manifest) { after.issued(manifest) }
   } by {
-    unfold before.issued(manifest)
     still_leads_to(manifest, before.writer(manifest.epoch()), after.writer(manifest.epoch()))
-  }
-
-  prove every record: Record {
-    if before.wrote(record) { after.wrote(record) }
   }
 }

@@ -108,11 +108,6 @@ fn World.update_node(edit self, take state: Node, sent: [Letter]) {
   @letters.extend(sent)
   @nodes[state.id] = state
   spec after = history_of(@sessions, @past, @letters)
-  prove before.is_sound()
-  prove identical(after.runs, before.runs)
-  prove identical(after.letters, before.letters + sent)
-  prove after.lives == before.lives.with_state(now)
-  prove if before.lives.of(now.id).last() is some(previous) { lives.is_next_state(previous, now) }
   proof node_steps(before, now, sent, after)
 }
 
@@ -124,8 +119,5 @@ fn World.update_session(edit self, at: Size, take run: Session, sent: [Letter]) 
   @letters.extend(sent)
   @sessions[at] = run
   spec after = history_of(@sessions, @past, @letters)
-  prove before.is_sound()
-  prove identical(after.letters, before.letters + sent)
-  prove identical(after.runs.sessions, before.runs.sessions.with_item_at(at, @sessions[at]))
   proof session_steps(before, at, @sessions[at], sent, after)
 }
