@@ -81,6 +81,7 @@ pub spec fn Writer.grew_from(self, found: Finding) -> Bool {
 pub spec fn Writer.continues(self, before: Writer) -> Bool {
   identical(@start, before.start)
     and before.log.is_prefix_of(@log)
+    and @durable >= before.durable
     and (@is_final() or not before.is_final())
     and @receipts.confirm_as_much_as(before.receipts)
     and @manifest.revises(before.manifest)

@@ -19,6 +19,11 @@ pub type World {
 }
   claim history_of(@sessions, @past, @letters).is_sound()
   claim every id: NodeId { @nodes.get(id) == @past.of(id).last() }
+  // No step forgets a writer, or takes back what it has promised.
+  claim every method {
+    @sessions.size >= old @sessions.size
+      and every at, earlier in old @sessions { @sessions[at].continues(earlier) }
+  }
 
 spec fn history_of(sessions: [Session], past: Lives, letters: [Letter]) -> History {
   History { runs: Runs { sessions }, lives: past, letters }
