@@ -69,6 +69,13 @@ pub proof fn session_steps(before: History, at: Int, run: Session, sent: [Letter
   }
 }
 
+// The network has made a letter out of part of another.
+pub proof fn network_steps(before: History, letter: Letter, after: History) {
+  require before.is_sound(), before.runs.explain_letter(letter), letter is not :reply(_, _)
+  require identical(after, History { ..before, letters: before.letters + [letter] })
+  claim after.is_sound()
+}
+
 pub proof fn writer_is_borne_out(history: History, epoch: Int) {
   require history.is_sound(), history.runs.has_writer(epoch)
   claim history.runs.writer(epoch).manifest.epoch() == epoch

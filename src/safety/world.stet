@@ -2,12 +2,12 @@
 // stop, and any letter that was ever sent may arrive at any time, any number of times. A machine
 // that's down or destroyed is one that takes no steps. The claims hold after any steps at all.
 import ../protocol/membership { NodeId, Swap }
-import ../protocol/messages { Letter, Outbox }
+import ../protocol/messages { Batch, Letter, Outbox }
 import ../protocol/node { Node }
 import ../protocol/recovery { Recovery }
 import ../protocol/session { Session }
 import ../protocol/writer { Group, Writer }
-import ./history { History, node_steps, session_steps }
+import ./history { History, network_steps, node_steps, session_steps }
 import ./lives { Lives, reply_is_borne_out }
 import ./runs { Runs }
 
@@ -100,6 +100,27 @@ pub fn World.deliver(edit self, letter: Size, listener: Size) {
       @update_session(listener, run, out.letters)
     }
   }
+}
+
+// Adds a copy of a letter that stores or offers records, without the one at this position.
+pub fn World.lose_record(edit self, letter: Size, position: Int) {
+  require letter < @letters.size
+
+  spec before = @history()
+  rest: Letter = match @letters[letter] {
+    :request(to, :store(batch)) => :request(to, :store(without(batch, position)))
+    :gossip(from, to, :offer(batch)) => :gossip(from, to, :offer(without(batch, position)))
+    else => return
+  }
+
+  prove before.runs.explain_letter(@letters[letter])
+  spec added = rest
+  @letters.push(rest)
+  proof network_steps(before, added, history_of(@sessions, @past, @letters))
+}
+
+fn without(batch: Batch, position: Int) -> Batch {
+  Batch { ..batch, records: batch.records.filter(record => record.position != position) }
 }
 
 fn World.update_node(edit self, take state: Node, sent: [Letter]) {

@@ -113,6 +113,7 @@ fn Adversary.exchange(edit self) {
         reached.has(id) and @rng.chance(@odds.arrival)
     }
 
+    if @rng.chance(0.03) { @world.lose_record(letter, @rng.between(1, 20)) }
     if can_arrive { @deliver(letter) }
     if @rng.chance(if can_arrive { 0.1 } else { 0.4 }) { late.push(letter) }
   }
