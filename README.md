@@ -44,19 +44,36 @@ There's one command on each line, and `#` starts a comment. NODES is a list of n
 - **Recovery.** A new writer *fences* the nodes with a higher *epoch*, so that they ignore the old one. It merges three logs, and keeps the whole groups before the first hole. That much is enough to read. Once four nodes have those groups and know of the *cut* after them, it's final and writing resumes. A late node drops whatever was cut off.
 - **Replacement.** During a swap there are two sets of six, and every write and recovery needs its quorum in both. The members and the cuts are in a *manifest*, which travels with the records.
 
-src/protocol has these rules, which do no input or output. src/simulator has the network, the machines, the scripts and the audit. NOTES.md has the choices that the spec left open.
+src/protocol has these rules, which do no input or output. src/simulator has the network, the machines, the scripts and the audit. src/safety proves what the rules add up to, and isn't part of the built program. NOTES.md has the choices that the spec left open.
 
 ## What's proved, and what isn't
 
-**Proved,** of each writer, recovery or node by itself:
+**Proved of all the machines together,** in src/safety/promises.stet:
+- No acknowledged group is lost or changed. Every later recovery finds it, whether or not that recovery becomes final.
+- Once a cut is final, a record that it cut off is in no later writer's log, and on no node that has that cut's manifest or a later one.
+- Each acknowledged record is on four disks of the set that its writer has in use, also after a swap is finished or abandoned. That counts a disk that has since been destroyed (see NOTES.md).
+- A receipt that a writer counts stands for its own record at that position. If that's acknowledged, the node never gives it up.
+- Up to any record, a log is just as that record's writer had it, so no recovery makes up a group from parts of two.
+
+These hold of the real code of the nodes and the writer, after any number of writes, crashes and swaps, with old writers still running, and with messages lost, late, reordered or repeated. src/safety/world.stet lists the steps that are allowed. It takes for granted that each start of the writer gets a higher epoch, that a node's name is never used twice, that a node's state is on its disk before it replies, and that no message is forged or damaged, except that records on their way to a node may drop out of one.
+
+To follow the proof, read lives, runs, history, agreement and durability in src/safety, in that order.
+
+**Proved of each writer, recovery or node by itself:**
+- A write leaves the earlier log alone, adds the readings that it was given in order, and marks only the last as the end of the group. A writer that has found the durable point only refuses one until its cut is final.
 - The durable point never moves back during a writer's run, and is always at a record that ends a group. It only moves on when four nodes of each set have reported every record up to it. Nothing beyond it is announced as acknowledged.
-- When a swap is finished or abandoned, four nodes of the remaining set have reported each acknowledged record.
-- A recovery has heard from three nodes of each set, by the newest manifest in their answers. It keeps every group that those answers have in full with no hole before it. It ends at the end of a group, and keeps nothing that the manifest cuts off. Its own manifest keeps those cuts.
+- A cut is only called final, or a step of a swap confirmed, once four nodes of each set have reported its manifest.
+- Finishing a swap leaves the new set, abandoning it leaves the old one, and a step that's refused changes nothing.
+- A recovery ignores answers to any other start. It has heard from three nodes of each set, by the newest manifest in their answers. It keeps every group that those answers have in full with no hole before it. It ends at the end of a group, and keeps nothing that the manifest cuts off. Its own manifest keeps those cuts.
+- A node that answers a fence has raised its own, and sends its whole log. It answers every request from a writer that it hasn't fenced out.
 - A node holds no record that its manifest cuts off, and gives up no other. Records sent to it by a writer that it has fenced out change nothing, and get no receipt.
 - Each set has two nodes at each site. Losing a site leaves a write quorum, and losing one more node leaves a recovery quorum. A write quorum and a recovery quorum of the same set share a node.
 
-**Only tested:** that these add up, over many crashes and swaps, to no acknowledged group being lost and no cut record returning, and that writing gets going again after a repair. The tests try every choice of nodes for a write and for its recovery, random storms, and rival writers whose messages come late and more than once. The simulator, and what it prints, are only tested too.
+**Only tested:**
+- That things get done: four nodes get a group acknowledged, three complete a recovery, gossip fills holes, swaps end, writing resumes after a repair, and nothing panics. The proofs above would allow a writer that never acknowledged anything. The tests try every choice of nodes for a write and for its recovery, random storms, and rival writers whose nodes are destroyed and whose messages come late and more than once.
+- The simulator, and what it prints. It calls the same rules as the proofs' world does, but isn't proved to keep to that world's steps.
+- The audit. Tests give it clusters that have been tampered with, and see that it stops the run with exit code 1.
 
-**Checked on every run:** an audit compares each acknowledgment with the nodes' disks, and each recovery with what was written, acknowledged and cut off.
+**Checked on every run:** the audit compares each acknowledgment with the nodes' disks, and each recovery with what was written, acknowledged and cut off. When a cut is final or a swap ends, it counts the copies of every acknowledged record again. A destroyed node only counts for the records whose receipts reached the running writer.
 
 A node's disk is taken to be sound until it's destroyed. Logs are never trimmed, and a recovery reads them whole, so a storm's time grows faster than its length.
