@@ -81,8 +81,9 @@ proof fn is_in_an_answer(past: History, last: Int, epoch: Int, record: Record) {
   receipts = past.runs.writer(last).receipts
   set = past.runs.writer(last).manifest.membership.old_set
 
-  // The quorums meet: of the same six nodes, four reported the record and three answered.
   four_reported(past.runs.writer(last), record.position)
+
+  // The quorums meet: of the same six nodes, four reported the record and three answered.
   prove set.count(node => has_answered(found.answers, node)) >= 3
   witness = set.first_where(
     node => receipts.holds(node, record.position) and has_answered(found.answers, node)

@@ -104,7 +104,7 @@ pub proof fn answer_shows_record(
   to = life.find_where(
     state => state.fence == epoch and state.is_copied_in(answer.manifest, answer.records)
   ) else never
-  never_goes_back(life, min(from, to), max(from, to))
+  never_goes_back(life, min(from, to), max(from, to))  // So the receipt came first.
   keeps_what_is_not_cut(life, from, to, record)
 }
 

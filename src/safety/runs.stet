@@ -127,6 +127,7 @@ pub proof fn still_explained(before: Runs, after: Runs) {
   prove every manifest: Manifest {
     if before.issued(manifest) { after.issued(manifest) }
   } by {
+    // Its writer may have taken another step of a swap.
     still_leads_to(manifest, before.writer(manifest.epoch()), after.writer(manifest.epoch()))
   }
 }
