@@ -62,6 +62,16 @@ test "a mistake in a script is reported with its line" with scenarios {
   })
 }
 
+test "replacing a node that doesn't exist stops the script" with scenarios {
+  with_tool(() => {
+    expect run_command("run", input: "replace a7\nshow\n") == CommandResult {
+      exit_code: 2,
+      stdout: "> replace a7\n",
+      stderr: "six-copies: line 1: there's no node a7\n",
+    }
+  })
+}
+
 test "the commands that a storm prints replay it exactly" with scenarios {
   with_tool(() => {
     stdout = run_command("storm --seed 7 --steps 300").stdout
