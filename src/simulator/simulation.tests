@@ -1,5 +1,3 @@
-// The real rules never give the audit anything to find. So these tests announce what isn't so, or
-// put another cluster in the place of the one that it has been watching.
 import ../protocol/membership { Swap, SwapStep }
 import ../protocol/samples { a1, c2, c3 }
 import ./audit { Breach }
@@ -17,6 +15,25 @@ fn after(commands: Str) -> Simulation {
   world
 }
 
+test "a command stops the script just if it names a node that doesn't exist" (command: Command) {
+  if command is :wait(_) { return }  // It names no node, and may take years.
+  line = command.line()
+  unknown = line.words().first_where(word => {
+    is_node = word[0] is 'a'..='c' and word.get(1) is some('0'..='9')
+    is_node and not "a1 a2 b1 b2 c1 c2 c3".words().has(word)
+  })
+
+  var world = after("replace c2; {each("wait", "abandon; wait", "destroy c", "crash writer")}")
+  world.play(line) catch NoSuchNode(missing) {
+    expect unknown == "{missing.node}"
+    return
+  }
+
+  expect unknown is none
+}
+
+// The real rules never give the audit anything to find. So these tests announce what isn't so, or
+// put another cluster in the place of the one that it has been watching.
 test "an acknowledgment is checked against what was written" {
   var world = after("write P1=1")
   world.cluster = after("write P1=2").cluster
