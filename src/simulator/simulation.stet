@@ -48,6 +48,7 @@ pub fn Simulation.run(edit self, command: Command, say: fn(Str)) {
 }
 
 fn Simulation.order(edit self, order: Order, say: fn(Str)) {
+  if order is :replace(doubtful) { @check_exists(doubtful) }
   @cluster.order(order) catch failure {
     match failure {
       Refusal(refusal) => say("refused: {refusal.reason}")
@@ -65,10 +66,17 @@ fn Simulation.order(edit self, order: Order, say: fn(Str)) {
   }
 }
 
+fn Simulation.check_exists(self, node: NodeId) {
+  if not @cluster.machines.has(node) { fail NoSuchNode { node } }
+}
+
 // A site stands for those of its nodes that haven't been destroyed.
 fn Simulation.nodes_of(self, target: Target) -> List<NodeId> {
   match target {
-    :node(node) => if @cluster.machines.has(node) { [node] } else { fail NoSuchNode { node } }
+    :node(node) => {
+      @check_exists(node)
+      [node]
+    }
     :site(site) =>
       @cluster.machines.keys().filter(node => node.site == site and not @cluster.is_destroyed(node))
   }
