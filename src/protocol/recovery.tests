@@ -53,3 +53,11 @@ test "an answer that reveals a swap calls for three nodes of each set" {
   recovery.hear_log(c3, [])
   expect recovery.finding()?.manifest.membership == swapping
 }
+
+test "an outsider is named as a source, since it may be the only one that has a group" {
+  var recovery = started()
+  for node in [a1, a2, b1] { recovery.hear_log(node, []) }
+  recovery.hear_log(c3, [record(1, 1)])
+  expect recovery.finding()?.log == [record(1, 1)]
+  expect recovery.finding()?.sources == [a1, a2, b1, c3]
+}
