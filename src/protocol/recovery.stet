@@ -28,6 +28,8 @@ pub type Finding {
   claim is_newest_of_quorum(@newest, @answers)
   claim keeps_what_survives(@log, @newest, @answers)
   claim @manifest.adds_cut_to(@newest, @log.size)
+  // It names the nodes whose logs it went by, and no others.
+  claim every node: NodeId { @sources.has(node) == has_answered(@answers, node) }
 
 pub spec fn is_newest_of_quorum(newest: Manifest, answers: [Answer]) -> Bool {
   opaque
