@@ -109,7 +109,7 @@ pub fn Recovery.finding(self) -> Finding? {
   Finding {
     manifest: newest.manifest.after_recovery(@epoch, log.size),
     log,
-    sources: newest.manifest.membership.nodes().filter(node => @has_heard(node)),
+    sources: @answers.map(answer => answer.node),
     answers: proof_only(@answers),
     newest: proof_only(newest.manifest),
   }

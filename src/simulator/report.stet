@@ -9,7 +9,8 @@ import ./cluster { Cluster, Machine }
 pub fn describe_event(event: Event) -> Text {
   match event {
     :acknowledged(first, last) => "group {span(first, last)} is acknowledged: durable point {last}"
-    :found(point, sources) => "recovery reads {names(sources)} and finds durable point {point}"
+    :found(point, sources) =>
+      "recovery reads {names(by_name(sources))} and finds durable point {point}"
     :sealed(point) => "recovery is final: durable point {point}, and anything later is cut off"
     :swapped(step, swap) => "replacement of {swap.doubtful} by {swap.newcomer} is {step.name}"
     :filled(node, peer, positions) => "{node} fills in {numbered(positions)} from {peer}"
@@ -22,7 +23,7 @@ pub fn describe_cluster(cluster: Cluster) -> Text {
   var text = "writer: {writer_state(cluster)}\n"
   if cluster.writer() is some(active) { text.add(describe_sets(active.manifest.membership)) }
   var rows: List<List<Text>> = [["node", "state", "epoch", "complete", "holds", "holes"]]
-  for id in cluster.machines.keys().sorted_by(id => (Int(id.site), id.number)) {
+  for id in by_name(cluster.machines.keys()) {
     rows.push(machine_row(cluster, cluster.machines[id]))
   }
 
@@ -84,6 +85,7 @@ pub fn describe_readings(active: Writer) -> Text {
   text
 }
 
+fn by_name(nodes: [NodeId]) -> List<NodeId> { nodes.sorted_by(id => (Int(id.site), id.number)) }
 fn names(nodes: [NodeId]) -> Text { nodes.map(node => "{node}").join(" ") }
 
 pub fn span(first: Int, last: Int) -> Text {
