@@ -1,4 +1,5 @@
 // Checks what's printed, by reading it as a user would.
+import random { Rng }
 import ./script
 import ./simulation { Simulation }
 
@@ -28,4 +29,87 @@ test "a step of a swap is told even if it's a recovery that settles it" {
     "recovery is final: durable point 0, and anything later is cut off",
     "replacement of c2 by c3 is {step}",
   ]
+}
+
+// All that someone knows who has read the transcript so far.
+type Reader {
+  old_set: Text = "a1 a2 b1 b2 c1 c2",
+  new_set: Text = "a1 a2 b1 b2 c1 c2",
+  groups: List<(Int, Text)> = [],  // Where each one ends, and the line that `read` should give it.
+  durable: Int = 0,
+  found: Int? = none,  // The point found by a recovery that isn't final.
+}
+
+fn number(word: Str) -> Int { word.trim_suffix(",").to_int() else panic("it's a number") }
+
+fn Reader.note(edit self, command: Str, line: Str) {
+  match line.words().list() {
+    ["group", span, "is", "sent"] => {
+      end = number(span.cut('-').1 else span)
+      @groups.push((end, "group {span}: {command.trim_prefix("write ")}"))
+    }
+    ["group", span, "is", "acknowledged:", _, _, point] => {
+      @durable = number(point)
+      expect @groups.any(((end, text)) => end == @durable and text.starts_with("group {span}:"))
+    }
+    ["recovery", "reads", ..] => @found = number(line.words().last() else panic("it has words"))
+    ["recovery", "is", "final:", _, _, point, ..] => {
+      expect @found.take() == number(point) and number(point) >= @durable
+      @durable = number(point)
+      @groups.retain(((end, _)) => end <= number(point))
+    }
+    ["replacement", "of", doubtful, "by", newcomer, "is", step] => {
+      swapped = @old_set.words().map(name => if name == doubtful { newcomer } else { name })
+      expect step != "begun" or @new_set == @old_set
+      expect step != "finished" or @new_set != @old_set
+      @new_set = if step == "abandoned" { @old_set } else { swapped.join(" ") }
+      if step == "finished" { @old_set = @new_set }
+    }
+    else => {}
+  }
+}
+
+fn Reader.check(self, edit world: Simulation) {
+  stage = world.cluster.writer()?.stage else return
+  durable = @groups.filter(((end, _)) => end <= (@found else @durable)).map(((_, text)) => text)
+  expect printed_by(edit world, "read").filter(line => line.starts_with("group ")) == durable
+
+  // Otherwise `show` has the members that the writer is still waiting to confirm.
+  if stage is not :settled { return }
+  shown = printed_by(edit world, "show")
+  if @old_set == @new_set {
+    expect shown[2] == "members: {@old_set}"
+  } else {
+    expect shown[2..4] == ["old set: {@old_set}", "new set: {@new_set}"]
+  }
+}
+
+// Unlike a storm, it takes no care to ask for what can be done, or to leave a way to repair it.
+fn any_commands(world: Simulation, edit rng: Rng) -> Text {
+  node = rng.choice(world.cluster.machines.keys()) else panic("there are nodes")
+  match rng.below(40) {
+    0..=5 => "write P1={rng.below(1000)}{" P2=7".repeat(rng.below(3))}"
+    6..=8 => "replace {node}"
+    9 | 10 => "finish"
+    11 => "abandon"
+    12 | 13 => "crash writer; start writer"
+    14 => "crash {node}"
+    15..=17 => "start {node.site.name}"
+    18 => "{if rng.chance(0.3) { "destroy" } else { "isolate" }} {node}"
+    19 => "lose {(world.cluster.writer()?.log.size else 0) + rng.between(1, 3)} a {node.site.name}"
+    20 => "loss {rng.between(0, 100)}"
+    21..=23 => "heal"
+    else => "wait {rng.between(1, 30)}"
+  }
+}
+
+test "the members and the readings are always what the transcript has said" (seed: Int) {
+  for index in 0..4 {
+    var world = Simulation.new(seed), rng = random.stream(seed, index), reader = Reader {}
+    for _ in 0..300 {
+      commands = any_commands(world, edit rng)
+      for line in printed_by(edit world, commands) { reader.note(commands, line) }
+      reader.check(edit world)
+    }
+  }
 }
