@@ -1,6 +1,6 @@
 // Carries out a script's commands on a cluster, tells what happens, and has the audit check it.
 import random
-import ../protocol/membership { NodeId }
+import ../protocol/membership { Membership, NodeId }
 import ../protocol/messages { Event }
 import ../protocol/writer { Refusal }
 import ./audit { Audit }
@@ -13,6 +13,7 @@ pub data NoSuchNode { node: NodeId }
 pub type Simulation {
   pub readonly cluster: Cluster,
   audit: Audit,
+  told: Membership = Membership.founding(),  // The members, by the steps that have been printed.
   acknowledged: Size = 0,
   recoveries: Size = 0,
 }
@@ -102,7 +103,27 @@ fn Simulation.wait(edit self, milliseconds: Size, say: fn(Str)) {
     for event in @cluster.advance() {
       say(@timed(report.describe_event(event)))
       @check(event)
+      if event is :sealed(_) and @untold_step() is some(step) {
+        say(@timed(report.describe_event(step)))
+      }
+
+      if event is :sealed(_) | :swapped(_, _) { @told = @members() }
     }
+  }
+}
+
+fn Simulation.members(self) -> Membership {
+  (@cluster.writer() else panic("only a running writer makes promises")).manifest.membership
+}
+
+// A writer may crash before it confirms a step of a swap. If the next recovery comes upon that step
+// it settles it too, but can't know that it's news.
+fn Simulation.untold_step(self) -> Event? {
+  members = @members()
+  if members == @told { return none }
+  match @told.swap() {
+    some(swap) => :swapped(if members == @told.finished() { :finished } else { :abandoned }, swap)
+    none => :swapped(:begun, members.swap() else panic("only a confirmed swap can be finished"))
   }
 }
 
@@ -133,8 +154,8 @@ fn Simulation.check(edit self, event: Event) {
 }
 
 fn Simulation.check_promise(edit self, point: Size) {
-  active = @cluster.writer() else panic("only a running writer makes promises")
-  sets = [active.manifest.membership.old_set, active.manifest.membership.new_set]
+  members = @members()
+  sets = [members.old_set, members.new_set]
   machines = @cluster.machines
   @audit.check_promise(point, sets, (id, record) => machines[id].counts_as_copy(record))
 }
