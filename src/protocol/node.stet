@@ -1,5 +1,6 @@
 // The rules that each storage node follows. All of a Node is on its disk before it sends a letter,
 // so it's the same after a crash.
+import cost
 import ./manifest { Manifest }
 import ./membership { NodeId }
 import ./messages { Batch, Gossip, Letter, Outbox, Receipt, Request }
@@ -110,6 +111,9 @@ pub fn Node.hear_writer(edit self, request: Request, edit out: Outbox) {
 // Asks a peer for whatever this node lacks. Successive turns go round all of its peers.
 pub fn Node.gossip(self, turn: Size, edit out: Outbox) {
   claim every at in old out.letters.size..out.letters.size { @stands_by(out.letters[at]) }
+
+  // It's done every turn, so it costs no more as the log grows, even behind a hole.
+  claim cost.steps() <= 200 + 4 * @log.holes.size
 
   nodes = @manifest.membership.nodes()
   seat = nodes.find(@id) else return

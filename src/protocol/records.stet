@@ -33,13 +33,22 @@ pub fn Holdings.add_all(edit self, other: Holdings) {
   @beyond.add_all(other.beyond)
 }
 
-pub type SparseLog { pub readonly slots: List<Record?> = [], pub readonly complete: Size = 0 }
+pub type SparseLog {
+  pub readonly slots: List<Record?> = [],
+  pub readonly complete: Size = 0,
+  pub readonly holes: Set<Int> = Set(),  // Kept so that gossip needn't go through the whole log.
+}
   claim every at, slot in @slots {
     if slot is some(record) { record.position == at + 1 }
   }
   // The complete point is just before the first hole.
   claim @complete <= @slots.size and every at in 0..@complete { @slots[at] is not none }
   claim if @complete < @slots.size { @slots[@complete] is none }
+  // The holes are just the empty positions below the highest record.
+  claim @slots.is_empty() or @slots[@slots.size - 1] is not none
+  claim every position: Int {
+    @holes.has(position) == (1 <= position <= @slots.size and @slots[position - 1] is none)
+  }
 
 pub fn SparseLog.new() -> SparseLog { SparseLog {} }
 
@@ -59,6 +68,15 @@ pub fn SparseLog.put(edit self, record: Record) {
   }
 
   if @has(record.position) { return }
+  for skipped in @slots.size + 1..record.position {
+    invariant every position: Int {
+      @holes.has(position) == ((old @holes).has(position) or @slots.size < position < skipped)
+    }
+
+    @holes.add(skipped)
+  }
+
+  @holes.swap_remove(record.position)
   @slots.grow_to(record.position, none)
   @slots[record.position - 1] = record
   while @complete < @slots.size and @slots[@complete] is not none { @complete += 1 }
@@ -71,8 +89,14 @@ pub fn SparseLog.remove_where(edit self, is_unwanted: fn(Record) -> Bool) -> Lis
     if @slots[at] is some(record) and is_unwanted(record) {
       removed.push(record.position)
       @slots[at] = none
+      @holes.add(record.position)
       @complete = min(@complete, at)
     }
+  }
+
+  while @slots.last() is some(none) {
+    @holes.swap_remove(@slots.size)
+    _ = @slots.pop()
   }
 
   removed

@@ -33,7 +33,7 @@ pub proof fn node_steps(before: History, state: Node, sent: [Letter], after: His
   require if before.lives.of(state.id).last() is some(previous) { is_next_state(previous, state) }
   require every letter in sent { state.stands_by(letter) }
   require identical(after.runs, before.runs), identical(after.letters, before.letters + sent)
-  require after.lives == before.lives.with_state(state)
+  require identical(after.lives, before.lives.with_state(state))
   claim after.is_sound()
 
   prove every run in after.runs.sessions { after.lives.bear_out(run) } by {
@@ -55,7 +55,7 @@ pub proof fn session_steps(before: History, at: Int, run: Session, sent: [Letter
   }
 
   require every letter in sent { run.stands_by(letter) }
-  require after.lives == before.lives, identical(after.letters, before.letters + sent)
+  require identical(after.lives, before.lives), identical(after.letters, before.letters + sent)
   claim after.is_sound()
 
   still_explained(before.runs, after.runs)

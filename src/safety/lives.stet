@@ -144,8 +144,8 @@ pub spec fn Lives.of(self, id: NodeId) -> [Node] {
 pub spec fn Lives.with_state(self, state: Node) -> Lives {
   opaque
 
-  claim result.of(state.id) == @of(state.id) + [state]
-  claim every id: NodeId { id == state.id or result.of(id) == @of(id) }
+  claim identical(result.of(state.id), @of(state.id) + [state])
+  claim every id: NodeId { id == state.id or identical(result.of(id), @of(id)) }
 
   Lives { states: @states + [state] }
 }
