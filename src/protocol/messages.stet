@@ -1,7 +1,7 @@
 // What the writer and the nodes say to each other. Any letter may be lost, repeated or late.
 import ./manifest { Manifest, Version }
 import ./membership { NodeId, Swap, SwapStep }
-import ./records { Epoch, Holdings, Record }
+import ./records { Epoch, Gaps, Holdings, Record }
 
 // Some records, with the manifest that their sender follows.
 pub data Batch { manifest: Manifest, records: List<Record> }
@@ -11,7 +11,7 @@ pub data Receipt { version: Version, holdings: Holdings }
 
 pub type Request = store(Batch) | fence(Epoch)
 pub type Reply = stored(Receipt) | fenced(Epoch, whole_log: Batch)
-pub type Gossip = ask(Receipt) | offer(Batch)
+pub type Gossip = ask(Version, Gaps) | offer(Batch)
 
 pub type Letter =
   | request(to: NodeId, Request)

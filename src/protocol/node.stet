@@ -36,7 +36,7 @@ pub spec fn Node.stands_by(self, letter: Letter) -> Bool {
     :reply(from, :stored(receipt)) => from == @id and @bears_out(receipt)
     :reply(from, :fenced(epoch, whole_log)) =>
       from == @id and @fence == epoch and @is_copied_in(whole_log.manifest, whole_log.records)
-    :gossip(from, _, :ask(_)) => from == @id
+    :gossip(from, _, :ask(_, _)) => from == @id
     :gossip(from, _, :offer(batch)) => from == @id
       and batch.manifest == @manifest
       and every record in batch.records { @log.holds(record) }
@@ -118,8 +118,7 @@ pub fn Node.gossip(self, turn: Size, edit out: Outbox) {
   nodes = @manifest.membership.nodes()
   seat = nodes.find(@id) else return
   peer = nodes[(seat + 1 + turn % (nodes.size - 1)) % nodes.size]
-  receipt = Receipt { version: @manifest.version, holdings: @log.holdings() }
-  out.letters.push(:gossip(@id, peer, :ask(receipt)))
+  out.letters.push(:gossip(@id, peer, :ask(@manifest.version, @log.gaps())))
 }
 
 pub fn Node.hear_peer(edit self, peer: NodeId, gossip: Gossip, edit out: Outbox) {
@@ -131,9 +130,9 @@ pub fn Node.hear_peer(edit self, peer: NodeId, gossip: Gossip, edit out: Outbox)
   }
 
   match gossip {
-    :ask(theirs) => {
-      missing = @log.missing_from(theirs.holdings)
-      if not missing.is_empty() or theirs.version < @manifest.version {
+    :ask(version, gaps) => {
+      missing = @log.missing_from(gaps)
+      if not missing.is_empty() or version < @manifest.version {
         out.letters.push(:gossip(@id, peer, :offer(Batch {
           manifest: @manifest,
           records: missing,

@@ -33,6 +33,11 @@ pub fn Holdings.add_all(edit self, other: Holdings) {
   @beyond.add_all(other.beyond)
 }
 
+// What a log lacks: its holes, and all that comes after its highest record.
+pub data Gaps { holes: List<Int> = [], highest: Size }
+
+pub spec fn Gaps.has(self, position: Int) -> Bool { position > @highest or @holes.has(position) }
+
 pub type SparseLog {
   pub readonly slots: List<Record?> = [],
   pub readonly complete: Size = 0,
@@ -102,27 +107,22 @@ pub fn SparseLog.remove_where(edit self, is_unwanted: fn(Record) -> Bool) -> Lis
   removed
 }
 
-// The highest position that's filled, or 0.
-pub fn SparseLog.highest(self) -> Size {
-  if @slots.find_last_where(slot => slot is not none) is some(at) { at + 1 } else { 0 }
-}
+pub fn SparseLog.gaps(self) -> Gaps {
+  claim every position: Position { result.has(position) == not @has(position) }
 
-pub fn SparseLog.holdings(self) -> Holdings {
-  var beyond = Set<Int>()
-  for slot in @slots[@complete..] {
-    if slot is some(record) { beyond.add(record.position) }
-  }
-
-  Holdings { complete: @complete, beyond }
+  Gaps { holes: @holes.keys(), highest: @slots.size }
 }
 
 // The records here that another log lacks, in order.
-pub fn SparseLog.missing_from(self, other: Holdings) -> List<Record> {
-  claim every record in result { @holds(record) }
+pub fn SparseLog.missing_from(self, other: Gaps) -> List<Record> {
+  claim every record: Record {
+    result.has(record) == (@holds(record) and other.has(record.position))
+  }
 
-  var missing = List<Record>()
-  for at in other.complete..@slots.size {
-    if @slots[at] is some(record) and not other.has(record.position) { missing.push(record) }
+  var missing = other.holes.filter_map(position => @get(position))
+  missing.sort_by(record => record.position)
+  if other.highest < @slots.size {
+    missing.append(@slots[other.highest..].filter_map(slot => slot))
   }
 
   missing

@@ -56,11 +56,7 @@ fn machine_row(cluster: Cluster, machine: Machine) -> List<Text> {
     state.add(", not a member")
   }
 
-  var holes = List<Int>()
-  for position in node.log.complete + 1..node.log.highest() {
-    if not node.log.has(position) { holes.push(position) }
-  }
-
+  holes = node.log.holes.keys().sorted()
   held = records.positions(node.log.records())
   ["{node.id}", state, "{node.manifest.epoch()}", "{node.log.complete}", spans(held), spans(holes)]
 }
