@@ -34,6 +34,12 @@ spec fn is_spread(set: NodeSet) -> Bool {
 // The two sets are the same unless a node is being replaced.
 pub type Membership { pub readonly old_set: NodeSet, pub readonly new_set: NodeSet }
   claim is_spread(@old_set) and is_spread(@new_set)
+  // They differ in one seat at most.
+  claim every seat in 0..6 {
+    every other in 0..seat {
+      @old_set[seat] == @new_set[seat] or @old_set[other] == @new_set[other]
+    }
+  }
 
 pub fn Membership.founding() -> Membership {
   set: NodeSet = [

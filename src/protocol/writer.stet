@@ -58,6 +58,7 @@ pub type Writer {
     none => @manifest.epoch() == 1 and @is_final() and every record in @log { record.epoch == 1 }
   }
   claim if @stage is :sealing { @durable == 0 }
+  claim if @stage is :confirming(:finished | :abandoned, _) { not @is_swapping() }
   claim every pub method { @continues(old self) }
 
 // Its recovery's cut is final, or it had nothing to recover.
@@ -236,7 +237,19 @@ fn Writer.cover_records(edit self, edit out: Outbox) {
   }
 }
 
+spec fn Writer.is_swapping(self) -> Bool {
+  @manifest.membership.old_set != @manifest.membership.new_set
+}
+
 pub fn Writer.begin_swap(edit self, swap: Swap) {
+  // Any member can be replaced by an outsider at its site, but only one at a time.
+  claim succeeds
+    == (old @stage is :settled
+      and not (old self).is_swapping()
+      and (old @manifest.membership.old_set).has(swap.doubtful)
+      and not (old @manifest.membership.old_set).has(swap.newcomer)
+      and swap.newcomer.site == swap.doubtful.site)
+
   claim if fails {
     identical(self, old self)
   } else {
@@ -257,6 +270,12 @@ spec fn Writer.uses_only(self, set: NodeSet) -> Bool {
 }
 
 pub fn Writer.finish_swap(edit self) {
+  // No node joins until it has reported every acknowledged record.
+  claim every node in @manifest.membership.old_set {
+    (old @manifest.membership.old_set).has(node)
+      or every position in 1..=@durable { @receipts.holds(node, position) }
+  }
+
   claim if fails {
     identical(self, old self)
   } else {
@@ -276,6 +295,8 @@ pub fn Writer.finish_swap(edit self) {
 
 // This needs only the old set, so it also frees a writer whose new set never reached a quorum.
 pub fn Writer.abandon_swap(edit self) {
+  // Whatever the nodes have reported, a writer whose cut is final can turn back.
+  claim succeeds == ((old self).is_final() and (old self).is_swapping())
   claim if fails {
     identical(self, old self)
   } else {
@@ -300,6 +321,7 @@ fn Writer.check_settled(self) {
 // The nodes hear of it at the next `resend` or `write`.
 fn Writer.propose(edit self, membership: Membership, step: SwapStep, swap: Swap) {
   proved require @is_final()
+  proved require step is :begun or membership.old_set == membership.new_set
   proved require is_on_four(@receipts, membership.old_set, @durable)
   proved require every position in 1..=@covered { @receipts.has_quorum(membership, position) }
 
