@@ -94,6 +94,15 @@ pub fn Recovery.finding(self) -> Finding? {
       and found.manifest.membership.new_set.count(node => @has_heard(node)) >= 3
   }
 
+  // It only waits while one of the newest manifest's sets has fewer than three answers.
+  claim if result is none and not @answers.is_empty() {
+    any chosen in @answers {
+      (every answer in @answers { answer.manifest.version <= chosen.manifest.version })
+        and (chosen.manifest.membership.old_set.count(node => has_answered(@answers, node)) < 3
+          or chosen.manifest.membership.new_set.count(node => has_answered(@answers, node)) < 3)
+    }
+  }
+
   // It goes by the newest manifest, keeps the groups that survive, and cuts off all that's later.
   claim if result is some(found) {
     any chosen in @answers {

@@ -58,6 +58,9 @@ pub type Writer {
     none => @manifest.epoch() == 1 and @is_final() and every record in @log { record.epoch == 1 }
   }
   claim if @stage is :sealing { @durable == 0 }
+  claim if @is_final() {
+    every at in @durable..@covered { not @log[at].ends_group }
+  }
   claim if @stage is :confirming(:finished | :abandoned, _) { not @is_swapping() }
   claim every pub method { @continues(old self) }
 
@@ -100,6 +103,16 @@ pub spec fn Writer.stands_by(self, letter: Letter) -> Bool {
 
 spec fn is_on_four(receipts: Receipts, set: NodeSet, point: Int) -> Bool {
   every position in 1..=point { set.count(node => receipts.holds(node, position)) >= 4 }
+}
+
+spec fn Writer.has_quorums_to(self, point: Int) -> Bool {
+  is_on_four(@receipts, @manifest.membership.old_set, point)
+    and is_on_four(@receipts, @manifest.membership.new_set, point)
+}
+
+spec fn Writer.is_followed(self) -> Bool {
+  @manifest.membership.old_set.count(node => @receipts.follows(node, @manifest.version)) >= 4
+    and @manifest.membership.new_set.count(node => @receipts.follows(node, @manifest.version)) >= 4
 }
 
 // The first writer has nothing to recover, and knows what the nodes were set up with.
@@ -185,6 +198,17 @@ pub fn Writer.hear(edit self, node: NodeId, receipt: Receipt, edit out: Outbox) 
     }
   }
 
+  // Once four nodes of each set have the manifest, nothing waits that has its quorums.
+  claim if receipt.version.epoch == @manifest.epoch() and @is_followed() {
+    @stage is not :confirming(_, _)
+      and (@is_final() or not @has_quorums_to(@log.size))
+      and every point in 1..=@log.size {
+        if @is_final() and @log[point - 1].ends_group and @has_quorums_to(point) {
+          point <= @durable
+        }
+      }
+  }
+
   claim identical(out.letters, old out.letters)
   claim if receipt.version.epoch == @manifest.epoch() {
     @receipts.are_sum_of(old @receipts, node, receipt)
@@ -204,11 +228,19 @@ pub fn Writer.hear(edit self, node: NodeId, receipt: Receipt, edit out: Outbox) 
   }
 
   @cover_records(edit out)
+  proof quorums_end_at_covered(self)
   if @stage is :sealing and @covered == @log.size {
     @durable = @covered
     @stage = :settled
     out.events.push(:sealed(@durable))
   }
+}
+
+proof fn quorums_end_at_covered(writer: Writer) {
+  require writer.covered == writer.log.size
+    or not writer.receipts.has_quorum(writer.manifest.membership, writer.covered + 1)
+  claim writer.has_quorums_to(writer.covered)
+  claim every point in writer.covered + 1..=writer.log.size { not writer.has_quorums_to(point) }
 }
 
 fn Writer.is_manifest_stored(self) -> Bool {
@@ -219,6 +251,7 @@ fn Writer.is_manifest_stored(self) -> Bool {
 
 // Moves the covered point on, and acknowledges each new group that it passes.
 fn Writer.cover_records(edit self, edit out: Outbox) {
+  claim @covered == @log.size or not @receipts.has_quorum(@manifest.membership, @covered + 1)
   claim out.events.size >= old out.events.size
   claim every at in 0..out.events.size {
     if at < old out.events.size {
