@@ -1,10 +1,12 @@
 # Notes
 
 ## Open questions about the spec
-- **Can three nodes make a cut final?** Taken as no. Three are enough to find the durable point and read every acknowledged group. But two sets of three need not share a node, so the next recovery could miss a cut that only three had stored, and bring its records back. The cut is final, and writing resumes, once four nodes have stored it.
-- **What if three nodes of one set are destroyed?** The readings can still be recovered and read. Nothing more can be written or replaced, since the spec asks for quorums in the old set too.
+- **Can three nodes make a cut final?** Taken as no. Three are enough to find the durable point and read every acknowledged group. But two sets of three need not share a node, so the next recovery could miss a cut that only three had stored, and bring its records back. The cut is final, and writing resumes, once four nodes have stored it. Until then, an unacknowledged group that three nodes have dropped can still come back from the other three. The alternative is to need four nodes even to read.
+- **What if three nodes of one set are destroyed?** The readings can still be recovered and read. Nothing more can be written, and no new swap can be confirmed, since the spec asks for quorums in the old set too. If a swap is already under way and its other set has four nodes, the running writer can still get out by ending it with that set. But writing stops for good if the writer restarts first, or is told to end the swap with the wrong set. The alternative is an order that declares nodes dead, which could lose readings if one of them wasn't.
+- **Should `finish` check that the newcomer is still there?** Taken as no. It goes by the receipts that the writer already has, so it's accepted for a newcomer that caught up and was then destroyed, and it can't be taken back. The alternative is to hear from the new set again first, and to allow `abandon` until then.
 - **What does the writer remember after a crash?** Taken as nothing, so that losing its site loses no readings. Each start is only given the nodes' addresses and an epoch, which is a number above that of any earlier start.
-- **Does a copy on a destroyed node count toward a write quorum?** Taken as yes, but only for a writer that got that node's receipt for it. A writer can't tell a destroyed node from a quiet one, so it may acknowledge a group that has fewer than four copies left. Any three surviving members still recover it. The next writer needs four copies of its own before its recovery is final.
+- **Does a copy on a destroyed node count toward a write quorum?** Taken as yes, but only for a writer that got that node's receipt for it. A writer can't tell a destroyed node from a quiet one, so it may acknowledge a group that has fewer than four copies left, or just one if three nodes were destroyed while it waited. Any three surviving members still recover it. The next writer needs four copies of its own before its recovery is final. The alternative is for receipts to expire, which would narrow this but not close it.
+- **Should nodes fill holes during a recovery?** Taken as no. A node that has been fenced takes nothing from its peers until one of them has the manifest of that recovery, or a later one. So if the writer crashes before it finds the durable point, those holes stay until another writer finds it, and the same records are offered again every turn. No acknowledged group is at risk. The alternative is to fence out only writers.
 
 ## Rules that must always hold
 1. My group is acknowledged only when it and every earlier record are each on four of the six nodes.
@@ -20,6 +22,9 @@
 - A command that's refused isn't queued, and the script goes on. A line that can't be parsed stops the script before it starts, and a node that doesn't exist stops it at that line.
 - The positions after a cut are used again.
 - One node is replaced at a time. The newcomer gets the next number at the same site, and a name is never used twice.
+- If the writer crashes before a step of a swap is confirmed, the next recovery may keep that step or forget it. If it's kept, it's printed when that recovery is final.
+- A recovery also uses, and names, the logs of any nodes that answer but aren't members. They don't count toward its quorum.
+- A site in a command stands for the nodes that it has then, so a later newcomer starts up and connected.
 - `finish` is refused until the newcomer has every acknowledged record.
 - `abandon` needs only the old set's quorum. But a writer that restarts during a swap needs both sets to recover first.
 - A message takes 1 to 5 ms. Every 20 ms, the writer sends again what's outstanding, and each node asks one peer for what it lacks.
