@@ -69,12 +69,13 @@ To follow the proof, read lives, runs, history, agreement and durability in src/
 - A recovery ignores answers to any other start. It has heard from three nodes of each set, by the newest manifest in their answers, and those are always enough. It keeps every group that those answers have in full with no hole before it. It ends at the end of a group, and keeps nothing that the manifest cuts off. Its own manifest keeps those cuts.
 - A node that answers a fence has raised its own, and sends its whole log. It answers every request from a writer that it hasn't fenced out.
 - A node holds no record that its manifest cuts off, and gives up no other. Records sent to it by a writer that it has fenced out change nothing, and get no receipt.
-- A log's list of its holes is exact, and the records that it picks for a peer are just those of its own that the peer asked for. The work of asking grows with a node's holes, and not with its log.
+- A log's list of its holes is exact, and the records that it picks for a peer are just those of its own that the peer asked for. The letter that asks grows with a node's holes, and not with its log.
 - Each set has two nodes at each site. Losing a site leaves a write quorum, and losing one more node leaves a recovery quorum. A write quorum and a recovery quorum of the same set share a node.
 
 **Only tested:**
 - That things get done: groups are acknowledged, recoveries and swaps end, gossip fills holes, writing resumes after a repair, and nothing panics. The proofs above would allow a writer that never sent or announced anything, or that ignored its replies. The tests try every choice of nodes for a write and for its recovery, random storms, and rival writers whose nodes are destroyed and whose messages come late and more than once.
 - The simulator, and what it prints. It calls the same rules as the proofs' world does, but isn't proved to keep to that world's steps. A test follows the transcripts of random scripts, and checks that `show` and `read` agree with them.
+- Speed. Scripts write 100,000 groups, with and without a hole that stays.
 - The audit. Tests give it clusters that have been tampered with, and see that it stops the run with exit code 1.
 
 **Checked on every run:** the audit compares each acknowledgment with the nodes' disks as they are at the end of that millisecond, and each recovery with what was written, acknowledged and cut off. When a cut is final or a swap ends, it counts the copies of every acknowledged record again. A destroyed node only counts for the records whose receipts reached the running writer.

@@ -1,6 +1,5 @@
 // The rules that each storage node follows. All of a Node is on its disk before it sends a letter,
 // so it's the same after a crash.
-import cost
 import ./manifest { Manifest }
 import ./membership { NodeId }
 import ./messages { Batch, Gossip, Letter, Outbox, Receipt, Request }
@@ -112,8 +111,10 @@ pub fn Node.hear_writer(edit self, request: Request, edit out: Outbox) {
 pub fn Node.gossip(self, turn: Size, edit out: Outbox) {
   claim every at in old out.letters.size..out.letters.size { @stands_by(out.letters[at]) }
 
-  // It's done every turn, so it costs no more as the log grows, even behind a hole.
-  claim cost.steps() <= 200 + 4 * @log.holes.size
+  // It asks every turn, so the letter mustn't grow with the log, even behind a hole.
+  claim every at in old out.letters.size..out.letters.size {
+    out.letters[at] is :gossip(_, _, :ask(_, gaps)) and gaps.holes.size == @log.holes.size
+  }
 
   nodes = @manifest.membership.nodes()
   seat = nodes.find(@id) else return
