@@ -31,6 +31,19 @@ test "a step of a swap is told even if it's a recovery that settles it" {
   ]
 }
 
+test "writing resumes when a finish for a dead newcomer is abandoned" {
+  var world = Simulation.new(1)
+  _ = printed_by(edit world, "write P1=1; wait; replace c2; wait; destroy a c3; finish; wait 1000")
+  expect printed_by(edit world, "abandon; write P1=2; wait") == [
+    "> abandon",
+    "> write P1=2",
+    "group 2 is sent",
+    "> wait",
+    "replacement of c2 by c3 is abandoned",
+    "group 2 is acknowledged: durable point 2",
+  ]
+}
+
 // All that someone knows who has read the transcript so far.
 type Reader {
   old_set: Text = "a1 a2 b1 b2 c1 c2",
