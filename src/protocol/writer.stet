@@ -63,6 +63,16 @@ pub type Writer {
   }
   claim if @stage is :confirming(:finished | :abandoned, _) { not @is_swapping() }
   claim every pub method { @continues(old self) }
+  // No node joins the set in use until it has every acknowledged record. It must also have reported
+  // the writer's latest manifest, as must four nodes of its set in all.
+  claim every pub method {
+    every node in @manifest.membership.old_set {
+      (old @manifest.membership.old_set).has(node)
+        or (@receipts.has_reached(node, old @manifest.version)
+          and @receipts.four_have_reached(@manifest.membership.old_set, old @manifest.version)
+          and every position in 1..=@durable { @receipts.holds(node, position) })
+    }
+  }
 
 // Its recovery's cut is final, or it had nothing to recover.
 pub spec fn Writer.is_final(self) -> Bool { @stage is not :sealing }
@@ -303,11 +313,9 @@ spec fn Writer.uses_only(self, set: NodeSet) -> Bool {
 }
 
 pub fn Writer.finish_swap(edit self) {
-  // No node joins until it has reported every acknowledged record.
-  claim every node in @manifest.membership.old_set {
-    (old @manifest.membership.old_set).has(node)
-      or every position in 1..=@durable { @receipts.holds(node, position) }
-  }
+  // The order itself gives up no node, and no answer from before it names the latest manifest.
+  claim @manifest.membership == old @manifest.membership
+  claim if succeeds { @manifest.version > old @manifest.version }
 
   claim if fails {
     identical(self, old self)

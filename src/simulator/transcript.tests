@@ -126,3 +126,36 @@ test "the members and the readings are always what the transcript has said" (see
     }
   }
 }
+
+test "a swap is never finished unless its newcomer could have answered since the order" (
+  seed: Int,
+) {
+  for index in 0..4 {
+    var world = Simulation.new(seed), rng = random.stream(seed, index), reached = Set<Text>()
+    for _ in 0..300 {
+      commands = any_commands(world, edit rng)
+      if commands.starts_with("wait") {
+        for id, machine in world.cluster.machines {
+          if machine.health is :up and not world.cluster.network.is_isolated(id) {
+            reached.add("{id}")
+          }
+        }
+      }
+
+      printed = printed_by(edit world, commands)
+      for line in printed {
+        if line.words().list() is [_, _, _, "by", newcomer, "is", "finished"] {
+          expect reached.has(newcomer)
+        }
+      }
+
+      // Half of the time, the newcomer is lost just as the order is taken.
+      if printed == ["> finish"] {
+        reached.clear()
+        newest = world.cluster.machines.keys().last() else panic("there are nodes")
+        loss = rng.choice(["crash", "isolate", "destroy"]) else panic("there's a choice")
+        if rng.chance(0.5) { _ = printed_by(edit world, "{loss} {newest}") }
+      }
+    }
+  }
+}
