@@ -38,13 +38,13 @@ c3    up                1         3  1-3    -
    863 ms  b3 fills in records 1-3 from c1
 > finish
 > wait
-  1027 ms  replacement of b1 by b3 is finished
+  1047 ms  replacement of b1 by b3 is finished
 > replace b2
 > wait
   1226 ms  replacement of b2 by b4 is begun
 > finish
 > wait
-  1428 ms  replacement of b2 by b4 is finished
+  1446 ms  replacement of b2 by b4 is finished
 > show
 writer: epoch 1, durable point 5, written to 5
 members: a1 a2 b3 b4 c1 c2

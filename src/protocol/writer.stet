@@ -1,6 +1,6 @@
 // The rules that the writer follows for one epoch. It has no disk, so a crash loses all of this.
 import ./manifest { Manifest, Version }
-import ./membership { Membership, NodeId, NodeSet, Swap, SwapStep }
+import ./membership { Membership, NodeId, NodeSet, Quorum, Swap, SwapStep }
 import ./messages { Batch, Letter, Outbox, Receipt }
 import ./receipts { Receipts }
 import ./records { Holdings, Reading, Record }
@@ -22,7 +22,9 @@ pub table Refusal  | reason: Str {
 
 // Two sets of three nodes needn't overlap, so the next recovery could reach another verdict. While
 // `sealing`, the writer rules that out by getting its cut and the records it kept onto four nodes.
-pub type Stage = sealing | confirming(SwapStep, Swap) | settled
+//
+// While `finishing`, it has been told to finish the swap, and is waiting to hear from the new set.
+pub type Stage = sealing | finishing(Swap) | confirming(SwapStep, Swap) | settled
 
 pub type Writer {
   pub readonly stage: Stage,
@@ -62,6 +64,9 @@ pub type Writer {
     every at in @durable..@covered { not @log[at].ends_group }
   }
   claim if @stage is :confirming(:finished | :abandoned, _) { not @is_swapping() }
+  claim if @stage is :finishing(swap) {
+    @manifest.membership.swap() == swap and @covered >= @durable
+  }
   claim every pub method { @continues(old self) }
   // No node joins the set in use until it has every acknowledged record. It must also have reported
   // the writer's latest manifest, as must four nodes of its set in all.
@@ -91,7 +96,8 @@ pub spec fn Writer.grew_from(self, found: Finding) -> Bool {
     }
 }
 
-// It takes nothing back, and only leaves the set in use for the new set of a confirmed swap.
+// It takes nothing back. It's only told to finish a confirmed swap, and only leaves the set in use
+// for that swap's new set, once four nodes of it have heard of the order.
 pub spec fn Writer.continues(self, before: Writer) -> Bool {
   identical(@start, before.start)
     and before.log.is_prefix_of(@log)
@@ -99,9 +105,13 @@ pub spec fn Writer.continues(self, before: Writer) -> Bool {
     and (@is_final() or not before.is_final())
     and @receipts.confirm_as_much_as(before.receipts)
     and @manifest.revises(before.manifest)
+    and (@stage is not :finishing(_)
+      or (before.stage is :settled | :finishing(_)
+        and @manifest.membership == before.manifest.membership))
     and (@manifest.membership.old_set == before.manifest.membership.old_set
-      or (before.stage is :settled
-        and @manifest.membership.old_set == before.manifest.membership.new_set))
+      or (before.stage is :finishing(_)
+        and @manifest.membership.old_set == before.manifest.membership.new_set
+        and @receipts.four_have_reached(@manifest.membership.old_set, before.manifest.version)))
 }
 
 // It only sends its own manifest, with records from its log.
@@ -209,7 +219,9 @@ pub fn Writer.hear(edit self, node: NodeId, receipt: Receipt, edit out: Outbox) 
   }
 
   // Once four nodes of each set have the manifest, nothing waits that has its quorums.
-  claim if receipt.version.epoch == @manifest.epoch() and @is_followed() {
+  claim if receipt.version.epoch == @manifest.epoch()
+      and @manifest == old @manifest
+      and @is_followed() {
     @stage is not :confirming(_, _)
       and (@is_final() or not @has_quorums_to(@log.size))
       and every point in 1..=@log.size {
@@ -217,6 +229,17 @@ pub fn Writer.hear(edit self, node: NodeId, receipt: Receipt, edit out: Outbox) 
           point <= @durable
         }
       }
+  }
+
+  // Only a pending finish changes the manifest, and it waits for no more than the new set.
+  claim @manifest == old @manifest
+    or (old @stage is :finishing(swap)
+      and @stage == :confirming(:finished, swap)
+      and @uses_only(old @manifest.membership.new_set))
+  claim if receipt.version.epoch == @manifest.epoch() and @stage is :finishing(swap) {
+    @manifest.membership.new_set.count(id => @receipts.follows(id, @manifest.version)) < 4
+      or not @receipts.follows(swap.newcomer, @manifest.version)
+      or not @receipts.is_complete_to(swap.newcomer, @durable)
   }
 
   claim identical(out.letters, old out.letters)
@@ -229,6 +252,14 @@ pub fn Writer.hear(edit self, node: NodeId, receipt: Receipt, edit out: Outbox) 
   // In another epoch, the same positions may have held other records.
   if receipt.version.epoch != @manifest.epoch() { return }
   @receipts.add(node, receipt)
+
+  // The sets were confirmed before the order to finish, so groups needn't wait for its manifest.
+  if @stage is :finishing(swap) {
+    @cover_records(edit out)
+    proof quorums_end_at_covered(self)
+    if @is_new_set_ready(swap) { @propose(@manifest.membership.finished(), :finished, swap) }
+    return
+  }
 
   // Nothing is promised under a manifest that a recovery could miss.
   if not @is_manifest_stored() { return }
@@ -257,6 +288,12 @@ fn Writer.is_manifest_stored(self) -> Bool {
   claim if result { @receipts.confirm(@manifest) }
 
   @manifest.membership.has_quorum(:write, node => @receipts.follows(node, @manifest.version))
+}
+
+fn Writer.is_new_set_ready(self, swap: Swap) -> Bool {
+  new_set = @manifest.membership.new_set
+  @is_caught_up(swap.newcomer, @durable)
+    and Quorum.write.is_met(new_set, node => @receipts.follows(node, @manifest.version))
 }
 
 // Moves the covered point on, and acknowledges each new group that it passes.
@@ -312,15 +349,14 @@ spec fn Writer.uses_only(self, set: NodeSet) -> Bool {
   @manifest.membership.old_set == set and @manifest.membership.new_set == set
 }
 
+// The finish is only pending. It goes ahead in `hear`, once the new set has answered.
 pub fn Writer.finish_swap(edit self) {
   // The order itself gives up no node, and no answer from before it names the latest manifest.
   claim @manifest.membership == old @manifest.membership
-  claim if succeeds { @manifest.version > old @manifest.version }
-
   claim if fails {
     identical(self, old self)
   } else {
-    @uses_only(old @manifest.membership.new_set) and @stage is :confirming(:finished, _)
+    @manifest.version > old @manifest.version and @stage is :finishing(_)
   }
 
   @check_settled()
@@ -331,7 +367,8 @@ pub fn Writer.finish_swap(edit self) {
     fail Refusal.not_caught_up
   }
 
-  @propose(@manifest.membership.finished(), :finished, swap)
+  @manifest = @manifest.with_membership(@manifest.membership)
+  @stage = :finishing(swap)
 }
 
 // This needs only the old set, so it also frees a writer whose new set never reached a quorum.
@@ -344,7 +381,7 @@ pub fn Writer.abandon_swap(edit self) {
     @uses_only(old @manifest.membership.old_set) and @stage is :confirming(:abandoned, _)
   }
 
-  if @stage is not :confirming(:begun, _) { @check_settled() }
+  if @stage is not (:confirming(:begun, _) | :finishing(_)) { @check_settled() }
   swap = @manifest.membership.swap() else fail Refusal.not_swapping
   @propose(@manifest.membership.abandoned(), :abandoned, swap)
 }
@@ -354,7 +391,7 @@ pub fn Writer.abandon_swap(edit self) {
 fn Writer.check_settled(self) {
   match @stage {
     :sealing => fail Refusal.recovering
-    :confirming(_, _) => fail Refusal.unconfirmed
+    :finishing(_) | :confirming(_, _) => fail Refusal.unconfirmed
     :settled => {}
   }
 }

@@ -127,9 +127,60 @@ test "a swap is only finished once it's confirmed, and the newcomer has caught u
   expect writer.finish_swap() fails :not_caught_up
   writer.hear_complete(c3)
   writer.finish_swap()
+  expect writer.hear_from([a1, a2, b1, c3], []) == []  // That's only three of the old set.
   expect writer.abandon_swap() fails :unconfirmed
   expect writer.hear_from([a1, a2, b1, c2], []) == []
   expect writer.hear_from([c3], []) == [:swapped(:finished, swap_c2)]
+}
+
+// Every node has reported the swap and record 1, and the writer can be told to finish.
+fn ready_to_finish() -> Writer {
+  var writer = swapping()
+  for node in [a1, a2, b1, b2, c1, c2, c3] { writer.hear_complete(node) }
+  writer
+}
+
+test "a finish goes ahead just when four nodes of the new set have answered, the newcomer too" {
+  answering = [a1, a2, b1, b2, c1, c2, c3].filter(_ => each(false, true))
+  var writer = ready_to_finish()
+  writer.finish_swap()
+  _ = writer.hear_from(answering, [])
+  if answering.has(c3) and answering.count(node => node != c2) >= 4 {
+    expect writer.manifest.membership.old_set == [a1, a2, b1, b2, c1, c3]
+  } else {
+    expect writer.stage == :finishing(swap_c2)
+  }
+}
+
+test "answers from before a finish don't move it on, though they acknowledge groups" {
+  var writer = ready_to_finish(), out = Outbox {}
+  writer.write_groups([1])
+  late = Receipt { version: writer.manifest.version, holdings: Holdings { complete: 2 } }
+  writer.finish_swap()
+  for node in [a1, a2, b1, b2, c1, c2, c3] { writer.hear(node, late, edit out) }
+  expect out.events == [:acknowledged(2, 2)] and writer.stage == :finishing(swap_c2)
+}
+
+test "while a finish is pending, a group needs both sets, and then the newcomer needs the group" {
+  var writer = ready_to_finish()
+  writer.finish_swap()
+  writer.write_groups([1])
+  expect writer.hear_from([a1, a2, b1, c2], [2]) == []
+  expect writer.hear_from([b2], [2]) == [:acknowledged(2, 2)]
+  _ = writer.hear_from([c3], [])
+  expect writer.stage == :finishing(swap_c2)
+  writer.hear_complete(c3)
+  expect writer.stage == :confirming(:finished, swap_c2)
+}
+
+test "a finish that's abandoned stays so, whatever answers come late" {
+  var writer = ready_to_finish(), out = Outbox {}
+  writer.finish_swap()
+  late = Receipt { version: writer.manifest.version, holdings: Holdings { complete: 1 } }
+  writer.abandon_swap()
+  for node in [a1, a2, b1, b2, c1, c2, c3] { writer.hear(node, late, edit out) }
+  expect out.events == [] and writer.manifest.membership == Membership.founding()
+  expect writer.hear_from([a1, a2, b1, c2], []) == [:swapped(:abandoned, swap_c2)]
 }
 
 test "a swap whose new set has no quorum can be abandoned, and writing goes on" {

@@ -37,6 +37,7 @@ fn writer_state(cluster: Cluster) -> Text {
   progress = "{epoch}, durable point {active.durable}, written to {active.log.size}"
   match active.stage {
     :sealing => "{epoch}, found durable point {active.log.size}, waiting for a write quorum"
+    :finishing(_) => "{progress}, waiting to hear from the new set"
     :confirming(step, _) => "{progress}, waiting to confirm that the replacement is {step.name}"
     :settled => progress
   }

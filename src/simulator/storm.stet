@@ -30,15 +30,16 @@ pub fn run(edit world: Simulation, seed: Int, steps: Size, say: fn(Str)) {
   }
 
   everywhere = Site.all.map(site => Target.site(site))
-  repair: List<Command> = [
-    :show,
-    :heal,
-    :act(:start, everywhere),
-    :start_writer,
-    :wait(1000),
-    :show,
-  ]
+  repair: List<Command> = [:show, :heal, :act(:start, everywhere), :start_writer, :wait(1000)]
   for command in repair { carry_out(edit world, command, say) }
+
+  // A finish that's still pending has lost its newcomer.
+  if world.cluster.writer()?.stage is some(:finishing(_)) {
+    carry_out(edit world, :order(:abandon), say)
+    carry_out(edit world, :wait(1000), say)
+  }
+
+  carry_out(edit world, :show, say)
 }
 
 fn carry_out(edit world: Simulation, command: Command, say: fn(Str)) {

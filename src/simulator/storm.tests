@@ -18,3 +18,10 @@ test "a long storm has every kind of event" {
     expect transcript.contains(words)
   }
 }
+
+test "the repair abandons a finish whose newcomer was destroyed" {
+  var world = Simulation.new(429), commands = List<Text>()
+  run(edit world, 429, 200, text => if text.starts_with("> ") { commands.push(text) })
+  expect commands.last_items(3) == ["> abandon", "> wait 1000", "> show"]
+  expect world.cluster.writer()?.stage == :settled
+}

@@ -18,7 +18,7 @@ fn printed_by(edit world: Simulation, commands: Str) -> List<Text> {
 test "a step of a swap is told even if it's a recovery that settles it" {
   (orders, step) = each(
     ("replace c2", "begun"),
-    ("replace c2; wait; finish", "finished"),
+    ("replace c2; wait; finish; wait 20", "finished"),
     ("replace c2; wait; abandon", "abandoned"),
   )
 
@@ -42,6 +42,17 @@ test "writing resumes when a finish for a dead newcomer is abandoned" {
     "replacement of c2 by c3 is abandoned",
     "group 2 is acknowledged: durable point 2",
   ]
+}
+
+test "a finish that's pending when the writer crashes has to be ordered again" {
+  var world = Simulation.new(1)
+  _ = printed_by(edit world, "replace c2; wait; isolate c3; finish; wait; crash writer; heal")
+  printed = printed_by(edit world, "start writer; wait 1000; show")
+  expect not printed.any(line => line.starts_with("replacement"))
+  expect printed.has("writer: epoch 2, durable point 0, written to 0")
+  expect printed.has("new set: a1 a2 b1 b2 c1 c3") and printed.has("old set: a1 a2 b1 b2 c1 c2")
+  expect printed_by(edit world, "isolate c3; finish; wait").last() == "> wait"
+  expect printed_by(edit world, "heal; wait").last() == "replacement of c2 by c3 is finished"
 }
 
 // All that someone knows who has read the transcript so far.
