@@ -229,3 +229,45 @@ test "a finish can be abandoned at once" with scenarios {
     audit: no rule was broken in 1 acknowledged group and 0 recoveries
     """)
 }
+
+test "a recovery that has found the durable point takes an abandon, and no other order"
+    with scenarios {
+  check_transcript("""
+    {swap_is_begun}
+    > destroy a c3
+    > crash writer
+    > start writer
+    > wait 1000
+       427 ms  recovery reads b1 b2 c1 c2 and finds durable point 1
+    > finish
+    refused: the writer is still recovering
+    > abandon
+    > write P1=2
+    refused: the writer is still recovering
+    > show
+    writer: epoch 2, found durable point 1, waiting for a write quorum
+    members: a1 a2 b1 b2 c1 c2
+    node  state      epoch  complete  holds  holes
+    a1    destroyed      -         -  -      -
+    a2    destroyed      -         -  -      -
+    b1    up             2         1  1      -
+    b2    up             2         1  1      -
+    c1    up             2         1  1      -
+    c2    up             2         1  1      -
+    c3    destroyed      -         -  -      -
+    audit: no rule was broken in 1 acknowledged group and 1 recovery
+    """)
+}
+
+test "a recovery that hasn't found the durable point takes no abandon" with scenarios {
+  check_transcript("""
+    {swap_is_begun}
+    > crash a b
+    > crash writer
+    > start writer
+    > wait
+    > abandon
+    refused: the writer is still recovering
+    audit: no rule was broken in 1 acknowledged group and 0 recoveries
+    """)
+}

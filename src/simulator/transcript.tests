@@ -55,6 +55,27 @@ test "a finish that's pending when the writer crashes has to be ordered again" {
   expect printed_by(edit world, "heal; wait").last() == "replacement of c2 by c3 is finished"
 }
 
+test "a restarted writer can abandon a swap whose newcomer has died, and write again" {
+  // In the second case, the swap was never printed as begun.
+  begin = each("replace c2; wait", "replace c2; wait 20; crash writer; wait")
+  var world = Simulation.new(1)
+  _ = printed_by(edit world, "write P1=1; wait; {begin}; destroy a c3")
+  for _ in 0..each(1, 3) {
+    _ = printed_by(edit world, "crash writer; start writer; wait 1000")
+  }
+
+  expect printed_by(edit world, "abandon; wait; write P1=2; wait") == [
+    "> abandon",
+    "> wait",
+    "recovery is final: durable point 1, and anything later is cut off",
+    "replacement of c2 by c3 is abandoned",
+    "> write P1=2",
+    "group 2 is sent",
+    "> wait",
+    "group 2 is acknowledged: durable point 2",
+  ]
+}
+
 // All that someone knows who has read the transcript so far.
 type Reader {
   old_set: Text = "a1 a2 b1 b2 c1 c2",
