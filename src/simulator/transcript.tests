@@ -1,5 +1,6 @@
 // Checks what's printed, by reading it as a user would.
 import random { Rng }
+import ../protocol/membership { Membership, NodeId, NodeSet }
 import ./script
 import ./simulation { Simulation }
 
@@ -187,6 +188,44 @@ test "a swap is never finished unless its newcomer could have answered since the
         newest = world.cluster.machines.keys().last() else panic("there are nodes")
         loss = rng.choice(["crash", "isolate", "destroy"]) else panic("there's a choice")
         if rng.chance(0.5) { _ = printed_by(edit world, "{loss} {newest}") }
+      }
+    }
+  }
+}
+
+// Leaves only these nodes running, and expects a group to be acknowledged after an `abandon`.
+fn check_turning_back(take world: Simulation, four: [NodeId], restarts: Int) {
+  for id in world.cluster.machines.keys() {
+    _ = printed_by(edit world, "{if four.has(id) { "start" } else { "crash" }} {id}")
+  }
+
+  _ = printed_by(edit world, "heal")
+  for _ in 0..restarts {
+    _ = printed_by(edit world, "crash writer; start writer; wait 30")
+  }
+
+  _ = printed_by(edit world, "wait 60; abandon; wait 60; write P9=9; wait 60")
+  expect printed_by(edit world, "read").any(line => line.ends_with(": P9=9"))
+}
+
+test "until a finish is taken, any four old members are enough to abandon and write again" (
+  seed: Int,
+) {
+  for index in 0..4 {
+    var world = Simulation.new(seed), rng = random.stream(seed, index)
+    var old_set: NodeSet? = Membership.founding().old_set
+    for step in 0..300 {
+      commands = any_commands(world, edit rng)
+      is_taken = printed_by(edit world, commands).size == 1
+      if is_taken and commands == "finish" { old_set = none }
+      if is_taken and commands.starts_with("replace") {
+        old_set = world.cluster.writer()?.manifest.membership.old_set
+      }
+
+      some(set) = old_set else continue
+      alive = set.filter(id => not world.cluster.is_destroyed(id))
+      if step % 10 == 0 and alive.size >= 4 {
+        check_turning_back(world, rng.sample(alive, 4), rng.below(3))
       }
     }
   }
