@@ -2,7 +2,7 @@
 
 ## Open questions about the spec
 - **Can three nodes make a cut final?** Taken as no. Three are enough to find the durable point and read every acknowledged group. But two sets of three need not share a node, so the next recovery could miss a cut that only three had stored, and bring its records back. The cut is final, and writing resumes, once four nodes have stored it. Until then, an unacknowledged group that three nodes have dropped can still come back from the other three. The alternative is to need four nodes even to read.
-- **What if three nodes of one set are destroyed?** The readings can still be recovered and read. Nothing more can be written, and no new swap can be confirmed, since the spec asks for quorums in the old set too. If a swap is already under way and its other set has four nodes, the running writer can still get out by ending it with that set. But writing stops for good if the writer restarts first, or is told to end the swap with the wrong set. The alternative is an order that declares nodes dead, which could lose readings if one of them wasn't.
+- **What if three nodes of one set are destroyed?** The readings can still be recovered and read. Nothing more can be written, and no new swap can be confirmed, since the spec asks for quorums in the old set too. If a swap is already under way and the old set has four nodes, `abandon` gets out of it, unless the writer restarts after a `finish`. If only the new set has four, `finish` gets out of it, but writing stops for good if the writer restarts first, or is told to abandon. The alternative is an order that declares nodes dead, which could lose readings if one of them wasn't.
 - **What does the writer remember after a crash?** Taken as nothing, so that losing its site loses no readings. Each start is only given the nodes' addresses and an epoch, which is a number above that of any earlier start.
 - **Does a copy on a destroyed node count toward a write quorum?** Taken as yes, but only for a writer that got that node's receipt for it. A writer can't tell a destroyed node from a quiet one, so it may acknowledge a group that has fewer than four copies left, or just one if three nodes were destroyed while it waited. Any three surviving members still recover it. The next writer needs four copies of its own before its recovery is final. The alternative is for receipts to expire, which would narrow this but not close it.
 - **Should nodes fill holes during a recovery?** Taken as no. A node that has been fenced takes nothing from its peers until one of them has the manifest of that recovery, or a later one. So if the writer crashes before it finds the durable point, those holes stay until another writer finds it, and the same records are offered again every turn. No acknowledged group is at risk. The alternative is to fence out only writers.
@@ -15,10 +15,12 @@
 5. While a node is being replaced, quorums hold in both the old set and the new, so I lose nothing by finishing the swap or by abandoning it.
 6. If I lose a whole site, I can still write. If I lose one more node, I can still recover my readings.
 7. A swap is never finished unless the newcomer has answered since I said `finish`.
+8. If I haven't said `finish`, and four old members can be reached, I can abandon the swap and write again, however often the writer has restarted.
+9. Rules 2 and 4 hold whichever nodes a later recovery hears from, even ones that hold a step of a swap that was never confirmed.
 
 ## Other rules
 - A whole group that was never acknowledged may be kept by a recovery, which can't tell it from one that was.
-- Until a recovery is final, the writer refuses writes and replacements. If it crashes then, the next recovery may decide differently about the unacknowledged groups.
+- Until a recovery is final, the writer refuses every order but `abandon`. If it crashes then, the next recovery may decide differently about the unacknowledged groups.
 - A command that's refused isn't queued, and the script goes on. A line that can't be parsed stops the script before it starts, and a node that doesn't exist stops it at that line.
 - The positions after a cut are used again.
 - One node is replaced at a time. The newcomer gets the next number at the same site, and a name is never used twice.
@@ -27,7 +29,7 @@
 - A site in a command stands for the nodes that it has then, so a later newcomer starts up and connected.
 - `finish` is refused until the newcomer has every acknowledged record. Once taken, it's pending until four nodes of the new set, the newcomer among them, have answered with the manifest that it made, and the newcomer again has every acknowledged record. Then it goes ahead, needs no quorum of the old set, and can't be abandoned.
 - While a finish is pending, groups need both sets' quorums, `abandon` cancels it, and `finish` and `replace` are refused. If the writer crashes, the next one has the swap under way, and needs a new `finish`.
-- `abandon` needs only the old set's quorum. But a writer that restarts during a swap needs both sets to recover first.
+- `abandon` needs only the old set's quorum. A recovery takes it once it has found the durable point with a swap under way, unless it finds that a `finish` was taken for that swap. Four old members then make the cut final, and the swap is printed as abandoned after that, even if it was never printed as begun.
 - A message takes 1 to 5 ms. Every 20 ms, the writer sends again what's outstanding, and each node asks one peer for what it lacks.
 - The first 64 messages to or from an isolated node are held for it, and the rest are lost.
 - A storm never has more than two members destroyed at a time, so that its repair can succeed. The repair abandons a finish that's still pending.

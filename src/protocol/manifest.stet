@@ -14,6 +14,8 @@ data Cut { epoch: Epoch, kept: Size }
 pub type Manifest {
   pub readonly version: Version,
   pub readonly membership: Membership,
+  // Some writer was told to finish the swap that's under way, and may have gone ahead.
+  pub readonly finish_was_taken: Bool = false,
   cuts: Frozen<List<Cut>>,
 }
   claim every cut in @cuts.value { cut.epoch <= @version.epoch }
@@ -54,6 +56,7 @@ pub spec fn Manifest.adds_cut_to(self, earlier: Manifest, kept: Int) -> Bool {
   @epoch() > earlier.epoch()
     and @version.revision == 0
     and @membership == earlier.membership
+    and @finish_was_taken == earlier.finish_was_taken
     and every record: Record {
       @is_cut(record)
         == (earlier.is_cut(record) or (record.epoch < @epoch() and record.position > kept))
@@ -82,6 +85,7 @@ pub fn Manifest.after_recovery(self, epoch: Epoch, kept: Size) -> Manifest {
   Manifest {
     version: Version { epoch, revision: 0 },
     membership: @membership,
+    finish_was_taken: @finish_was_taken,
     cuts: Frozen.of(cuts),
   }
 }
@@ -94,4 +98,8 @@ pub fn Manifest.with_membership(self, membership: Membership) -> Manifest {
     membership,
     cuts: @cuts,
   }
+}
+
+pub fn Manifest.with_finish_taken(self) -> Manifest {
+  Manifest { ..@with_membership(@membership), finish_was_taken: true }
 }

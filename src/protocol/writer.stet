@@ -65,7 +65,7 @@ pub type Writer {
   }
   claim if @stage is :confirming(:finished | :abandoned, _) { not @is_swapping() }
   claim if @stage is :finishing(swap) {
-    @manifest.membership.swap() == swap and @covered >= @durable
+    @manifest.membership.swap() == swap and @manifest.finish_was_taken and @covered >= @durable
   }
   claim every pub method { @continues(old self) }
   // No node joins the set in use until it has every acknowledged record. It must also have reported
@@ -84,16 +84,27 @@ pub spec fn Writer.is_final(self) -> Bool { @stage is not :sealing }
 
 pub spec fn Writer.holds(self, record: Record) -> Bool { @log.get(record.position - 1) == record }
 
-// It has only added records of its own to what it found, and nothing until its cut was final.
+// It has only added records of its own to what it found. Until its cut was final it added none,
+// and took no step but to abandon a swap that nobody had been told to finish.
 pub spec fn Writer.grew_from(self, found: Finding) -> Bool {
   @manifest.revises(found.manifest)
     and found.log.is_prefix_of(@log)
     and (every at in found.log.size..@log.size { @log[at].epoch == @manifest.epoch() })
     and if @is_final() {
-      @receipts.confirm(found.manifest) and @durable >= found.log.size
+      @has_stored_cut(found.manifest) and @durable >= found.log.size
     } else {
-      @manifest == found.manifest and @log.size == found.log.size
+      @log.size == found.log.size
+        and (@manifest == found.manifest
+          or (not found.manifest.finish_was_taken
+            and @uses_only(found.manifest.membership.old_set)))
     }
+}
+
+// The cut is on four nodes of each set that an earlier writer may have left in use.
+spec fn Writer.has_stored_cut(self, cut: Manifest) -> Bool {
+  @receipts.four_have_reached(cut.membership.old_set, cut.version)
+    and (not cut.finish_was_taken
+      or @receipts.four_have_reached(cut.membership.new_set, cut.version))
 }
 
 // It takes nothing back. It's only told to finish a confirmed swap, and only leaves the set in use
@@ -367,18 +378,35 @@ pub fn Writer.finish_swap(edit self) {
     fail Refusal.not_caught_up
   }
 
-  @manifest = @manifest.with_membership(@manifest.membership)
+  @manifest = @manifest.with_finish_taken()
   @stage = :finishing(swap)
 }
 
 // This needs only the old set, so it also frees a writer whose new set never reached a quorum.
 pub fn Writer.abandon_swap(edit self) {
-  // Whatever the nodes have reported, a writer whose cut is final can turn back.
-  claim succeeds == ((old self).is_final() and (old self).is_swapping())
+  // Whatever the nodes have reported, a writer can turn back, unless it's still recovering and has
+  // found that a finish was taken.
+  claim succeeds
+    == ((old self).is_swapping() and ((old self).is_final() or not old @manifest.finish_was_taken))
   claim if fails {
     identical(self, old self)
   } else {
-    @uses_only(old @manifest.membership.old_set) and @stage is :confirming(:abandoned, _)
+    @uses_only(old @manifest.membership.old_set)
+      and if (old self).is_final() {
+        @stage is :confirming(:abandoned, _)
+      } else {
+        @stage is :sealing
+      }
+  }
+
+  // A finish only goes ahead once four nodes of the new set know that it was taken, and the
+  // recovery heard from three. So if it found no such order, no writer has left the old set, or
+  // ever will.
+  if @stage is :sealing
+      and @manifest.membership.swap() is not none
+      and not @manifest.finish_was_taken {
+    @manifest = @manifest.with_membership(@manifest.membership.abandoned())
+    return
   }
 
   if @stage is not (:confirming(:begun, _) | :finishing(_)) { @check_settled() }

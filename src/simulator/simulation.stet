@@ -1,6 +1,6 @@
 // Carries out a script's commands on a cluster, tells what happens, and has the audit check it.
 import random
-import ../protocol/membership { Membership, NodeId }
+import ../protocol/membership { Membership, NodeId, Swap }
 import ../protocol/messages { Event }
 import ../protocol/writer { Refusal }
 import ./audit { Audit }
@@ -14,6 +14,7 @@ pub type Simulation {
   pub readonly cluster: Cluster,
   audit: Audit,
   told: Membership = Membership.founding(),  // The members, by the steps that have been printed.
+  turned_back: Swap? = none,  // A swap that has since been abandoned during a recovery.
   acknowledged: Size = 0,
   recoveries: Size = 0,
 }
@@ -50,6 +51,7 @@ pub fn Simulation.run(edit self, command: Command, say: fn(Str)) {
 
 fn Simulation.order(edit self, order: Order, say: fn(Str)) {
   if order is :replace(doubtful) { @check_exists(doubtful) }
+  swap = @cluster.writer()?.manifest.membership.swap()
   @cluster.order(order) catch failure {
     match failure {
       Refusal(refusal) => say("refused: {refusal.reason}")
@@ -59,6 +61,7 @@ fn Simulation.order(edit self, order: Order, say: fn(Str)) {
     return
   }
 
+  if order is :abandon and @cluster.writer()?.stage == :sealing { @turned_back = swap }
   if order is :write(group) {
     active = @cluster.writer() else panic("the writer has just taken an order")
     @audit.note_group(active.log.last_items(group.size))
@@ -107,7 +110,10 @@ fn Simulation.wait(edit self, milliseconds: Size, say: fn(Str)) {
         say(@timed(report.describe_event(step)))
       }
 
-      if event is :sealed(_) | :swapped(_, _) { @told = @members() }
+      if event is :sealed(_) | :swapped(_, _) {
+        @told = @members()
+        @turned_back = none
+      }
     }
   }
 }
@@ -117,9 +123,11 @@ fn Simulation.members(self) -> Membership {
 }
 
 // A writer may crash before it confirms a step of a swap. If the next recovery comes upon that step
-// it settles it too, but can't know that it's news.
+// it settles it too, but can't know that it's news. An `abandon` during a recovery is always news,
+// even if the swap was never told as begun.
 fn Simulation.untold_step(self) -> Event? {
   members = @members()
+  if @turned_back is some(swap) and members.swap() is none { return :swapped(:abandoned, swap) }
   if members == @told { return none }
   match @told.swap() {
     some(swap) => :swapped(if members == @told.finished() { :finished } else { :abandoned }, swap)

@@ -1,6 +1,7 @@
 // Checks what's printed, by reading it as a user would.
 import random { Rng }
 import ../protocol/membership { Membership, NodeId, NodeSet }
+import ../protocol/samples { a1, c3 }
 import ./script
 import ./simulation { Simulation }
 
@@ -75,6 +76,34 @@ test "a restarted writer can abandon a swap whose newcomer has died, and write a
     "> wait",
     "group 2 is acknowledged: durable point 2",
   ]
+}
+
+test "an abandon during a recovery is told once, and only if it's kept" {
+  (time, told) = each((0, "begun"), (20, "abandoned"))
+  var world = Simulation.new(1)
+  _ = printed_by(edit world, "replace c2; wait 20; crash writer; wait; crash a c3; start writer")
+  _ = printed_by(edit world, "wait; abandon; wait {time}; crash writer; wait; start a c3")
+  printed = printed_by(edit world, "start writer; wait; crash writer; start writer; wait")
+  expect printed.filter(line => line.starts_with("replacement"))
+    == ["replacement of c2 by c3 is {told}"]
+}
+
+test "a finish that was never confirmed can't lose what's written after a recovery" {
+  // The finish goes ahead, but only a1, a2 and c3 hear that it has. Then they're out of reach.
+  var world = Simulation.new(1)
+  _ = printed_by(edit world, "write P1=1; wait; replace c2; wait; finish; wait 39; crash b c1 c2")
+  _ = printed_by(edit world, "wait 10; crash writer; crash a c3; start b c1 c2")
+  expect world.cluster.machines[a1].node.manifest.membership.old_set.has(c3)
+
+  // A later recovery could hear from just those three, so the other four mustn't go on alone.
+  for _ in 0..2 {
+    expect printed_by(edit world, "crash writer; start writer; wait; abandon").last()
+      == "refused: the writer is still recovering"
+  }
+
+  _ = printed_by(edit world, "start c3; wait; abandon; wait; write P1=2; wait; crash writer")
+  _ = printed_by(edit world, "crash b c1; start a; start writer; wait")
+  expect printed_by(edit world, "read").has("group 2: P1=2")
 }
 
 // All that someone knows who has read the transcript so far.
