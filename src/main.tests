@@ -271,3 +271,25 @@ test "a recovery that hasn't found the durable point takes no abandon" with scen
     audit: no rule was broken in 1 acknowledged group and 0 recoveries
     """)
 }
+
+test "starting a writer that's running does nothing" with scenarios {
+  check_transcript("""
+    > write P1=1
+         0 ms  group 1 is sent
+    > wait
+         6 ms  group 1 is acknowledged: durable point 1
+    > start writer
+    > wait
+    > show
+    writer: epoch 1, durable point 1, written to 1
+    members: a1 a2 b1 b2 c1 c2
+    node  state  epoch  complete  holds  holes
+    a1    up         1         1  1      -
+    a2    up         1         1  1      -
+    b1    up         1         1  1      -
+    b2    up         1         1  1      -
+    c1    up         1         1  1      -
+    c2    up         1         1  1      -
+    audit: no rule was broken in 1 acknowledged group and 0 recoveries
+    """)
+}

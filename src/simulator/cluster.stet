@@ -91,6 +91,9 @@ pub fn Cluster.set_health(edit self, id: NodeId, health: Health) {
 pub fn Cluster.crash_writer(edit self) { @session = none }
 
 pub fn Cluster.start_writer(edit self) {
+  // It does nothing to a writer that's running, even one that's still recovering.
+  claim if old @session is not none { identical(self, old self) }
+
   if @session is not none { return }
   @epoch += 1
   for _, edit machine in @machines { machine.reported = Holdings {} }

@@ -111,3 +111,11 @@ test "a writer that's down or recovering takes no orders" {
   cluster.start_writer()
   expect cluster.write([1]) fails Refusal.recovering
 }
+
+test "starting a writer that's still recovering doesn't start it again" {
+  var cluster = Cluster.new(random.new(1))
+  cluster.run_only(founders[..each(2, 3)])
+  cluster.restart_writer()
+  cluster.start_writer()
+  expect cluster.epoch == 2
+}
