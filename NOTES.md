@@ -1,11 +1,7 @@
 # Notes
 
 ## Open questions about the spec
-- **Can three nodes make a cut final?** Taken as no. Three are enough to find the durable point and read every acknowledged group. But two sets of three need not share a node, so the next recovery could miss a cut that only three had stored, and bring its records back. The cut is final, and writing resumes, once four nodes have stored it. Until then, an unacknowledged group that three nodes have dropped can still come back from the other three. The alternative is to need four nodes even to read.
 - **What if three nodes of one set are destroyed?** The readings can still be recovered and read. Nothing more can be written, and no new swap can be confirmed, since the spec asks for quorums in the old set too. If a swap is already under way and the old set has four nodes, `abandon` gets out of it, unless the writer restarts after a `finish`. If only the new set has four, `finish` gets out of it, but writing stops for good if the writer restarts first, or is told to abandon. The alternative is an order that declares nodes dead, which could lose readings if one of them wasn't.
-- **What does the writer remember after a crash?** Taken as nothing, so that losing its site loses no readings. Each start is only given the nodes' addresses and an epoch, which is a number above that of any earlier start.
-- **Does a copy on a destroyed node count toward a write quorum?** Taken as yes, but only for a writer that got that node's receipt for it. A writer can't tell a destroyed node from a quiet one, so it may acknowledge a group that has fewer than four copies left, or just one if three nodes were destroyed while it waited. Any three surviving members still recover it. The next writer needs four copies of its own before its recovery is final. The alternative is for receipts to expire, which would narrow this but not close it.
-- **Should nodes fill holes during a recovery?** Taken as no. A node that has been fenced takes nothing from its peers until one of them has the manifest of that recovery, or a later one. So if the writer crashes before it finds the durable point, those holes stay until another writer finds it, and the same records are offered again every turn. No acknowledged group is at risk. The alternative is to fence out only writers.
 
 ## Rules that must always hold
 1. My group is acknowledged only when it and every earlier record are each on four of the six nodes.
@@ -19,6 +15,10 @@
 9. Rules 2 and 4 hold whichever nodes a later recovery hears from, even ones that hold a step of a swap that was never confirmed.
 
 ## Other rules
+- A cut is final, and writing resumes, only once four nodes have stored it. Three are enough to find the durable point and read every acknowledged group. Until it's final, an unacknowledged group that three nodes have dropped can still come back from the other three.
+- The writer remembers nothing after a crash. Each start is only given the nodes' addresses and an epoch, which is a number above that of any earlier start.
+- A destroyed node's receipt counts toward acknowledging a group, for the writer that got it. So a group may be acknowledged with fewer than four copies left, or just one if three nodes were destroyed while it waited. Any three surviving members still recover it, and the next writer needs four copies of its own before its recovery is final.
+- A fenced node leaves its holes until a recovery finds the durable point, and one of its peers or the writer brings it that recovery's manifest or a later one. Meanwhile the same records are offered to it every turn.
 - A whole group that was never acknowledged may be kept by a recovery, which can't tell it from one that was.
 - Until a recovery is final, the writer refuses every order but `abandon`. If it crashes then, the next recovery may decide differently about the unacknowledged groups.
 - A command that's refused isn't queued, and the script goes on. A line that can't be parsed stops the script before it starts, and a node that doesn't exist stops it at that line.
