@@ -242,6 +242,9 @@ pub fn Writer.hear(edit self, node: NodeId, receipt: Receipt, edit out: Outbox) 
       }
   }
 
+  // No answer takes the place of the order to finish.
+  claim if @stage is :finishing(_) { @stage == old @stage }
+
   // Only a pending finish changes the manifest, and it waits for no more than the new set.
   claim @manifest == old @manifest
     or (old @stage is :finishing(swap)
@@ -347,6 +350,7 @@ pub fn Writer.begin_swap(edit self, swap: Swap) {
     old @stage is :settled
       and (old @manifest.membership).begun(swap) == @manifest.membership
       and @stage == :confirming(:begun, swap)
+      and not @manifest.finish_was_taken
   }
 
   @check_settled()

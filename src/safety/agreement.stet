@@ -8,7 +8,7 @@ import ../protocol/records { Record }
 import ../protocol/recovery { has_answered }
 import ./history { History, answers_were_given, finding_was_made, writer_is_borne_out }
 import ./lives { answer_shows_version, has_followed }
-import ./runs { Runs, is_superseded, is_superseded_by, leads_to, names_set }
+import ./runs { Runs, allows_set, is_superseded, is_superseded_by, leads_to, names_set }
 
 // The latest epoch up to this one whose cut is final, or 0.
 pub spec fn last_final(all: Runs, epoch: Int) -> Int {
@@ -67,14 +67,15 @@ proof fn hears_of_confirmed(past: History, set: NodeSet, version: Version, epoch
   answer_shows_version(past.lives.of(witness), version, epoch, answer)
 }
 
-// A writer whose cut isn't final changes no members, so the set is handed down through those.
+// A writer whose cut isn't final only drops a new set that can't be in use, so the set is handed
+// down through those.
 pub proof fn asks_the_set_in_use(past: History, epoch: Int) {
   require past.is_sound(), past.runs.has_finding(epoch)
   decreases (epoch, 0)
 
   spec last = last_final(past.runs, epoch - 1)
   claim 1 <= last <= parent(past.runs, epoch)
-  claim names_set(
+  claim allows_set(
     past.runs.finding(epoch).newest,
     past.runs.writer(last).manifest.membership.old_set,
   )
@@ -82,12 +83,8 @@ pub proof fn asks_the_set_in_use(past: History, epoch: Int) {
   newest = past.runs.finding(epoch).newest
   earlier = parent(past.runs, epoch)
   descends_from_parent(past, epoch)
-  if past.runs.is_final(earlier) {
-    goes_by_nothing_superseded(past, epoch)
-  } else {
-    asks_the_set_in_use(past, earlier)
-  }
-
+  goes_by_nothing_superseded(past, epoch)
+  if not past.runs.is_final(earlier) { asks_the_set_in_use(past, earlier) }
   misses_no_final_cut(past, epoch, epoch - 1)
 }
 

@@ -1,12 +1,12 @@
 // All that has happened in a world, and how each kind of step keeps it sound: everything in it
 // came from somewhere. What follows from that is in agreement.stet.
-import ../protocol/manifest { Manifest }
+import ../protocol/manifest { Manifest, Version }
 import ../protocol/membership { NodeId }
 import ../protocol/messages { Letter }
 import ../protocol/node { Node }
 import ../protocol/recovery { Answer, is_reported }
 import ../protocol/session { Session }
-import ./lives { Lives, has_given, is_life, is_next_state, still_borne_out }
+import ./lives { Lives, has_followed, has_given, is_life, is_next_state, still_borne_out }
 import ./runs { Runs, still_explained }
 
 pub spec data History { runs: Runs, lives: Lives, letters: List<Letter> }
@@ -80,6 +80,26 @@ pub proof fn writer_is_borne_out(history: History, epoch: Int) {
   require history.is_sound(), history.runs.has_writer(epoch)
   claim history.runs.writer(epoch).manifest.epoch() == epoch
   claim history.lives.bear_out(history.runs.sessions[epoch - 1])
+}
+
+pub proof fn version_was_issued(history: History, id: NodeId, version: Version) {
+  require history.is_sound(), history.runs.has_writer(version.epoch)
+
+  spec writer = history.runs.writer(version.epoch)
+
+  require writer.receipts.has_reached(id, version)
+
+  claim version <= writer.manifest.version
+
+  writer_is_borne_out(history, version.epoch)
+  if version.revision == 0 { return }
+  prove history.runs.sessions[version.epoch - 1].credits_version(id, version)
+  prove has_followed(history.lives.of(id), version)
+  state = history.lives.of(id)
+      .first_where(past => past.fence == version.epoch and past.manifest.version >= version)
+    else never
+  prove history.runs.explain_node(state)
+  prove history.runs.issued(state.manifest)
 }
 
 // Each answer that a recovery went by was once a node's whole log.

@@ -2,11 +2,12 @@
 //
 // A world keeps each writer as it last was, and a writer never takes back a record, its durable
 // point or its cut. So what's said here of `earlier` covers all that it has ever announced.
+import ../protocol/manifest { Version }
 import ../protocol/membership { NodeId, NodeSet }
 import ../protocol/records { Record }
 import ./agreement { follows_as_written, was_kept }
 import ./durability { acknowledged_stays, four_reported, node_agrees, reported_stays }
-import ./history { log_was_written }
+import ./history { log_was_written, version_was_issued }
 import ./world { World }
 
 // A receipt that a writer has counted stands for its own record at that position. The node still
@@ -138,4 +139,17 @@ pub proof fn no_group_is_spliced(world: World, epoch: Int, first: Size, last: Si
     and runs.writer(log[last].epoch).log.get(first) == log[first]
 
   follows_as_written(world.history(), epoch, log[first], log[last])
+}
+
+// No node has answered with a manifest that its writer has yet to make. The order to finish makes a
+// new one, so the answers that let a finish go ahead were all given after that order.
+pub proof fn no_answer_comes_early(world: World, id: NodeId, version: Version) {
+  spec runs = world.history().runs
+
+  require runs.has_writer(version.epoch)
+
+  spec writer = runs.writer(version.epoch)
+  claim if writer.receipts.has_reached(id, version) { version <= writer.manifest.version }
+
+  if writer.receipts.has_reached(id, version) { version_was_issued(world.history(), id, version) }
 }

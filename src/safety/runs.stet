@@ -42,6 +42,12 @@ pub spec fn names_set(manifest: Manifest, set: NodeSet) -> Bool {
   manifest.membership.old_set == set or manifest.membership.new_set == set
 }
 
+// Going by this manifest, the set may be the one in use. Only a finish can make that the new one.
+pub spec fn allows_set(manifest: Manifest, set: NodeSet) -> Bool {
+  manifest.membership.old_set == set
+    or (manifest.finish_was_taken and manifest.membership.new_set == set)
+}
+
 // Four nodes of one of its sets have told the writer that they follow a later revision.
 pub spec fn is_superseded(manifest: Manifest, writer: Writer) -> Bool {
   opaque
@@ -55,20 +61,32 @@ pub spec fn is_superseded_by(manifest: Manifest, writer: Writer, later: Version)
       or writer.receipts.four_have_reached(manifest.membership.new_set, later))
 }
 
-// This is why swaps are safe. A recovery that comes upon any of a writer's manifests either asks
-// the set that the writer has in use, or is bound to hear of a later manifest.
+// This is why swaps are safe. A recovery that comes upon any of a writer's manifests either allows
+// for the set that the writer has in use, or is bound to hear of a later manifest. While a finish
+// is pending, only that swap's manifests are left to come upon.
 pub spec fn leads_to(manifest: Manifest, writer: Writer) -> Bool {
-  writer.manifest.revises(manifest)
-    and (names_set(manifest, writer.manifest.membership.old_set) or is_superseded(manifest, writer))
+  members = writer.manifest.membership
+  is_current = allows_set(manifest, members.old_set)
+    and (writer.stage is not :finishing(_) or manifest.membership == members)
+  writer.manifest.revises(manifest) and (is_current or is_superseded(manifest, writer))
 }
 
 proof fn still_leads_to(manifest: Manifest, before: Writer, after: Writer) {
   require leads_to(manifest, before), after.continues(before)
   claim leads_to(manifest, after)
 
-  // It can only leave a set when it's settled, and by then that set has a newer manifest.
+  // It's only told to finish when it's settled, and by then the old set has a newer manifest.
   prove if before.stage is :settled and manifest != before.manifest {
     is_superseded(manifest, before)
+  }
+
+  prove if is_superseded(manifest, before) { is_superseded(manifest, after) }
+
+  // It only goes ahead once the new set has the manifest that says a finish was taken.
+  if after.manifest.membership.old_set != before.manifest.membership.old_set
+      and manifest != before.manifest
+      and manifest.membership == before.manifest.membership {
+    prove is_superseded_by(manifest, after, before.manifest.version)
   }
 }
 
