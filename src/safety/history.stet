@@ -93,8 +93,6 @@ pub proof fn version_was_issued(history: History, id: NodeId, version: Version) 
 
   writer_is_borne_out(history, version.epoch)
   if version.revision == 0 { return }
-  prove history.runs.sessions[version.epoch - 1].credits_version(id, version)
-  prove has_followed(history.lives.of(id), version)
   state = history.lives.of(id)
       .first_where(past => past.fence == version.epoch and past.manifest.version >= version)
     else never

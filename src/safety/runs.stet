@@ -80,8 +80,6 @@ proof fn still_leads_to(manifest: Manifest, before: Writer, after: Writer) {
     is_superseded(manifest, before)
   }
 
-  prove if is_superseded(manifest, before) { is_superseded(manifest, after) }
-
   // It only goes ahead once the new set has the manifest that says a finish was taken.
   if after.manifest.membership.old_set != before.manifest.membership.old_set
       and manifest != before.manifest
