@@ -100,6 +100,7 @@ pub fn Manifest.with_membership(self, membership: Membership) -> Manifest {
   }
 }
 
+// Recoveries hand this mark on. The swap's last step clears it.
 pub fn Manifest.with_finish_taken(self) -> Manifest {
   Manifest { ..@with_membership(@membership), finish_was_taken: true }
 }

@@ -242,8 +242,8 @@ pub fn Writer.hear(edit self, node: NodeId, receipt: Receipt, edit out: Outbox) 
       }
   }
 
-  // No answer takes the place of the order to finish.
-  claim if @stage is :finishing(_) { @stage == old @stage }
+  // No answer takes the place of the order to finish, or cancels it.
+  claim (@stage is :finishing(_)) == (old @stage is :finishing(_) and @manifest == old @manifest)
 
   // Only a pending finish changes the manifest, and it waits for no more than the new set.
   claim @manifest == old @manifest
