@@ -36,13 +36,17 @@ There's one command on each line, and `#` starts a comment. NODES is a list of n
 | `loss PERCENT` | Loses that share of all messages |
 | `heal` | Ends every `lose`, `isolate` and `loss`. Held messages arrive late |
 | `replace NODE` | Begins to swap a doubtful node for a new one at its site |
-| `finish`, `abandon` | Ends the swap, with the new node or with the old one |
+| `finish` | Ends the swap with the new node, once the new set has answered. Until then it's *pending* |
+| `abandon` | Ends the swap with the old node. It also cancels a pending `finish`, and works during a recovery that has found the durable point |
+
+**A limit on `abandon`.** If a `finish` was ever taken for a swap, a restarted writer may be unable to tell whether it went ahead. It then refuses `abandon` until its recovery is final, which needs four nodes of each set. So if a finish is stuck, abandon it, and see that printed, before you restart the writer.
 
 ## How it works
 
 - **Writing.** Each record travels alone, so logs have holes, which the nodes fill from each other. The *durable point* is the end of the last group up to which every record is on four nodes.
 - **Recovery.** A new writer *fences* the nodes with a higher *epoch*, so that they ignore the old one. Once three members have answered, it merges the logs, and keeps the whole groups before the first hole. That much is enough to read. Once four nodes have those groups and know of the *cut* after them, it's final and writing resumes. A late node drops whatever was cut off.
 - **Replacement.** During a swap there are two sets of six, and every write and recovery needs its quorum in both. The members and the cuts are in a *manifest*, which travels with the records.
+- **Turning back.** `finish` first marks the manifest, and only goes ahead once four nodes of the new set, the newcomer among them, have answered with that mark. A recovery hears from three of that set, so if it finds no mark, no finish can have gone ahead, and four old members are enough to abandon the swap.
 
 src/protocol has these rules, which do no input or output. src/simulator has the network, the machines, the scripts and the audit. src/safety proves what the rules add up to, and isn't part of the built program. NOTES.md has the choices that the spec left open.
 
@@ -54,18 +58,20 @@ src/protocol has these rules, which do no input or output. src/simulator has the
 - Each acknowledged record is on four disks of the set that its writer has in use, also after a swap is finished or abandoned. That counts a disk that has since been destroyed (see NOTES.md).
 - A receipt that a writer counts stands for its own record at that position. If that's acknowledged, the node never gives it up.
 - Up to any record, a log is just as that record's writer had it, so no recovery makes up a group from parts of two.
+- No writer counts an answer to a manifest that it has yet to make. So the answers that let a finish go ahead were given after the order.
 
-These hold of the real code of the nodes and the writer, after any number of writes, crashes and swaps, with old writers still running, and with messages lost, late, reordered or repeated. src/safety/world.stet lists the steps that are allowed. It takes for granted that each start of the writer gets a higher epoch, that a node's name is never used twice, that a node's state is on its disk before it replies, and that no message is forged or damaged, except that records on their way to a node may drop out of one.
+These hold of the real code of the nodes and the writer, after any number of writes, crashes and swaps, with steps of swaps left unconfirmed, with old writers still running, and with messages lost, late, reordered or repeated. src/safety/world.stet lists the steps that are allowed. It takes for granted that each start of the writer gets a higher epoch, that a node's name is never used twice, that a node's state is on its disk before it replies, and that no message is forged or damaged, except that records on their way to a node may drop out of one.
 
 To follow the proof, read lives, runs, history, agreement and durability in src/safety, in that order.
 
 **Proved of each writer, recovery or node by itself:**
 - A write leaves the earlier log alone, adds the readings that it was given in order, and marks only the last as the end of the group. A writer that has found the durable point only refuses one until its cut is final.
 - The durable point never moves back during a writer's run, and is always at a record that ends a group. It only moves on when four nodes of each set have reported every record up to it. Nothing beyond it is announced as acknowledged.
-- A cut is only called final, or a step of a swap confirmed, once four nodes of each set have reported its manifest.
-- The writer needs no more than that. When it hears a receipt, and four nodes of each set have reported its manifest, no group, cut or step of a swap that has its quorums is left waiting.
+- A cut is only called final, or a step of a swap confirmed, once four nodes of each set have reported its manifest. After an `abandon`, the old set is the only one.
+- The writer needs no more than that. When it hears a receipt, and four nodes of each set have reported its manifest, no group, cut or step of a swap that has its quorums is left waiting. A pending finish waits for nothing from the old set.
 - Finishing a swap leaves the new set, abandoning it leaves the old one, and a step that's refused changes nothing.
-- One node is replaced at a time, and a swap isn't finished until the newcomer has reported every acknowledged record. Until it's told to finish, a writer whose cut is final never refuses to abandon its swap.
+- One node is replaced at a time. A writer only finishes a swap if it was told to itself. The order makes a new manifest, and the finish waits until four nodes of the new set, the newcomer among them, have reported that, and the newcomer has reported every acknowledged record.
+- Until a finish goes ahead, a writer whose cut is final never refuses to abandon its swap. One that has only found the durable point refuses just if its manifest has the mark of a `finish`, which no swap begins with.
 - A recovery ignores answers to any other start. It has heard from three nodes of each set, by the newest manifest in their answers, and those are always enough. It keeps every group that those answers have in full with no hole before it. It ends at the end of a group, and keeps nothing that the manifest cuts off. Its own manifest keeps those cuts.
 - A node that answers a fence has raised its own, and sends its whole log. It answers every request from a writer that it hasn't fenced out.
 - A node holds no record that its manifest cuts off, and gives up no other. Records sent to it by a writer that it has fenced out change nothing, and get no receipt.
@@ -73,11 +79,11 @@ To follow the proof, read lives, runs, history, agreement and durability in src/
 - Each set has two nodes at each site. Losing a site leaves a write quorum, and losing one more node leaves a recovery quorum. A write quorum and a recovery quorum of the same set share a node.
 
 **Only tested:**
-- That things get done: groups are acknowledged, recoveries and swaps end, gossip fills holes, writing resumes after a repair, and nothing panics. The proofs above would allow a writer that never sent or announced anything, or that ignored its replies. The tests try every choice of nodes for a write and for its recovery, random storms, and rival writers whose nodes are destroyed and whose messages come late and more than once.
+- That things get done: groups are acknowledged, recoveries and swaps end, gossip fills holes, writing resumes after a repair, and nothing panics. The proofs above would allow a writer that never sent or announced anything, or that ignored its replies. The tests try every choice of nodes for a write and for its recovery, abandoning with four old members at any point of a random script, random storms, and rival writers whose nodes are destroyed and whose messages come late and more than once.
 - The simulator, and what it prints. It calls the same rules as the proofs' world does, but isn't proved to keep to that world's steps. A test follows the transcripts of random scripts, and checks that `show` and `read` agree with them.
 - Speed. Scripts write 100,000 groups, with and without a hole that stays.
 - The audit. Tests give it clusters that have been tampered with, and see that it stops the run with exit code 1.
 
-**Checked on every run:** the audit compares each acknowledgment with the nodes' disks as they are at the end of that millisecond, and each recovery with what was written, acknowledged and cut off. When a cut is final or a swap ends, it counts the copies of every acknowledged record again. A destroyed node only counts for the records whose receipts reached the running writer.
+**Checked on every run:** the audit compares each acknowledgment with the members and their disks as they are at the end of that millisecond, and each recovery with what was written, acknowledged and cut off. When a cut is final or a swap ends, it counts the copies of every acknowledged record again. A destroyed node only counts for the records whose receipts reached the running writer.
 
 A node's disk is taken to be sound until it's destroyed. Logs are never trimmed, and a recovery reads them whole, so a storm's time grows faster than its length.
