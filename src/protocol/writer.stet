@@ -1,4 +1,6 @@
 // The rules that the writer follows for one epoch. It has no disk, so a crash loses all of this.
+part rebuilding
+
 import ./manifest { Manifest, Version }
 import ./membership { Membership, NodeId, NodeSet, Quorum, Swap, SwapStep }
 import ./messages { Batch, Letter, Outbox, Receipt }
@@ -18,6 +20,9 @@ pub table Refusal  | reason: Str {
   not_swapping     | "no replacement is under way"
   ineligible       | "only a member can be replaced, by a new node at its site"
   not_caught_up    | "the new set hasn't caught up"
+  rebuilding       | "a rebuild is under way"
+  not_a_member     | "only a member can be rebuilt"
+  too_few_stay     | "at least three members must stay"
 }
 
 // Two sets of three nodes needn't overlap, so the next recovery could reach another verdict. While
@@ -33,6 +38,7 @@ pub type Writer {
   pub readonly covered: Size = 0,  // Each record up to here has a write quorum.
   pub readonly durable: Size = 0,  // Each group up to here is acknowledged.
   pub readonly receipts: Receipts,
+  pub readonly pending: PendingRebuild? = none,
   pub readonly start: ProofOnly<Finding?> = proof_only(none),  // The first writer has none.
 }
   claim @covered <= @log.size and @durable <= @log.size
@@ -339,6 +345,7 @@ pub fn Writer.begin_swap(edit self, swap: Swap) {
   // Any member can be replaced by an outsider at its site, but only one at a time.
   claim succeeds
     == (old @stage is :settled
+      and not (old self).has_rebuild()
       and not (old self).is_swapping()
       and (old @manifest.membership.old_set).has(swap.doubtful)
       and not (old @manifest.membership.old_set).has(swap.newcomer)
@@ -353,6 +360,7 @@ pub fn Writer.begin_swap(edit self, swap: Swap) {
       and not @manifest.finish_was_taken
   }
 
+  @check_no_rebuild()
   @check_settled()
   if @manifest.membership.swap() is not none { fail Refusal.already_swapping }
   both = @manifest.membership.begun(swap) else fail Refusal.ineligible
@@ -374,6 +382,7 @@ pub fn Writer.finish_swap(edit self) {
     @manifest.version > old @manifest.version and @stage is :finishing(_)
   }
 
+  @check_no_rebuild()
   @check_settled()
   swap = @manifest.membership.swap() else fail Refusal.not_swapping
 
@@ -388,10 +397,12 @@ pub fn Writer.finish_swap(edit self) {
 
 // This needs only the old set, so it also frees a writer whose new set never reached a quorum.
 pub fn Writer.abandon_swap(edit self) {
-  // Whatever the nodes have reported, a writer can turn back, unless it's still recovering and has
-  // found that a finish was taken.
+  // Whatever the nodes have reported, a writer can turn back, unless a rebuild is under way, or
+  // it's still recovering and has found that a finish was taken.
   claim succeeds
-    == ((old self).is_swapping() and ((old self).is_final() or not old @manifest.finish_was_taken))
+    == ((old self).is_swapping()
+      and not (old self).has_rebuild()
+      and ((old self).is_final() or not old @manifest.finish_was_taken))
   claim if fails {
     identical(self, old self)
   } else {
@@ -402,6 +413,8 @@ pub fn Writer.abandon_swap(edit self) {
         @stage is :sealing
       }
   }
+
+  @check_no_rebuild()
 
   // A finish only goes ahead once four nodes of the new set know that it was taken, and the
   // recovery heard from three. So if it found no such order, no writer has left the old set, or

@@ -31,7 +31,7 @@ spec fn history_of(sessions: [Session], past: Lives, letters: [Letter]) -> Histo
 
 pub spec fn World.history(self) -> History { history_of(@sessions, @past, @letters) }
 
-pub type Order = write(Group) | begin_swap(Swap) | finish_swap | abandon_swap
+pub type Order = write(Group) | begin_swap(Swap) | finish_swap | abandon | rebuild(List<NodeId>)
 
 pub fn World.new() -> World { World { sessions: [:writing(Writer.founding())] } }
 
@@ -56,7 +56,8 @@ pub fn World.order(edit self, at: Size, order: Order) {
     :write(group) => active.write(group, edit out)
     :begin_swap(swap) => active.begin_swap(swap)
     :finish_swap => active.finish_swap()
-    :abandon_swap => active.abandon_swap()
+    :abandon => active.abandon()
+    :rebuild(named) => active.order_rebuild(named)
   }
 
   @update_session(at, run, out.letters)

@@ -69,7 +69,7 @@ fn Adversary.act(edit self) {
       @world.add_node(newcomer)
     }
     2 | 3 => @world.order(at, :finish_swap)
-    4 => @world.order(at, :abandon_swap)
+    4 => @world.order(at, :abandon)
     else => {
       // Each reading counts the ones after it, so a check can tell where a group really ends.
       size = @rng.between(1, 3)

@@ -1,6 +1,6 @@
 // The nodes and the writer, on machines that can fail, joined by the simulated network.
 import random { Rng }
-import ../protocol/membership { NodeId, Swap }
+import ../protocol/membership { NodeId, NodeSet, Site, Swap }
 import ../protocol/messages { Event, Letter, Outbox }
 import ../protocol/node { Node }
 import ../protocol/records { Epoch, Holdings, Record }
@@ -35,8 +35,19 @@ fn Machine.note_receipt(edit self, holdings: Holdings) {
   }
 }
 
+pub type Target = site(Site) | node(NodeId)
+pub type Targets = List<Target> where not it.is_empty()
+
+// In an order, a site stands for its members, destroyed or not.
+fn Target.among(self, members: NodeSet) -> List<NodeId> {
+  match self {
+    :site(site) => members.filter(node => node.site == site)
+    :node(node) => [node]
+  }
+}
+
 // What the writer can be asked to do.
-pub type Order = write(Group) | replace(NodeId) | finish | abandon
+pub type Order = write(Group) | replace(NodeId) | finish | abandon | rebuild(Targets)
 
 pub type WriterIsDown {}
 
@@ -76,7 +87,11 @@ pub fn Cluster.order(edit self, order: Order) {
       @machines[newcomer] = Machine { node: Node.new(newcomer) }
     }
     :finish => active.finish_swap()
-    :abandon => active.abandon_swap()
+    :abandon => active.abandon()
+    :rebuild(targets) => {
+      named = targets.flat_map(target => target.among(active.manifest.membership.old_set))
+      active.order_rebuild(named)
+    }
   }
 
   for letter in take out.letters { @network.send(letter) }

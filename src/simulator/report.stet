@@ -20,7 +20,9 @@ pub fn describe_event(event: Event) -> Text {
 }
 
 pub fn describe_cluster(cluster: Cluster) -> Text {
-  var text = "writer: {writer_state(cluster)}\n"
+  var text = "writer: {writer_state(cluster)}"
+  if cluster.writer()?.pending is not none { text.add(", rebuild pending") }
+  text.add("\n")
   if cluster.writer() is some(active) { text.add(describe_sets(active.manifest.membership)) }
   var rows: List<List<Text>> = [["node", "state", "epoch", "complete", "holds", "holes"]]
   for id in by_name(cluster.machines.keys()) {

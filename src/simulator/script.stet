@@ -2,14 +2,11 @@
 import ../protocol/membership { NodeId, Site }
 import ../protocol/records { Position, Reading }
 import ../protocol/writer { Group }
-import ./cluster { Order }
+import ./cluster { Order, Target, Targets }
 import ./network { Percent }
 
 // In milliseconds. It's long enough for each node to gossip with all of its peers.
 pub const default_wait = 200
-
-pub type Target = site(Site) | node(NodeId)
-pub type Targets = List<Target> where not it.is_empty()
 
 // What can be done to a node.
 pub type Action = crash | start | destroy | isolate | lose(Position)
@@ -45,6 +42,7 @@ pub fn parse_line(line: Str) -> Command? {
     ["replace", name] => :order(:replace(parse_node(name) else fail Problem.bad_node))
     ["finish"] => :order(:finish)
     ["abandon"] => :order(:abandon)
+    ["rebuild", ..] => :order(:rebuild(parse_targets(words[1..])))
     ["crash", "writer"] => :crash_writer
     ["start", "writer"] => :start_writer
     ["crash", ..] => :act(:crash, parse_targets(words[1..]))
@@ -102,7 +100,8 @@ pub fn Command.line(self) -> Text {
     :order(:replace(node)) => "replace {node}"
     :order(:finish) => "finish"
     :order(:abandon) => "abandon"
-    :act(action, targets) => "{action.words()} {targets.map(target => target.word()).join(" ")}"
+    :order(:rebuild(targets)) => "rebuild {target_words(targets)}"
+    :act(action, targets) => "{action.words()} {target_words(targets)}"
     :crash_writer => "crash writer"
     :start_writer => "start writer"
     :loss(percent) => "loss {percent}"
@@ -123,8 +122,10 @@ fn Action.words(self) -> Text {
   }
 }
 
-fn Target.word(self) -> Text {
-  match self {
+fn target_words(targets: [Target]) -> Text { targets.map(target => target_word(target)).join(" ") }
+
+fn target_word(target: Target) -> Text {
+  match target {
     :site(site) => site.name
     :node(node) => "{node}"
   }

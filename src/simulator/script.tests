@@ -18,7 +18,7 @@ test "each kind of mistake is named" {
     expect parse_line(line) fails :bad_reading
   }
 
-  for line in ["crash", "crash d1", "start a-1", "destroy writer", "lose 1"] {
+  for line in ["crash", "crash d1", "start a-1", "destroy writer", "lose 1", "rebuild"] {
     expect parse_line(line) fails :bad_target
   }
 

@@ -4,9 +4,9 @@ import ../protocol/membership { Membership, NodeId, Swap }
 import ../protocol/messages { Event }
 import ../protocol/writer { Refusal }
 import ./audit { Audit }
-import ./cluster { Cluster, Order, WriterIsDown }
+import ./cluster { Cluster, Order, Target, WriterIsDown }
 import ./report
-import ./script { Action, Command, Target }
+import ./script { Action, Command }
 
 pub data NoSuchNode { node: NodeId }
 
@@ -51,7 +51,13 @@ pub fn Simulation.run(edit self, command: Command, say: fn(Str)) {
 
 fn Simulation.order(edit self, order: Order, say: fn(Str)) {
   if order is :replace(doubtful) { @check_exists(doubtful) }
-  swap = @cluster.writer()?.manifest.membership.swap()
+  if order is :rebuild(targets) {
+    for target in targets {
+      if target is :node(node) { @check_exists(node) }
+    }
+  }
+
+  swap = @swap()
   @cluster.order(order) catch failure {
     match failure {
       Refusal(refusal) => say("refused: {refusal.reason}")
@@ -61,7 +67,7 @@ fn Simulation.order(edit self, order: Order, say: fn(Str)) {
     return
   }
 
-  if order is :abandon and @cluster.writer()?.stage == :sealing { @turned_back = swap }
+  if @swap() != swap and @cluster.writer()?.stage == :sealing { @turned_back = swap }
   if order is :write(group) {
     active = @cluster.writer() else panic("the writer has just taken an order")
     @audit.note_group(active.log.last_items(group.size))
@@ -69,6 +75,8 @@ fn Simulation.order(edit self, order: Order, say: fn(Str)) {
     say(@timed("group {positions} is sent"))
   }
 }
+
+fn Simulation.swap(self) -> Swap? { @cluster.writer()?.manifest.membership.swap() }
 
 fn Simulation.check_exists(self, node: NodeId) {
   if not @cluster.machines.has(node) { fail NoSuchNode { node } }

@@ -3,8 +3,8 @@ import random { Rng }
 import ../protocol/membership { NodeId, Site }
 import ../protocol/records { Reading }
 import ../protocol/writer { Writer }
-import ./cluster { Cluster, Order }
-import ./script { Command, Target }
+import ./cluster { Cluster, Order, Target }
+import ./script { Command }
 import ./simulation { NoSuchNode, Simulation }
 
 table Move     | weight: F64 {
