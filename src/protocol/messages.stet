@@ -9,8 +9,11 @@ pub data Batch { manifest: Manifest, records: List<Record> }
 // A node's manifest, and positions that it holds. It may hold others too.
 pub data Receipt { version: Version, holdings: Holdings }
 
-pub type Request = store(Batch) | fence(Epoch)
-pub type Reply = stored(Receipt) | fenced(Epoch, whole_log: Batch)
+// Asks a node whether it's there. Each order to rebuild has a number of its own within the epoch.
+pub data RollCall { epoch: Epoch, number: Size }
+
+pub type Request = store(Batch) | fence(Epoch) | call(RollCall)
+pub type Reply = stored(Receipt) | fenced(Epoch, whole_log: Batch) | present(RollCall)
 pub type Gossip = ask(Version, Gaps) | offer(Batch)
 
 pub type Letter =

@@ -35,7 +35,7 @@ pub spec fn Node.stands_by(self, letter: Letter) -> Bool {
     :reply(from, :stored(receipt)) => from == @id and @bears_out(receipt)
     :reply(from, :fenced(epoch, whole_log)) =>
       from == @id and @fence == epoch and @is_copied_in(whole_log.manifest, whole_log.records)
-    :gossip(from, _, :ask(_, _)) => from == @id
+    :reply(from, :present(_)) | :gossip(from, _, :ask(_, _)) => from == @id
     :gossip(from, _, :offer(batch)) => from == @id
       and batch.manifest == @manifest
       and every record in batch.records { @log.holds(record) }
@@ -90,9 +90,18 @@ pub fn Node.hear_writer(edit self, request: Request, edit out: Outbox) {
       and out.letters[old out.letters.size] is :reply(_, :fenced(_, _))
   }
 
+  claim if request is :call(call) and call.epoch >= old @fence {
+    out.letters.size == old out.letters.size + 1
+  }
+
+  // It only answers a roll call that has reached it.
+  claim every at in old out.letters.size..out.letters.size {
+    if out.letters[at] is :reply(_, :present(call)) { request == :call(call) }
+  }
+
   claim match request {
     :store(batch) => @took_only(batch, old self)
-    :fence(_) => @manifest == old @manifest and @log == old @log
+    :fence(_) | :call(_) => @manifest == old @manifest and @log == old @log
   }
 
   match request {
@@ -104,6 +113,7 @@ pub fn Node.hear_writer(edit self, request: Request, edit out: Outbox) {
       whole_log = Batch { manifest: @manifest, records: @log.records() }
       out.letters.push(:reply(@id, :fenced(epoch, whole_log)))
     }
+    :call(call) => if call.epoch >= @fence { out.letters.push(:reply(@id, :present(call))) }
   }
 }
 

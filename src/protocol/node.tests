@@ -83,3 +83,10 @@ test "a member asks each peer in turn, and an outsider asks nobody" {
     out.letters.filter_map(letter => if letter is :gossip(_, to, _) { some(to) } else { none })
   expect asked == [b2, c1, c2, a1, a2, b2]
 }
+
+test "a node answers a roll call, unless it has fenced that writer out" {
+  var node = holding(a1, second_epoch([]))
+  call = messages.RollCall { epoch: 2, number: 7 }
+  expect node.told(:call(call)).letters == [:reply(a1, :present(call))]
+  expect node.told(:call(messages.RollCall { ..call, epoch: 1 })) == Outbox {}
+}

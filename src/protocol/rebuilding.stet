@@ -2,7 +2,16 @@
 part of writer
 
 // An order to rebuild that has yet to go ahead. Nothing on any disk shows it.
-pub data PendingRebuild { leaving: List<NodeId> }
+pub data PendingRebuild { leaving: List<NodeId>, present: List<NodeId> = [] }
+
+fn PendingRebuild.awaits(self, node: NodeId) -> Bool {
+  not @leaving.has(node) and not @present.has(node)
+}
+
+// The call is apart from the manifest, so that a pending rebuild holds up no group and no swap.
+pub fn Writer.roll_call(self) -> RollCall {
+  RollCall { epoch: @manifest.epoch(), number: @roll_calls }
+}
 
 pub spec fn Writer.has_rebuild(self) -> Bool { @pending is not none }
 
@@ -20,8 +29,10 @@ pub fn Writer.order_rebuild(edit self, named: [NodeId]) {
   claim if fails {
     identical(self, old self)
   } else {
-    identical(self, Writer { ..old self, pending: @pending })
+    identical(self, Writer { ..old self, pending: @pending, roll_calls: @roll_calls })
+      and @roll_calls > old @roll_calls
       and @pending is some(order)
+      and order.present.is_empty()
       and every node: NodeId { order.leaving.has(node) == named.has(node) }
   }
 
@@ -30,6 +41,37 @@ pub fn Writer.order_rebuild(edit self, named: [NodeId]) {
   if not named.all(node => set.has(node)) { fail Refusal.not_a_member }
   if not Quorum.recovery.is_met(set, node => not named.has(node)) { fail Refusal.too_few_stay }
   @pending = PendingRebuild { leaving: set.filter(node => named.has(node)) }
+  @roll_calls += 1
+}
+
+pub fn Writer.hear_present(edit self, node: NodeId, call: RollCall) {
+  claim identical(self, Writer { ..old self, pending: @pending })
+
+  // An answer to an earlier order, or to another writer, counts for nothing.
+  claim match old @pending {
+    some(before) => @pending is some(order)
+      and order.leaving == before.leaving
+      and every other: NodeId {
+        order.present.has(other)
+          == (before.present.has(other) or (other == node and call == @roll_call()))
+      }
+    none => @pending is none
+  }
+
+  if call == @roll_call() and edit @pending is some(order) { order.present.push_unique(node) }
+}
+
+// Three nodes of each set stay, and have answered. They must also have the writer's manifest, so
+// that every later recovery hears of it.
+pub fn Writer.is_ready_to_rebuild(self) -> Bool {
+  order = @pending else return false
+  @manifest.membership.has_quorum(:recovery, node => @stays(order, node))
+}
+
+fn Writer.stays(self, order: PendingRebuild, node: NodeId) -> Bool {
+  order.present.has(node)
+    and not order.leaving.has(node)
+    and @receipts.follows(node, @manifest.version)
 }
 
 // Cancels a pending rebuild if there is one, and otherwise abandons the swap.

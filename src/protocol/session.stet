@@ -99,6 +99,7 @@ pub fn Session.hear(edit self, node: NodeId, take reply: Reply, edit out: Outbox
 
   match take reply {
     :stored(receipt) => if edit self is :writing(active) { active.hear(node, receipt, edit out) }
+    :present(call) => if edit self is :writing(active) { active.hear_present(node, call) }
     :fenced(epoch, whole_log) => {
       :recovering(search) = edit self else return
       search.hear(node, epoch, whole_log)

@@ -3,7 +3,7 @@ part rebuilding
 
 import ./manifest { Manifest, Version }
 import ./membership { Membership, NodeId, NodeSet, Quorum, Swap, SwapStep }
-import ./messages { Batch, Letter, Outbox, Receipt }
+import ./messages { Batch, Letter, Outbox, Receipt, RollCall }
 import ./receipts { Receipts }
 import ./records { Holdings, Reading, Record }
 import ./recovery { Finding }
@@ -39,6 +39,7 @@ pub type Writer {
   pub readonly durable: Size = 0,  // Each group up to here is acknowledged.
   pub readonly receipts: Receipts,
   pub readonly pending: PendingRebuild? = none,
+  pub readonly roll_calls: Size = 0,  // How many orders to rebuild it has taken.
   pub readonly start: ProofOnly<Finding?> = proof_only(none),  // The first writer has none.
 }
   claim @covered <= @log.size and @durable <= @log.size
@@ -131,11 +132,14 @@ pub spec fn Writer.continues(self, before: Writer) -> Bool {
         and @receipts.four_have_reached(@manifest.membership.old_set, before.manifest.version)))
 }
 
-// It only sends its own manifest, with records from its log.
+// It only sends its own manifest, with records from its log, and its latest roll call.
 pub spec fn Writer.stands_by(self, letter: Letter) -> Bool {
-  letter is :request(_, :store(batch))
-    and batch.manifest == @manifest
-    and every record in batch.records { @holds(record) }
+  match letter {
+    :request(_, :store(batch)) => batch.manifest == @manifest
+      and every record in batch.records { @holds(record) }
+    :request(_, :call(call)) => call == @roll_call()
+    else => false
+  }
 }
 
 spec fn is_on_four(receipts: Receipts, set: NodeSet, point: Int) -> Bool {
@@ -464,6 +468,10 @@ pub fn Writer.resend(self, edit out: Outbox) {
   for node in @manifest.membership.nodes() {
     if not @is_caught_up(node, @log.size) {
       @send(node, waiting.filter(record => not @receipts.holds(node, record.position)), edit out)
+    }
+
+    if @pending is some(order) and order.awaits(node) {
+      out.letters.push(:request(node, :call(@roll_call())))
     }
   }
 }

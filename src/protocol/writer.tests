@@ -203,3 +203,68 @@ test "steps out of turn are refused" {
   expect sealing.begin_swap(swap_c2) fails :recovering
   expect sealing.abandon_swap() fails :recovering
 }
+
+fn Writer.hear_call(edit self, nodes: [NodeId]) {
+  for node in nodes { @hear_present(node, @roll_call()) }
+}
+
+test "a rebuild is ready just when three members that stay have answered" {
+  answering = [a1, a2, b1, b2, c1, c2, c3].filter(_ => each(false, true))
+  var writer = Writer.founding()
+  writer.order_rebuild([a1, b1, a1])
+  writer.hear_call(answering + answering)
+  expect writer.is_ready_to_rebuild() == ([a2, b2, c1, c2].count(node => answering.has(node)) >= 3)
+}
+
+test "during a swap, a rebuild needs three answers from each set" {
+  (first, second) = each((c2, c3), (c3, c2))
+  var writer = ready_to_finish()
+  writer.order_rebuild([a1, a2, b1])
+  writer.hear_call([b2, c1, first])
+  expect not writer.is_ready_to_rebuild()
+  writer.hear_call([second])
+  expect writer.is_ready_to_rebuild()
+}
+
+test "answers to an earlier order, or to another writer, don't move a rebuild on" {
+  var writer = Writer.founding()
+  writer.order_rebuild([a1])
+  earlier = writer.roll_call()
+  writer.hear_call([b1, b2])
+  if each(false, true) { writer.abandon() }
+  writer.order_rebuild([a1])
+  for node in [b1, b2, c1, c2] {
+    writer.hear_present(node, earlier)
+    writer.hear_present(node, RollCall { ..writer.roll_call(), epoch: 2 })
+  }
+
+  writer.hear_call([c1, c2])
+  expect not writer.is_ready_to_rebuild()
+}
+
+test "a rebuild waits for the three that answer to have the writer's manifest" {
+  var writer = recovered()
+  writer.order_rebuild([a1])
+  writer.hear_call([b1, b2, c1])
+  _ = writer.hear_from([a1, b1, b2], [])
+  expect not writer.is_ready_to_rebuild()
+  _ = writer.hear_from([c1], [])
+  expect writer.is_ready_to_rebuild()
+}
+
+test "a pending rebuild holds up no group and no swap, even on answers from before it" {
+  var writer = swapping(), out = Outbox {}
+  writer.write_groups([1])
+  late = Receipt { version: writer.manifest.version, holdings: Holdings { complete: 2 } }
+  writer.order_rebuild([a1])
+  for node in [a1, a2, b1, b2] { writer.hear(node, late, edit out) }
+  expect out.events == [:swapped(:begun, swap_c2), :acknowledged(2, 2)]
+}
+
+test "the roll is only called for the nodes that stay, until they answer" {
+  var writer = ready_to_finish(), out = Outbox {}
+  writer.order_rebuild([a1, a2])
+  writer.hear_call([b1, c1, c2])
+  writer.resend(edit out)
+  expect out.letters == [b2, c3].map(node => Letter.request(node, :call(writer.roll_call())))
+}
