@@ -1,9 +1,11 @@
 // The manifest says who the members are, and what recoveries have cut off. Only a writer makes one,
 // and it travels with every record, so a node learns of a cut before it stores anything newer.
-import ./membership { Membership }
+import arrays
+import ./given_up { GivenUp }
+import ./membership { Membership, NodeId, NodeSet, Quorum }
 import ./records { Epoch, Record }
 
-// A recovery starts an epoch, and each step of a swap is a new revision within it.
+// A recovery starts an epoch, and each step of a swap or a rebuild is a new revision within it.
 pub data Version { epoch: Epoch, revision: Size }
 
 pub Version is Ordered
@@ -16,10 +18,30 @@ pub type Manifest {
   pub readonly membership: Membership,
   // Some writer was told to finish the swap that's under way, and may have gone ahead.
   pub readonly finish_was_taken: Bool = false,
+  pub readonly given_up: GivenUp,
+  // The members from before a rebuild, for as long as the newcomers may lack acknowledged records.
+  pub readonly former_set: NodeSet? = none,
   cuts: Frozen<List<Cut>>,
 }
+  // No node that was given up is ever a member again.
+  claim has_none_of(@membership, @given_up)
+  claim if @former_set is some(former) {
+    @membership.old_set == @membership.new_set
+      and is_left_in(former, @membership.old_set, @given_up)
+  }
   claim every cut in @cuts.value { cut.epoch <= @version.epoch }
   claim is_rising(@cuts.value)
+
+pub spec fn has_none_of(membership: Membership, given_up: GivenUp) -> Bool {
+  every seat in 0..6 {
+    not given_up.has(membership.old_set[seat]) and not given_up.has(membership.new_set[seat])
+  }
+}
+
+// Each node of the earlier set has been given up, or is in its seat in the later one.
+pub spec fn is_left_in(earlier: NodeSet, later: NodeSet, given_up: GivenUp) -> Bool {
+  every seat in 0..6 { earlier[seat] == later[seat] or given_up.has(earlier[seat]) }
+}
 
 spec fn is_rising(cuts: [Cut]) -> Bool {
   every j in 0..cuts.size {
@@ -33,11 +55,20 @@ pub fn Manifest.founding() -> Manifest {
   Manifest {
     version: Version { epoch: 1, revision: 0 },
     membership: Membership.founding(),
+    given_up: GivenUp.nobody(),
     cuts: Frozen.of(List<Cut>()),
   }
 }
 
 pub fn Manifest.epoch(self) -> Epoch { @version.epoch }
+
+// Any three of these that haven't been given up have every acknowledged record between them.
+pub fn Manifest.keepers(self) -> NodeSet { @former_set else @membership.old_set }
+
+// Three nodes of each set agree, including the set from before a rebuild.
+pub fn Manifest.has_recovery_quorum(self, agrees: fn(NodeId) -> Bool) -> Bool {
+  @membership.has_quorum(:recovery, agrees) and Quorum.recovery.is_met(@keepers(), agrees)
+}
 
 pub spec fn Manifest.is_cut(self, record: Record) -> Bool {
   any cut in @cuts.value { record.epoch < cut.epoch and record.position > cut.kept }
@@ -57,16 +88,20 @@ pub spec fn Manifest.adds_cut_to(self, earlier: Manifest, kept: Int) -> Bool {
     and @version.revision == 0
     and @membership == earlier.membership
     and @finish_was_taken == earlier.finish_was_taken
+    and @given_up == earlier.given_up
+    and @former_set == earlier.former_set
     and every record: Record {
       @is_cut(record)
         == (earlier.is_cut(record) or (record.epoch < @epoch() and record.position > kept))
     }
 }
 
-// This is the earlier manifest, or what steps of swaps have made of it in the same epoch.
+// This is the earlier manifest, or what steps of swaps and rebuilds have made of it in the same
+// epoch.
 pub spec fn Manifest.revises(self, earlier: Manifest) -> Bool {
   @epoch() == earlier.epoch()
     and @cuts == earlier.cuts
+    and @given_up.extends(earlier.given_up)
     and (self == earlier or @version.revision > earlier.version.revision)
 }
 
@@ -82,20 +117,18 @@ pub fn Manifest.after_recovery(self, epoch: Epoch, kept: Size) -> Manifest {
   deeper = @cuts.value.partition_point(cut => cut.kept < kept)
   var cuts = copy @cuts.value[..deeper]
   cuts.push(Cut { epoch, kept })
-  Manifest {
-    version: Version { epoch, revision: 0 },
-    membership: @membership,
-    finish_was_taken: @finish_was_taken,
-    cuts: Frozen.of(cuts),
-  }
+  Manifest { ..self, version: Version { epoch, revision: 0 }, cuts: Frozen.of(cuts) }
 }
 
 pub fn Manifest.with_membership(self, membership: Membership) -> Manifest {
+  proved require has_none_of(membership, @given_up)
+
   claim every record: Record { result.is_cut(record) == @is_cut(record) }
 
   Manifest {
     version: Version { ..@version, revision: @version.revision + 1 },
     membership,
+    given_up: @given_up,
     cuts: @cuts,
   }
 }
@@ -103,4 +136,46 @@ pub fn Manifest.with_membership(self, membership: Membership) -> Manifest {
 // Recoveries hand this mark on. The swap's last step clears it.
 pub fn Manifest.with_finish_taken(self) -> Manifest {
   Manifest { ..@with_membership(@membership), finish_was_taken: true }
+}
+
+// This is the next manifest, with newcomers in the places of some of the earlier one's old set.
+pub spec fn Manifest.rebuilds(self, earlier: Manifest) -> Bool {
+  before = earlier.membership.old_set
+  @revises(earlier)
+    and @version.revision == earlier.version.revision + 1
+    and not @finish_was_taken
+    and @former_set == earlier.keepers()
+    and @given_up.size() > earlier.given_up.size()
+    and (every at in earlier.given_up.size()..@given_up.size() {
+      before.has(@given_up.swaps.value[at].doubtful)
+    })
+    and every seat in 0..6 { @membership.old_set[seat] == @given_up.heir(before[seat]) }
+}
+
+// It drops any swap. Returns none unless the list adds to this manifest's, only gives up members,
+// and leaves two at each site.
+pub fn Manifest.giving_up(self, given_up: GivenUp) -> Manifest? {
+  claim if result is some(next) { next.rebuilds(self) and next.given_up == given_up }
+
+  if given_up == @given_up or not given_up.extends(@given_up) { return none }
+  before = @membership.old_set
+  if not given_up.swaps.value[@given_up.size()..].all(swap => before.has(swap.doubtful)) {
+    return none
+  }
+
+  set = arrays.map(before, node => given_up.heir(node))
+  if set.any(node => given_up.has(node)) { return none }
+  Manifest {
+    version: Version { ..@version, revision: @version.revision + 1 },
+    membership: try Membership.of(set),
+    given_up,
+    former_set: @keepers(),
+    cuts: @cuts,
+  }
+}
+
+// The manifest to go by for a recovery that has been told of these nodes. The writer that gave them
+// up may have crashed before any node had its next manifest, so that one is made again.
+pub fn Manifest.knowing(self, given_up: GivenUp) -> Manifest? {
+  if given_up == @given_up { self } else { @giving_up(given_up) }
 }

@@ -53,6 +53,18 @@ pub fn Membership.founding() -> Membership {
   Membership { old_set: set, new_set: set }
 }
 
+// Returns none unless the set has two different nodes at each site.
+pub fn Membership.of(set: NodeSet) -> Membership? {
+  claim if result is some(only) { only.old_set == set and only.new_set == set }
+
+  for seat in 0..6 {
+    if Int(set[seat].site) != seat / 2 { return none }
+  }
+
+  if set[0] == set[1] or set[2] == set[3] or set[4] == set[5] { return none }
+  Membership { old_set: set, new_set: set }
+}
+
 pub fn Membership.has_quorum(self, quorum: Quorum, agrees: fn(NodeId) -> Bool) -> Bool {
   quorum.is_met(@old_set, agrees) and quorum.is_met(@new_set, agrees)
 }

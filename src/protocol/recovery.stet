@@ -2,6 +2,7 @@
 //
 // It fences the nodes and collects their logs. Once three have answered, no older writer can get
 // four receipts, and each record that ever had four is in one of the answers.
+import ./given_up { GivenUp }
 import ./manifest { Manifest }
 import ./membership { NodeId }
 import ./messages { Batch, Outbox }
@@ -12,8 +13,10 @@ pub data Answer { node: NodeId, manifest: Manifest, records: List<Record> }
 pub type Recovery {
   pub readonly epoch: Epoch,
   directory: List<NodeId>,
+  pub readonly given_up: GivenUp,
   pub readonly answers: List<Answer>,
 }
+  claim every answer in @answers { not @given_up.has(answer.node) }
 
 // The log to carry on from, and the manifest that cuts off the rest.
 pub type Finding {
@@ -22,12 +25,16 @@ pub type Finding {
   pub readonly sources: List<NodeId>,
   pub readonly answers: ProofOnly<List<Answer>>,
   pub readonly newest: ProofOnly<Manifest>,  // The manifest that it went by.
+  pub readonly basis: ProofOnly<Manifest>,   // The same, with any rebuild that it missed.
 }
   // A recovery never ends partway through a group, or leaves a hole.
   claim is_whole(@log)
   claim is_newest_of_quorum(@newest, @answers)
   claim keeps_what_survives(@log, @newest, @answers)
-  claim @manifest.adds_cut_to(@newest, @log.size)
+  claim @basis == @newest or @basis.rebuilds(@newest)
+  claim @manifest.adds_cut_to(@basis, @log.size)
+  // It reads no node that was given up.
+  claim every answer in @answers { not @manifest.given_up.has(answer.node) }
   // It names the nodes whose logs it went by, and no others.
   claim every node: NodeId { @sources.has(node) == has_answered(@answers, node) }
 
@@ -37,6 +44,7 @@ pub spec fn is_newest_of_quorum(newest: Manifest, answers: [Answer]) -> Bool {
     and (every answer in answers { answer.manifest.version <= newest.version })
     and newest.membership.old_set.count(node => has_answered(answers, node)) >= 3
     and newest.membership.new_set.count(node => has_answered(answers, node)) >= 3
+    and newest.keepers().count(node => has_answered(answers, node)) >= 3
 }
 
 pub spec fn has_answered(answers: [Answer], node: NodeId) -> Bool {
@@ -57,8 +65,8 @@ spec fn is_whole(log: [Record]) -> Bool {
 }
 
 // The directory lists every node that might be a member. The answers say which ones are.
-pub fn Recovery.new(epoch: Epoch, take directory: List<NodeId>) -> Recovery {
-  Recovery { epoch, directory, answers: [] }
+pub fn Recovery.new(epoch: Epoch, take directory: List<NodeId>, given_up: GivenUp) -> Recovery {
+  Recovery { epoch, directory, given_up, answers: [] }
 }
 
 pub fn Recovery.resend(self, edit out: Outbox) {
@@ -67,25 +75,27 @@ pub fn Recovery.resend(self, edit out: Outbox) {
   }
 
   for node in @directory {
-    if not @has_heard(node) { out.letters.push(:request(node, :fence(@epoch))) }
+    if @awaits(node) { out.letters.push(:request(node, :fence(@epoch))) }
   }
 }
 
 pub fn Recovery.hear(edit self, node: NodeId, fenced_at: Epoch, take whole_log: Batch) {
-  claim @epoch == old @epoch
+  claim @epoch == old @epoch and @given_up == old @given_up
   claim @answers
-    == if fenced_at == @epoch and not (old self).has_heard(node) {
+    == if fenced_at == @epoch and not (old self).has_heard(node) and not @given_up.has(node) {
       old @answers + [Answer { node, manifest: whole_log.manifest, records: whole_log.records }]
     } else {
       old @answers
     }
 
   // An answer to an earlier start may leave out what has been written since.
-  if fenced_at != @epoch or @has_heard(node) { return }
+  if fenced_at != @epoch or not @awaits(node) { return }
   @answers.push(Answer { node, manifest: whole_log.manifest, records: whole_log.records })
 }
 
 fn Recovery.has_heard(self, node: NodeId) -> Bool { @answers.any(answer => answer.node == node) }
+
+fn Recovery.awaits(self, node: NodeId) -> Bool { not @has_heard(node) and not @given_up.has(node) }
 
 // Returns none until the members named by the newest manifest have a recovery quorum.
 pub fn Recovery.finding(self) -> Finding? {
@@ -94,12 +104,15 @@ pub fn Recovery.finding(self) -> Finding? {
       and found.manifest.membership.new_set.count(node => @has_heard(node)) >= 3
   }
 
-  // It only waits while one of the newest manifest's sets has fewer than three answers.
+  // It only waits while one of the newest manifest's sets has fewer than three answers, or while
+  // that manifest is too old for the last rebuild to have come from it.
   claim if result is none and not @answers.is_empty() {
     any chosen in @answers {
       (every answer in @answers { answer.manifest.version <= chosen.manifest.version })
         and (chosen.manifest.membership.old_set.count(node => has_answered(@answers, node)) < 3
-          or chosen.manifest.membership.new_set.count(node => has_answered(@answers, node)) < 3)
+          or chosen.manifest.membership.new_set.count(node => has_answered(@answers, node)) < 3
+          or chosen.manifest.keepers().count(node => has_answered(@answers, node)) < 3
+          or chosen.manifest.knowing(@given_up) is none)
     }
   }
 
@@ -108,19 +121,27 @@ pub fn Recovery.finding(self) -> Finding? {
     any chosen in @answers {
       (every answer in @answers { answer.manifest.version <= chosen.manifest.version })
         and found.log == surviving_groups(chosen.manifest, @answers)
-        and found.manifest == chosen.manifest.after_recovery(@epoch, found.log.size)
+        and chosen.manifest.knowing(@given_up) is some(basis)
+        and found.manifest == basis.after_recovery(@epoch, found.log.size)
     }
   }
 
+  claim if result is some(found) { found.manifest.given_up == @given_up }
+
   newest = try @answers.max_by(answer => answer.manifest.version)
-  if not newest.manifest.membership.has_quorum(:recovery, node => @has_heard(node)) { return none }
+  if not newest.manifest.has_recovery_quorum(node => @has_heard(node)) { return none }
+
+  // If a swap's doubtful node was given up, three nodes may still have a finish of that swap which
+  // was never confirmed. The rebuild doesn't fit their manifest, and a fourth has a newer one.
+  basis = try newest.manifest.knowing(@given_up)
   log = surviving_groups(newest.manifest, @answers)
   Finding {
-    manifest: newest.manifest.after_recovery(@epoch, log.size),
+    manifest: basis.after_recovery(@epoch, log.size),
     log,
     sources: @answers.map(answer => answer.node),
     answers: proof_only(@answers),
     newest: proof_only(newest.manifest),
+    basis: proof_only(basis),
   }
 }
 

@@ -1,7 +1,9 @@
 import ./membership { Membership, Swap }
-import ./samples { a1, a2, b1, b2, c1, c2, c3, record }
+import ./samples { a1, a2, a3, a4, b1, b2, b3, c1, c2, c3, c4, gave_up, record }
 
-fn started() -> Recovery { Recovery.new(3, [a1, a2, b1, b2, c1, c2, c3]) }
+fn started(given_up: GivenUp = GivenUp.nobody()) -> Recovery {
+  Recovery.new(3, [a1, a2, b1, b2, c1, c2, c3], given_up)
+}
 
 fn Recovery.hear_log(
   edit self,
@@ -60,4 +62,42 @@ test "an outsider is named as a source, since it may be the only one that has a 
   recovery.hear_log(c3, [record(1, 1)])
   expect recovery.finding()?.log == [record(1, 1)]
   expect recovery.finding()?.sources == [a1, a2, b1, c3]
+}
+
+fn three_given_up() -> GivenUp { gave_up([(a1, a3), (a2, a4), (b1, b3)]) }
+
+test "nodes that were given up are neither asked nor read, and the rebuild is carried on" {
+  var recovery = started(three_given_up()), out = Outbox {}
+  for node in [a1, a2, b1] { recovery.hear_log(node, [record(1, 1), record(1, 2)]) }
+  expect recovery.finding() is none
+  recovery.resend(edit out)
+  expect out.letters == [b2, c1, c2, c3].map(node => messages.Letter.request(node, :fence(3)))
+  for node in [b2, c1, c2] { recovery.hear_log(node, [record(1, 1)]) }
+  found = recovery.finding() else panic("three have answered")
+  expect found.log == [record(1, 1)] and found.sources == [b2, c1, c2]
+  expect found.manifest.membership.nodes() == [a3, a4, b3, b2, c1, c2]
+  expect found.manifest.keepers() == Membership.founding().old_set
+}
+
+test "until a rebuild is over, its newcomers don't count toward a recovery" {
+  rebuilding = Manifest.founding().giving_up(three_given_up()) else panic("they're members")
+  var recovery = started(three_given_up())
+  for node in [a3, a4, b3, b2, c1] { recovery.hear_log(node, [], rebuilding) }
+  expect recovery.finding() is none
+  recovery.hear_log(c2, [record(1, 1)])
+  expect recovery.finding()?.log == [record(1, 1)]
+}
+
+test "a recovery doesn't go by a finish that a rebuild has since abandoned" {
+  swapping =
+    Membership.founding().begun(Swap { doubtful: c2, newcomer: c3 }) else panic("c3 can replace c2")
+  taken = Manifest.founding().with_membership(swapping).with_finish_taken()
+  var recovery = started(gave_up([(c2, c4)]))
+  for node in [a1, a2, c3] {
+    recovery.hear_log(node, [], taken.with_membership(swapping.finished()))
+  }
+
+  expect recovery.finding() is none
+  recovery.hear_log(b1, [], taken.after_recovery(2, 0))
+  expect recovery.finding()?.manifest.membership.nodes() == [a1, a2, b1, b2, c1, c4]
 }

@@ -1,4 +1,5 @@
 // One run of the writer, from its start to its crash. It recovers first, and then writes.
+import ./given_up { GivenUp }
 import ./manifest { Version }
 import ./membership { NodeId }
 import ./messages { Event, Letter, Outbox, Reply }
@@ -11,6 +12,14 @@ pub spec fn Session.epoch(self) -> Int {
   match self {
     :recovering(search) => search.epoch
     :writing(active) => active.manifest.epoch()
+  }
+}
+
+// Those that it was told of, and those that it has given up itself.
+pub fn Session.given_up(self) -> GivenUp {
+  match self {
+    :recovering(search) => search.given_up
+    :writing(active) => active.manifest.given_up
   }
 }
 

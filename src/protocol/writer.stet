@@ -1,7 +1,7 @@
 // The rules that the writer follows for one epoch. It has no disk, so a crash loses all of this.
 part rebuilding
 
-import ./manifest { Manifest, Version }
+import ./manifest { Manifest, Version, has_none_of }
 import ./membership { Membership, NodeId, NodeSet, Quorum, Swap, SwapStep }
 import ./messages { Batch, Letter, Outbox, Receipt, RollCall }
 import ./receipts { Receipts }
@@ -353,6 +353,7 @@ pub fn Writer.begin_swap(edit self, swap: Swap) {
       and not (old self).is_swapping()
       and (old @manifest.membership.old_set).has(swap.doubtful)
       and not (old @manifest.membership.old_set).has(swap.newcomer)
+      and not (old @manifest.given_up).has(swap.newcomer)
       and swap.newcomer.site == swap.doubtful.site)
 
   claim if fails {
@@ -367,6 +368,7 @@ pub fn Writer.begin_swap(edit self, swap: Swap) {
   @check_no_rebuild()
   @check_settled()
   if @manifest.membership.swap() is not none { fail Refusal.already_swapping }
+  if @manifest.given_up.has(swap.newcomer) { fail Refusal.ineligible }
   both = @manifest.membership.begun(swap) else fail Refusal.ineligible
   @covered = 0  // Each record now needs a quorum in the new set too.
   @propose(both, :begun, swap)
@@ -447,7 +449,7 @@ fn Writer.check_settled(self) {
 
 // The nodes hear of it at the next `resend` or `write`.
 fn Writer.propose(edit self, membership: Membership, step: SwapStep, swap: Swap) {
-  proved require @is_final()
+  proved require @is_final() and has_none_of(membership, @manifest.given_up)
   proved require step is :begun or membership.old_set == membership.new_set
   proved require is_on_four(@receipts, membership.old_set, @durable)
   proved require every position in 1..=@covered { @receipts.has_quorum(membership, position) }

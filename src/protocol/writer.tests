@@ -1,6 +1,6 @@
 import ./manifest { Version }
 import ./messages { Event }
-import ./samples { a1, a2, b1, b2, c1, c2, c3, record }
+import ./samples { a1, a2, b1, b2, c1, c2, c3, gave_up, record }
 
 fn Writer.write_groups(edit self, sizes: [Size]) {
   var out = Outbox {}
@@ -69,7 +69,7 @@ test "a record is only sent again while it lacks a quorum, to the nodes that lac
 
 // A writer whose recovery found records 1 and 2.
 fn recovered() -> Writer {
-  var search = recovery.Recovery.new(2, [])
+  var search = recovery.Recovery.new(2, [], gave_up([]))
   whole_log = Batch { manifest: Manifest.founding(), records: [record(1, 1), record(1, 2)] }
   for node in [a1, b1, c1] { search.hear(node, 2, whole_log) }
   Writer.after_recovery(search.finding() else panic("three have answered"))

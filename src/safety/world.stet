@@ -1,6 +1,7 @@
 // The real nodes and writers, in the worst world that the rules are meant for. Old writers never
 // stop, and any letter that was ever sent may arrive at any time, any number of times. A machine
 // that's down or destroyed is one that takes no steps. The claims hold after any steps at all.
+import ../protocol/given_up { GivenUp }
 import ../protocol/membership { NodeId, Swap }
 import ../protocol/messages { Batch, Letter, Outbox }
 import ../protocol/node { Node }
@@ -41,10 +42,12 @@ pub fn World.add_node(edit self, id: NodeId) {
   @update_node(Node.new(id), [])
 }
 
+pub fn World.given_up(self) -> GivenUp { @sessions[@sessions.size - 1].given_up() }
+
 pub fn World.start_writer(edit self, take directory: List<NodeId>) {
   spec before = @history()
   at = @sessions.size
-  @sessions.push(:recovering(Recovery.new(at + 1, directory)))
+  @sessions.push(:recovering(Recovery.new(at + 1, directory, @given_up())))
   proof session_steps(before, at, @sessions[at], [], @history())
 }
 

@@ -124,7 +124,7 @@ fn Adversary.exchange(edit self) {
 // What a recovery would find now, if the survivors answered in a random order.
 fn Adversary.trial_recovery(edit self) -> List<Record>? {
   epoch = @world.sessions.size + 1
-  var trial = Session.recovering(Recovery.new(epoch, [])), order = @survivors()
+  var trial = Session.recovering(Recovery.new(epoch, [], @world.given_up())), order = @survivors()
   @rng.shuffle(edit order)
   for edit asked in order {
     var out = Outbox {}

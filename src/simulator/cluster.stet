@@ -1,5 +1,6 @@
 // The nodes and the writer, on machines that can fail, joined by the simulated network.
 import random { Rng }
+import ../protocol/given_up { GivenUp }
 import ../protocol/membership { NodeId, NodeSet, Site, Swap }
 import ../protocol/messages { Event, Letter, Outbox }
 import ../protocol/node { Node }
@@ -56,6 +57,7 @@ pub type Cluster {
   pub readonly machines: Map<NodeId, Machine>,
   pub readonly session: Session?,  // This is none while the writer is down.
   pub readonly epoch: Epoch,
+  pub readonly given_up: GivenUp,  // Like the addresses, this outlasts the writer.
   pub network: Network,
 }
 
@@ -64,6 +66,7 @@ pub fn Cluster.new(take rng: Rng) -> Cluster {
   Cluster {
     machines: Map.of(first.manifest.membership.nodes(), id => (id, Machine { node: Node.new(id) })),
     epoch: first.manifest.epoch(),
+    given_up: GivenUp.nobody(),
     session: Session.writing(first),
     network: Network.new(rng),
   }
@@ -112,7 +115,7 @@ pub fn Cluster.start_writer(edit self) {
   if @session is not none { return }
   @epoch += 1
   for _, edit machine in @machines { machine.reported = Holdings {} }
-  @session = Session.recovering(Recovery.new(@epoch, @machines.keys()))
+  @session = Session.recovering(Recovery.new(@epoch, @machines.keys(), @given_up))
 }
 
 // Runs for a millisecond.
