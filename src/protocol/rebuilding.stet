@@ -13,7 +13,12 @@ pub fn Writer.roll_call(self) -> RollCall {
   RollCall { epoch: @manifest.epoch(), number: @roll_calls }
 }
 
-pub spec fn Writer.has_rebuild(self) -> Bool { @pending is not none }
+// The members from before a rebuild that has gone ahead, until it's finished.
+pub fn Writer.former_set(self) -> NodeSet? {
+  if @stage is :ending_rebuild(former) { former } else { @manifest.former_set }
+}
+
+pub fn Writer.has_rebuild(self) -> Bool { @pending is not none or @former_set() is not none }
 
 // The order is only pending, and takes the place of any other that is.
 pub fn Writer.order_rebuild(edit self, named: [NodeId]) {
@@ -66,12 +71,49 @@ pub fn Writer.hear_present(edit self, node: NodeId, call: RollCall) {
 pub fn Writer.is_ready_to_rebuild(self) -> Bool {
   order = @pending else return false
   @manifest.membership.has_quorum(:recovery, node => @stays(order, node))
+    and Quorum.recovery.is_met(@former_set() else @manifest.keepers(), node => @stays(order, node))
 }
 
 fn Writer.stays(self, order: PendingRebuild, node: NodeId) -> Bool {
   order.present.has(node)
     and not order.leaving.has(node)
+    and not @manifest.given_up.has(node)
     and @receipts.follows(node, @manifest.version)
+}
+
+// Goes ahead with the pending rebuild. Before its letters are sent, the swaps have to be noted
+// where every later start will be told of them, and there mustn't have been a later start yet.
+pub fn Writer.give_up(edit self, swaps: [Swap], edit out: Outbox) {
+  require @is_ready_to_rebuild()
+    and @pending is some(order)
+    and order.leaving.all(node => swaps.any(swap => swap.doubtful == node))
+    and swaps.all(swap => order.leaving.has(swap.doubtful))
+
+  // The newcomers take those seats in the old set, and no waiting group is dropped.
+  claim @manifest.rebuilds(old @manifest)
+  claim @manifest.given_up.swaps.value == old @manifest.given_up.swaps.value + swaps
+  claim @log == old @log and @durable == old @durable and @is_final() == (old self).is_final()
+  claim identical(@receipts, old @receipts) and @pending is none
+  claim every at in old out.letters.size..out.letters.size { @stands_by(out.letters[at]) }
+
+  @manifest = @manifest.giving_up(@manifest.given_up.followed_by(swaps))
+    else panic("each newcomer is a new node at the same site")
+  @pending = none
+  @covered = 0  // Each record now needs a quorum among the resulting six.
+  if @stage is not :sealing { @stage = :rebuilding }
+
+  // The sooner the members know, the sooner they stop listening to those that were given up.
+  @resend(edit out)
+}
+
+// From the next manifest on, any three of the resulting six are enough for a recovery.
+fn Writer.end_rebuild_if_caught_up(edit self) {
+  proved require @stage is :rebuilding and @receipts.confirm(@manifest)
+
+  members = @manifest.membership
+  if not Quorum.write.is_met(members.old_set, node => @is_caught_up(node, @durable)) { return }
+  @stage = :ending_rebuild(@manifest.keepers())
+  @manifest = @manifest.with_membership(members)
 }
 
 // Cancels a pending rebuild if there is one, and otherwise abandons the swap.
@@ -84,7 +126,5 @@ pub fn Writer.abandon(edit self) {
 }
 
 fn Writer.check_no_rebuild(self) {
-  claim fails == @has_rebuild()
-
-  if @pending is not none { fail Refusal.rebuilding }
+  if @has_rebuild() { fail Refusal.rebuilding }
 }

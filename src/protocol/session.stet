@@ -92,8 +92,7 @@ pub spec fn Session.stands_by(self, letter: Letter) -> Bool {
 spec fn Session.can_announce(self, event: Event) -> Bool {
   self is :writing(active) and match event {
     :found(point, _) => not active.is_final() and point == active.log.size
-    :sealed(point) =>
-      active.stage is :settled and point == active.durable and point == active.log.size
+    :sealed(point) => active.is_final() and point == active.durable and point == active.log.size
     :acknowledged(_, last) => last <= active.durable
     :swapped(_, _) => active.stage is :settled
     :filled(_, _, _) | :dropped(_, _) | :refused(_, _) => false

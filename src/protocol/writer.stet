@@ -1,6 +1,7 @@
 // The rules that the writer follows for one epoch. It has no disk, so a crash loses all of this.
 part rebuilding
 
+import ./given_up { GivenUp }
 import ./manifest { Manifest, Version, has_none_of }
 import ./membership { Membership, NodeId, NodeSet, Quorum, Swap, SwapStep }
 import ./messages { Batch, Letter, Outbox, Receipt, RollCall }
@@ -29,7 +30,16 @@ pub table Refusal  | reason: Str {
 // `sealing`, the writer rules that out by getting its cut and the records it kept onto four nodes.
 //
 // While `finishing`, it has been told to finish the swap, and is waiting to hear from the new set.
-pub type Stage = sealing | finishing(Swap) | confirming(SwapStep, Swap) | settled
+//
+// While `rebuilding`, it's waiting for four of the resulting six to have every acknowledged record.
+// Then it drops the former set from the manifest, and is `ending_rebuild` until four have that.
+pub type Stage =
+  | sealing
+  | finishing(Swap)
+  | confirming(SwapStep, Swap)
+  | rebuilding
+  | ending_rebuild(former_set: NodeSet)
+  | settled
 
 pub type Writer {
   pub readonly stage: Stage,
@@ -49,8 +59,14 @@ pub type Writer {
   // The durable point is never partway through a group.
   claim @durable == 0 or @log[@durable - 1].ends_group
   // What's acknowledged is on four nodes of the set in use, also when a swap is finished or
-  // abandoned.
-  claim is_on_four(@receipts, @manifest.membership.old_set, @durable)
+  // abandoned. During a rebuild, it's on one of any three that are left of the former set.
+  claim if @manifest.former_set is none {
+    is_on_four(@receipts, @manifest.membership.old_set, @durable)
+  }
+  claim is_within_reach(@receipts, @manifest.keepers(), @manifest.given_up, @durable)
+  claim if @is_final() {
+    (@stage is :rebuilding) == (@manifest.former_set is not none)
+  }
   // The durable point never moves back, and only moves on if four nodes of each set have every
   // record up to it.
   claim every method {
@@ -70,14 +86,16 @@ pub type Writer {
   claim if @is_final() {
     every at in @durable..@covered { not @log[at].ends_group }
   }
-  claim if @stage is :confirming(:finished | :abandoned, _) { not @is_swapping() }
+  claim if @stage is :confirming(:finished | :abandoned, _) | :ending_rebuild(_) {
+    not @is_swapping()
+  }
   claim if @stage is :finishing(swap) {
     @manifest.membership.swap() == swap and @manifest.finish_was_taken and @covered >= @durable
   }
   claim every pub method { @continues(old self) }
-  // No node joins the set in use until it has every acknowledged record. It must also have reported
-  // the writer's latest manifest, as must four nodes of its set in all.
-  claim every pub method {
+  // Except in a rebuild, no node joins the set in use until it has every acknowledged record. It
+  // must also have reported the writer's latest manifest, as must four nodes of its set in all.
+  claim every pub method except [give_up] {
     every node in @manifest.membership.old_set {
       (old @manifest.membership.old_set).has(node)
         or (@receipts.has_reached(node, old @manifest.version)
@@ -144,6 +162,18 @@ pub spec fn Writer.stands_by(self, letter: Letter) -> Bool {
 
 spec fn is_on_four(receipts: Receipts, set: NodeSet, point: Int) -> Bool {
   every position in 1..=point { set.count(node => receipts.holds(node, position)) >= 4 }
+}
+
+// Any three of the set that haven't been given up include one that has reported the record.
+pub spec fn is_within_reach(
+  receipts: Receipts,
+  set: NodeSet,
+  given_up: GivenUp,
+  point: Int,
+) -> Bool {
+  every position in 1..=point {
+    set.count(node => receipts.holds(node, position) or given_up.has(node)) >= 4
+  }
 }
 
 spec fn Writer.has_quorums_to(self, point: Int) -> Bool {
@@ -232,7 +262,7 @@ pub fn Writer.hear(edit self, node: NodeId, receipt: Receipt, edit out: Outbox) 
   claim every at in old out.events.size..out.events.size {
     match out.events[at] {
       :sealed(point) =>
-        old @stage is :sealing and @stage is :settled and point == @durable and point == @log.size
+        old @stage is :sealing and @is_final() and point == @durable and point == @log.size
       :swapped(step, swap) => old @stage == :confirming(step, swap) and @stage is :settled
       :acknowledged(_, _) => true
       else => false
@@ -243,7 +273,7 @@ pub fn Writer.hear(edit self, node: NodeId, receipt: Receipt, edit out: Outbox) 
   claim if receipt.version.epoch == @manifest.epoch()
       and @manifest == old @manifest
       and @is_followed() {
-    @stage is not :confirming(_, _)
+    @stage is not (:confirming(_, _) | :ending_rebuild(_))
       and (@is_final() or not @has_quorums_to(@log.size))
       and every point in 1..=@log.size {
         if @is_final() and @log[point - 1].ends_group and @has_quorums_to(point) {
@@ -255,11 +285,20 @@ pub fn Writer.hear(edit self, node: NodeId, receipt: Receipt, edit out: Outbox) 
   // No answer takes the place of the order to finish, or cancels it.
   claim (@stage is :finishing(_)) == (old @stage is :finishing(_) and @manifest == old @manifest)
 
-  // Only a pending finish changes the manifest, and it waits for no more than the new set.
+  // Only a pending finish or the end of a rebuild changes the manifest. A finish waits for no more
+  // than the new set, and a rebuild for just four of the resulting six.
   claim @manifest == old @manifest
     or (old @stage is :finishing(swap)
       and @stage == :confirming(:finished, swap)
       and @uses_only(old @manifest.membership.new_set))
+    or (@stage is :ending_rebuild(former)
+      and old @manifest.former_set == former
+      and @manifest.membership == old @manifest.membership
+      and @manifest.membership.old_set.count(id => @receipts.is_complete_to(id, @durable)) >= 4)
+  claim if receipt.version.epoch == @manifest.epoch() and @stage is :rebuilding {
+    @manifest.membership.old_set.count(id => @is_caught_up(id, @durable)) < 4
+  }
+
   claim if receipt.version.epoch == @manifest.epoch() and @stage is :finishing(swap) {
     @manifest.membership.new_set.count(id => @receipts.follows(id, @manifest.version)) < 4
       or not @receipts.follows(swap.newcomer, @manifest.version)
@@ -292,13 +331,16 @@ pub fn Writer.hear(edit self, node: NodeId, receipt: Receipt, edit out: Outbox) 
     @stage = :settled
   }
 
+  if @stage is :ending_rebuild(_) { @stage = :settled }
   @cover_records(edit out)
   proof quorums_end_at_covered(self)
   if @stage is :sealing and @covered == @log.size {
     @durable = @covered
-    @stage = :settled
+    @stage = if @manifest.former_set is none { :settled } else { :rebuilding }
     out.events.push(:sealed(@durable))
   }
+
+  if @stage is :rebuilding { @end_rebuild_if_caught_up() }
 }
 
 proof fn quorums_end_at_covered(writer: Writer) {
@@ -443,6 +485,7 @@ fn Writer.check_settled(self) {
   match @stage {
     :sealing => fail Refusal.recovering
     :finishing(_) | :confirming(_, _) => fail Refusal.unconfirmed
+    :rebuilding | :ending_rebuild(_) => fail Refusal.rebuilding
     :settled => {}
   }
 }

@@ -1,6 +1,6 @@
 import ./manifest { Version }
 import ./messages { Event }
-import ./samples { a1, a2, b1, b2, c1, c2, c3, gave_up, record }
+import ./samples { a1, a2, a3, a4, a5, b1, b2, b3, c1, c2, c3, c4, gave_up, record, swaps_of }
 
 fn Writer.write_groups(edit self, sizes: [Size]) {
   var out = Outbox {}
@@ -267,4 +267,90 @@ test "the roll is only called for the nodes that stay, until they answer" {
   writer.hear_call([b1, c1, c2])
   writer.resend(edit out)
   expect out.letters == [b2, c3].map(node => Letter.request(node, :call(writer.roll_call())))
+}
+
+// Orders a rebuild, has every member answer, and goes ahead with it.
+fn Writer.rebuild(edit self, pairs: [(NodeId, NodeId)]) {
+  var out = Outbox {}
+  @order_rebuild(pairs.map(pair => pair.0))
+  @hear_call(@manifest.membership.nodes())
+  _ = @hear_from(@manifest.membership.nodes(), [])
+  @give_up(swaps_of(pairs), edit out)
+}
+
+// Record 1 is acknowledged and record 2 is waiting. Then a1, a2 and b1 are given up.
+fn rebuilding() -> Writer {
+  var writer = having_written([1, 1])
+  _ = writer.hear_from([a1, a2, b1, b2], [1])
+  writer.rebuild([(a1, a3), (a2, a4), (b1, b3)])
+  writer
+}
+
+test "after going ahead, a group and all before it need four of the resulting six" {
+  var writer = rebuilding()
+  expect writer.hear_from([a1, a2, b1, b2, c1, c2], [1, 2]) == []
+  expect writer.hear_from([a3], [2]) == []
+  expect writer.hear_from([a4], [1]) == [:acknowledged(2, 2)]
+}
+
+test "a rebuild is over when four nodes each have every acknowledged record, and four know it" {
+  var writer = rebuilding()
+  _ = writer.hear_from([a3, a4, b3], [1])
+  for node in [a1, b2, c1, c2] { writer.hear_complete(node) }
+  expect writer.stage == :rebuilding
+  writer.hear_complete(a3)
+  _ = writer.hear_from([a1, a3, a4, b3], [])
+  expect writer.stage is :ending_rebuild(_) and writer.manifest.former_set is none
+  _ = writer.hear_from([c1], [])
+  expect writer.stage == :settled
+}
+
+test "no step of a swap is taken until a rebuild is over" {
+  var writer = rebuilding()
+  if each(false, true) {
+    for node in [a3, b2, c1, c2] { writer.hear_complete(node) }
+  }
+
+  expect writer.begin_swap(swap_c2) fails :rebuilding
+  expect writer.finish_swap() fails :rebuilding
+  expect writer.abandon() fails :rebuilding
+}
+
+test "a second rebuild needs three answers from the former set, and none from the given up" {
+  var writer = rebuilding()
+  if each(false, true) {
+    for node in [a3, b2, c1, c2] { writer.hear_complete(node) }
+  }
+
+  writer.order_rebuild([a3])
+  writer.hear_call([a1, a2, b1, a4, b3, b2, c1])
+  _ = writer.hear_from([a1, a2, b1, b2, c1, c2], [])
+  expect not writer.is_ready_to_rebuild()
+  writer.hear_call([c2])
+  expect writer.is_ready_to_rebuild()
+  writer.rebuild([(a3, a5)])
+  expect writer.manifest.membership.nodes() == [a5, a4, b3, b2, c1, c2]
+}
+
+test "a rebuild during a recovery is only over after the cut is final" {
+  var writer = recovered()
+  writer.rebuild([(a1, a3), (a2, a4), (b1, b3)])
+  for node in [a1, b2, c1, c2] { writer.hear_complete(node) }
+  expect writer.write_groups([1]) fails :recovering
+  expect writer.hear_from([a3], [1, 2]) == [:sealed(2)]
+  expect writer.stage == :rebuilding
+  writer.hear_complete(a3)
+  expect writer.stage is :ending_rebuild(_)
+}
+
+test "a rebuild abandons a swap, unless its finish has gone ahead" {
+  (is_finished, sixth) = each((false, c2), (true, c3))
+  var writer = ready_to_finish()
+  if is_finished {
+    writer.finish_swap()
+    _ = writer.hear_from([a1, a2, b1, c3], [])
+  }
+
+  writer.rebuild([(c1, c4)])
+  expect writer.manifest.membership.nodes() == [a1, a2, b1, b2, c4, sixth]
 }

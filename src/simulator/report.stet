@@ -41,7 +41,7 @@ fn writer_state(cluster: Cluster) -> Text {
     :sealing => "{epoch}, found durable point {active.log.size}, waiting for a write quorum"
     :finishing(_) => "{progress}, waiting to hear from the new set"
     :confirming(step, _) => "{progress}, waiting to confirm that the replacement is {step.name}"
-    :settled => progress
+    :rebuilding | :ending_rebuild(_) | :settled => progress
   }
 }
 
