@@ -9,6 +9,8 @@ pub NodeId is Shown {
   fn text(self) -> Text { "{@site.name}{@number}" }
 }
 
+pub fn by_name(nodes: [NodeId]) -> List<NodeId> { nodes.sorted_by(id => (Int(id.site), id.number)) }
+
 pub type NodeSet = [NodeId; 6]
 
 pub table Quorum | needed: Int {

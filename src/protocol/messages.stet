@@ -1,6 +1,6 @@
 // What the writer and the nodes say to each other. Any letter may be lost, repeated or late.
 import ./manifest { Manifest, Version }
-import ./membership { NodeId, Swap, SwapStep }
+import ./membership { NodeId, NodeSet, Swap, SwapStep }
 import ./records { Epoch, Gaps, Holdings, Record }
 
 // Some records, with the manifest that their sender follows.
@@ -27,6 +27,8 @@ pub type Event =
   | found(point: Size, sources: List<NodeId>)
   | sealed(point: Size)
   | swapped(SwapStep, Swap)
+  | given_up(Swap)
+  | rebuilt(members: NodeSet)
   | filled(NodeId, peer: NodeId, positions: List<Int>)
   | dropped(NodeId, positions: List<Int>)
   | refused(NodeId, positions: List<Int>)

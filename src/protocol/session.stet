@@ -95,7 +95,7 @@ spec fn Session.can_announce(self, event: Event) -> Bool {
     :sealed(point) => active.is_final() and point == active.durable and point == active.log.size
     :acknowledged(_, last) => last <= active.durable
     :swapped(_, _) => active.stage is :settled
-    :filled(_, _, _) | :dropped(_, _) | :refused(_, _) => false
+    :given_up(_) | :rebuilt(_) | :filled(_, _, _) | :dropped(_, _) | :refused(_, _) => false
   }
 }
 

@@ -8,6 +8,7 @@ pub table Breach | message: LogLine {
   lost           | "an acknowledged group was lost"
   split          | "the durable point is partway through a group"
   unexpected     | "recovery found a record that had been cut off, or was never written"
+  given_up       | "recovery read a node that had been given up"
 }
 
 pub type Audit {
@@ -15,6 +16,7 @@ pub type Audit {
   group_ends: Set<Int> = Set(),
   pub readonly promised: Size = 0,
   counted: Map<NodeSet, Size> = Map(),  // How far each set's copies have already been counted.
+  given_up: Set<NodeId> = Set(),
 }
 
 pub fn Audit.new() -> Audit { Audit {} }
@@ -23,6 +25,8 @@ pub fn Audit.note_group(edit self, group: [Record]) {
   @history.extend(group)
   @group_ends.add(@history.size)
 }
+
+pub fn Audit.note_given_up(edit self, node: NodeId) { @given_up.add(node) }
 
 // The writer says that everything up to `point` is durable.
 pub fn Audit.check_promise(
@@ -35,7 +39,9 @@ pub fn Audit.check_promise(
   for set in sets {
     edit counted = @counted.get_or_insert(set, 0)
     for record in @history[counted..point] {
-      if set.count(node => has_copy(node, record)) < 4 { fail Breach.too_few_copies }
+      if set.count(node => has_copy(node, record) and not @given_up.has(node)) < 4 {
+        fail Breach.too_few_copies
+      }
     }
 
     counted = point
@@ -46,6 +52,10 @@ pub fn Audit.check_promise(
 
 // Has the next check count the copies of every record again, and not just those of the new ones.
 pub fn Audit.forget_counts(edit self) { @counted.clear() }
+
+pub fn Audit.check_sources(self, sources: [NodeId]) {
+  if sources.any(node => @given_up.has(node)) { fail Breach.given_up }
+}
 
 pub fn Audit.check_recovery(self, found: [Record]) {
   if found != @history.first_items(found.size) { fail Breach.unexpected }

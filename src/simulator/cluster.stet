@@ -1,7 +1,7 @@
 // The nodes and the writer, on machines that can fail, joined by the simulated network.
 import random { Rng }
 import ../protocol/given_up { GivenUp }
-import ../protocol/membership { NodeId, NodeSet, Site, Swap }
+import ../protocol/membership { NodeId, NodeSet, Site, Swap, by_name }
 import ../protocol/messages { Event, Letter, Outbox }
 import ../protocol/node { Node }
 import ../protocol/records { Epoch, Holdings, Record }
@@ -57,7 +57,8 @@ pub type Cluster {
   pub readonly machines: Map<NodeId, Machine>,
   pub readonly session: Session?,  // This is none while the writer is down.
   pub readonly epoch: Epoch,
-  pub readonly given_up: GivenUp,  // Like the addresses, this outlasts the writer.
+  pub readonly given_up: GivenUp,            // Like the addresses, this outlasts the writer.
+  pub readonly is_rebuilding: Bool = false,  // This is for onlookers. No writer is told of it.
   pub network: Network,
 }
 
@@ -84,8 +85,7 @@ pub fn Cluster.order(edit self, order: Order) {
   match order {
     :write(group) => active.write(group, edit out)
     :replace(doubtful) => {
-      number = @machines.count((id, _) => id.site == doubtful.site) + 1
-      newcomer = NodeId { site: doubtful.site, number }
+      newcomer = next_name(@machines, doubtful.site)
       active.begin_swap(Swap { doubtful, newcomer })
       @machines[newcomer] = Machine { node: Node.new(newcomer) }
     }
@@ -98,6 +98,32 @@ pub fn Cluster.order(edit self, order: Order) {
   }
 
   for letter in take out.letters { @network.send(letter) }
+}
+
+fn next_name(machines: Map<NodeId, Machine>, site: Site) -> NodeId {
+  NodeId { site, number: machines.count((id, _) => id.site == site) + 1 }
+}
+
+pub fn Cluster.is_ready_to_rebuild(self) -> Bool {
+  @writer() is some(active) and active.is_ready_to_rebuild()
+}
+
+// Makes the newcomers for a rebuild that's ready, and has the writer go ahead with it.
+pub fn Cluster.give_up(edit self) -> List<Swap> {
+  some(:writing(active)) = edit @session else panic("only a running writer is ready to rebuild")
+  order = active.pending else panic("a rebuild is pending until it goes ahead")
+  var swaps = List<Swap>(), out = Outbox {}
+  for doubtful in by_name(order.leaving) {
+    newcomer = next_name(@machines, doubtful.site)
+    @machines[newcomer] = Machine { node: Node.new(newcomer) }
+    swaps.push(Swap { doubtful, newcomer })
+  }
+
+  active.give_up(swaps, edit out)
+  @given_up = active.manifest.given_up
+  @is_rebuilding = true
+  for letter in take out.letters { @network.send(letter) }
+  swaps
 }
 
 // Does nothing to a node that has been destroyed.
@@ -128,6 +154,13 @@ pub fn Cluster.advance(edit self) -> List<Event> {
     for _, machine in @machines {
       if machine.health is :up { machine.node.gossip(@now / turn_length, edit out) }
     }
+  }
+
+  // A recovery that comes upon the last step of a rebuild settles it, but can't know that it's
+  // news.
+  if @is_rebuilding and @writer() is some(active) and active.stage is :settled {
+    out.events.push(:rebuilt(active.manifest.membership.old_set))
+    @is_rebuilding = false
   }
 
   for letter in take out.letters { @network.send(letter) }

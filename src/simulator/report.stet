@@ -1,6 +1,6 @@
 // Puts events, and the state of the cluster, into words.
 import unicode
-import ../protocol/membership { Membership, NodeId }
+import ../protocol/membership { Membership, NodeId, by_name }
 import ../protocol/messages { Event }
 import ../protocol/records
 import ../protocol/writer { Writer }
@@ -13,6 +13,8 @@ pub fn describe_event(event: Event) -> Text {
       "recovery reads {names(by_name(sources))} and finds durable point {point}"
     :sealed(point) => "recovery is final: durable point {point}, and anything later is cut off"
     :swapped(step, swap) => "replacement of {swap.doubtful} by {swap.newcomer} is {step.name}"
+    :given_up(swap) => "{swap.doubtful} is given up for {swap.newcomer}"
+    :rebuilt(members) => "rebuild is finished: members {names(members)}"
     :filled(node, peer, positions) => "{node} fills in {numbered(positions)} from {peer}"
     :dropped(node, positions) => "{node} drops stale {numbered(positions)}"
     :refused(node, positions) => "{node} refuses stale {numbered(positions)}"
@@ -21,6 +23,7 @@ pub fn describe_event(event: Event) -> Text {
 
 pub fn describe_cluster(cluster: Cluster) -> Text {
   var text = "writer: {writer_state(cluster)}"
+  if cluster.is_rebuilding { text.add(", rebuilding") }
   if cluster.writer()?.pending is not none { text.add(", rebuild pending") }
   text.add("\n")
   if cluster.writer() is some(active) { text.add(describe_sets(active.manifest.membership)) }
@@ -55,7 +58,9 @@ fn machine_row(cluster: Cluster, machine: Machine) -> List<Text> {
   if machine.health is :destroyed { return ["{node.id}", "destroyed", "-", "-", "-", "-"] }
   var state: Text = machine.health.name
   if cluster.network.is_isolated(node.id) { state.add(", isolated") }
-  if cluster.writer() is some(active) and not active.manifest.membership.has(node.id) {
+  if cluster.given_up.has(node.id) {
+    state.add(", given up")
+  } else if cluster.writer() is some(active) and not active.manifest.membership.has(node.id) {
     state.add(", not a member")
   }
 
@@ -84,7 +89,6 @@ pub fn describe_readings(active: Writer) -> Text {
   text
 }
 
-fn by_name(nodes: [NodeId]) -> List<NodeId> { nodes.sorted_by(id => (Int(id.site), id.number)) }
 fn names(nodes: [NodeId]) -> Text { nodes.map(node => "{node}").join(" ") }
 
 pub fn span(first: Int, last: Int) -> Text {

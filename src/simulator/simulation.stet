@@ -123,7 +123,29 @@ fn Simulation.wait(edit self, milliseconds: Size, say: fn(Str)) {
         @turned_back = none
       }
     }
+
+    // This comes last, so that the millisecond's promises are checked against the members they were
+    // made for.
+    if @cluster.is_ready_to_rebuild() { @go_ahead(say) }
   }
+}
+
+fn Simulation.go_ahead(edit self, say: fn(Str)) {
+  if @step_ended_by_rebuild() is some(step) { say(@timed(report.describe_event(step))) }
+  for swap in @cluster.give_up() {
+    say(@timed(report.describe_event(:given_up(swap))))
+    @check(:given_up(swap))
+  }
+
+  @told = @members()
+  @turned_back = none
+}
+
+// Once a rebuild goes ahead, no recovery can bring back a swap, or undo the step that ended one.
+fn Simulation.step_ended_by_rebuild(self) -> Event? {
+  if @swap() is some(swap) { return :swapped(:abandoned, swap) }
+  if @cluster.writer()?.stage is some(:confirming(step, swap)) { return :swapped(step, swap) }
+  @untold_step()
 }
 
 fn Simulation.members(self) -> Membership {
@@ -151,8 +173,9 @@ fn Simulation.check(edit self, event: Event) {
       @check_promise(last)
       @acknowledged += 1
     }
-    :found(_, _) => {
+    :found(_, sources) => {
       active = @cluster.writer() else panic("only a running writer recovers")
+      @audit.check_sources(sources)
       @audit.check_recovery(active.log)
       @recoveries += 1
     }
@@ -161,7 +184,8 @@ fn Simulation.check(edit self, event: Event) {
       @check_promise(point)
       @audit.note_cut()
     }
-    :swapped(:finished | :abandoned, _) => {
+    :given_up(swap) => @audit.note_given_up(swap.doubtful)
+    :swapped(:finished | :abandoned, _) | :rebuilt(_) => {
       @audit.forget_counts()
       @check_promise(@audit.promised)
     }

@@ -1,5 +1,5 @@
 import ../protocol/membership { Swap, SwapStep }
-import ../protocol/samples { a1, c2, c3 }
+import ../protocol/samples { a1, b2, c1, c2, c3 }
 import ./audit { Breach }
 
 // The commands are separated by semicolons.
@@ -121,4 +121,24 @@ test "the end of a swap counts again the copies that were counted before" {
   var world = after("write P1=1; wait")
   world.cluster = after("lose 1 a b1; write P1=1; wait").cluster
   expect world.play("replace c2; abandon; wait") fails Breach.too_few_copies
+}
+
+test "a recovery is caught if it reads a node that was given up" {
+  var world = after("write P1=1; wait; rebuild a1; wait")
+  expect world.check(:found(1, [b2, c1, c2])) succeeds
+  expect world.check(:found(1, [a1, b2, c1, c2])) fails Breach.given_up
+}
+
+test "a given-up node's copy doesn't count, even for a writer that has it as a member" {
+  var world = after("rebuild a1; wait; write P1=1")
+  world.cluster = after("lose 1 c; write P1=1").cluster
+  expect world.play("wait") fails Breach.too_few_copies
+}
+
+test "the end of a rebuild is caught if it leaves an acknowledged record on three disks" {
+  var world = after("write P1=1; wait; rebuild a b1")
+  while not world.cluster.is_rebuilding { world.play("wait 1") }
+  world.play("lose 1 a b; wait")
+  expect world.cluster.is_rebuilding
+  expect world.check(:rebuilt(world.members().old_set)) fails Breach.too_few_copies
 }

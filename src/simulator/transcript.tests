@@ -259,3 +259,106 @@ test "until a finish is taken, any four old members are enough to abandon and wr
     }
   }
 }
+
+// Waits until the pending rebuild goes ahead, and returns what's printed as it does.
+fn go_ahead(edit world: Simulation) -> List<Text> {
+  for _ in 0..1000 {
+    printed = printed_by(edit world, "wait 1")
+    if printed.any(line => line.contains("is given up")) { return copy printed[1..] }
+  }
+
+  panic("the rebuild is still pending")
+}
+
+// Leaves out the commands, and what the nodes do among themselves.
+fn told_by(edit world: Simulation, commands: Str) -> List<Text> {
+  printed_by(edit world, commands)
+    .filter(line => not [">", " fills ", " stale "].any(words => line.contains(words)))
+}
+
+test "three survivors are rebuilt from, and the waiting group is acknowledged" (seed: Int) {
+  var world = Simulation.new(seed)
+  _ = printed_by(edit world, "write P1=1; wait; destroy a b1; write P1=2")
+  expect told_by(edit world, "rebuild a b1; wait 1000") == [
+    "a1 is given up for a3",
+    "a2 is given up for a4",
+    "b1 is given up for b3",
+    "group 2 is acknowledged: durable point 2",
+    "rebuild is finished: members a3 a4 b3 b2 c1 c2",
+  ]
+}
+
+test "nodes are given up in name order, for the next numbers at their sites" {
+  var world = Simulation.new(1)
+  for number in 2..10 {
+    _ = printed_by(edit world, "rebuild a{if number == 2 { 1 } else { number }}; wait")
+  }
+
+  expect told_by(edit world, "rebuild b2 a; wait") == [
+    "a2 is given up for a11",
+    "a10 is given up for a12",
+    "b2 is given up for b3",
+    "rebuild is finished: members a12 a11 b1 b3 c1 c2",
+  ]
+}
+
+test "until a rebuild is finished it's shown, and no step of a swap is taken" {
+  var world = Simulation.new(1)
+  _ = printed_by(edit world, "write P1=1; wait; isolate a1; destroy a2; rebuild a b1")
+  _ = go_ahead(edit world)
+  shown = told_by(edit world, "crash a3 a4 b3; wait; show")
+  expect shown[0] == "writer: epoch 1, durable point 1, written to 1, rebuilding"
+  expect shown[1] == "members: a3 a4 b3 b2 c1 c2"
+  expect shown[3].starts_with("a1    up, isolated, given up  ")
+  expect shown[4].starts_with("a2    destroyed  ")
+  expect told_by(edit world, "crash writer; show")[0] == "writer: down, rebuilding"
+  _ = printed_by(edit world, "start writer; wait")
+  expect told_by(edit world, "abandon; finish; replace c1; rebuild a1") == [
+    "refused: a rebuild is under way",
+    "refused: a rebuild is under way",
+    "refused: a rebuild is under way",
+    "refused: only a member can be rebuilt",
+  ]
+  expect told_by(edit world, "rebuild c1; wait; show")[0]
+    .ends_with("quorum, rebuilding, rebuild pending")
+  expect told_by(edit world, "abandon; start a; wait") == [
+    "recovery is final: durable point 1, and anything later is cut off",
+    "rebuild is finished: members a3 a4 b3 b2 c1 c2",
+  ]
+  expect told_by(edit world, "show")[0] == "writer: epoch 2, durable point 1, written to 1"
+}
+
+test "a rebuild is taken again when its newcomers die" {
+  var world = Simulation.new(1)
+  _ = printed_by(edit world, "write P1=1; wait; destroy a b1; write P1=2; rebuild a b1")
+  _ = go_ahead(edit world)
+  expect told_by(edit world, "destroy a b3; wait; rebuild a b3; wait") == [
+    "a3 is given up for a5",
+    "a4 is given up for a6",
+    "b3 is given up for b4",
+    "group 2 is acknowledged: durable point 2",
+    "rebuild is finished: members a5 a6 b4 b2 c1 c2",
+  ]
+}
+
+test "a rebuild tells how it leaves a swap, once" {
+  (orders, step, sixth) = each(
+    ("wait 0; crash c3", "abandoned", "c2"),
+    ("wait", "abandoned", "c2"),
+    ("wait; crash a b1; abandon", "abandoned", "c2"),
+    ("wait; crash a b1; crash writer; start writer; wait; abandon", "abandoned", "c2"),
+    ("wait; destroy a c3; finish; wait; crash writer; start writer; wait", "abandoned", "c2"),
+    ("wait; finish; wait 39; crash a b1; wait", "finished", "c3"),
+    ("wait; finish; wait 39; crash a b1; wait; crash writer; start writer; wait", "finished", "c3"),
+  )
+
+  var world = Simulation.new(1)
+  _ = printed_by(edit world, "write P1=1; wait; replace c2; {orders}; destroy a")
+  told = told_by(edit world, "rebuild a; wait; crash writer; start writer; wait")
+  expect told.filter(line => not line.starts_with("recovery") and not line.ends_with("begun")) == [
+    "replacement of c2 by c3 is {step}",
+    "a1 is given up for a3",
+    "a2 is given up for a4",
+    "rebuild is finished: members a3 a4 b1 b2 c1 {sixth}",
+  ]
+}
