@@ -140,6 +140,9 @@ pub fn Node.hear_peer(edit self, peer: NodeId, gossip: Gossip, edit out: Outbox)
     self == old self
   }
 
+  // It takes nothing from a node that it knows to have been given up.
+  claim if (old @manifest.given_up).has(peer) { identical(self, old self) }
+
   match gossip {
     :ask(version, gaps) => {
       missing = @log.missing_from(gaps)
@@ -151,6 +154,7 @@ pub fn Node.hear_peer(edit self, peer: NodeId, gossip: Gossip, edit out: Outbox)
       }
     }
     :offer(batch) => {
+      if @manifest.given_up.has(peer) or batch.manifest.given_up.has(peer) { return }
       lacked = batch.records.filter(record => @log.get(record.position) != record)
       _ = @store(batch, edit out)
       filled = lacked.filter(record => @log.get(record.position) == record)

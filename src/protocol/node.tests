@@ -1,5 +1,5 @@
 import ./records { Record }
-import ./samples { a1, a2, b1, b2, c1, c2, c3, record }
+import ./samples { a1, a2, a3, b1, b2, c1, c2, c3, gave_up, record }
 
 fn first_epoch(held: [Record]) -> Batch { Batch { manifest: Manifest.founding(), records: held } }
 
@@ -89,4 +89,15 @@ test "a node answers a roll call, unless it has fenced that writer out" {
   call = messages.RollCall { epoch: 2, number: 7 }
   expect node.told(:call(call)).letters == [:reply(a1, :present(call))]
   expect node.told(:call(messages.RollCall { ..call, epoch: 1 })) == Outbox {}
+}
+
+test "a node takes nothing from one that either of them knows to have been given up" {
+  rebuilding = Manifest.founding().giving_up(gave_up([(a2, a3)])) else panic("a2 is a member")
+  (own, offered) = each((rebuilding, Manifest.founding()), (Manifest.founding(), rebuilding))
+  var node = holding(a1, Batch { manifest: own, records: [] }), out = Outbox {}
+  offer = Gossip.offer(Batch { manifest: offered, records: [record(1, 1)] })
+  node.hear_peer(a2, offer, edit out)
+  expect out == Outbox {} and node.log.records() == []
+  node.hear_peer(b1, offer, edit out)
+  expect out.events == [:filled(a1, b1, [1])]
 }

@@ -362,3 +362,31 @@ test "a rebuild tells how it leaves a swap, once" {
     "rebuild is finished: members a3 a4 b1 b2 c1 {sixth}",
   ]
 }
+
+test "given-up nodes that all come back together count for nothing" (seed: Int) {
+  // Only they have group 2, and they never hear that they've been given up.
+  var world = Simulation.new(seed)
+  _ = printed_by(edit world, "write P1=1; wait; lose 2 b2 c; write P1=2; wait; isolate a b1")
+  _ = printed_by(edit world, "wait; rebuild a b1")
+  _ = go_ahead(edit world)
+  _ = printed_by(edit world, "crash writer; wait; crash b2 c a3 a4 b3; heal; start writer")
+  expect told_by(edit world, "wait 1000; show")[0]
+    == "writer: epoch 2, waiting for a recovery quorum, rebuilding"
+  expect told_by(edit world, "start b2 c; wait; start a b; wait; write P1=3; wait; read") == [
+    "recovery reads b2 c1 c2 and finds durable point 1",
+    "recovery is final: durable point 1, and anything later is cut off",
+    "rebuild is finished: members a3 a4 b3 b2 c1 c2",
+    "group 2 is sent",
+    "group 2 is acknowledged: durable point 2",
+    "group 1: P1=1",
+    "group 2: P1=3",
+  ]
+}
+
+test "a late offer from a given-up node fills no hole" {
+  var world = Simulation.new(1)
+  _ = printed_by(edit world, "lose 1 c2; write P1=1; wait; isolate a b1; wait; rebuild a b1; wait")
+  expect not printed_by(edit world, "heal; wait").any(
+    line => line.starts_with("c2 fills") and ["a1", "a2", "b1"].any(name => line.ends_with(name))
+  )
+}
