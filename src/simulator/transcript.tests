@@ -113,6 +113,8 @@ type Reader {
   groups: List<(Int, Text)> = [],  // Where each one ends, and the line that `read` should give it.
   durable: Int = 0,
   found: Int? = none,  // The point found by a recovery that isn't final.
+  given_up: List<Text> = [],
+  is_rebuilding: Bool = false,
 }
 
 fn number(word: Str) -> Int { word.trim_suffix(",").to_int() else panic("it's a number") }
@@ -127,7 +129,10 @@ fn Reader.note(edit self, command: Str, line: Str) {
       @durable = number(point)
       expect @groups.any(((end, text)) => end == @durable and text.starts_with("group {span}:"))
     }
-    ["recovery", "reads", ..] => @found = number(line.words().last() else panic("it has words"))
+    ["recovery", "reads", ..] => {
+      expect not line.words().any(name => @given_up.has(name))
+      @found = number(line.words().last() else panic("it has words"))
+    }
     ["recovery", "is", "final:", _, _, point, ..] => {
       expect @found.take() == number(point) and number(point) >= @durable
       @durable = number(point)
@@ -135,16 +140,30 @@ fn Reader.note(edit self, command: Str, line: Str) {
     }
     ["replacement", "of", doubtful, "by", newcomer, "is", step] => {
       swapped = @old_set.words().map(name => if name == doubtful { newcomer } else { name })
+      expect not @is_rebuilding
       expect step != "begun" or @new_set == @old_set
       expect step != "finished" or @new_set != @old_set
       @new_set = if step == "abandoned" { @old_set } else { swapped.join(" ") }
       if step == "finished" { @old_set = @new_set }
+    }
+    [member, "is", "given", "up", "for", newcomer] => {
+      expect @old_set == @new_set and @old_set.words().has(member)
+      @old_set =
+        @old_set.words().map(name => if name == member { newcomer } else { name }).join(" ")
+      @new_set = @old_set
+      @given_up.push(member)
+      @is_rebuilding = true
+    }
+    ["rebuild", "is", "finished:", ..] => {
+      expect @is_rebuilding and @found is none and line.ends_with("members {@old_set}")
+      @is_rebuilding = false
     }
     else => {}
   }
 }
 
 fn Reader.check(self, edit world: Simulation) {
+  expect printed_by(edit world, "show")[1].contains(", rebuilding") == @is_rebuilding
   stage = world.cluster.writer()?.stage else return
   durable = @groups.filter(((end, _)) => end <= (@found else @durable)).map(((_, text)) => text)
   expect printed_by(edit world, "read").filter(line => line.starts_with("group ")) == durable
@@ -389,4 +408,136 @@ test "a late offer from a given-up node fills no hole" {
   expect not printed_by(edit world, "heal; wait").any(
     line => line.starts_with("c2 fills") and ["a1", "a2", "b1"].any(name => line.ends_with(name))
   )
+}
+
+fn any_commands_or_rebuild(world: Simulation, edit rng: Rng) -> Text {
+  if rng.chance(0.93) { return any_commands(world, edit rng) }
+  nodes = world.cluster.writer()?.manifest.membership.nodes() else world.cluster.machines.keys()
+  "rebuild {rng.sample(nodes, rng.between(1, 3)).map(id => "{id}").join(" ")}"
+}
+
+test "with rebuilds too, the members and the readings are what the transcript has said" (
+  seed: Int,
+) {
+  for index in 0..2 {
+    var world = Simulation.new(seed), rng = random.stream(seed, index), reader = Reader {}
+    for _ in 0..300 {
+      commands = any_commands_or_rebuild(world, edit rng)
+      for line in printed_by(edit world, commands) { reader.note(commands, line) }
+      reader.check(edit world)
+    }
+  }
+}
+
+test "no node is given up unless three that stay could have answered since the order" (seed: Int) {
+  for index in 0..4 {
+    var world = Simulation.new(seed), rng = random.stream(seed, index), reached = Set<NodeId>()
+    for _ in 0..300 {
+      commands = any_commands_or_rebuild(world, edit rng)
+      if commands.starts_with("wait") {
+        for id, machine in world.cluster.machines {
+          if machine.health is :up and not world.cluster.network.is_isolated(id) { reached.add(id) }
+        }
+      }
+
+      before = world.cluster.writer()?.manifest.membership
+      printed = printed_by(edit world, commands)
+      if printed.any(line => line.contains("is given up")) {
+        sets = before else panic("only a running writer goes ahead")
+        for set in [sets.old_set, sets.new_set] {
+          expect set.count(id => reached.has(id) and not world.cluster.given_up.has(id)) >= 3
+        }
+      }
+
+      // Half of the time, a site is cut off just as the order is taken.
+      if commands.starts_with("rebuild") and printed.size == 1 {
+        reached.clear()
+        if rng.chance(0.5) {
+          _ = printed_by(edit world, "isolate {["a", "b", "c"][rng.below(3)]}")
+        }
+      }
+    }
+  }
+}
+
+test "wherever in a rebuild the writer crashes, the next one finishes it and loses nothing" {
+  loss = each("destroy", "isolate", "crash")
+  before = each("wait", "crash writer; start writer; wait", "replace c2; wait")
+  for time in 0..160 {
+    var world = Simulation.new(time)
+    _ = printed_by(edit world, "lose 1 c; write P1=1; wait; {before}; {loss} a b1; write P1=2")
+    var told = told_by(edit world, "heal; isolate a b1; rebuild a b1; wait {time}; crash writer")
+    has_gone_ahead = told.has("a1 is given up for a3")
+    told += told_by(edit world, "start a b; heal; start writer; wait 1000")
+    expect told.count(line => line.starts_with("rebuild is finished"))
+      == if has_gone_ahead { 1 } else { 0 }
+    expect printed_by(edit world, "read").has("group 1: P1=1")
+  }
+}
+
+// Orders a rebuild of the members that aren't running, once a writer can take it.
+fn rebuild_the_lost(edit world: Simulation) {
+  _ = printed_by(edit world, "start writer; wait 60")
+  if world.cluster.writer()?.stage is some(:finishing(_)) { _ = printed_by(edit world, "abandon") }
+  members = world.cluster.writer()?.manifest.membership.old_set else panic("three can be reached")
+  lost = members.filter(id => world.cluster.machines[id].health is not :up)
+  if not lost.is_empty() {
+    expect printed_by(edit world, "rebuild {lost.map(id => "{id}").join(" ")}").size == 1
+  }
+}
+
+// Leaves only these nodes running, and expects to write again, whatever befalls the first tries.
+fn check_rebuilding(take world: Simulation, survivors: [NodeId], edit rng: Rng) {
+  if world.cluster.writer()?.pending is not none { _ = printed_by(edit world, "abandon") }
+  for id in world.cluster.machines.keys() {
+    is_up = survivors.has(id) or world.cluster.given_up.has(id)
+    _ = printed_by(edit world, "{if is_up { "start" } else { "crash" }} {id}")
+  }
+
+  _ = printed_by(edit world, "heal")
+  for _ in 0..rng.below(4) {
+    rebuild_the_lost(edit world)
+    _ = printed_by(
+      edit world,
+      "wait {rng.below(100)}{if rng.chance(0.5) { "; crash writer" } else { "" }}",
+    )
+    for id in world.cluster.machines.keys() {
+      if not survivors.has(id) and rng.chance(0.7) { _ = printed_by(edit world, "destroy {id}") }
+    }
+  }
+
+  rebuild_the_lost(edit world)
+  _ = printed_by(edit world, "wait 300; write P9=9; wait 60")
+  expect printed_by(edit world, "read").any(line => line.ends_with(": P9=9"))
+  expect not world.cluster.is_rebuilding
+}
+
+test "any three members of each set are enough to rebuild and write again" (seed: Int) {
+  var world = Simulation.new(seed), rng = random.stream(seed, 0)
+
+  // All since the writer was last settled.
+  var sets: List<NodeSet> = [Membership.founding().old_set]
+  for step in 0..300 {
+    _ = printed_by(edit world, any_commands_or_rebuild(world, edit rng))
+    if world.cluster.writer() is some(active) {
+      if active.stage is :settled { sets.clear() }
+      sets.push_unique(active.manifest.membership.old_set)
+      sets.push_unique(active.manifest.membership.new_set)
+    }
+
+    if step % 10 != 0 { continue }
+    var survivors = world.cluster.machines.keys()
+      .filter(id => not world.cluster.is_destroyed(id) and not world.cluster.given_up.has(id))
+    if not has_three_of_each(sets, survivors) { continue }
+    for id in rng.sample(survivors, survivors.size) {
+      fewer = survivors.filter(other => other != id)
+      if has_three_of_each(sets, fewer) { survivors = fewer }
+    }
+
+    check_rebuilding(world, survivors, edit rng)
+  }
+}
+
+fn has_three_of_each(sets: [NodeSet], nodes: [NodeId]) -> Bool {
+  sets.all(set => set.count(id => nodes.has(id)) >= 3)
 }
