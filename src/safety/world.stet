@@ -66,6 +66,16 @@ pub fn World.order(edit self, at: Size, order: Order) {
   @update_session(at, run, out.letters)
 }
 
+// Whatever hands out the epochs also keeps the list of given-up nodes, and only lets the latest
+// start add to it. An older writer's rebuild stays pending.
+pub fn World.give_up(edit self, swaps: [Swap]) {
+  at = @sessions.size - 1
+  var run = copy @sessions[at], out = Outbox {}
+  :writing(active) = edit run else return
+  active.give_up(swaps, edit out)
+  @update_session(at, run, out.letters)
+}
+
 pub fn World.resend(edit self, at: Size) {
   var out = Outbox {}
   @sessions[at].resend(edit out)

@@ -5,13 +5,14 @@ import ../protocol/membership { Membership }
 import ../protocol/records { Reading, Record }
 
 // Some faults need a long calm and others a storm, so each world draws its own odds.
-data Odds { restart: F64, reach: F64, arrival: F64, gossip: F64 }
+data Odds { restart: F64, reach: F64, arrival: F64, gossip: F64, rebuild: F64 = 0.0 }
 
 type Adversary {
   world: World,
   in_flight: List<Size> = [],  // These are indexes into the world's letters.
   collected: Size = 0,         // How many of those have been put in flight.
   destroyed: Set<NodeId> = Set(),
+  cut_off: List<NodeId> = [],  // These stay out of reach for several turns.
   odds: Odds,
   rng: Rng,
 }
@@ -60,6 +61,18 @@ fn Adversary.act(edit self) {
   if @rng.chance(@odds.restart) { @world.start_writer(@world.nodes.keys()) }
   at = max(@world.sessions.size - 1 - @rng.below(3) / 2, 0)
   :writing(active) = @world.sessions[at] else return
+  if @odds.rebuild > 0.0 and (active.stage is :sealing or @rng.chance(@odds.rebuild)) {
+    members = active.manifest.membership.old_set
+    silent = members.filter(id => @cut_off.has(id))
+    if active.pending is some(order) and order.leaving.all(id => silent.has(id)) { return }
+    named = @rng.sample(
+      if silent.is_empty() { members[..] } else { silent[..] },
+      @rng.between(1, max(silent.size, 1)),
+    )
+    @world.order(at, :rebuild(named))
+    return
+  }
+
   match @rng.below(8) {
     0 | 1 => {
       set = active.manifest.membership.old_set
@@ -99,7 +112,7 @@ fn Adversary.deliver(edit self, letter: Size) {
 
 // Delivers some of the letters within a random part of the network. The rest wait, or are lost.
 fn Adversary.exchange(edit self) {
-  reached = @world.nodes.keys().filter(_ => @rng.chance(@odds.reach))
+  reached = @world.nodes.keys().filter(id => @rng.chance(@odds.reach) and not @cut_off.has(id))
   starts = @world.sessions.size
   for at in max(starts - 2, 0)..starts { @world.resend(at) }
   for id in reached {
@@ -115,6 +128,7 @@ fn Adversary.exchange(edit self) {
 
     if @rng.chance(0.03) { @world.lose_record(letter, @rng.between(1, 20)) }
     if can_arrive { @deliver(letter) }
+    @go_ahead()
     if @rng.chance(if can_arrive { 0.1 } else { 0.4 }) { late.push(letter) }
   }
 
@@ -225,5 +239,73 @@ test "those worlds acknowledge, cut and swap, and some lose half of a set" {
       run => run is :writing(earlier) and last.log.first_items(earlier.log.size) != earlier.log
     )
     replaced >= 2 and was_cut and last.durable > 0
+  })
+}
+
+fn Adversary.go_ahead(edit self) {
+  some(:writing(active)) = @world.sessions.last() else return
+  some(order) = active.pending else return
+  if not active.is_ready_to_rebuild() { return }
+  swaps = List.filled_by(order.leaving.size, at => Swap {
+    doubtful: order.leaving[at],
+    newcomer: NodeId { site: order.leaving[at].site, number: @world.nodes.size + at },
+  })
+
+  @world.give_up(swaps)
+  for swap in swaps { @world.add_node(swap.newcomer) }
+  if @rng.chance(2.0 * @odds.restart) { @world.start_writer(@world.nodes.keys()) }
+}
+
+// No node is destroyed here, so those that were given up go on answering, gossiping and storing.
+fn Adversary.check_rebuilds(edit self) {
+  trials = List.filled_by(4, _ => @trial_recovery() else panic("every node answers"))
+  for at, running in @world.sessions {
+    :writing(earlier) = running else continue
+    for found in trials { check_later_log(earlier, found) }
+    for next in @world.sessions[at + 1..] {
+      :writing(later) = next else continue
+      check_later_log(earlier, later.log)
+      expect not later.manifest.membership.nodes().any(id => earlier.manifest.given_up.has(id))
+    }
+  }
+}
+
+fn after_rebuilds(take rng: Rng) -> Adversary {
+  var adversary = Adversary.new(rng)
+  adversary.odds.rebuild = 0.3 * adversary.rng.float()
+  for _ in 0..60 {
+    if adversary.rng.chance(0.2) {
+      count = if adversary.rng.chance(0.5) { 3 } else { 0 }
+      adversary.cut_off = adversary.rng.sample(adversary.members().old_set, count)
+    }
+
+    adversary.act() catch writer.Refusal(_) {}
+    adversary.exchange()
+    adversary.check_rebuilds()
+  }
+
+  adversary
+}
+
+test "rebuilds lose no acknowledged group and bring back no cut record, whoever answers" (
+  seed: u64,
+) {
+  for index in 0..8 {
+    var adversary = after_rebuilds(random.stream(seed, index))
+    adversary.odds = Odds { restart: 0.0, reach: 1.0, arrival: 1.0, gossip: 1.0 }
+    adversary.cut_off = []
+    adversary.world.start_writer(adversary.world.nodes.keys())
+    for _ in 0..10 { adversary.exchange() }
+    expect adversary.can_write_again()
+  }
+}
+
+test "those worlds rebuild, some before their cut is final" {
+  ends = List.filled_by(40, index => after_rebuilds(random.stream(1, index)))
+  expect ends.any(end => end.world.given_up().size() >= 6)
+  expect ends.any(end => any at in 1..end.world.sessions.size {
+    end.world.sessions[at] is :writing(active)
+      and active.stage is :sealing
+      and active.manifest.given_up != end.world.sessions[at - 1].given_up()
   })
 }
