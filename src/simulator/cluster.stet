@@ -119,7 +119,7 @@ pub fn Cluster.give_up(edit self) -> List<Swap> {
     swaps.push(Swap { doubtful, newcomer })
   }
 
-  active.give_up(swaps, edit out)
+  active.give_up(swaps, edit out)  // allow(slow-guard): it checks three swaps at most.
   @given_up = active.manifest.given_up
   @is_rebuilding = true
   for letter in take out.letters { @network.send(letter) }

@@ -3,7 +3,7 @@ import random { Rng }
 import ../protocol/membership { NodeId, Site }
 import ../protocol/records { Reading }
 import ../protocol/writer { Writer }
-import ./cluster { Cluster, Order, Target }
+import ./cluster { Cluster, Order, Target, Targets }
 import ./script { Command }
 import ./simulation { NoSuchNode, Simulation }
 
@@ -20,6 +20,8 @@ table Move     | weight: F64 {
   crash_writer | 1.0
   swap         | 6.0
   destroy      | 2.0
+  disaster     | 1.0
+  rebuild      | 4.0
 }
 
 // The choices have a generator of their own, so the script that's printed replays exactly.
@@ -39,7 +41,17 @@ pub fn run(edit world: Simulation, seed: Int, steps: Size, say: fn(Str)) {
     carry_out(edit world, :wait(1000), say)
   }
 
+  if world.cluster.writer() is some(active) and has_lost_write_quorum(world.cluster, active) {
+    order = rebuild_order(world.cluster, active) else panic("the sets differ in one node at most")
+    carry_out(edit world, :order(order), say)
+    carry_out(edit world, :wait(1000), say)
+  }
+
   carry_out(edit world, :show, say)
+}
+
+fn has_lost_write_quorum(cluster: Cluster, active: Writer) -> Bool {
+  not active.manifest.membership.has_quorum(:write, id => not cluster.is_destroyed(id))
 }
 
 fn carry_out(edit world: Simulation, command: Command, say: fn(Str)) {
@@ -85,11 +97,13 @@ fn command_for(move: Move, cluster: Cluster, edit rng: Rng) -> Command? {
     :heal => :heal
     :crash_writer => :crash_writer
     :swap => :order(swap_step(cluster, try cluster.writer(), edit rng))
-    :destroy => if can_spare(cluster, try cluster.writer(), node) {
-      :act(:destroy, [:node(node)])
-    } else {
-      none
+    :destroy => destruction(cluster, try cluster.writer(), [node])
+    :disaster => {
+      active = try cluster.writer()
+      standing = active.manifest.membership.nodes().filter(id => not cluster.is_destroyed(id))
+      destruction(cluster, active, rng.sample(standing, rng.between(1, 3)))
     }
+    :rebuild => :order(try rebuild_order(cluster, try cluster.writer()))
   }
 }
 
@@ -104,9 +118,39 @@ fn swap_step(cluster: Cluster, active: Writer, edit rng: Rng) -> Order {
   :replace(dead else membership.old_set[rng.below(6)])
 }
 
-// No more than two members are destroyed at a time, so that the repair can always succeed.
-fn can_spare(cluster: Cluster, active: Writer, node: NodeId) -> Bool {
+// Names the members that are destroyed, and as many as can be spared of those that are only silent.
+fn rebuild_order(cluster: Cluster, active: Writer) -> Order? {
+  members = active.manifest.membership.old_set
+  var leaving = members.filter(id => cluster.is_destroyed(id))
+  for id in members {
+    is_silent = cluster.machines[id].health is :down or cluster.network.is_isolated(id)
+    if not is_silent or leaving.has(id) { continue }
+    leaving.push(id)
+    if not leaves_three(cluster, active, leaving) { _ = leaving.pop() }
+  }
+
+  :rebuild(try Targets.of(leaving.map(id => Target.node(id))))
+}
+
+// The repair can always succeed if each set has three nodes left that haven't been given up.
+fn leaves_three(cluster: Cluster, active: Writer, lost: [NodeId]) -> Bool {
+  members = active.manifest.membership
+  sets = [members.old_set, members.new_set, active.former_set() else members.old_set]
+  sets.all(
+    set => set.count(
+      id => not (lost.has(id) or cluster.is_destroyed(id) or cluster.given_up.has(id))
+    ) >= 3
+  )
+}
+
+// Returns none if the nodes can't be spared. While a step is unconfirmed a recovery may need sets
+// that the writer has left, so the only nodes that are destroyed then are a rebuild's newcomers.
+fn destruction(cluster: Cluster, active: Writer, nodes: [NodeId]) -> Command? {
   members = active.manifest.membership.nodes()
-  active.stage is :settled
-    and (not members.has(node) or members.count(id => cluster.is_destroyed(id)) < 2)
+  are_newcomers = active.manifest.former_set is some(former)
+    and nodes.all(id => members.has(id) and not former.has(id))
+  if active.stage is not :settled and not are_newcomers { return none }
+  if members.count(id => cluster.is_destroyed(id) or nodes.has(id)) > 3 { return none }
+  if not leaves_three(cluster, active, nodes + (active.pending?.leaving else [])) { return none }
+  :act(:destroy, try Targets.of(nodes.map(id => Target.node(id))))
 }
