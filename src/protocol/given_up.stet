@@ -25,7 +25,15 @@ pub fn GivenUp.heir(self, node: NodeId) -> NodeId {
   @swaps.value.first_where(swap => swap.doubtful == node)?.newcomer else node
 }
 
+pub spec fn GivenUp.includes(self, other: GivenUp) -> Bool {
+  every node: NodeId {
+    if other.has(node) { @has(node) }
+  }
+}
+
 // It's the earlier list, with or without more at the end.
 pub fn GivenUp.extends(self, earlier: GivenUp) -> Bool {
+  claim if result { @includes(earlier) }
+
   earlier.size() <= @size() and @swaps.value[..earlier.size()] == earlier.swaps.value
 }

@@ -101,7 +101,7 @@ pub spec fn Manifest.adds_cut_to(self, earlier: Manifest, kept: Int) -> Bool {
 pub spec fn Manifest.revises(self, earlier: Manifest) -> Bool {
   @epoch() == earlier.epoch()
     and @cuts == earlier.cuts
-    and @given_up.extends(earlier.given_up)
+    and @given_up.includes(earlier.given_up)
     and (self == earlier or @version.revision > earlier.version.revision)
 }
 
@@ -145,9 +145,9 @@ pub spec fn Manifest.rebuilds(self, earlier: Manifest) -> Bool {
     and @version.revision == earlier.version.revision + 1
     and not @finish_was_taken
     and @former_set == earlier.keepers()
-    and @given_up.size() > earlier.given_up.size()
-    and (every at in earlier.given_up.size()..@given_up.size() {
-      before.has(@given_up.swaps.value[at].doubtful)
+    and (any node in before { @given_up.has(node) })
+    and (every node: NodeId {
+      if @given_up.has(node) { earlier.given_up.has(node) or before.has(node) }
     })
     and every seat in 0..6 { @membership.old_set[seat] == @given_up.heir(before[seat]) }
 }
@@ -163,6 +163,9 @@ pub fn Manifest.giving_up(self, given_up: GivenUp) -> Manifest? {
     return none
   }
 
+  prove given_up.size() > @given_up.size()
+  spec first = given_up.swaps.value[@given_up.size()].doubtful
+  prove before.has(first) and given_up.has(first)
   set = arrays.map(before, node => given_up.heir(node))
   if set.any(node => given_up.has(node)) { return none }
   Manifest {

@@ -69,9 +69,26 @@ pub fn Writer.hear_present(edit self, node: NodeId, call: RollCall) {
 // Three nodes of each set stay, and have answered. They must also have the writer's manifest, so
 // that every later recovery hears of it.
 pub fn Writer.is_ready_to_rebuild(self) -> Bool {
+  spec members = @manifest.membership
+
+  claim result
+    == (@pending is some(order)
+      and @three_stay(order, members.old_set)
+      and @three_stay(order, members.new_set)
+      and @three_stay(order, @former_set() else members.old_set))
+
   order = @pending else return false
   @manifest.membership.has_quorum(:recovery, node => @stays(order, node))
     and Quorum.recovery.is_met(@former_set() else @manifest.keepers(), node => @stays(order, node))
+}
+
+spec fn Writer.three_stay(self, order: PendingRebuild, set: NodeSet) -> Bool {
+  set.count(
+    node => order.present.has(node)
+      and not order.leaving.has(node)
+      and not @manifest.given_up.has(node)
+      and @receipts.follows(node, @manifest.version)
+  ) >= 3
 }
 
 fn Writer.stays(self, order: PendingRebuild, node: NodeId) -> Bool {
@@ -96,8 +113,10 @@ pub fn Writer.give_up(edit self, swaps: [Swap], edit out: Outbox) {
   claim identical(@receipts, old @receipts) and @pending is none
   claim every at in old out.letters.size..out.letters.size { @stands_by(out.letters[at]) }
 
+  spec before = self
   @manifest = @manifest.giving_up(@manifest.given_up.followed_by(swaps))
     else panic("each newcomer is a new node at the same site")
+  proof three_secure_the_manifest(before, @manifest)
   @pending = none
   @covered = 0  // Each record now needs a quorum among the resulting six.
   if @stage is not :sealing { @stage = :rebuilding }
@@ -106,14 +125,97 @@ pub fn Writer.give_up(edit self, swaps: [Swap], edit out: Outbox) {
   @resend(edit out)
 }
 
+// One node given up and three that stay do the work of four receipts.
+proof fn three_secure_the_manifest(before: Writer, next: Manifest) {
+  spec last = before.manifest
+  spec receipts = before.receipts
+  spec members = last.membership
+
+  require next.rebuilds(last),
+    before.pending is some(order)
+      and before.three_stay(order, members.old_set)
+      and before.three_stay(order, members.new_set)
+      and before.three_stay(order, last.keepers())
+      and every node: NodeId {
+        next.given_up.has(node) == (last.given_up.has(node) or order.leaving.has(node))
+      }
+
+  claim every version: Version {
+    if version <= last.version {
+      receipts.secure(members.old_set, next.given_up, version)
+        and (receipts.secure(members.new_set, next.given_up, version)
+          or any node in members.old_set {
+            next.given_up.has(node) and not members.new_set.has(node)
+          })
+    }
+  }
+
+  claim has_three_left(next)
+  claim receipts.secure_log(last.keepers(), next.given_up, before.durable)
+  claim every set: NodeSet {
+    every version: Version {
+      if receipts.secure(set, last.given_up, version) {
+        receipts.secure(set, next.given_up, version)
+      }
+    }
+  } by {
+    stays_secured(receipts, set, last.given_up, set, next.given_up)
+  }
+
+  stays_secured(receipts, last.keepers(), last.given_up, last.keepers(), next.given_up)
+  gone = members.old_set.first_where(node => next.given_up.has(node)) else never
+  pending = before.pending else never
+  prove last.keepers().count(node => not next.given_up.has(node)) >= 3
+  three_and_one(before, pending, members.old_set, next.given_up, gone)
+  if members.new_set.has(gone) {
+    three_and_one(before, pending, members.new_set, next.given_up, gone)
+  }
+}
+
+proof fn three_and_one(
+  writer: Writer,
+  order: PendingRebuild,
+  set: NodeSet,
+  given_up: GivenUp,
+  gone: NodeId,
+) {
+  require writer.three_stay(order, set), set.has(gone), given_up.has(gone)
+  require order.leaving.has(gone) or writer.manifest.given_up.has(gone)
+  claim every version: Version {
+    if version <= writer.manifest.version { writer.receipts.secure(set, given_up, version) }
+  } by {
+    prove every seat in 0..6 {
+      if writer.receipts.follows(set[seat], writer.manifest.version) {
+        writer.receipts.has_reached(set[seat], version)
+      }
+    }
+  }
+}
+
 // From the next manifest on, any three of the resulting six are enough for a recovery.
 fn Writer.end_rebuild_if_caught_up(edit self) {
   proved require @stage is :rebuilding and @receipts.confirm(@manifest)
+
+  spec set = old @manifest.membership.old_set
+
+  claim identical(self, Writer { ..old self, stage: @stage, manifest: @manifest })
+  claim if set.count(id => (old self).is_caught_up(id, @durable)) < 4 {
+    identical(self, old self)
+  } else {
+    @stage is :ending_rebuild(former)
+      and old @manifest.former_set == former
+      and @manifest.revises(old @manifest)
+      and @manifest.former_set is none
+      and @manifest.given_up == old @manifest.given_up
+      and @manifest.membership == old @manifest.membership
+      and set.count(id => @receipts.is_complete_to(id, @durable)) >= 4
+  }
 
   members = @manifest.membership
   if not Quorum.write.is_met(members.old_set, node => @is_caught_up(node, @durable)) { return }
   @stage = :ending_rebuild(@manifest.keepers())
   @manifest = @manifest.with_membership(members)
+  proof four_secure_the_log(@receipts, @manifest, @durable)
 }
 
 // Cancels a pending rebuild if there is one, and otherwise abandons the swap.

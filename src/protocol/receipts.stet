@@ -1,7 +1,8 @@
 // What the nodes have told one writer that they hold.
 //
 // Within an epoch a node only gains records, so its receipts can be added up in any order.
-import ./manifest { Manifest, Version }
+import ./given_up { GivenUp }
+import ./manifest { Manifest, Version, is_left_in }
 import ./membership { Membership, NodeId, NodeSet }
 import ./messages { Receipt }
 
@@ -31,6 +32,7 @@ pub spec fn Receipts.are_sum_of(self, before: Receipts, node: NodeId, receipt: R
 pub fn Receipts.add(edit self, node: NodeId, receipt: Receipt) {
   claim @are_sum_of(old self, node, receipt)
   claim @confirm_as_much_as(old self)
+  claim @secure_as_much_as(old self)
 
   edit known = @by_node.get(node) else {
     @by_node[node] = receipt
@@ -68,6 +70,76 @@ pub spec fn Receipts.confirm_as_much_as(self, before: Receipts) -> Bool {
   every set: NodeSet {
     every version: Version {
       if before.four_have_reached(set, version) { @four_have_reached(set, version) }
+    }
+  }
+}
+
+// Any three of the set that haven't been given up include one that has reported the version.
+pub spec fn Receipts.secure(self, set: NodeSet, given_up: GivenUp, version: Version) -> Bool {
+  opaque
+
+  claim if @four_have_reached(set, version) { result }
+
+  set.count(node => @has_reached(node, version) or given_up.has(node)) >= 4
+}
+
+// The same goes for each record up to the point.
+pub spec fn Receipts.secure_log(self, set: NodeSet, given_up: GivenUp, point: Int) -> Bool {
+  opaque
+  every position in 1..=point {
+    set.count(node => @holds(node, position) or given_up.has(node)) >= 4
+  }
+}
+
+pub spec fn Receipts.secure_as_much_as(self, before: Receipts) -> Bool {
+  every set: NodeSet {
+    every given_up: GivenUp {
+      (every version: Version {
+        if before.secure(set, given_up, version) { @secure(set, given_up, version) }
+      })
+        and every point: Int {
+          if before.secure_log(set, given_up, point) { @secure_log(set, given_up, point) }
+        }
+    }
+  }
+}
+
+pub proof fn secures_position(
+  receipts: Receipts,
+  set: NodeSet,
+  given_up: GivenUp,
+  point: Int,
+  position: Int,
+) {
+  require receipts.secure_log(set, given_up, point), 1 <= position <= point
+  claim set.count(node => receipts.holds(node, position) or given_up.has(node)) >= 4
+}
+
+// What's secured in a set is secured in an earlier one, and stays so as more nodes are given up.
+pub proof fn stays_secured(
+  receipts: Receipts,
+  set: NodeSet,
+  fewer: GivenUp,
+  earlier: NodeSet,
+  more: GivenUp,
+) {
+  require more.includes(fewer), is_left_in(earlier, set, more)
+  claim every version: Version {
+    if receipts.secure(set, fewer, version) { receipts.secure(earlier, more, version) }
+  }
+
+  claim every point: Int {
+    if receipts.secure_log(set, fewer, point) { receipts.secure_log(earlier, more, point) }
+  }
+
+  prove every position: Int {
+    earlier.count(node => receipts.holds(node, position) or more.has(node))
+      >= set.count(node => receipts.holds(node, position) or fewer.has(node))
+  } by {
+    prove every seat in 0..6 {
+      if receipts.holds(set[seat], position) or fewer.has(set[seat]) {
+        receipts.holds(earlier[seat], position) or more.has(earlier[seat])
+      }
     }
   }
 }

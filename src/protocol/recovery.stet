@@ -4,7 +4,7 @@
 // four receipts, and each record that ever had four is in one of the answers.
 import ./given_up { GivenUp }
 import ./manifest { Manifest }
-import ./membership { NodeId }
+import ./membership { NodeId, NodeSet }
 import ./messages { Batch, Outbox }
 import ./records { Epoch, Position, Record, SparseLog }
 
@@ -129,11 +129,16 @@ pub fn Recovery.finding(self) -> Finding? {
   claim if result is some(found) { found.manifest.given_up == @given_up }
 
   newest = try @answers.max_by(answer => answer.manifest.version)
+  prove every set: NodeSet {
+    set.count(node => @has_heard(node)) == set.count(node => has_answered(@answers, node))
+  }
+
   if not newest.manifest.has_recovery_quorum(node => @has_heard(node)) { return none }
 
   // If a swap's doubtful node was given up, three nodes may still have a finish of that swap which
   // was never confirmed. The rebuild doesn't fit their manifest, and a fourth has a newer one.
   basis = try newest.manifest.knowing(@given_up)
+  proof answers_count_for_the_heirs(@answers, newest.manifest, basis)
   log = surviving_groups(newest.manifest, @answers)
   Finding {
     manifest: basis.after_recovery(@epoch, log.size),
@@ -142,6 +147,20 @@ pub fn Recovery.finding(self) -> Finding? {
     answers: proof_only(@answers),
     newest: proof_only(newest.manifest),
     basis: proof_only(basis),
+  }
+}
+
+// Nobody who answered was given up, so they're all still in their seats.
+pub proof fn answers_count_for_the_heirs(answers: [Answer], earlier: Manifest, later: Manifest) {
+  require later == earlier or later.rebuilds(earlier)
+  require every answer in answers { not later.given_up.has(answer.node) }
+  claim later.membership.old_set.count(node => has_answered(answers, node))
+    >= earlier.membership.old_set.count(node => has_answered(answers, node))
+
+  prove every seat in 0..6 {
+    if has_answered(answers, earlier.membership.old_set[seat]) {
+      later.membership.old_set[seat] == earlier.membership.old_set[seat]
+    }
   }
 }
 

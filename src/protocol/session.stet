@@ -15,6 +15,14 @@ pub spec fn Session.epoch(self) -> Int {
   }
 }
 
+// Those that it was told of when it started.
+pub spec fn Session.was_told(self, told: GivenUp) -> Bool {
+  match self {
+    :recovering(search) => search.given_up == told
+    :writing(active) => active.start is some(found) and found.manifest.given_up == told
+  }
+}
+
 // Those that it was told of, and those that it has given up itself.
 pub fn Session.given_up(self) -> GivenUp {
   match self {
@@ -41,7 +49,7 @@ pub spec fn Session.credits_version(self, node: NodeId, version: Version) -> Boo
 
 pub spec fn Session.continues(self, before: Session) -> Bool {
   match before {
-    :recovering(search) => @epoch() == search.epoch
+    :recovering(search) => @epoch() == search.epoch and @was_told(search.given_up)
     :writing(earlier) => self is :writing(active) and active.continues(earlier)
   }
 }
@@ -100,7 +108,7 @@ spec fn Session.can_announce(self, event: Event) -> Bool {
 }
 
 pub fn Session.hear(edit self, node: NodeId, take reply: Reply, edit out: Outbox) {
-  claim @continues(old self)
+  claim @continues(old self) and @given_up() == (old self).given_up()
   claim @learned_only(node, reply, old self)
   claim every at in old out.letters.size..out.letters.size { @stands_by(out.letters[at]) }
   claim every at in old out.events.size..out.events.size { @can_announce(out.events[at]) }

@@ -5,7 +5,7 @@ import ./given_up { GivenUp }
 import ./manifest { Manifest, Version, has_none_of }
 import ./membership { Membership, NodeId, NodeSet, Quorum, Swap, SwapStep }
 import ./messages { Batch, Letter, Outbox, Receipt, RollCall }
-import ./receipts { Receipts }
+import ./receipts { Receipts, stays_secured }
 import ./records { Holdings, Reading, Record }
 import ./recovery { Finding }
 
@@ -63,7 +63,8 @@ pub type Writer {
   claim if @manifest.former_set is none {
     is_on_four(@receipts, @manifest.membership.old_set, @durable)
   }
-  claim is_within_reach(@receipts, @manifest.keepers(), @manifest.given_up, @durable)
+  claim @receipts.secure_log(@manifest.keepers(), @manifest.given_up, @durable)
+  claim has_three_left(@manifest)
   claim if @is_final() {
     (@stage is :rebuilding) == (@manifest.former_set is not none)
   }
@@ -93,6 +94,7 @@ pub type Writer {
     @manifest.membership.swap() == swap and @manifest.finish_was_taken and @covered >= @durable
   }
   claim every pub method { @continues(old self) }
+  claim every pub method except [give_up] { @manifest.given_up == old @manifest.given_up }
   // Except in a rebuild, no node joins the set in use until it has every acknowledged record. It
   // must also have reported the writer's latest manifest, as must four nodes of its set in all.
   claim every pub method except [give_up] {
@@ -109,45 +111,78 @@ pub spec fn Writer.is_final(self) -> Bool { @stage is not :sealing }
 
 pub spec fn Writer.holds(self, record: Record) -> Bool { @log.get(record.position - 1) == record }
 
+pub spec fn Writer.has_secured(self, set: NodeSet, version: Version) -> Bool {
+  @receipts.secure(set, @manifest.given_up, version)
+}
+
 // It has only added records of its own to what it found. Until its cut was final it added none,
-// and took no step but to abandon a swap that nobody had been told to finish.
+// and took no step but to rebuild, or to abandon a swap that nobody had been told to finish.
 pub spec fn Writer.grew_from(self, found: Finding) -> Bool {
-  @manifest.revises(found.manifest)
+  cut = found.manifest
+  @manifest.revises(cut)
     and found.log.is_prefix_of(@log)
     and (every at in found.log.size..@log.size { @log[at].epoch == @manifest.epoch() })
-    and if @is_final() {
-      @has_stored_cut(found.manifest) and @durable >= found.log.size
+    and (if @is_final() {
+      @durable >= found.log.size
     } else {
-      @log.size == found.log.size
-        and (@manifest == found.manifest
-          or (not found.manifest.finish_was_taken
-            and @uses_only(found.manifest.membership.old_set)))
+      @log.size == found.log.size and @manifest.keepers() == cut.keepers()
+    })
+    and if @is_final() or @manifest.given_up != cut.given_up {
+      @has_stored_cut(cut)
+    } else {
+      @manifest == cut
+        or (not cut.finish_was_taken
+          and @manifest.former_set is none
+          and @uses_only(cut.membership.old_set))
     }
 }
 
-// The cut is on four nodes of each set that an earlier writer may have left in use.
-spec fn Writer.has_stored_cut(self, cut: Manifest) -> Bool {
-  @receipts.four_have_reached(cut.membership.old_set, cut.version)
+// No recovery can miss the cut, whichever set an earlier writer may have left in use. If it was the
+// doubtful node that was given up, a recovery that goes by the new set sees that this doesn't fit.
+pub spec fn Writer.has_stored_cut(self, cut: Manifest) -> Bool {
+  @has_secured(cut.membership.old_set, cut.version)
     and (not cut.finish_was_taken
-      or @receipts.four_have_reached(cut.membership.new_set, cut.version))
+      or @has_secured(cut.membership.new_set, cut.version)
+      or any node in cut.membership.old_set {
+        @manifest.given_up.has(node) and not cut.membership.new_set.has(node)
+      })
 }
 
-// It takes nothing back. It's only told to finish a confirmed swap, and only leaves the set in use
-// for that swap's new set, once four nodes of it have heard of the order.
+// It takes nothing back. It's only told to finish a confirmed swap. Unless it rebuilds, it only
+// leaves the set in use for that swap's new set, once four nodes of it have heard of the order.
 pub spec fn Writer.continues(self, before: Writer) -> Bool {
   identical(@start, before.start)
     and before.log.is_prefix_of(@log)
     and @durable >= before.durable
     and (@is_final() or not before.is_final())
     and @receipts.confirm_as_much_as(before.receipts)
+    and @receipts.secure_as_much_as(before.receipts)
     and @manifest.revises(before.manifest)
     and (@stage is not :finishing(_)
       or (before.stage is :settled | :finishing(_)
         and @manifest.membership == before.manifest.membership))
-    and (@manifest.membership.old_set == before.manifest.membership.old_set
-      or (before.stage is :finishing(_)
-        and @manifest.membership.old_set == before.manifest.membership.new_set
-        and @receipts.four_have_reached(@manifest.membership.old_set, before.manifest.version)))
+    and if @manifest.given_up == before.manifest.given_up {
+      @steps_on_from(before)
+    } else {
+      @manifest.rebuilds(before.manifest)
+        and @has_secured(before.manifest.membership.old_set, before.manifest.version)
+    }
+}
+
+// Outside a swap, nothing moves on until the manifest is secured.
+pub spec fn Writer.steps_on_from(self, before: Writer) -> Bool {
+  earlier = before.manifest
+  set = earlier.membership.old_set
+  (@manifest == earlier or @manifest.former_set is none)
+    and (before.is_swapping()
+      or @has_secured(set, earlier.version)
+      or (@manifest == earlier and @stage == before.stage and @durable == before.durable))
+    and (@manifest.membership.old_set == set
+      or (before.stage is :finishing(swap)
+        and @stage == :confirming(:finished, swap)
+        and @manifest.membership.old_set == earlier.membership.new_set
+        and @receipts.four_have_reached(@manifest.membership.old_set, earlier.version)
+        and @receipts.secure_log(set, earlier.given_up, @durable)))
 }
 
 // It only sends its own manifest, with records from its log, and its latest roll call.
@@ -160,20 +195,22 @@ pub spec fn Writer.stands_by(self, letter: Letter) -> Bool {
   }
 }
 
-spec fn is_on_four(receipts: Receipts, set: NodeSet, point: Int) -> Bool {
+pub spec fn is_on_four(receipts: Receipts, set: NodeSet, point: Int) -> Bool {
   every position in 1..=point { set.count(node => receipts.holds(node, position)) >= 4 }
 }
 
-// Any three of the set that haven't been given up include one that has reported the record.
-pub spec fn is_within_reach(
-  receipts: Receipts,
-  set: NodeSet,
-  given_up: GivenUp,
-  point: Int,
-) -> Bool {
-  every position in 1..=point {
-    set.count(node => receipts.holds(node, position) or given_up.has(node)) >= 4
-  }
+pub spec fn has_three_left(manifest: Manifest) -> Bool {
+  manifest.former_set is none
+    or manifest.keepers().count(node => not manifest.given_up.has(node)) >= 3
+}
+
+pub proof fn four_secure_the_log(receipts: Receipts, manifest: Manifest, point: Int) {
+  require is_on_four(receipts, manifest.membership.old_set, point)
+  claim receipts.secure_log(manifest.keepers(), manifest.given_up, point)
+
+  set = manifest.membership.old_set
+  prove receipts.secure_log(set, manifest.given_up, point)
+  stays_secured(receipts, set, manifest.given_up, manifest.keepers(), manifest.given_up)
 }
 
 spec fn Writer.has_quorums_to(self, point: Int) -> Bool {
@@ -261,8 +298,11 @@ pub fn Writer.hear(edit self, node: NodeId, receipt: Receipt, edit out: Outbox) 
   // A cut or a step of a swap is only announced as it's settled.
   claim every at in old out.events.size..out.events.size {
     match out.events[at] {
-      :sealed(point) =>
-        old @stage is :sealing and @is_final() and point == @durable and point == @log.size
+      :sealed(point) => old @stage is :sealing
+        and @is_final()
+        and @receipts.confirm(old @manifest)
+        and point == @durable
+        and point == @log.size
       :swapped(step, swap) => old @stage == :confirming(step, swap) and @stage is :settled
       :acknowledged(_, _) => true
       else => false
@@ -281,6 +321,9 @@ pub fn Writer.hear(edit self, node: NodeId, receipt: Receipt, edit out: Outbox) 
         }
       }
   }
+
+  // No receipt stands in for an answer to a roll call.
+  claim identical(@pending, old @pending)
 
   // No answer takes the place of the order to finish, or cancels it.
   claim (@stage is :finishing(_)) == (old @stage is :finishing(_) and @manifest == old @manifest)
@@ -324,6 +367,9 @@ pub fn Writer.hear(edit self, node: NodeId, receipt: Receipt, edit out: Outbox) 
     return
   }
 
+  prove @manifest.membership.old_set.count(id => @is_caught_up(id, @durable))
+    <= @manifest.membership.old_set.count(id => @receipts.follows(id, @manifest.version))
+
   // Nothing is promised under a manifest that a recovery could miss.
   if not @is_manifest_stored() { return }
   if @stage is :confirming(step, swap) {
@@ -335,12 +381,18 @@ pub fn Writer.hear(edit self, node: NodeId, receipt: Receipt, edit out: Outbox) 
   @cover_records(edit out)
   proof quorums_end_at_covered(self)
   if @stage is :sealing and @covered == @log.size {
+    proof four_secure_the_log(@receipts, @manifest, @covered)
+    proof confirming_stores_the_cut(self)
     @durable = @covered
     @stage = if @manifest.former_set is none { :settled } else { :rebuilding }
     out.events.push(:sealed(@durable))
   }
 
   if @stage is :rebuilding { @end_rebuild_if_caught_up() }
+  prove @manifest.given_up == old @manifest.given_up
+  prove @has_secured(old @manifest.membership.old_set, old @manifest.version)
+  prove @manifest.revises(old @manifest)
+  prove @steps_on_from(old self)
 }
 
 proof fn quorums_end_at_covered(writer: Writer) {
@@ -350,6 +402,16 @@ proof fn quorums_end_at_covered(writer: Writer) {
   claim every point in writer.covered + 1..=writer.log.size { not writer.has_quorums_to(point) }
 }
 
+proof fn confirming_stores_the_cut(writer: Writer) {
+  require writer.receipts.confirm(writer.manifest)
+  claim if writer.start is some(found) { writer.has_stored_cut(found.manifest) }
+
+  some(found) = writer.start else return
+  prove if writer.manifest.version >= found.manifest.version {
+    writer.receipts.four_have_reached(writer.manifest.membership.old_set, found.manifest.version)
+  }
+}
+
 fn Writer.is_manifest_stored(self) -> Bool {
   claim if result { @receipts.confirm(@manifest) }
 
@@ -357,6 +419,10 @@ fn Writer.is_manifest_stored(self) -> Bool {
 }
 
 fn Writer.is_new_set_ready(self, swap: Swap) -> Bool {
+  claim if result {
+    @receipts.four_have_reached(@manifest.membership.new_set, @manifest.version)
+  }
+
   new_set = @manifest.membership.new_set
   @is_caught_up(swap.newcomer, @durable)
     and Quorum.write.is_met(new_set, node => @receipts.follows(node, @manifest.version))
@@ -381,9 +447,13 @@ fn Writer.cover_records(edit self, edit out: Outbox) {
       @durable = @covered
     }
   }
+
+  prove @receipts.secure_log(@manifest.keepers(), @manifest.given_up, @durable) by {
+    if @durable > old @durable { four_secure_the_log(@receipts, @manifest, @durable) }
+  }
 }
 
-spec fn Writer.is_swapping(self) -> Bool {
+pub spec fn Writer.is_swapping(self) -> Bool {
   @manifest.membership.old_set != @manifest.membership.new_set
 }
 
@@ -499,6 +569,7 @@ fn Writer.propose(edit self, membership: Membership, step: SwapStep, swap: Swap)
 
   @manifest = @manifest.with_membership(membership)
   @stage = :confirming(step, swap)
+  proof four_secure_the_log(@receipts, @manifest, @durable)
 }
 
 fn Writer.is_caught_up(self, node: NodeId, point: Size) -> Bool {

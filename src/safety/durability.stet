@@ -1,17 +1,19 @@
 // Why an acknowledged record is never lost. If each writer so far has kept it, no manifest has cut
 // it off, so it's still on the four nodes that reported it. One of those answers the next recovery.
+import ../protocol/manifest { Manifest }
 import ../protocol/membership { NodeId }
 import ../protocol/node { Node }
+import ../protocol/receipts { secures_position }
 import ../protocol/records { Record }
 import ../protocol/recovery { ends_whole_group, has_answered, is_filled }
-import ../protocol/writer { Writer }
-import ./agreement {
-  asks_the_set_in_use, descends_from_parent, holds_nothing_cut, holds_what_is_not_cut, last_final,
-  parent,
+import ../protocol/writer { Writer, four_secure_the_log }
+import ./agreement { misses_no_final_cut, holds_nothing_cut, holds_what_is_not_cut, last_final }
+import ./history {
+  History, answers_were_given, log_was_written, recovery_was_told, writer_is_borne_out,
 }
-import ./history { History, answers_were_given, log_was_written }
+import ./lineage { descends_from_parent, goes_by_nothing_superseded, parent }
 import ./lives { answer_shows_record, has_held, is_safe_in, is_safe_with, still_holds }
-import ./runs { Runs }
+import ./runs { Runs, is_being_finished, is_current }
 
 pub spec fn is_acknowledged(all: Runs, epoch: Int, record: Record) -> Bool {
   all.has_writer(epoch)
@@ -54,7 +56,10 @@ pub proof fn four_reported(writer: Writer, position: Size) {
   require 1 <= position <= writer.durable
 
   spec members = writer.manifest.membership
-  claim members.old_set.count(node => writer.receipts.holds(node, position)) >= 4
+  claim if writer.manifest.former_set is none or position <= writer.covered {
+    members.old_set.count(node => writer.receipts.holds(node, position)) >= 4
+  }
+
   claim if position <= writer.covered {
     members.new_set.count(node => writer.receipts.holds(node, position)) >= 4
   }
@@ -69,6 +74,41 @@ proof fn receipt_was_true(past: History, epoch: Int, id: NodeId, position: Size)
   claim has_held(past.lives.of(id), epoch, position)
 }
 
+proof fn keepers_have_the_log(manifest: Manifest, writer: Writer) {
+  require is_current(manifest, writer)
+  claim writer.receipts.secure_log(manifest.keepers(), writer.manifest.given_up, writer.durable)
+
+  if manifest == writer.manifest or writer.manifest.rebuilds(manifest) { return }
+  if not is_being_finished(manifest, writer) {
+    four_secure_the_log(writer.receipts, manifest, writer.durable)
+  }
+}
+
+// A writer whose cut isn't final hands down the keepers that it found.
+proof fn asks_the_keepers(past: History, epoch: Int) {
+  spec last = last_final(past.runs, epoch - 1)
+
+  require past.is_sound(), past.runs.has_finding(epoch), last >= 1
+  decreases epoch
+
+  spec writer = past.runs.writer(last)
+  spec keepers = past.runs.finding(epoch).newest.keepers()
+  claim writer.receipts.secure_log(keepers, writer.manifest.given_up, writer.durable)
+
+  earlier = parent(past.runs, epoch)
+  descends_from_parent(past, epoch)
+  misses_no_final_cut(past, epoch)
+  goes_by_nothing_superseded(past, epoch)
+  if earlier == last {
+    keepers_have_the_log(past.runs.finding(epoch).newest, writer)
+  } else {
+    writer_is_borne_out(past, earlier)
+    prove last == last_final(past.runs, earlier - 1)
+    asks_the_keepers(past, earlier)
+    prove keepers == past.runs.finding(earlier).newest.keepers()
+  }
+}
+
 proof fn is_in_an_answer(past: History, last: Int, epoch: Int, record: Record) {
   require past.is_sound(), past.runs.has_finding(epoch), is_acknowledged(past.runs, last, record)
   require last == last_final(past.runs, epoch - 1), is_kept(past.runs, record, last, epoch - 1)
@@ -77,18 +117,23 @@ proof fn is_in_an_answer(past: History, last: Int, epoch: Int, record: Record) {
   claim is_filled(found.newest, found.answers, record.position)
 
   descends_from_parent(past, epoch)
-  asks_the_set_in_use(past, epoch)
+  misses_no_final_cut(past, epoch)
   receipts = past.runs.writer(last).receipts
-  set = past.runs.writer(last).manifest.membership.old_set
+  given_up = past.runs.writer(last).manifest.given_up
+  set = found.newest.keepers()
+  asks_the_keepers(past, epoch)
+  recovery_was_told(past, last, epoch)
 
-  four_reported(past.runs.writer(last), record.position)
-
-  // The quorums meet: of the same six nodes, four reported the record and three answered.
+  // The quorums meet: of the same six nodes, four reported the record or were given up, and three
+  // answered.
+  secures_position(receipts, set, given_up, past.runs.writer(last).durable, record.position)
   prove set.count(node => has_answered(found.answers, node)) >= 3
   witness = set.first_where(
-    node => receipts.holds(node, record.position) and has_answered(found.answers, node)
+    node => (receipts.holds(node, record.position) or given_up.has(node))
+      and has_answered(found.answers, node)
   ) else never
   answer = found.answers.first_where(given => given.node == witness) else never
+  prove not given_up.has(witness)
   receipt_was_true(past, last, witness, record.position)
   answers_were_given(past, epoch)
   is_safe_on_disk(past, witness, record, last, answer.manifest.epoch())
@@ -116,7 +161,7 @@ proof fn finds_the_durable_point(past: History, last: Int, epoch: Int) {
 
   // No answer has a rival to the record that ends the last acknowledged group.
   descends_from_parent(past, epoch)
-  asks_the_set_in_use(past, epoch)
+  misses_no_final_cut(past, epoch)
   ending = earlier.log[earlier.durable - 1]
   prove past.runs.writer(parent(past.runs, epoch)).holds(ending)
   prove every answer in found.answers {
@@ -159,7 +204,7 @@ pub proof fn acknowledged_stays(past: History, earlier: Int, later: Int, record:
 
   finds_the_durable_point(past, earlier, later)
   descends_from_parent(past, later)
-  asks_the_set_in_use(past, later)
+  misses_no_final_cut(past, later)
   holds_nothing_cut(past, parent(past.runs, later), record)
   holds_what_is_not_cut(past, later, record)
 }

@@ -16,6 +16,7 @@ pub spec fn History.is_sound(self) -> Bool {
   @runs.is_final(1)
     and @runs.issued(Manifest.founding())
     and (every at, run in @runs.sessions { run.epoch() == at + 1 and @lives.bear_out(run) })
+    and @runs.hand_on_who_was_given_up()
     and (every id: NodeId { is_life(@lives.of(id)) })
     and (every state in @lives.states { @runs.explain_node(state) })
     and every letter in @letters {
@@ -49,9 +50,14 @@ pub proof fn session_steps(before: History, at: Int, run: Session, sent: [Letter
   require before.is_sound(), before.lives.bear_out(run), 0 <= at <= before.runs.sessions.size
   require if at < before.runs.sessions.size {
     run.continues(before.runs.sessions[at])
+      and (at == before.runs.sessions.size - 1
+        or run.given_up() == before.runs.sessions[at].given_up())
       and identical(after.runs.sessions, before.runs.sessions.with_item_at(at, run))
   } else {
-    run.epoch() == at + 1 and identical(after.runs.sessions, before.runs.sessions + [run])
+    run.epoch() == at + 1
+      and at > 0
+      and run.was_told(before.runs.sessions[at - 1].given_up())
+      and identical(after.runs.sessions, before.runs.sessions + [run])
   }
 
   require every letter in sent { run.stands_by(letter) }
@@ -59,6 +65,7 @@ pub proof fn session_steps(before: History, at: Int, run: Session, sent: [Letter
   claim after.is_sound()
 
   still_explained(before.runs, after.runs)
+  prove after.runs.hand_on_who_was_given_up()
   unsent = History { ..after, letters: before.letters }
   prove unsent.is_sound()
   prove every letter in sent { after.runs.explain_letter(letter) } by {
@@ -144,4 +151,31 @@ pub proof fn log_was_written(history: History, epoch: Int) {
 
   writer_is_borne_out(history, epoch)
   if history.runs.has_finding(epoch) { finding_was_made(history, epoch) }
+}
+
+// A later start is told of each node that was given up, or that an earlier one was told of.
+proof fn is_told(history: History, earlier: Int, later: Int) {
+  spec sessions = history.runs.sessions
+
+  require history.is_sound(), 1 <= earlier <= later <= sessions.size
+  decreases later
+
+  claim sessions[later - 1].given_up().includes(sessions[earlier - 1].given_up())
+
+  if earlier == later { return }
+  is_told(history, earlier, later - 1)
+  prove history.runs.hand_on_who_was_given_up()
+  prove sessions[later - 1].was_told(sessions[later - 2].given_up())
+}
+
+pub proof fn recovery_was_told(history: History, earlier: Int, later: Int) {
+  require history.is_sound(), earlier < later
+  require history.runs.has_writer(earlier), history.runs.has_finding(later)
+
+  spec told = history.runs.finding(later).manifest.given_up
+  claim told.includes(history.runs.writer(earlier).manifest.given_up)
+
+  is_told(history, earlier, later - 1)
+  prove history.runs.hand_on_who_was_given_up()
+  prove history.runs.sessions[later - 1].was_told(history.runs.sessions[later - 2].given_up())
 }

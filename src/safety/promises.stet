@@ -4,10 +4,11 @@
 // point or its cut. So what's said here of `earlier` covers all that it has ever announced.
 import ../protocol/manifest { Version }
 import ../protocol/membership { NodeId, NodeSet }
+import ../protocol/receipts { secures_position }
 import ../protocol/records { Record }
 import ./agreement { follows_as_written, was_kept }
 import ./durability { acknowledged_stays, four_reported, node_agrees, reported_stays }
-import ./history { log_was_written, version_was_issued }
+import ./history { log_was_written, recovery_was_told, version_was_issued, writer_is_borne_out }
 import ./world { World }
 
 // A receipt that a writer has counted stands for its own record at that position. The node still
@@ -38,7 +39,8 @@ spec fn copies(world: World, set: NodeSet, record: Record) -> Int {
 }
 
 // Each acknowledged record is on four disks of the set in use, and stays there. It's on four of the
-// new set too, unless a swap has begun since and the writer has yet to cover it again.
+// new set too, unless a swap has begun since and the writer has yet to cover it again. During a
+// rebuild, that goes for the resulting six.
 pub proof fn acknowledged_records_have_four_copies(world: World, epoch: Int, at: Size) {
   spec runs = world.history().runs
 
@@ -48,7 +50,10 @@ pub proof fn acknowledged_records_have_four_copies(world: World, epoch: Int, at:
 
   require at < writer.durable
 
-  claim copies(world, writer.manifest.membership.old_set, writer.log[at]) >= 4
+  claim if writer.manifest.former_set is none {
+    copies(world, writer.manifest.membership.old_set, writer.log[at]) >= 4
+  }
+
   claim if at < writer.covered {
     copies(world, writer.manifest.membership.new_set, writer.log[at]) >= 4
   }
@@ -76,6 +81,50 @@ proof fn has_a_copy_for_each_receipt(world: World, epoch: Int, at: Size, set: No
   } by {
     a_receipt_stands_for_the_record(world, epoch, set[seat], at)
   }
+}
+
+// Whatever has been given up, three nodes are left of the set in use, or during a rebuild of the
+// former set. Each acknowledged record is on one of any three of those.
+pub proof fn no_rebuild_takes_the_last_copies(world: World, epoch: Int, at: Size) {
+  spec runs = world.history().runs
+
+  require runs.has_writer(epoch)
+
+  spec writer = runs.writer(epoch)
+  spec keepers = writer.manifest.keepers()
+  spec given_up = writer.manifest.given_up
+
+  require at < writer.durable
+
+  claim keepers.count(id => not given_up.has(id)) >= 3
+  claim keepers.count(id => not has_copy(world, id, writer.log[at]) and not given_up.has(id)) <= 2
+
+  secures_position(writer.receipts, keepers, given_up, writer.durable, at + 1)
+  prove every seat in 0..6 {
+    if writer.receipts.holds(keepers[seat], at + 1) {
+      has_copy(world, keepers[seat], writer.log[at])
+    }
+  } by {
+    a_receipt_stands_for_the_record(world, epoch, keepers[seat], at)
+  }
+}
+
+// A node that was given up is in no quorum of that writer or a later one, and no later recovery
+// reads it.
+pub proof fn no_given_up_node_counts_again(world: World, earlier: Int, later: Int, id: NodeId) {
+  spec runs = world.history().runs
+
+  require earlier <= later, runs.has_writer(earlier), runs.has_writer(later)
+  require runs.writer(earlier).manifest.given_up.has(id)
+
+  claim not runs.writer(later).manifest.membership.has(id)
+  claim if earlier < later {
+    runs.has_finding(later) and not runs.finding(later).sources.has(id)
+  }
+
+  if earlier == later { return }
+  writer_is_borne_out(world.history(), later)
+  recovery_was_told(world.history(), earlier, later)
 }
 
 // Every later recovery finds all that a writer has acknowledged, unchanged. That's so even if the

@@ -4,6 +4,7 @@ import ../protocol/manifest { Manifest, Version }
 import ../protocol/membership { NodeSet }
 import ../protocol/messages { Letter }
 import ../protocol/node { Node }
+import ../protocol/receipts { stays_secured }
 import ../protocol/records { Record }
 import ../protocol/recovery { Finding }
 import ../protocol/session { Session }
@@ -38,17 +39,30 @@ pub spec fn Runs.finding(self, epoch: Int) -> Finding {
   @writer(epoch).start else never
 }
 
-pub spec fn names_set(manifest: Manifest, set: NodeSet) -> Bool {
-  manifest.membership.old_set == set or manifest.membership.new_set == set
+// Each start was told of all the nodes that were given up before it.
+pub spec fn Runs.hand_on_who_was_given_up(self) -> Bool {
+  opaque
+  every at in 1..@sessions.size { @sessions[at].was_told(@sessions[at - 1].given_up()) }
 }
 
-// Going by this manifest, the set may be the one in use. Only a finish can make that the new one.
-pub spec fn allows_set(manifest: Manifest, set: NodeSet) -> Bool {
-  manifest.membership.old_set == set
-    or (manifest.finish_was_taken and manifest.membership.new_set == set)
+// Going by this manifest, the set that the writer has in use may be the one. Only a finish can make
+// that the new set.
+pub spec fn allows_for(manifest: Manifest, writer: Writer) -> Bool {
+  manifest.given_up == writer.manifest.given_up
+    and (manifest.membership.old_set == writer.manifest.membership.old_set
+      or is_being_finished(manifest, writer))
 }
 
-// Four nodes of one of its sets have told the writer that they follow a later revision.
+// The writer has gone ahead with the finish of this manifest's swap, and has yet to confirm that.
+pub spec fn is_being_finished(manifest: Manifest, writer: Writer) -> Bool {
+  writer.stage is :confirming(:finished, swap)
+    and manifest.membership.swap() == swap
+    and manifest.finish_was_taken
+    and manifest.membership.new_set == writer.manifest.membership.old_set
+    and writer.receipts.secure_log(manifest.membership.old_set, manifest.given_up, writer.durable)
+}
+
+// Any three that are left of one of its sets include one that follows a later revision.
 pub spec fn is_superseded(manifest: Manifest, writer: Writer) -> Bool {
   opaque
   any later: Version { is_superseded_by(manifest, writer, later) }
@@ -57,34 +71,98 @@ pub spec fn is_superseded(manifest: Manifest, writer: Writer) -> Bool {
 pub spec fn is_superseded_by(manifest: Manifest, writer: Writer, later: Version) -> Bool {
   later.epoch == manifest.epoch()
     and later.revision > manifest.version.revision
-    and (writer.receipts.four_have_reached(manifest.membership.old_set, later)
-      or writer.receipts.four_have_reached(manifest.membership.new_set, later))
+    and (writer.has_secured(manifest.membership.old_set, later)
+      or writer.has_secured(manifest.membership.new_set, later))
 }
 
-// This is why swaps are safe. A recovery that comes upon any of a writer's manifests either allows
-// for the set that the writer has in use, or is bound to hear of a later manifest. While a finish
-// is pending, only that swap's manifests are left to come upon.
+// During a rebuild, only its manifest and the one before are left to come upon. While a finish is
+// pending, only that swap's manifests are.
+pub spec fn is_current(manifest: Manifest, writer: Writer) -> Bool {
+  latest = writer.manifest
+  manifest == latest
+    or latest.rebuilds(manifest)
+    or (latest.former_set is none
+      and allows_for(manifest, writer)
+      and (writer.stage is not :finishing(_) or manifest.membership == latest.membership))
+}
+
+// This is why swaps and rebuilds are safe. A recovery that comes upon any of a writer's manifests
+// can either tell from it what the writer may have in use, or is bound to hear of a later manifest.
 pub spec fn leads_to(manifest: Manifest, writer: Writer) -> Bool {
-  members = writer.manifest.membership
-  is_current = allows_set(manifest, members.old_set)
-    and (writer.stage is not :finishing(_) or manifest.membership == members)
-  writer.manifest.revises(manifest) and (is_current or is_superseded(manifest, writer))
+  writer.manifest.revises(manifest)
+    and (writer.is_final() or manifest.keepers() == writer.manifest.keepers())
+    and (is_current(manifest, writer) or is_superseded(manifest, writer))
 }
 
 proof fn still_leads_to(manifest: Manifest, before: Writer, after: Writer) {
   require leads_to(manifest, before), after.continues(before)
   claim leads_to(manifest, after)
 
-  // It's only told to finish when it's settled, and by then the old set has a newer manifest.
-  prove if before.stage is :settled and manifest != before.manifest {
-    is_superseded(manifest, before)
+  prove after.manifest.revises(manifest)
+  prove after.is_final() or after.manifest.keepers() == before.manifest.keepers()
+
+  if is_superseded(manifest, before) {
+    still_superseded(manifest, before, after)
+  } else if manifest == before.manifest {
+    prove is_current(manifest, after)
+  } else if after.has_secured(before.manifest.membership.old_set, before.manifest.version) {
+    securing_supersedes(manifest, before, after)
+  } else {
+    still_current(manifest, before, after)
+  }
+}
+
+proof fn still_superseded(manifest: Manifest, before: Writer, after: Writer) {
+  require is_superseded(manifest, before), after.receipts.secure_as_much_as(before.receipts)
+  require after.manifest.given_up.includes(before.manifest.given_up)
+  claim is_superseded(manifest, after)
+
+  sets = manifest.membership
+  fewer = before.manifest.given_up
+  stays_secured(after.receipts, sets.old_set, fewer, sets.old_set, after.manifest.given_up)
+  stays_secured(after.receipts, sets.new_set, fewer, sets.new_set, after.manifest.given_up)
+  prove every later: Version {
+    if is_superseded_by(manifest, before, later) { is_superseded_by(manifest, after, later) }
+  }
+}
+
+// Each current manifest names the set in use, or the one that it was rebuilt from.
+proof fn securing_supersedes(manifest: Manifest, before: Writer, after: Writer) {
+  spec latest = before.manifest
+
+  require is_current(manifest, before), latest.revises(manifest), manifest != latest
+  require after.has_secured(latest.membership.old_set, latest.version)
+  require after.manifest.given_up.includes(latest.given_up)
+
+  claim is_superseded(manifest, after)
+
+  if latest.rebuilds(manifest) {
+    given_up = after.manifest.given_up
+    set = latest.membership.old_set
+    stays_secured(after.receipts, set, given_up, manifest.membership.old_set, given_up)
   }
 
-  // It only goes ahead once the new set has the manifest that says a finish was taken.
-  if after.manifest.membership.old_set != before.manifest.membership.old_set
-      and manifest != before.manifest
-      and manifest.membership == before.manifest.membership {
-    prove is_superseded_by(manifest, after, before.manifest.version)
+  prove is_superseded_by(manifest, after, latest.version)
+}
+
+// Until its manifest is secured, a writer only takes steps of a swap that's under way.
+proof fn still_current(manifest: Manifest, before: Writer, after: Writer) {
+  spec latest = before.manifest
+
+  require is_current(manifest, before), latest.revises(manifest), manifest != latest
+  require after.continues(before), not after.has_secured(latest.membership.old_set, latest.version)
+
+  claim is_current(manifest, after) or is_superseded(manifest, after)
+
+  prove before.stage is not :settled
+  prove after.steps_on_from(before) and after.manifest.given_up == latest.given_up
+
+  // A finish only goes ahead once the new set has the manifest that says it was taken.
+  if after.manifest.membership.old_set != latest.membership.old_set {
+    prove manifest.membership == latest.membership
+    prove is_superseded_by(manifest, after, latest.version)
+  } else {
+    prove is_current(manifest, after)
   }
 }
 

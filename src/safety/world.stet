@@ -72,7 +72,7 @@ pub fn World.give_up(edit self, swaps: [Swap]) {
   at = @sessions.size - 1
   var run = copy @sessions[at], out = Outbox {}
   :writing(active) = edit run else return
-  active.give_up(swaps, edit out)
+  active.give_up(swaps, edit out)  // allow(slow-guard): it checks three swaps at most.
   @update_session(at, run, out.letters)
 }
 
@@ -153,6 +153,7 @@ fn World.update_node(edit self, take state: Node, sent: [Letter]) {
 
 fn World.update_session(edit self, at: Size, take run: Session, sent: [Letter]) {
   proved require at < @sessions.size and run.continues(@sessions[at]) and @past.bear_out(run)
+  proved require at == @sessions.size - 1 or run.given_up() == @sessions[at].given_up()
   proved require every letter in sent { run.stands_by(letter) }
 
   spec before = @history()
