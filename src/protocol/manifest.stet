@@ -163,7 +163,6 @@ pub fn Manifest.giving_up(self, given_up: GivenUp) -> Manifest? {
     return none
   }
 
-  prove given_up.size() > @given_up.size()
   spec first = given_up.swaps.value[@given_up.size()].doubtful
   prove before.has(first) and given_up.has(first)
   set = arrays.map(before, node => given_up.heir(node))

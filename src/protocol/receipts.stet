@@ -135,12 +135,6 @@ pub proof fn stays_secured(
   prove every position: Int {
     earlier.count(node => receipts.holds(node, position) or more.has(node))
       >= set.count(node => receipts.holds(node, position) or fewer.has(node))
-  } by {
-    prove every seat in 0..6 {
-      if receipts.holds(set[seat], position) or fewer.has(set[seat]) {
-        receipts.holds(earlier[seat], position) or more.has(earlier[seat])
-      }
-    }
   }
 }
 

@@ -103,7 +103,6 @@ proof fn asks_the_keepers(past: History, epoch: Int) {
     keepers_have_the_log(past.runs.finding(epoch).newest, writer)
   } else {
     writer_is_borne_out(past, earlier)
-    prove last == last_final(past.runs, earlier - 1)
     asks_the_keepers(past, earlier)
     prove keepers == past.runs.finding(earlier).newest.keepers()
   }
@@ -133,7 +132,7 @@ proof fn is_in_an_answer(past: History, last: Int, epoch: Int, record: Record) {
       and has_answered(found.answers, node)
   ) else never
   answer = found.answers.first_where(given => given.node == witness) else never
-  prove not given_up.has(witness)
+  prove not given_up.has(witness)  // A recovery hears from no such node.
   receipt_was_true(past, last, witness, record.position)
   answers_were_given(past, epoch)
   is_safe_on_disk(past, witness, record, last, answer.manifest.epoch())

@@ -165,7 +165,6 @@ proof fn is_told(history: History, earlier: Int, later: Int) {
   if earlier == later { return }
   is_told(history, earlier, later - 1)
   prove history.runs.hand_on_who_was_given_up()
-  prove sessions[later - 1].was_told(sessions[later - 2].given_up())
 }
 
 pub proof fn recovery_was_told(history: History, earlier: Int, later: Int) {
@@ -176,6 +175,5 @@ pub proof fn recovery_was_told(history: History, earlier: Int, later: Int) {
   claim told.includes(history.runs.writer(earlier).manifest.given_up)
 
   is_told(history, earlier, later - 1)
-  prove history.runs.hand_on_who_was_given_up()
   prove history.runs.sessions[later - 1].was_told(history.runs.sessions[later - 2].given_up())
 }

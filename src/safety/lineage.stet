@@ -75,7 +75,6 @@ proof fn hears_of_secured(past: History, set: NodeSet, version: Version, epoch: 
   ) else never
   answer = found.answers.first_where(given => given.node == witness) else never
   recovery_was_told(past, version.epoch, epoch)
-  prove not issuer.manifest.given_up.has(witness)
   writer_is_borne_out(past, version.epoch)
   prove past.runs.sessions[version.epoch - 1].credits_version(witness, version)
   prove has_followed(past.lives.of(witness), version)
@@ -122,18 +121,13 @@ pub proof fn asks_the_set_in_use(past: History, epoch: Int) {
   prove is_current(found.newest, past.runs.writer(earlier))
   known = last_decided(past.runs, earlier)
   prove known >= 1
-  if has_decided(past.runs, earlier) {
-    prove points_to(found.newest, past.runs.writer(known))
-  } else {
-    writer_is_borne_out(past, earlier)
+  if not has_decided(past.runs, earlier) {
     asks_the_set_in_use(past, earlier)
-    prove known == last_decided(past.runs, earlier - 1)
     is_handed_down(found.newest, past.runs.writer(earlier), past.runs.writer(known))
   }
 
   misses_no_decision(past, epoch, epoch - 1)
   nobody_else_was_given_up(past, epoch - 1)
-  prove past.runs.hand_on_who_was_given_up()
   prove past.runs.sessions[epoch - 1].was_told(past.runs.sessions[epoch - 2].given_up())
   makes_the_same_rebuild(found, past.runs.writer(known))
 }
@@ -157,7 +151,6 @@ proof fn nobody_else_was_given_up(past: History, epoch: Int) {
 
   if last == epoch { return }
   nobody_else_was_given_up(past, epoch - 1)
-  prove past.runs.hand_on_who_was_given_up()
   prove past.runs.sessions[epoch - 1].was_told(past.runs.sessions[epoch - 2].given_up())
 }
 

@@ -98,7 +98,6 @@ proof fn still_leads_to(manifest: Manifest, before: Writer, after: Writer) {
   require leads_to(manifest, before), after.continues(before)
   claim leads_to(manifest, after)
 
-  prove after.manifest.revises(manifest)
   prove after.is_final() or after.manifest.keepers() == before.manifest.keepers()
 
   if is_superseded(manifest, before) {
@@ -154,8 +153,8 @@ proof fn still_current(manifest: Manifest, before: Writer, after: Writer) {
 
   claim is_current(manifest, after) or is_superseded(manifest, after)
 
+  // A settled writer has secured its manifest.
   prove before.stage is not :settled
-  prove after.steps_on_from(before) and after.manifest.given_up == latest.given_up
 
   // A finish only goes ahead once the new set has the manifest that says it was taken.
   if after.manifest.membership.old_set != latest.membership.old_set {
