@@ -20,12 +20,13 @@ pub type Manifest {
   pub readonly finish_was_taken: Bool = false,
   pub readonly given_up: GivenUp,
   // The members from before a rebuild, for as long as the newcomers may lack acknowledged records.
-  pub readonly former_set: NodeSet? = none,
+  // It's shared, to keep the letters small.
+  former: Frozen<NodeSet>? = none,
   cuts: Frozen<List<Cut>>,
 }
   // No node that was given up is ever a member again.
   claim has_none_of(@membership, @given_up)
-  claim if @former_set is some(former) {
+  claim if @former_set() is some(former) {
     @membership.old_set == @membership.new_set
       and is_left_in(former, @membership.old_set, @given_up)
   }
@@ -62,8 +63,10 @@ pub fn Manifest.founding() -> Manifest {
 
 pub fn Manifest.epoch(self) -> Epoch { @version.epoch }
 
+pub fn Manifest.former_set(self) -> NodeSet? { (try @former).value }
+
 // Any three of these that haven't been given up have every acknowledged record between them.
-pub fn Manifest.keepers(self) -> NodeSet { @former_set else @membership.old_set }
+pub fn Manifest.keepers(self) -> NodeSet { @former_set() else @membership.old_set }
 
 // Three nodes of each set agree, including the set from before a rebuild.
 pub fn Manifest.has_recovery_quorum(self, agrees: fn(NodeId) -> Bool) -> Bool {
@@ -89,7 +92,7 @@ pub spec fn Manifest.adds_cut_to(self, earlier: Manifest, kept: Int) -> Bool {
     and @membership == earlier.membership
     and @finish_was_taken == earlier.finish_was_taken
     and @given_up == earlier.given_up
-    and @former_set == earlier.former_set
+    and @former_set() == earlier.former_set()
     and every record: Record {
       @is_cut(record)
         == (earlier.is_cut(record) or (record.epoch < @epoch() and record.position > kept))
@@ -144,7 +147,7 @@ pub spec fn Manifest.rebuilds(self, earlier: Manifest) -> Bool {
   @revises(earlier)
     and @version.revision == earlier.version.revision + 1
     and not @finish_was_taken
-    and @former_set == earlier.keepers()
+    and @former_set() == earlier.keepers()
     and (any node in before { @given_up.has(node) })
     and (every node: NodeId {
       if @given_up.has(node) { earlier.given_up.has(node) or before.has(node) }
@@ -171,7 +174,7 @@ pub fn Manifest.giving_up(self, given_up: GivenUp) -> Manifest? {
     version: Version { ..@version, revision: @version.revision + 1 },
     membership: try Membership.of(set),
     given_up,
-    former_set: @keepers(),
+    former: Frozen.of(@keepers()),
     cuts: @cuts,
   }
 }

@@ -15,7 +15,7 @@ pub fn Writer.roll_call(self) -> RollCall {
 
 // The members from before a rebuild that has gone ahead, until it's finished.
 pub fn Writer.former_set(self) -> NodeSet? {
-  if @stage is :ending_rebuild(former) { former } else { @manifest.former_set }
+  if @stage is :ending_rebuild(former) { former } else { @manifest.former_set() }
 }
 
 pub fn Writer.has_rebuild(self) -> Bool { @pending is not none or @former_set() is not none }
@@ -203,9 +203,9 @@ fn Writer.end_rebuild_if_caught_up(edit self) {
     identical(self, old self)
   } else {
     @stage is :ending_rebuild(former)
-      and old @manifest.former_set == former
+      and old @manifest.former_set() == former
       and @manifest.revises(old @manifest)
-      and @manifest.former_set is none
+      and @manifest.former_set() is none
       and @manifest.given_up == old @manifest.given_up
       and @manifest.membership == old @manifest.membership
       and set.count(id => @receipts.is_complete_to(id, @durable)) >= 4

@@ -60,13 +60,13 @@ pub type Writer {
   claim @durable == 0 or @log[@durable - 1].ends_group
   // What's acknowledged is on four nodes of the set in use, also when a swap is finished or
   // abandoned. During a rebuild, it's on one of any three that are left of the former set.
-  claim if @manifest.former_set is none {
+  claim if @manifest.former_set() is none {
     is_on_four(@receipts, @manifest.membership.old_set, @durable)
   }
   claim @receipts.secure_log(@manifest.keepers(), @manifest.given_up, @durable)
   claim has_three_left(@manifest)
   claim if @is_final() {
-    (@stage is :rebuilding) == (@manifest.former_set is not none)
+    (@stage is :rebuilding) == (@manifest.former_set() is not none)
   }
   // The durable point never moves back, and only moves on if four nodes of each set have every
   // record up to it.
@@ -132,7 +132,7 @@ pub spec fn Writer.grew_from(self, found: Finding) -> Bool {
     } else {
       @manifest == cut
         or (not cut.finish_was_taken
-          and @manifest.former_set is none
+          and @manifest.former_set() is none
           and @uses_only(cut.membership.old_set))
     }
 }
@@ -173,7 +173,7 @@ pub spec fn Writer.continues(self, before: Writer) -> Bool {
 pub spec fn Writer.steps_on_from(self, before: Writer) -> Bool {
   earlier = before.manifest
   set = earlier.membership.old_set
-  (@manifest == earlier or @manifest.former_set is none)
+  (@manifest == earlier or @manifest.former_set() is none)
     and (before.is_swapping()
       or @has_secured(set, earlier.version)
       or (@manifest == earlier and @stage == before.stage and @durable == before.durable))
@@ -200,7 +200,7 @@ pub spec fn is_on_four(receipts: Receipts, set: NodeSet, point: Int) -> Bool {
 }
 
 pub spec fn has_three_left(manifest: Manifest) -> Bool {
-  manifest.former_set is none
+  manifest.former_set() is none
     or manifest.keepers().count(node => not manifest.given_up.has(node)) >= 3
 }
 
@@ -335,7 +335,7 @@ pub fn Writer.hear(edit self, node: NodeId, receipt: Receipt, edit out: Outbox) 
       and @stage == :confirming(:finished, swap)
       and @uses_only(old @manifest.membership.new_set))
     or (@stage is :ending_rebuild(former)
-      and old @manifest.former_set == former
+      and old @manifest.former_set() == former
       and @manifest.membership == old @manifest.membership
       and @manifest.membership.old_set.count(id => @receipts.is_complete_to(id, @durable)) >= 4)
   claim if receipt.version.epoch == @manifest.epoch() and @stage is :rebuilding {
@@ -384,7 +384,7 @@ pub fn Writer.hear(edit self, node: NodeId, receipt: Receipt, edit out: Outbox) 
     proof four_secure_the_log(@receipts, @manifest, @covered)
     proof confirming_stores_the_cut(self)
     @durable = @covered
-    @stage = if @manifest.former_set is none { :settled } else { :rebuilding }
+    @stage = if @manifest.former_set() is none { :settled } else { :rebuilding }
     out.events.push(:sealed(@durable))
   }
 

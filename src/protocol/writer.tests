@@ -300,7 +300,7 @@ test "a rebuild is over when four nodes each have every acknowledged record, and
   expect writer.stage == :rebuilding
   writer.hear_complete(a3)
   _ = writer.hear_from([a1, a3, a4, b3], [])
-  expect writer.stage is :ending_rebuild(_) and writer.manifest.former_set is none
+  expect writer.stage is :ending_rebuild(_) and writer.manifest.former_set() is none
   _ = writer.hear_from([c1], [])
   expect writer.stage == :settled
 }

@@ -56,7 +56,7 @@ pub proof fn four_reported(writer: Writer, position: Size) {
   require 1 <= position <= writer.durable
 
   spec members = writer.manifest.membership
-  claim if writer.manifest.former_set is none or position <= writer.covered {
+  claim if writer.manifest.former_set() is none or position <= writer.covered {
     members.old_set.count(node => writer.receipts.holds(node, position)) >= 4
   }
 

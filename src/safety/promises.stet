@@ -50,7 +50,7 @@ pub proof fn acknowledged_records_have_four_copies(world: World, epoch: Int, at:
 
   require at < writer.durable
 
-  claim if writer.manifest.former_set is none {
+  claim if writer.manifest.former_set() is none {
     copies(world, writer.manifest.membership.old_set, writer.log[at]) >= 4
   }
 

@@ -81,7 +81,7 @@ pub spec fn is_current(manifest: Manifest, writer: Writer) -> Bool {
   latest = writer.manifest
   manifest == latest
     or latest.rebuilds(manifest)
-    or (latest.former_set is none
+    or (latest.former_set() is none
       and allows_for(manifest, writer)
       and (writer.stage is not :finishing(_) or manifest.membership == latest.membership))
 }

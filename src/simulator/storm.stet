@@ -147,7 +147,7 @@ fn leaves_three(cluster: Cluster, active: Writer, lost: [NodeId]) -> Bool {
 // that the writer has left, so the only nodes that are destroyed then are a rebuild's newcomers.
 fn destruction(cluster: Cluster, active: Writer, nodes: [NodeId]) -> Command? {
   members = active.manifest.membership.nodes()
-  are_newcomers = active.manifest.former_set is some(former)
+  are_newcomers = active.manifest.former_set() is some(former)
     and nodes.all(id => members.has(id) and not former.has(id))
   if active.stage is not :settled and not are_newcomers { return none }
   if members.count(id => cluster.is_destroyed(id) or nodes.has(id)) > 3 { return none }
