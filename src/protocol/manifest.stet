@@ -13,14 +13,14 @@ pub Version is Ordered
 // The recovery that started `epoch` cut off every older record after the point `kept`.
 data Cut { epoch: Epoch, kept: Size }
 
+// Its large parts are shared, since every letter carries one.
 pub type Manifest {
   pub readonly version: Version,
-  pub readonly membership: Membership,
+  pub readonly membership: Frozen<Membership>,
   // Some writer was told to finish the swap that's under way, and may have gone ahead.
   pub readonly finish_was_taken: Bool = false,
   pub readonly given_up: GivenUp,
   // The members from before a rebuild, for as long as the newcomers may lack acknowledged records.
-  // It's shared, to keep the letters small.
   former: Frozen<NodeSet>? = none,
   cuts: Frozen<List<Cut>>,
 }
@@ -55,7 +55,7 @@ spec fn is_rising(cuts: [Cut]) -> Bool {
 pub fn Manifest.founding() -> Manifest {
   Manifest {
     version: Version { epoch: 1, revision: 0 },
-    membership: Membership.founding(),
+    membership: Frozen.of(Membership.founding()),
     given_up: GivenUp.nobody(),
     cuts: Frozen.of(List<Cut>()),
   }
@@ -130,7 +130,7 @@ pub fn Manifest.with_membership(self, membership: Membership) -> Manifest {
 
   Manifest {
     version: Version { ..@version, revision: @version.revision + 1 },
-    membership,
+    membership: Frozen.of(membership),
     given_up: @given_up,
     cuts: @cuts,
   }
@@ -172,7 +172,7 @@ pub fn Manifest.giving_up(self, given_up: GivenUp) -> Manifest? {
   if set.any(node => given_up.has(node)) { return none }
   Manifest {
     version: Version { ..@version, revision: @version.revision + 1 },
-    membership: try Membership.of(set),
+    membership: Frozen.of(try Membership.of(set)),
     given_up,
     former: Frozen.of(@keepers()),
     cuts: @cuts,

@@ -53,7 +53,7 @@ test "an answer that reveals a swap calls for three nodes of each set" {
   for node in [a2, c2] { recovery.hear_log(node, []) }
   expect recovery.finding() is none
   recovery.hear_log(c3, [])
-  expect recovery.finding()?.manifest.membership == swapping
+  expect recovery.finding()?.manifest.membership.value == swapping
 }
 
 test "an outsider is named as a source, since it may be the only one that has a group" {

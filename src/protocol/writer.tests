@@ -179,7 +179,7 @@ test "a finish that's abandoned stays so, whatever answers come late" {
   late = Receipt { version: writer.manifest.version, holdings: Holdings { complete: 1 } }
   writer.abandon_swap()
   for node in [a1, a2, b1, b2, c1, c2, c3] { writer.hear(node, late, edit out) }
-  expect out.events == [] and writer.manifest.membership == Membership.founding()
+  expect out.events == [] and writer.manifest.membership.value == Membership.founding()
   expect writer.hear_from([a1, a2, b1, c2], []) == [:swapped(:abandoned, swap_c2)]
 }
 
