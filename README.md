@@ -9,7 +9,8 @@ One writer sends groups of records to six nodes: a1 and a2 at site a, and likewi
     stet build
     tmp/main run examples/holes.txt        # groups wait behind a hole
     tmp/main run examples/late-node.txt    # a group is cut off, and late nodes can't bring it back
-    tmp/main run examples/replacement.txt  # one swap is abandoned, and a lost site is rebuilt
+    tmp/main run examples/replacement.txt  # one swap is abandoned, and a lost site is replaced
+    tmp/main run examples/rebuild.txt      # three survivors are rebuilt from
     tmp/main storm --seed 7 --steps 200    # random failures, and then a repair
 
 `run` reads standard input if there's no file. Each example's output is in the `.out` file beside it. The same seed gives the same run, so the commands that a storm prints can be replayed or edited:
@@ -37,9 +38,34 @@ There's one command on each line, and `#` starts a comment. NODES is a list of n
 | `heal` | Ends every `lose`, `isolate` and `loss`. Held messages arrive late |
 | `replace NODE` | Begins to swap a doubtful node for a new one at its site |
 | `finish` | Ends the swap with the new node, once the new set has answered. Until then it's *pending* |
-| `abandon` | Ends the swap with the old node. It also cancels a pending `finish`, and works during a recovery that has found the durable point |
+| `abandon` | Ends the swap with the old node. It also cancels a pending `finish`, and works during a recovery that has found the durable point. If a `rebuild` is pending, it only cancels that |
+| `rebuild NODES` | Gives up to three members up for good, and puts newcomers in their places. It's *pending* until three that stay have answered |
 
-**A limit on `abandon`.** If a `finish` was ever taken for a swap, a restarted writer may be unable to tell whether it went ahead. It then refuses `abandon` until its recovery is final, which needs four nodes of each set. So if a finish is stuck, abandon it, and see that printed, before you restart the writer.
+**A limit on `abandon`.** If a `finish` was ever taken for a swap, a restarted writer may be unable to tell whether it went ahead. It then refuses `abandon` until its recovery is final, which needs four nodes of each set. So if a finish is stuck, abandon it, and see that printed, before you restart the writer. If it's too late for that, `rebuild` gets out of it.
+
+## Rebuilding from three survivors
+
+`replace` needs four of the old set. `rebuild` needs three, and also mends a lost site in one command. In it, a site stands for its members, destroyed or not.
+
+    > destroy a b1
+    > write P1=2
+       200 ms  group 2 is sent
+    > rebuild a b1
+    > wait 1000
+       227 ms  a1 is given up for a3
+       227 ms  a2 is given up for a4
+       227 ms  b1 is given up for b3
+       233 ms  group 2 is acknowledged: durable point 2
+       247 ms  rebuild is finished: members a3 a4 b3 b2 c1 c2
+
+While it's pending, nothing is given up, and `abandon`, another `rebuild` or a crash of the writer undoes it. Once it goes ahead, it abandons any swap, `replace`, `finish` and `abandon` are refused until it's finished, and a restarted writer carries it on. If a newcomer dies, rebuild that one too.
+
+**Its limits.**
+- Three members have to stay and answer, and three of each set during a swap or an unfinished rebuild. With fewer, it stays pending. During a swap the members are the old set, so for a dead newcomer alone, use `abandon`.
+- Going ahead can't be undone. A given-up node keeps its disk, but no recovery reads it, even if it was only cut off and the others are then lost. A group that was never acknowledged may be lost with it, if the writer crashes.
+- Until it's finished, a recovery needs three of the members that stayed, and the newcomers don't count. So after giving up three, you can't lose another until you see "rebuild is finished".
+- If it abandons a swap, and the writer crashes before a member hears of that, the next recovery still needs three of the swap's new set too.
+- Who was given up for whom has to be kept outside the writer, with the nodes' addresses. The nodes learn it from the writer and each other, so a member that hasn't heard yet may still fill a hole from a given-up node.
 
 ## How it works
 
@@ -47,6 +73,7 @@ There's one command on each line, and `#` starts a comment. NODES is a list of n
 - **Recovery.** A new writer *fences* the nodes with a higher *epoch*, so that they ignore the old one. Once three members have answered, it merges the logs, and keeps the whole groups before the first hole. That much is enough to read. Once four nodes have those groups and know of the *cut* after them, it's final and writing resumes. A late node drops whatever was cut off.
 - **Replacement.** During a swap there are two sets of six, and every write and recovery needs its quorum in both. The members and the cuts are in a *manifest*, which travels with the records.
 - **Turning back.** `finish` first marks the manifest, and only goes ahead once four nodes of the new set, the newcomer among them, have answered with that mark. A recovery hears from three of that set, so if it finds no mark, no finish can have gone ahead, and four old members are enough to abandon the swap.
+- **Rebuilding.** The writer calls the roll, and goes ahead once three members that stay have answered, and have its manifest. Every later recovery ignores the given-up nodes, so it hears from one of those three. The next manifest names the resulting six for writes, and keeps the *former set* for recoveries. When four of the six have every acknowledged record, another manifest drops the former set, and the rebuild is finished once four have that.
 
 src/protocol has these rules, which do no input or output. src/simulator has the network, the machines, the scripts and the audit. src/safety proves what the rules add up to, and isn't part of the built program. NOTES.md has the choices that the spec left open.
 
@@ -55,35 +82,39 @@ src/protocol has these rules, which do no input or output. src/simulator has the
 **Proved of all the machines together,** in src/safety/promises.stet:
 - No acknowledged group is lost or changed. Every later recovery finds it, whether or not that recovery becomes final.
 - Once a cut is final, a record that it cut off is in no later writer's log, and on no node that has that cut's manifest or a later one.
-- Each acknowledged record is on four disks of the set that its writer has in use, also after a swap is finished or abandoned. That counts a disk that has since been destroyed (see NOTES.md).
+- Each acknowledged record is on four disks of the set that its writer has in use, also after a swap is finished or abandoned, or a rebuild is finished. During a rebuild, at least three of the former set haven't been given up, and it's on one of any three of those. Both count a disk that has since been destroyed (see NOTES.md).
+- A given-up node is never again a member, for that writer or a later one, and no later recovery reads it.
 - A receipt that a writer counts stands for its own record at that position. If that's acknowledged, the node never gives it up.
 - Up to any record, a log is just as that record's writer had it, so no recovery makes up a group from parts of two.
 - No writer counts an answer to a manifest that it has yet to make. So the answers that let a finish go ahead were given after the order.
 
-These hold of the real code of the nodes and the writer, after any number of writes, crashes and swaps, with steps of swaps left unconfirmed, with old writers still running, and with messages lost, late, reordered or repeated. src/safety/world.stet lists the steps that are allowed. It takes for granted that each start of the writer gets a higher epoch, that a node's name is never used twice, that a node's state is on its disk before it replies, and that no message is forged or damaged, except that records on their way to a node may drop out of one.
+These hold of the real code of the nodes and the writer, after any number of writes, crashes, swaps and rebuilds, with their steps left unconfirmed, with old writers and given-up nodes still running, and with messages lost, late, reordered or repeated. src/safety/world.stet lists the steps that are allowed. It takes for granted that each start of the writer gets a higher epoch and is told who was given up for whom, that only the latest start gives nodes up, that a node's name is never used twice, that a node's state is on its disk before it replies, and that no message is forged or damaged, except that records on their way to a node may drop out of one.
 
-To follow the proof, read lives, runs, history, agreement and durability in src/safety, in that order.
+To follow the proof, read lives, runs, history, lineage, agreement and durability in src/safety, in that order.
 
 **Proved of each writer, recovery or node by itself:**
 - A write leaves the earlier log alone, adds the readings that it was given in order, and marks only the last as the end of the group. A writer that has found the durable point only refuses one until its cut is final.
 - The durable point never moves back during a writer's run, and is always at a record that ends a group. It only moves on when four nodes of each set have reported every record up to it. Nothing beyond it is announced as acknowledged.
-- A cut is only called final, or a step of a swap confirmed, once four nodes of each set have reported its manifest. After an `abandon`, the old set is the only one.
+- A cut is only called final, or a step of a swap confirmed, once four nodes of each set have reported its manifest. After an `abandon`, the old set is the only one, and in a rebuild the resulting six are. A rebuild that goes ahead settles a swap's step without that.
 - The writer needs no more than that. When it hears a receipt, and four nodes of each set have reported its manifest, no group, cut or step of a swap that has its quorums is left waiting. A pending finish waits for nothing from the old set.
 - Finishing a swap leaves the new set, abandoning it leaves the old one, and a step that's refused changes nothing.
-- One node is replaced at a time. A writer only finishes a swap if it was told to itself. The order makes a new manifest, and the finish waits until four nodes of the new set, the newcomer among them, have reported that, and the newcomer has reported every acknowledged record.
-- Until a finish goes ahead, a writer whose cut is final never refuses to abandon its swap. One that has only found the durable point refuses just if its manifest has the mark of a `finish`, which no swap begins with.
-- A recovery ignores answers to any other start. It has heard from three nodes of each set, by the newest manifest in their answers, and those are always enough. It keeps every group that those answers have in full with no hole before it. It ends at the end of a group, and keeps nothing that the manifest cuts off. Its own manifest keeps those cuts.
+- A swap replaces one node at a time. A writer only finishes a swap if it was told to itself. The order makes a new manifest, and the finish waits until four nodes of the new set, the newcomer among them, have reported that, and the newcomer has reported every acknowledged record.
+- With no rebuild under way, and until a finish goes ahead, a writer whose cut is final never refuses to abandon its swap. One that has only found the durable point refuses just if its manifest has the mark of a `finish`, which no swap begins with.
+- A writer that has found the durable point takes a rebuild of up to three members, unless a finish is pending. The order changes neither its manifest nor its log, and `abandon` then cancels it and does nothing else.
+- A rebuild is ready just when three nodes of each set that stay have answered that order's roll call, and have the manifest. A node only answers a call that has reached it. That a rebuild is ready, and gives up just the nodes that were named, is checked on every call.
+- Going ahead puts the newcomers in those seats of the old set, and keeps every waiting group. The former set is dropped just when four of the resulting six have each reported the manifest and every acknowledged record, and any cut is final.
+- A recovery ignores answers to any other start, and from given-up nodes. It has heard from three nodes of each set, the former set included, by the newest manifest in their answers. Those are enough, unless a rebuild that it was told of doesn't fit that manifest. It keeps every group that those answers have in full with no hole before it. It ends at the end of a group, and keeps nothing that the manifest cuts off. Its own manifest keeps those cuts.
 - A node that answers a fence has raised its own, and sends its whole log. It answers every request from a writer that it hasn't fenced out.
-- A node holds no record that its manifest cuts off, and gives up no other. Records sent to it by a writer that it has fenced out change nothing, and get no receipt.
+- A node holds no record that its manifest cuts off, and gives up no other. Records sent to it by a writer that it has fenced out change nothing, and get no receipt. It takes nothing from a peer that its manifest has given up.
 - A log's list of its holes is exact, and the records that it picks for a peer are just those of its own that the peer asked for. The letter that asks grows with a node's holes, and not with its log.
 - Each set has two nodes at each site. Losing a site leaves a write quorum, and losing one more node leaves a recovery quorum. A write quorum and a recovery quorum of the same set share a node.
 
 **Only tested:**
-- That things get done: groups are acknowledged, recoveries and swaps end, gossip fills holes, writing resumes after a repair, and nothing panics. The proofs above would allow a writer that never sent or announced anything, or that ignored its replies. The tests try every choice of nodes for a write and for its recovery, abandoning with four old members at any point of a random script, random storms, and rival writers whose nodes are destroyed and whose messages come late and more than once.
+- That things get done: groups are acknowledged, recoveries, swaps and rebuilds end, gossip fills holes, writing resumes after a repair, and nothing panics. The proofs above would allow a writer that never sent or announced anything, or that ignored its replies. The tests try every choice of nodes for a write and for its recovery, abandoning with four old members and rebuilding with three of each set at any point of a random script, a crash at each millisecond of a rebuild, random storms, and rival writers whose nodes are destroyed and whose messages come late and more than once.
 - The simulator, and what it prints. It calls the same rules as the proofs' world does, but isn't proved to keep to that world's steps. A test follows the transcripts of random scripts, and checks that `show` and `read` agree with them.
-- Speed. Scripts write 100,000 groups, with and without a hole that stays.
+- Speed. Scripts write 100,000 groups, with and without a hole that stays, and rebuild with 200,000.
 - The audit. Tests give it clusters that have been tampered with, and see that it stops the run with exit code 1.
 
-**Checked on every run:** the audit compares each acknowledgment with the members and their disks as they are at the end of that millisecond, and each recovery with what was written, acknowledged and cut off. When a cut is final or a swap ends, it counts the copies of every acknowledged record again. A destroyed node only counts for the records whose receipts reached the running writer.
+**Checked on every run:** the audit compares each acknowledgment with the members and their disks as they are at the end of that millisecond, and each recovery with what was written, acknowledged and cut off. When a cut is final, a swap is confirmed as ended or a rebuild is finished, it counts the copies of every acknowledged record again. A given-up node never counts, and no recovery may name one. A destroyed node only counts for the records whose receipts reached the running writer.
 
 A node's disk is taken to be sound until it's destroyed. Logs are never trimmed, and a recovery reads them whole, so a storm's time grows faster than its length.
