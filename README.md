@@ -39,7 +39,7 @@ There's one command on each line, and `#` starts a comment. NODES is a list of n
 | `replace NODE` | Begins to swap a doubtful node for a new one at its site |
 | `finish` | Ends the swap with the new node, once the new set has answered. Until then it's *pending* |
 | `abandon` | Ends the swap with the old node. It also cancels a pending `finish`, and works during a recovery that has found the durable point. If a `rebuild` is pending, it only cancels that |
-| `rebuild NODES` | Gives up to three members up for good, and puts newcomers in their places. It's *pending* until three that stay have answered |
+| `rebuild NODES` | Gives up one, two or three members for good, and puts newcomers in their places. It's *pending* until three that stay have answered |
 
 **A limit on `abandon`.** If a `finish` was ever taken for a swap, a restarted writer may be unable to tell whether it went ahead. It then refuses `abandon` until its recovery is final, which needs four nodes of each set. So if a finish is stuck, abandon it, and see that printed, before you restart the writer. If it's too late for that, `rebuild` gets out of it.
 
@@ -63,7 +63,7 @@ While it's pending, nothing is given up, and `abandon`, another `rebuild` or a c
 **Its limits.**
 - Three members have to stay and answer, and three of each set during a swap or an unfinished rebuild. With fewer, it stays pending. During a swap the members are the old set, so for a dead newcomer alone, use `abandon`.
 - Going ahead can't be undone. A given-up node keeps its disk, but no recovery reads it, even if it was only cut off and the others are then lost. A group that was never acknowledged may be lost with it, if the writer crashes.
-- Until it's finished, a recovery needs three of the members that stayed, and the newcomers don't count. So after giving up three, you can't lose another until you see "rebuild is finished".
+- Until it's finished, a recovery needs three of the members that stayed, and the newcomers don't count. So after giving up three, you have none to spare until you see "rebuild is finished".
 - If it abandons a swap, and the writer crashes before a member hears of that, the next recovery still needs three of the swap's new set too.
 - Who was given up for whom has to be kept outside the writer, with the nodes' addresses. The nodes learn it from the writer and each other, so a member that hasn't heard yet may still fill a hole from a given-up node.
 
