@@ -1,6 +1,5 @@
 // The manifest says who the members are, and what recoveries have cut off. Only a writer makes one,
 // and it travels with every record, so a node learns of a cut before it stores anything newer.
-import arrays
 import ./given_up { GivenUp }
 import ./membership { Membership, NodeId, NodeSet, Quorum }
 import ./records { Epoch, Record }
@@ -168,7 +167,8 @@ pub fn Manifest.giving_up(self, given_up: GivenUp) -> Manifest? {
 
   spec first = given_up.swaps.value[@given_up.size()].doubtful
   prove before.has(first) and given_up.has(first)
-  set = arrays.map(before, node => given_up.heir(node))
+  var set = before
+  for seat in 0..6 { set[seat] = given_up.heir(before[seat]) }
   if set.any(node => given_up.has(node)) { return none }
   Manifest {
     version: Version { ..@version, revision: @version.revision + 1 },
