@@ -1,7 +1,7 @@
 # Notes
 
 ## Open questions about the spec
-None.
+- Should `read NODE` read a node that was given up? Its ticket doesn't list those, and rule 11 says that such a disk never counts again, so it's refused, even if it has the last copy. If rule 11 is only about quorums and recoveries, that refusal can go.
 
 ## Rules that must always hold
 1. My group is acknowledged only when it and every earlier record are each on four of the six nodes.
@@ -17,6 +17,8 @@ None.
 11. No given-up node's disk or answer counts again, even if they all come back together.
 12. Rules 2 and 4 hold wherever in a rebuild the writer crashes, and whichever nodes then answer.
 13. While three members (of each set) stay sound and reachable, I can rebuild and write again, however often the writer restarts or newcomers die.
+14. Each group that `read NODE` prints is just as I wrote it, with all of its readings in order.
+15. Reading a node changes nothing: the rest of the script prints what it would without that line.
 
 ## Other rules
 - A cut is final, and writing resumes, only once four nodes have stored it. Three are enough to find the durable point and read every acknowledged group. Until it's final, an unacknowledged group that three nodes have dropped can still come back from the other three.
@@ -41,6 +43,8 @@ None.
 - During a rebuild, a group needs four of the resulting six. The rebuild is finished once four of them each have every acknowledged record, any recovery is final, and four have stored that it's over. Rebuilds that overlap print one such line between them.
 - `show` says ", rebuilding" and ", given up" even while the writer is down or recovering. With a second order pending, it says ", rebuilding, rebuild pending".
 - A member that has heard of a rebuild takes nothing from the given-up nodes. One that hasn't yet may still fill a hole from them, and that copy is then its own. A given-up node may catch up once from a member, like any former member.
+- `read NODE` stops at a record that a recovery has cut off, as it does at a hole, even if the node never heard of the cut (rule 4). A cut counts from when it's printed as final. Final cuts are kept outside the writer and the nodes, and only `read NODE` is told of them.
+- `read NODE` is refused with "a1 has been destroyed", or else with "a1 has been given up" (rule 11). A node that a swap left out can be read, and so can one whose rebuild is still pending.
 - A message takes 1 to 5 ms. Every 20 ms, the writer sends again what's outstanding, and each node asks one peer for what it lacks.
 - The first 64 messages to or from an isolated node are held for it, and the rest are lost.
 - A storm leaves each set three nodes that are neither destroyed nor given up, so that its repair can succeed. The repair abandons a finish that's still pending, and rebuilds the destroyed members if a set is down to three.
