@@ -165,6 +165,37 @@ pub fn Node.hear_peer(edit self, peer: NodeId, gossip: Gossip, edit out: Outbox)
   }
 }
 
+// The whole groups on its disk, from the first up to a hole. A late node may never have heard of a
+// cut, so a record that `last_final` cuts off counts as a hole too.
+pub fn Node.whole_groups(self, last_final: Manifest) -> List<Record> {
+  claim every at, record in result { @log.get(at + 1) == record and not last_final.is_cut(record) }
+  claim result.is_empty() or result[result.size - 1].ends_group
+
+  // No other group is left out.
+  claim every point in 1..=@log.complete {
+    if @log.get(point) is some(last) and last.ends_group and @is_uncut_to(point, last_final) {
+      point <= result.size
+    }
+  }
+
+  var standing = List<Record>(), group_end = 0
+  for slot in @log.slots[..@log.complete] {
+    record = slot else panic("there's no hole before the complete point")
+    if last_final.cuts_off(record) { break }
+    standing.push(record)
+    if record.ends_group { group_end = standing.size }
+  }
+
+  standing.truncate(group_end)
+  standing
+}
+
+spec fn Node.is_uncut_to(self, point: Int, manifest: Manifest) -> Bool {
+  every position in 1..=point {
+    @log.get(position) is some(record) and not manifest.is_cut(record)
+  }
+}
+
 // Returns false if the batch comes from an epoch that has been fenced out.
 fn Node.store(edit self, batch: Batch, edit out: Outbox) -> Bool {
   claim @took_only(batch, old self)

@@ -101,3 +101,19 @@ test "a node takes nothing from one that either of them knows to have been given
   node.hear_peer(b1, offer, edit out)
   expect out.events == [:filled(a1, b1, [1])]
 }
+
+test "a node's whole groups end before the group that has its first hole" {
+  // The groups are 1-2, 3-5 and 6.
+  written = [1, 2, 3, 4, 5, 6].map(position => record(1, position, position is 2 | 5 | 6))
+  (hole, point) = each((1, 0), (2, 0), (3, 2), (4, 2), (5, 2), (6, 5), (7, 6))
+  node = holding(a1, first_epoch(written.filter(held => held.position != hole)))
+  expect node.whole_groups(Manifest.founding()) == written[..point]
+}
+
+test "a node's whole groups leave out what's cut off, and not what was written there since" {
+  cut = second_epoch([]).manifest
+  late = holding(a1, first_epoch([record(1, 1), record(1, 2), record(1, 3)]))
+  expect late.whole_groups(cut) == [record(1, 1)]
+  current = holding(a2, second_epoch([record(1, 1), record(2, 2)]))
+  expect current.whole_groups(cut) == [record(1, 1), record(2, 2)]
+}
