@@ -1,6 +1,6 @@
 // One run of the writer, from its start to its crash. It recovers first, and then writes.
 import ./given_up { GivenUp }
-import ./manifest { Version }
+import ./manifest { Manifest, Version }
 import ./membership { NodeId }
 import ./messages { Event, Letter, Outbox, Reply }
 import ./recovery { Answer, Recovery }
@@ -29,6 +29,11 @@ pub fn Session.given_up(self) -> GivenUp {
     :recovering(search) => search.given_up
     :writing(active) => active.manifest.given_up
   }
+}
+
+// Returns none until its cut is final.
+pub fn Session.final_manifest(self) -> read Manifest? {
+  if self is :writing(active) and active.stage is not :sealing { active.manifest } else { none }
 }
 
 // The answers that its recovery has so far, or that it went by.

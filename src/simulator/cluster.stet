@@ -1,6 +1,7 @@
 // The nodes and the writer, on machines that can fail, joined by the simulated network.
 import random { Rng }
 import ../protocol/given_up { GivenUp }
+import ../protocol/manifest { Manifest }
 import ../protocol/membership { NodeId, NodeSet, Site, Swap, by_name }
 import ../protocol/messages { Event, Letter, Outbox }
 import ../protocol/node { Node }
@@ -52,6 +53,11 @@ pub type Order = write(Group) | replace(NodeId) | finish | abandon | rebuild(Tar
 
 pub type WriterIsDown {}
 
+pub table Unreadable | reason: Str {
+  destroyed          | "has been destroyed"
+  given_up           | "has been given up"
+}
+
 pub type Cluster {
   pub readonly now: Size = 0,
   pub readonly machines: Map<NodeId, Machine>,
@@ -59,8 +65,19 @@ pub type Cluster {
   pub readonly epoch: Epoch,
   pub readonly given_up: GivenUp,            // Like the addresses, this outlasts the writer.
   pub readonly is_rebuilding: Bool = false,  // This is for onlookers. No writer is told of it.
+  // The manifest that the latest final cut was made with. It's only for reading a disk, whose node
+  // may have missed that cut and outlived all who knew of it.
+  last_final: Manifest,
   pub network: Network,
 }
+  // It has all the cuts of a writer whose own is final.
+  claim if @session is some(:writing(active)) and active.is_final() {
+    active.manifest.revises(@last_final)
+  }
+  // Nothing but a final cut changes it, so it outlasts the writer and the nodes.
+  claim every method {
+    @last_final == old @last_final or (@session is some(:writing(active)) and active.is_final())
+  }
 
 pub fn Cluster.new(take rng: Rng) -> Cluster {
   first = Writer.founding()
@@ -68,6 +85,7 @@ pub fn Cluster.new(take rng: Rng) -> Cluster {
     machines: Map.of(first.manifest.membership.nodes(), id => (id, Machine { node: Node.new(id) })),
     epoch: first.manifest.epoch(),
     given_up: GivenUp.nobody(),
+    last_final: first.manifest,
     session: Session.writing(first),
     network: Network.new(rng),
   }
@@ -126,6 +144,18 @@ pub fn Cluster.give_up(edit self) -> List<Swap> {
   swaps
 }
 
+// The node's whole groups. It needs no writer, and the node needn't be running.
+pub fn Cluster.read_disk(self, id: NodeId) -> List<Record> {
+  require @machines.has(id)
+
+  claim fails == (@machines[id].health is :destroyed or @given_up.has(id))
+  claim if succeeds { result == @machines[id].node.whole_groups(@last_final) }
+
+  if @is_destroyed(id) { fail Unreadable.destroyed }
+  if @given_up.has(id) { fail Unreadable.given_up }
+  @machines[id].node.whole_groups(@last_final)
+}
+
 // Does nothing to a node that has been destroyed.
 pub fn Cluster.set_health(edit self, id: NodeId, health: Health) {
   if not @is_destroyed(id) { @machines[id].health = health }
@@ -178,7 +208,9 @@ fn Cluster.deliver(edit self, take letter: Letter, edit out: Outbox) {
         @machines[from].note_receipt(receipt.holdings)
       }
 
+      was_final = running.final_manifest() is not none
       running.hear(from, reply, edit out)
+      if not was_final and running.final_manifest() is some(sealed) { @last_final = sealed }
     }
   }
 }

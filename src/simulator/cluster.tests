@@ -119,3 +119,69 @@ test "starting a writer that's still recovering doesn't start it again" {
   cluster.start_writer()
   expect cluster.epoch == 2
 }
+
+fn Cluster.values_on(self, id: NodeId) -> List<Int> {
+  @read_disk(id).map(record => record.reading.value)
+}
+
+// Only site c has the second group, and no letter from the writer is still on its way.
+fn with_stranded_group() -> Cluster {
+  var cluster = Cluster.new(random.new(1))
+  cluster.write([1])
+  cluster.run_only([c1, c2])
+  cluster.write([2, 3])
+  cluster.crash_writer()
+  cluster.settle()
+  cluster
+}
+
+test "a late node's disk gives nothing that was cut off, even when all who knew of it are gone" {
+  var cluster = with_stranded_group()
+  expect cluster.values_on(c1) == [1, 2, 3]
+  cluster.run_only([a1, a2, b1, b2])
+  for _ in 0..each(1, 2) {
+    cluster.restart_writer()
+    cluster.write([4, 5])
+  }
+
+  cluster.crash_writer()
+  for id in [a1, a2, b1, b2] { cluster.set_health(id, :destroyed) }
+  expect cluster.machines[c1].node.log.complete == 3
+  expect cluster.values_on(c1) == [1]
+  expect cluster.read_disk(a1) fails :destroyed
+}
+
+test "a cut that isn't final hides nothing on a disk, since the next recovery may keep it" {
+  var cluster = with_stranded_group()
+  cluster.run_only([a1, a2, b1])
+  cluster.restart_writer()
+  expect cluster.values() == [1] and cluster.values_on(c1) == [1, 2, 3]
+  cluster.crash_writer()
+  cluster.settle()  // Or its last letters would bring the cut to the other three.
+  cluster.run_only([b2, c1, c2])
+  cluster.restart_writer()
+  cluster.run_only(founders)
+  cluster.settle()
+  expect cluster.writer()?.durable == 3
+  for id in founders { expect cluster.values_on(id) == [1, 2, 3] }
+}
+
+test "a disk can be read until its node is given up" {
+  var cluster = Cluster.new(random.new(1))
+  cluster.write([1])
+  cluster.order(:rebuild([:node(a1)]))
+  cluster.settle()
+  expect cluster.values_on(a1) == [1]
+  _ = cluster.give_up()
+  expect cluster.read_disk(a1) fails :given_up
+  cluster.set_health(a1, :destroyed)
+  expect cluster.read_disk(a1) fails :destroyed
+}
+
+test "the disk of a node that a swap left out can be read" {
+  var cluster = Cluster.new(random.new(1))
+  cluster.write([1])
+  cluster.carry_out(:replace(c2))
+  cluster.carry_out(each(Order.finish, Order.abandon))
+  expect cluster.values_on(c2) == [1] and cluster.values_on(c3) == [1]
+}
