@@ -2,7 +2,7 @@
 import unicode
 import ../protocol/membership { Membership, NodeId, by_name }
 import ../protocol/messages { Event }
-import ../protocol/records
+import ../protocol/records { Record }
 import ../protocol/writer { Writer }
 import ./cluster { Cluster, Machine }
 
@@ -73,17 +73,28 @@ fn machine_row(cluster: Cluster, machine: Machine) -> List<Text> {
 pub fn describe_readings(active: Writer) -> Text {
   is_provisional = active.stage is :sealing
   point = if is_provisional { active.log.size } else { active.durable }
-  var text = "", start = 0
-  for at, record in active.log[..point] {
-    if not record.ends_group { continue }
-    readings = active.log[start..at + 1].map(member => "{member.reading}")
-    text.add("group {span(start + 1, at + 1)}: {readings.join(" ")}\n")
-    start = at + 1
-  }
-
+  var text = group_lines(active.log[..point])
   if point == 0 { text.add("no group is durable\n") }
   if is_provisional {
     text.add("(recovery isn't final: unacknowledged groups may yet be kept or cut off)\n")
+  }
+
+  text
+}
+
+// `log` has the whole groups that were read from the node.
+pub fn describe_disk(node: NodeId, log: [Record]) -> Text {
+  groups = if log.is_empty() { "no group to read\n" } else { group_lines(log) }
+  "{groups}(from {node} alone: groups may be missing, or not yet acknowledged)"
+}
+
+fn group_lines(log: [Record]) -> Text {
+  var text = "", start = 0
+  for at, record in log {
+    if not record.ends_group { continue }
+    readings = log[start..at + 1].map(member => "{member.reading}")
+    text.add("group {span(start + 1, at + 1)}: {readings.join(" ")}\n")
+    start = at + 1
   }
 
   text

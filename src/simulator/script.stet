@@ -21,6 +21,7 @@ pub type Command =
   | wait(milliseconds: Size)
   | show
   | read
+  | read_node(NodeId)
 
 pub table Problem | message: LogLine {
   bad_command     | "unknown command, or the wrong number of words after it"
@@ -61,6 +62,7 @@ pub fn parse_line(line: Str) -> Command? {
     ["wait", time] => :wait(parse_size(time) else fail Problem.bad_time)
     ["show"] => :show
     ["read"] => :read
+    ["read", name] => :read_node(parse_node(name) else fail Problem.bad_node)
     else => fail Problem.bad_command
   }
 }
@@ -109,6 +111,7 @@ pub fn Command.line(self) -> Text {
     :wait(time) => if time == default_wait { "wait" } else { "wait {time}" }
     :show => "show"
     :read => "read"
+    :read_node(node) => "read {node}"
   }
 }
 

@@ -10,7 +10,7 @@ test "a command reads back as it's printed" (command: Command) {
 }
 
 test "each kind of mistake is named" {
-  for line in ["jump", "show a1", "replace", "lose", "wait 1 2"] {
+  for line in ["jump", "show a1", "replace", "lose", "wait 1 2", "read a1 a2"] {
     expect parse_line(line) fails :bad_command
   }
 
@@ -22,7 +22,10 @@ test "each kind of mistake is named" {
     expect parse_line(line) fails :bad_target
   }
 
-  expect parse_line("replace a") fails :bad_node
+  for line in ["replace a", "read a", "read writer", "read d1"] {
+    expect parse_line(line) fails :bad_node
+  }
+
   expect parse_line("lose 0 a1") fails :bad_position
   expect parse_line("loss 101") fails :bad_percent
   expect parse_line("wait -1") fails :bad_time

@@ -30,6 +30,9 @@ pub fn Simulation.watching(take cluster: Cluster) -> Simulation {
 
 // `say` gets one or more lines at a time, without the last line break.
 pub fn Simulation.run(edit self, command: Command, say: fn(Str)) {
+  // Reading a node changes nothing, down to the clock and the network's random numbers.
+  claim if command is :read_node(_) { identical(self, old self) }
+
   say("> {command.line()}")
   match command {
     :order(order) => @order(order, say)
@@ -46,7 +49,14 @@ pub fn Simulation.run(edit self, command: Command, say: fn(Str)) {
       some(active) => say(report.describe_readings(active).trim_end())
       none => say("refused: no running writer has found the durable point")
     }
+    :read_node(node) => say(@read_node(node))
   }
+}
+
+fn Simulation.read_node(self, node: NodeId) -> Text {
+  @check_exists(node)
+  groups = @cluster.read_disk(node) catch refusal { return "refused: {node} {refusal.reason}" }
+  report.describe_disk(node, groups)
 }
 
 fn Simulation.order(edit self, order: Order, say: fn(Str)) {
