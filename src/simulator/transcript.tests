@@ -1,9 +1,11 @@
 // Checks what's printed, by reading it as a user would.
 import random { Rng }
 import ../protocol/membership { Membership, NodeId, NodeSet }
-import ../protocol/samples { a1, c3 }
+import ../protocol/records { SparseLog }
+import ../protocol/samples { a1, c1, c3 }
 import ./script
 import ./simulation { Simulation }
+import ./storm
 
 // The lines that the commands print, without their times. Semicolons separate the commands.
 fn printed_by(edit world: Simulation, commands: Str) -> List<Text> {
@@ -540,4 +542,109 @@ test "any three members of each set are enough to rebuild and write again" (seed
 
 fn has_three_of_each(sets: [NodeSet], nodes: [NodeId]) -> Bool {
   sets.all(set => set.count(id => nodes.has(id)) >= 3)
+}
+
+test "a late node's group is read until the very millisecond that it's told as cut off" (
+  seed: Int,
+) {
+  var world = Simulation.new(seed), is_final = false
+  _ = printed_by(edit world, "write P1=1; wait; lose 3 a b; write P1=2 P2=3; wait; crash c")
+  _ = printed_by(edit world, "crash writer; start writer")
+  while not is_final {
+    expect groups_on(edit world, c1) == ["group 1: P1=1", "group 2-3: P1=2 P2=3"]
+    is_final = told_by(edit world, "wait 1").any(line => line.starts_with("recovery is final"))
+  }
+
+  for commands in ["wait 0", "crash writer; destroy a b", "wait; start c; start writer; wait"] {
+    _ = printed_by(edit world, commands)
+    expect world.cluster.machines[c1].node.log.complete == 3
+    expect groups_on(edit world, c1) == ["group 1: P1=1"]
+  }
+}
+
+fn groups_on(edit world: Simulation, id: NodeId) -> List<Text> {
+  printed_by(edit world, "read {id}").filter(line => line.starts_with("group "))
+}
+
+// The groups that were sent and not cut off, up to the first that isn't all on the disk. `epochs`
+// has the epoch that each was sent in.
+fn Reader.expected_on(self, disk: SparseLog, epochs: [Int]) -> List<Text> {
+  var lines = List<Text>(), first = 1
+  for at, (end, text) in @groups {
+    for position in first..=end {
+      if disk.get(position)?.epoch != epochs[at] { return lines }
+    }
+
+    lines.push(text)
+    first = end + 1
+  }
+
+  lines
+}
+
+// Runs the script twice, once with every node read after each step.
+fn check_reading_nodes(seed: Int, steps: [Text]) {
+  var world = Simulation.new(seed), unread = Simulation.new(seed)
+  var reader = Reader {}, epochs = List<Int>()
+  for commands in steps {
+    printed = printed_by(edit world, commands)
+    expect printed == printed_by(edit unread, commands)
+    for line in printed { reader.note(commands, line) }
+    epochs.truncate(reader.groups.size)
+    epochs.grow_to(reader.groups.size, world.cluster.epoch)
+    for id, machine in unread.cluster.machines {
+      var expected = reader.expected_on(machine.node.log, epochs)
+      if expected.is_empty() { expected.push("no group to read") }
+      expected.push("(from {id} alone: groups may be missing, or not yet acknowledged)")
+      if reader.given_up.has("{id}") { expected = ["refused: {id} has been given up"] }
+      if machine.health is :destroyed { expected = ["refused: {id} has been destroyed"] }
+      expect printed_by(edit world, "read {id}")[1..] == expected
+    }
+  }
+
+  expect world.cluster.now == unread.cluster.now and world.verdict() == unread.verdict()
+}
+
+test "in any script, reading a node gives its groups as they were sent, and changes nothing" (
+  seed: Int,
+) {
+  var world = Simulation.new(seed), rng = random.stream(seed, 0), steps = List<Text>()
+  for _ in 0..300 {
+    commands = any_commands_or_rebuild(world, edit rng)
+    _ = printed_by(edit world, commands)
+    steps.push(commands)
+  }
+
+  check_reading_nodes(seed, steps)
+}
+
+test "in a storm, reading a node gives its groups as they were sent, and changes nothing" (
+  seed: Int,
+) {
+  var world = Simulation.new(seed), steps = List<Text>()
+  storm.run(edit world, seed, 300, text => {
+    if text.strip_prefix("> ") is some(command) { steps.push(command) }
+  })
+
+  check_reading_nodes(seed, steps)
+}
+
+// Those two seldom leave a whole group on a node that then misses its cut.
+test "nodes that miss cut after cut never give a group that was cut off" (seed: Int) {
+  var rng = random.new(seed), steps = List<Text>()
+  for round in 0..12 {
+    nodes = rng.sample(Membership.founding().nodes(), 6).map(id => "{id}")
+    count = rng.between(1, 3)
+    (late, others) = (nodes[..count].join(" "), nodes[count..].join(" "))
+    steps += [
+      "write P1={round}",
+      "wait {rng.below(150)}; crash {others}",
+      "write P2={round}{" P3=7".repeat(rng.below(3))}",
+      "wait 10; crash writer; wait 10; crash {late}; start {others}; start writer",
+      "wait {rng.below(80)}",
+      "start {nodes[0]}; wait {rng.below(40)}",
+    ]
+  }
+
+  check_reading_nodes(seed, steps)
 }
