@@ -2,11 +2,11 @@
 //
 // A world keeps each writer as it last was, and a writer never takes back a record, its durable
 // point or its cut. So what's said here of `earlier` covers all that it has ever announced.
-import ../protocol/manifest { Version }
+import ../protocol/manifest { Manifest, Version }
 import ../protocol/membership { NodeId, NodeSet }
 import ../protocol/receipts { secures_position }
 import ../protocol/records { Record }
-import ./agreement { follows_as_written, was_kept }
+import ./agreement { follows_as_written, holds_nothing_cut, last_final, was_kept }
 import ./durability { acknowledged_stays, four_reported, node_agrees, reported_stays }
 import ./history { log_was_written, recovery_was_told, version_was_issued, writer_is_borne_out }
 import ./world { World }
@@ -188,6 +188,47 @@ pub proof fn no_group_is_spliced(world: World, epoch: Int, first: Size, last: Si
     and runs.writer(log[last].epoch).log.get(first) == log[first]
 
   follows_as_written(world.history(), epoch, log[first], log[last])
+}
+
+// The manifest has the cuts of the latest writer whose own is final.
+spec fn has_the_final_cuts(world: World, manifest: Manifest) -> Bool {
+  runs = world.history().runs
+  manifest.epoch() == last_final(runs, runs.sessions.size)
+    and runs.has_writer(manifest.epoch())
+    and runs.writer(manifest.epoch()).manifest.revises(manifest)
+}
+
+// What's read from any node, however late, is the start of that writer's log. So its groups are as
+// they were written, and no final cut has taken any of them.
+pub proof fn a_node_is_read_as_written(world: World, id: NodeId, cuts: Manifest, at: Size) {
+  require world.nodes.has(id), has_the_final_cuts(world, cuts)
+
+  claim if world.nodes[id].whole_groups(cuts).get(at) is some(record) {
+    world.history().runs.writer(cuts.epoch()).log.get(at) == record
+  }
+
+  record = world.nodes[id].log.get(at + 1) else return
+  if cuts.is_cut(record) { return }
+  prove world.history().runs.explain_node(world.nodes[id])
+  prove world.history().runs.wrote(record)
+  was_kept(world.history(), cuts.epoch(), cuts.epoch(), record)
+}
+
+// Going by those cuts never hides a record that any writer has acknowledged.
+pub proof fn no_read_hides_what_was_acknowledged(
+  world: World,
+  cuts: Manifest,
+  epoch: Int,
+  at: Size,
+) {
+  spec runs = world.history().runs
+
+  require has_the_final_cuts(world, cuts), runs.has_writer(epoch), at < runs.writer(epoch).durable
+
+  claim not cuts.is_cut(runs.writer(epoch).log[at])
+
+  acknowledged_stays(world.history(), epoch, cuts.epoch(), runs.writer(epoch).log[at])
+  holds_nothing_cut(world.history(), cuts.epoch(), runs.writer(epoch).log[at])
 }
 
 // No node has answered with a manifest that its writer has yet to make. The order to finish makes a
