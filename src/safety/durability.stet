@@ -102,9 +102,7 @@ proof fn asks_the_keepers(past: History, epoch: Int) {
   if earlier == last {
     keepers_have_the_log(past.runs.finding(epoch).newest, writer)
   } else {
-    writer_is_borne_out(past, earlier)
     asks_the_keepers(past, earlier)
-    prove keepers == past.runs.finding(earlier).newest.keepers()
   }
 }
 

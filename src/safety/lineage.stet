@@ -215,7 +215,6 @@ proof fn asks_a_set_with_the_cut(found: Finding, missed: Writer, cut: Manifest, 
 
   prove has_heard_three(found, in_use)
   if cut.membership.old_set == in_use { return }
-  prove allows_for(newest, decider) and is_being_finished(cut, decider)
   if is_being_finished(newest, decider) {
     same_swap(newest.membership, cut.membership)
   } else if not missed.has_secured(in_use, cut.version) {
