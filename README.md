@@ -11,6 +11,7 @@ One writer sends groups of records to six nodes: a1 and a2 at site a, and likewi
     tmp/main run examples/late-node.txt    # a group is cut off, and late nodes can't bring it back
     tmp/main run examples/replacement.txt  # one swap is abandoned, and a lost site is replaced
     tmp/main run examples/rebuild.txt      # three survivors are rebuilt from
+    tmp/main run examples/one-node.txt     # two sites are lost, and a node of the third is read
     tmp/main storm --seed 7 --steps 200    # random failures, and then a repair
 
 `run` reads standard input if there's no file. Each example's output is in the `.out` file beside it. The same seed gives the same run, so the commands that a storm prints can be replayed or edited:
@@ -29,6 +30,7 @@ There's one command on each line, and `#` starts a comment. NODES is a list of n
 | `wait [MS]` | Runs the simulation, for 200 ms by default |
 | `show` | Prints the durable point, the members, and each node's records and holes |
 | `read` | Prints the durable groups |
+| `read NODE` | Prints the whole groups on one node's disk, up to its first hole. It needs no writer |
 | `crash NODES`, `start NODES` | Stops or starts nodes, which keep their disks |
 | `destroy NODES` | Loses nodes and their disks for good |
 | `crash writer`, `start writer` | Stops the writer, which forgets everything, or starts it and its recovery |
@@ -62,10 +64,30 @@ While it's pending, nothing is given up, and `abandon`, another `rebuild` or a c
 
 **Its limits.**
 - Three members have to stay and answer, and three of each set during a swap or an unfinished rebuild. With fewer, it stays pending. During a swap the members are the old set, so for a dead newcomer alone, use `abandon`.
-- Going ahead can't be undone. A given-up node keeps its disk, but no recovery reads it, even if it was only cut off and the others are then lost. A group that was never acknowledged may be lost with it, if the writer crashes.
+- Going ahead can't be undone. A given-up node keeps its disk, but neither a recovery nor `read NODE` reads it, even if it was only cut off and the others are then lost. A group that was never acknowledged may be lost with it, if the writer crashes.
 - Until it's finished, a recovery needs three of the members that stayed, and the newcomers don't count. So after giving up three, you have none to spare until you see "rebuild is finished".
 - If it abandons a swap, and the writer crashes before a member hears of that, the next recovery still needs three of the swap's new set too.
 - Who was given up for whom has to be kept outside the writer, with the nodes' addresses. The nodes learn it from the writer and each other, so a member that hasn't heard yet may still fill a hole from a given-up node.
+
+## Reading one node
+
+`read` needs a writer, which needs three nodes to recover. `read NODE` needs only that node's disk. The writer may be running, recovering or down, and the node may be down, isolated or a newcomer. It takes no time, sends no message and changes nothing.
+
+    > write P1=412 P2=398
+         0 ms  group 1-2 is sent
+    > wait
+         7 ms  group 1-2 is acknowledged: durable point 2
+    > destroy a b
+    > crash writer
+    > read c1
+    group 1-2: P1=412 P2=398
+    (from c1 alone: groups may be missing, or not yet acknowledged)
+
+**Its limits.**
+- Acknowledged groups may be missing. It stops before the group that has the node's first hole, and a node may be behind, so read each one that's left. With no group to print, it says "no group to read".
+- A group that it prints may never have been acknowledged, and a recovery may yet cut it off.
+- Once a recovery is printed as final, what it cut off isn't read, even if `show` says that a late node still holds it. Such a node can't know of the cut, so the final cuts have to be kept outside the writer and the nodes, like the list of who was given up.
+- It's refused for a node that has been destroyed or given up.
 
 ## How it works
 
@@ -86,6 +108,7 @@ src/protocol has these rules, which do no input or output. src/simulator has the
 - A given-up node is never again a member, for that writer or a later one, and no later recovery reads it.
 - A receipt that a writer counts stands for its own record at that position. If that's acknowledged, the node never gives it up.
 - Up to any record, a log is just as that record's writer had it, so no recovery makes up a group from parts of two.
+- Going by the latest final cuts, the records that are read from any one node are the start of the log of the writer that made the last of them. So each group is as it was written, and none has been cut off for good. Those cuts hide no acknowledged record.
 - No writer counts an answer to a manifest that it has yet to make. So the answers that let a finish go ahead were given after the order.
 
 These hold of the real code of the nodes and the writer, after any number of writes, crashes, swaps and rebuilds, with their steps left unconfirmed, with old writers and given-up nodes still running, and with messages lost, late, reordered or repeated. src/safety/world.stet lists the steps that are allowed. It takes for granted that each start of the writer gets a higher epoch and is told who was given up for whom, that only the latest start gives nodes up, that a node's name is never used twice, that a node's state is on its disk before it replies, and that no message is forged or damaged, except that records on their way to a node may drop out of one.
@@ -106,13 +129,14 @@ To follow the proof, read lives, runs, history, lineage, agreement and durabilit
 - A recovery ignores answers to any other start, and from given-up nodes. It has heard from three nodes of each set, the former set included, by the newest manifest in their answers. Those are enough, unless a rebuild that it was told of doesn't fit that manifest. It keeps every group that those answers have in full with no hole before it. It ends at the end of a group, and keeps nothing that the manifest cuts off. Its own manifest keeps those cuts.
 - A node that answers a fence has raised its own, and sends its whole log. It answers every request from a writer that it hasn't fenced out.
 - A node holds no record that its manifest cuts off, and gives up no other. Records sent to it by a writer that it has fenced out change nothing, and get no receipt. It takes nothing from a peer that its manifest has given up.
+- Reading a node gives all of its whole groups before its first hole or cut record, in order, and nothing else. It's refused just if the node has been destroyed or given up. It leaves the simulation exactly as it was.
 - A log's list of its holes is exact, and the records that it picks for a peer are just those of its own that the peer asked for. The letter that asks grows with a node's holes, and not with its log.
 - Each set has two nodes at each site. Losing a site leaves a write quorum, and losing one more node leaves a recovery quorum. A write quorum and a recovery quorum of the same set share a node.
 
 **Only tested:**
 - That things get done: groups are acknowledged, recoveries, swaps and rebuilds end, gossip fills holes, writing resumes after a repair, and nothing panics. The proofs above would allow a writer that never sent or announced anything, or that ignored its replies. The tests try every choice of nodes for a write and for its recovery, abandoning with four old members and rebuilding with three of each set at any point of a random script, a crash at each millisecond of a rebuild, random storms, and rival writers whose nodes are destroyed and whose messages come late and more than once.
-- The simulator, and what it prints. It calls the same rules as the proofs' world does, but isn't proved to keep to that world's steps. A test follows the transcripts of random scripts, and checks that `show` and `read` agree with them.
-- Speed. Scripts write 100,000 groups, with and without a hole that stays, and rebuild with 200,000.
+- The simulator, and what it prints. It calls the same rules as the proofs' world does, but isn't proved to keep to that world's steps. A test follows the transcripts of random scripts, and checks that `show`, `read` and `read NODE` agree with them. That covers which cuts `read NODE` goes by, and the wording of its groups.
+- Speed. Scripts write 100,000 groups, with and without a hole that stays, and rebuild or read a node with 200,000.
 - The audit. Tests give it clusters that have been tampered with, and see that it stops the run with exit code 1.
 
 **Checked on every run:** the audit compares each acknowledgment with the members and their disks as they are at the end of that millisecond, and each recovery with what was written, acknowledged and cut off. When a cut is final, a swap is confirmed as ended or a rebuild is finished, it counts the copies of every acknowledged record again. A given-up node never counts, and no recovery may name one. A destroyed node only counts for the records whose receipts reached the running writer.

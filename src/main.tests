@@ -13,7 +13,7 @@ fn example(name: Str) -> Text {
 }
 
 test "each example prints its transcript" with scenarios {
-  name = each("holes", "late-node", "replacement", "rebuild")
+  name = each("holes", "late-node", "replacement", "rebuild", "one-node")
   with_tool(() => {
     write_file("script", example("{name}.txt"))
     expect run_command("run script") == CommandResult { stdout: example("{name}.out") }
