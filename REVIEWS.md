@@ -44,3 +44,9 @@ README.md or NOTES.md allows each of these, so they aren't bugs. I ran each, and
    `write P1=1; wait; crash a b; write P1=2; wait; crash writer; wait; crash c; start a b; start writer; wait 32; crash writer; wait; read c1`
    Four nodes have stored the cut of group 2, but the writer crashed before it printed that as final, so group 2 is printed.
 7. **Long storms and heavy loss are slow.** `storm --steps 100000` took over 5 minutes to acknowledge 9,713 groups, where 10,000 steps take 0.5 s. Writing 100,000 groups under `loss 99` took 27 s, and under `loss 90`, 0.7 s.
+
+### What was called proved
+- README.md said that `read NODE` gives nothing that's "cut off for good" (see 6), and that losing a site and a node leaves a recovery quorum, with no word of rebuilds (see 3). The claims say less.
+- In a scratch copy, every claim was still proved when `abandon` refused every swap, and when the simulator never noted who was given up.
+- **One slip gets past both the proofs and `stet test`:** having `Session.hear` count an answer to an earlier roll call as one to the latest. That breaks rule 10. The committed program is right, and gives up nobody in this script, where the slip gives up three nodes. It would make a good test.
+  `crash c1; rebuild a b1; wait 22; isolate c2; wait; destroy c2; start c1; rebuild a b1; heal; wait`
