@@ -97,47 +97,50 @@ While it's pending, nothing is given up, and `abandon`, another `rebuild` or a c
 - **Turning back.** `finish` first marks the manifest, and only goes ahead once four nodes of the new set, the newcomer among them, have answered with that mark. A recovery hears from three of that set, so if it finds no mark, no finish can have gone ahead, and four old members are enough to abandon the swap.
 - **Rebuilding.** The writer calls the roll, and goes ahead once three members that stay have answered, and have its manifest. Every later recovery ignores the given-up nodes, so it hears from one of those three. The next manifest names the resulting six for writes, and keeps the *former set* for recoveries. When four of the six have every acknowledged record, another manifest drops the former set, and the rebuild is finished once four have that.
 
-src/protocol has these rules, which do no input or output. src/simulator has the network, the machines, the scripts and the audit. src/safety proves what the rules add up to, and isn't part of the built program. NOTES.md has the choices that the spec left open.
+src/protocol has these rules, which do no input or output. src/simulator has the network, the machines, the scripts and the audit. src/safety proves what the rules add up to, and isn't part of the built program. NOTES.md has the choices that the spec left open, and REVIEWS.md what reviews have found.
 
 ## What's proved, and what isn't
 
 **Proved of all the machines together,** in src/safety/promises.stet:
-- No acknowledged group is lost or changed. Every later recovery finds it, whether or not that recovery becomes final.
-- Once a cut is final, a record that it cut off is in no later writer's log, and on no node that has that cut's manifest or a later one.
-- Each acknowledged record is on four disks of the set that its writer has in use, also after a swap is finished or abandoned, or a rebuild is finished. During a rebuild, at least three of the former set haven't been given up, and it's on one of any three of those. Both count a disk that has since been destroyed (see NOTES.md).
-- A given-up node is never again a member, for that writer or a later one, and no later recovery reads it.
-- A receipt that a writer counts stands for its own record at that position. If that's acknowledged, the node never gives it up.
-- Up to any record, a log is just as that record's writer had it, so no recovery makes up a group from parts of two.
-- Going by the latest final cuts, the records that are read from any one node are the start of the log of the writer that made the last of them. So each group is as it was written, and none has been cut off for good. Those cuts hide no acknowledged record.
-- No writer counts an answer to a manifest that it has yet to make. So the answers that let a finish go ahead were given after the order.
+- Every recovery that finds a durable point keeps all the acknowledged groups, unchanged, whether or not it becomes final. If too few nodes are left, it never finds one.
+- Once a cut is final, no later writer has a record that it cut off. Nor has any node that has that cut's manifest or a later one.
+- Each acknowledged record is on the disks of four members, also after a swap or a rebuild ends. During a rebuild, at least three of the former set stay, and any three of those have every acknowledged record between them. Both counts include disks that have been destroyed, even before the acknowledgment (see NOTES.md).
+- A given-up node is never a member again, and no later recovery reads it.
+- A writer only counts a node as holding a record if the node has stored that very record. If the record is acknowledged, the node never drops it.
+- No recovery makes up a group from parts of two, or changes what was written before a record that it keeps.
+- If `read NODE` is given the latest final cuts, each group that it reads is as it was written, and isn't one that they cut off. They hide no acknowledged record. A cut that was never printed as final hides nothing, even if every later recovery is bound to keep it.
+- The answers that let a `finish` go ahead were all given after the order.
 
 These hold of the real code of the nodes and the writer, after any number of writes, crashes, swaps and rebuilds, with their steps left unconfirmed, with old writers and given-up nodes still running, and with messages lost, late, reordered or repeated. src/safety/world.stet lists the steps that are allowed. It takes for granted that each start of the writer gets a higher epoch and is told who was given up for whom, that only the latest start gives nodes up, that a node's name is never used twice, that a node's state is on its disk before it replies, and that no message is forged or damaged, except that records on their way to a node may drop out of one.
 
 To follow the proof, read lives, runs, history, lineage, agreement and durability in src/safety, in that order.
 
 **Proved of each writer, recovery or node by itself:**
-- A write leaves the earlier log alone, adds the readings that it was given in order, and marks only the last as the end of the group. A writer that has found the durable point only refuses one until its cut is final.
+- A write leaves the earlier log alone, adds the readings that it was given in order, and marks only the last as the end of the group. Once its cut is final, a writer refuses no write.
 - The durable point never moves back during a writer's run, and is always at a record that ends a group. It only moves on when four nodes of each set have reported every record up to it. Nothing beyond it is announced as acknowledged.
-- A cut is only called final, or a step of a swap confirmed, once four nodes of each set have reported its manifest. After an `abandon`, the old set is the only one, and in a rebuild the resulting six are. A rebuild that goes ahead settles a swap's step without that.
+- A cut is only called final, or a step of a swap confirmed, once four nodes of each set have reported its manifest. After an `abandon` that means just the old set, and in a rebuild just the resulting six. A rebuild that goes ahead ends a swap without those reports.
 - The writer needs no more than that. When it hears a receipt, and four nodes of each set have reported its manifest, no group, cut or step of a swap that has its quorums is left waiting. A pending finish waits for nothing from the old set.
 - Finishing a swap leaves the new set, abandoning it leaves the old one, and a step that's refused changes nothing.
-- A swap replaces one node at a time. A writer only finishes a swap if it was told to itself. The order makes a new manifest, and the finish waits until four nodes of the new set, the newcomer among them, have reported that, and the newcomer has reported every acknowledged record.
-- With no rebuild under way, and until a finish goes ahead, a writer whose cut is final never refuses to abandon its swap. One that has only found the durable point refuses just if its manifest has the mark of a `finish`, which no swap begins with.
+- A swap replaces one node at a time. A writer only finishes a swap after a `finish` that was given since it started. The order makes a new manifest, and the finish waits until four nodes of the new set, the newcomer among them, have reported that, and the newcomer has reported every acknowledged record.
+- A swap can be abandoned until a finish goes ahead, unless a rebuild is under way. A recovery that has found the durable point can abandon it too, unless it finds the mark of a `finish`. No swap begins with that mark.
 - A writer that has found the durable point takes a rebuild of up to three members, unless a finish is pending. The order changes neither its manifest nor its log, and `abandon` then cancels it and does nothing else.
-- A rebuild is ready just when three nodes of each set that stay have answered that order's roll call, and have the manifest. A node only answers a call that has reached it. That a rebuild is ready, and gives up just the nodes that were named, is checked on every call.
+- A rebuild is ready just when three staying nodes of each set have answered that order's roll call, and have the manifest. A node answers no other request as if it were that call. Each time a rebuild goes ahead, the program checks that it's ready and gives up just the nodes that were named.
 - Going ahead puts the newcomers in those seats of the old set, and keeps every waiting group. The former set is dropped just when four of the resulting six have each reported the manifest and every acknowledged record, and any cut is final.
-- A recovery ignores answers to any other start, and from given-up nodes. It has heard from three nodes of each set, the former set included, by the newest manifest in their answers. Those are enough, unless a rebuild that it was told of doesn't fit that manifest. It keeps every group that those answers have in full with no hole before it. It ends at the end of a group, and keeps nothing that the manifest cuts off. Its own manifest keeps those cuts.
+- A recovery ignores answers to any other start, and from given-up nodes. It goes by the newest manifest in the answers, and waits for three nodes of each set that this names, the former set included. Those are enough, unless a rebuild that it was told of doesn't fit that manifest. It keeps every group that those answers have in full with no hole before it. It ends at the end of a group, and keeps nothing that the manifest cuts off. Its own manifest keeps those cuts.
 - A node that answers a fence has raised its own, and sends its whole log. It answers every request from a writer that it hasn't fenced out.
 - A node holds no record that its manifest cuts off, and gives up no other. Records sent to it by a writer that it has fenced out change nothing, and get no receipt. It takes nothing from a peer that its manifest has given up.
-- Reading a node gives all of its whole groups before its first hole or cut record, in order, and nothing else. It's refused just if the node has been destroyed or given up. It leaves the simulation exactly as it was.
+- Reading a node gives all of its whole groups before its first hole or cut record, in order, and nothing else. It's refused just if the node has been destroyed or is on the given-up list. It leaves the simulation exactly as it was.
 - A log's list of its holes is exact, and the records that it picks for a peer are just those of its own that the peer asked for. The letter that asks grows with a node's holes, and not with its log.
-- Each set has two nodes at each site. Losing a site leaves a write quorum, and losing one more node leaves a recovery quorum. A write quorum and a recovery quorum of the same set share a node.
+- Each set has two nodes at each site. Losing a site leaves a write quorum, and losing one more node leaves a recovery quorum. This leaves out the former set, so during a rebuild, losing even one node can stop every recovery. A write quorum and a recovery quorum of the same set share a node.
 
 **Only tested:**
 - That things get done: groups are acknowledged, recoveries, swaps and rebuilds end, gossip fills holes, writing resumes after a repair, and nothing panics. The proofs above would allow a writer that never sent or announced anything, or that ignored its replies. The tests try every choice of nodes for a write and for its recovery, abandoning with four old members and rebuilding with three of each set at any point of a random script, a crash at each millisecond of a rebuild, random storms, and rival writers whose nodes are destroyed and whose messages come late and more than once.
-- The simulator, and what it prints. It calls the same rules as the proofs' world does, but isn't proved to keep to that world's steps. A test follows the transcripts of random scripts, and checks that `show`, `read` and `read NODE` agree with them. That covers which cuts `read NODE` goes by, and the wording of its groups.
+- That the `abandon` command reaches the proved rule for abandoning a swap.
+- The simulator, and what it prints. It calls the same rules as the proofs' world does, but isn't proved to keep to that world's steps. A test follows the transcripts of random scripts, and checks that `show`, `read` and `read NODE` agree with them. For `read NODE`, that covers the cuts and the given-up list that it goes by, and turning its records into printed groups.
 - Speed. Scripts write 100,000 groups, with and without a hole that stays, and rebuild or read a node with 200,000.
 - The audit. Tests give it clusters that have been tampered with, and see that it stops the run with exit code 1.
+
+**Neither proved nor tested:** that the code which hands a node's answer to the writer keeps the number of its roll call. A rebuild relies on that to ignore answers to an earlier order.
 
 **Checked on every run:** the audit compares each acknowledgment with the members and their disks as they are at the end of that millisecond, and each recovery with what was written, acknowledged and cut off. When a cut is final, a swap is confirmed as ended or a rebuild is finished, it counts the copies of every acknowledged record again. A given-up node never counts, and no recovery may name one. A destroyed node only counts for the records whose receipts reached the running writer.
 
