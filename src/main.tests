@@ -707,3 +707,82 @@ test "reading a node that doesn't exist stops the script, and a site can't be re
       == CommandResult { exit_code: 2, stderr: "six-copies: line 3: expected a node such as a1\n" }
   })
 }
+
+const long_group = List.filled_by(258, at => "P{at + 1}={at + 1}").join(" ")
+
+test "a lost record far into a waiting group is sent again to the last member" with scenarios {
+  check_transcript("""
+    > crash a b c2
+    > lose 257 c1
+    > write {long_group}
+         0 ms  group 1-258 is sent
+    > wait
+    > heal
+    > wait 5000
+    > show
+    writer: epoch 1, durable point 0, written to 258
+    members: a1 a2 b1 b2 c1 c2
+    node  state  epoch  complete  holds  holes
+    a1    down       1         0  -      -
+    a2    down       1         0  -      -
+    b1    down       1         0  -      -
+    b2    down       1         0  -      -
+    c1    up         1       258  1-258  -
+    c2    down       1         0  -      -
+    audit: no rule was broken in 0 acknowledged groups and 0 recoveries
+    """)
+}
+
+test "a recovery that can't become final mends the last member's hole" with scenarios {
+  check_transcript("""
+    > lose 257 c
+    > write {long_group}
+         0 ms  group 1-258 is sent
+    > wait
+         7 ms  group 1-258 is acknowledged: durable point 258
+    > destroy a b1
+    > crash writer
+    > start writer
+    > wait
+       228 ms  recovery reads b2 c1 c2 and finds durable point 258
+    > destroy b2 c2
+    > wait
+    > heal
+    > wait 5000
+    > crash writer
+    > read c1
+    group 1-258: {long_group}
+    (from c1 alone: groups may be missing, or not yet acknowledged)
+    audit: no rule was broken in 1 acknowledged group and 1 recovery
+    """)
+}
+
+test "a lost record is sent again during a swap that has no quorum" with scenarios {
+  check_transcript("""
+    > write {long_group}
+         0 ms  group 1-258 is sent
+    > wait
+         7 ms  group 1-258 is acknowledged: durable point 258
+    > crash a b c2
+    > replace a1
+    > crash a3
+    > loss 100
+    > write P1=0
+       200 ms  group 259 is sent
+    > heal
+    > wait 5000
+    > show
+    writer: epoch 1, durable point 258, written to 259, waiting to confirm that the replacement is begun
+    old set: a1 a2 b1 b2 c1 c2
+    new set: a3 a2 b1 b2 c1 c2
+    node  state  epoch  complete  holds  holes
+    a1    down       1       258  1-258  -
+    a2    down       1       258  1-258  -
+    a3    down       1         0  -      -
+    b1    down       1       258  1-258  -
+    b2    down       1       258  1-258  -
+    c1    up         1       259  1-259  -
+    c2    down       1       258  1-258  -
+    audit: no rule was broken in 1 acknowledged group and 0 recoveries
+    """)
+}

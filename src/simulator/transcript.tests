@@ -648,3 +648,14 @@ test "nodes that miss cut after cut never give a group that was cut off" (seed: 
 
   check_reading_nodes(seed, steps)
 }
+
+test "three members get a lost record wherever it is, so that the next recovery keeps it" {
+  var world = Simulation.new(1)
+  _ = printed_by(edit world, "destroy a b1; lose {each(256, 257, 1000)} b c")
+  for group in 1..=500 {
+    _ = printed_by(edit world, "write P1={group} P2={group}; wait 10")
+  }
+
+  expect told_by(edit world, "heal; wait; crash writer; start writer; wait")
+    == ["recovery reads b2 c1 c2 and finds durable point 1000"]
+}
