@@ -659,3 +659,51 @@ test "three members get a lost record wherever it is, so that the next recovery 
   expect told_by(edit world, "heal; wait; crash writer; start writer; wait")
     == ["recovery reads b2 c1 c2 and finds durable point 1000"]
 }
+
+fn any_nodes(world: Simulation, most: Int, edit rng: Rng) -> Text {
+  rng.sample(world.cluster.machines.keys(), rng.between(1, most)).map(id => "{id}").join(" ")
+}
+
+fn lose_all(edit world: Simulation, first: Int, last: Int, nodes: Str) {
+  for position in first..=last { _ = printed_by(edit world, "lose {position} {nodes}") }
+}
+
+// Writes up to 900 records, with holes that stay until a `heal`.
+fn write_with_holes(edit world: Simulation, edit rng: Rng) {
+  for _ in 0..3 {
+    size = rng.between(1, 300)
+    for _ in 0..rng.below(3) {
+      first = (world.cluster.writer()?.log.size else 0) + rng.between(1, size)
+      last = first + if rng.chance(0.3) { rng.below(400) } else { 0 }
+      lose_all(edit world, first, last, any_nodes(world, 6, edit rng))
+    }
+
+    _ = printed_by(edit world, "write{" P1=7".repeat(size)}; wait {rng.below(30)}")
+  }
+}
+
+test "a member that the writer can reach gets every record that it has yet to acknowledge" (
+  seed: Int,
+) {
+  var world = Simulation.new(seed), rng = random.new(seed)
+  write_with_holes(edit world, edit rng)
+  for _ in 0..rng.below(3) {
+    step = ["replace a1", "rebuild b1", "crash writer; start writer"][rng.below(3)]
+    _ = printed_by(edit world, "start a b c; crash {any_nodes(world, 3, edit rng)}; {step}; wait")
+  }
+
+  // However many records still can't get through, they mustn't hold up the others.
+  first = rng.between(1, 300)
+  last = first + if rng.chance(0.5) { 300 } else { -1 }
+  _ = printed_by(edit world, "crash a b c; start {any_nodes(world, 4, edit rng)}; wait 10; heal")
+  lose_all(edit world, first, last, "a b c")
+  _ = printed_by(edit world, "wait 1500")
+  active = world.cluster.writer() else return
+  for id in active.manifest.membership.nodes() {
+    machine = world.cluster.machines[id]
+    if machine.health is not :up { continue }
+    for record in active.log[active.durable..] {
+      expect machine.node.log.get(record.position) == record or first <= record.position <= last
+    }
+  }
+}
