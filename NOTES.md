@@ -19,6 +19,7 @@
 13. While three members (of each set) stay sound and reachable, I can rebuild and write again, however often the writer restarts or newcomers die.
 14. Each group that `read NODE` prints is just as I wrote it, with all of its readings in order.
 15. Reading a node changes nothing: the rest of the script prints what it would without that line.
+16. A record that's waiting for its quorum gets to every member that the writer can reach, wherever it is in the log.
 
 ## Other rules
 - A cut is final, and writing resumes, only once four nodes have stored it. Three are enough to find the durable point and read every acknowledged group. Until it's final, an unacknowledged group that three nodes have dropped can still come back from the other three.
@@ -45,6 +46,8 @@
 - A member that has heard of a rebuild takes nothing from the given-up nodes. One that hasn't yet may still fill a hole from them, and that copy is then its own. A given-up node may catch up once from a member, like any former member.
 - `read NODE` stops at a record that a recovery has cut off, as it does at a hole, even if the node never heard of the cut (rule 4). A cut counts from when it's printed as final. Final cuts are kept outside the writer and the nodes, and only `read NODE` is told of them.
 - `read NODE` is refused with "a1 has been destroyed", or else with "a1 has been given up" (rule 11). A node that a swap left out can be read, and so can one whose rebuild is still pending.
-- A message takes 1 to 5 ms. Every 20 ms, the writer sends again what's outstanding, and each node asks one peer for what it lacks.
+- A message takes 1 to 5 ms. Every 20 ms, each node asks one peer for what it lacks, and the writer sends each member what it lacks of the first 256 waiting records. If the first of those has waited a whole turn, a member that answered in that turn gets the later ones too.
+- The writer leaves a record that has its quorum to the nodes. But until it's acknowledged, or the recovery that found it is final, it's sent again after every 1,280 ms without progress, since its holders may have been lost.
+- A writer needn't mend a hole at or before its own durable point, even on a newcomer.
 - The first 64 messages to or from an isolated node are held for it, and the rest are lost.
 - A storm leaves each set three nodes that are neither destroyed nor given up, so that its repair can succeed. The repair abandons a finish that's still pending, and rebuilds the destroyed members if a set is down to three.

@@ -133,10 +133,10 @@ pub fn Session.hear(edit self, node: NodeId, take reply: Reply, edit out: Outbox
 }
 
 // Call this when the session starts, and at intervals after that.
-pub fn Session.resend(self, edit out: Outbox) {
+pub fn Session.resend(edit self, edit out: Outbox) {
   claim every at in old out.letters.size..out.letters.size { @stands_by(out.letters[at]) }
 
-  match self {
+  match edit self {
     :recovering(search) => search.resend(edit out)
     :writing(active) => active.resend(edit out)
   }

@@ -1,6 +1,7 @@
 // The rules that the writer follows for one epoch. It has no disk, so a crash loses all of this.
-part rebuilding
+part rebuilding, resending
 
+import ./backlogs { Backlogs }
 import ./given_up { GivenUp }
 import ./manifest { Manifest, Version, has_none_of }
 import ./membership { Membership, NodeId, NodeSet, Quorum, Swap, SwapStep }
@@ -8,9 +9,6 @@ import ./messages { Batch, Letter, Outbox, Receipt, RollCall }
 import ./receipts { Receipts, stays_secured }
 import ./records { Holdings, Reading, Record }
 import ./recovery { Finding }
-
-// How many records after the covered point are sent again at a time.
-const resend_window = 256
 
 pub type Group = List<Reading> where not it.is_empty()
 
@@ -51,6 +49,9 @@ pub type Writer {
   pub readonly pending: PendingRebuild? = none,
   pub readonly roll_calls: Size = 0,  // How many orders to rebuild it has taken.
   pub readonly start: ProofOnly<Finding?> = proof_only(none),  // The first writer has none.
+  stall: Stall? = none,
+  answering: List<NodeId> = [],  // The nodes that have sent a receipt since the last `resend`.
+  backlogs: Backlogs = Backlogs.new(),
 }
   claim @covered <= @log.size and @durable <= @log.size
   claim every position in 1..=@covered { @receipts.has_quorum(@manifest.membership, position) }
@@ -65,6 +66,7 @@ pub type Writer {
   }
   claim @receipts.secure_log(@manifest.keepers(), @manifest.given_up, @durable)
   claim has_three_left(@manifest)
+  claim @backlogs.agree_with(@receipts, @durable)
   claim if @is_final() {
     (@stage is :rebuilding) == (@manifest.former_set() is not none)
   }
@@ -358,6 +360,7 @@ pub fn Writer.hear(edit self, node: NodeId, receipt: Receipt, edit out: Outbox) 
   // In another epoch, the same positions may have held other records.
   if receipt.version.epoch != @manifest.epoch() { return }
   @receipts.add(node, receipt)
+  @answering.push_unique(node)
 
   // The sets were confirmed before the order to finish, so groups needn't wait for its manifest.
   if @stage is :finishing(swap) {
@@ -574,22 +577,6 @@ fn Writer.propose(edit self, membership: Membership, step: SwapStep, swap: Swap)
 
 fn Writer.is_caught_up(self, node: NodeId, point: Size) -> Bool {
   @receipts.follows(node, @manifest.version) and @receipts.is_complete_to(node, point)
-}
-
-// Sends again what still lacks a quorum. Holes before that are left to the nodes' gossip.
-pub fn Writer.resend(self, edit out: Outbox) {
-  claim every at in old out.letters.size..out.letters.size { @stands_by(out.letters[at]) }
-
-  waiting = @log[@covered..].first_items(resend_window)
-  for node in @manifest.membership.nodes() {
-    if not @is_caught_up(node, @log.size) {
-      @send(node, waiting.filter(record => not @receipts.holds(node, record.position)), edit out)
-    }
-
-    if @pending is some(order) and order.awaits(node) {
-      out.letters.push(:request(node, :call(@roll_call())))
-    }
-  }
 }
 
 fn Writer.send(self, node: NodeId, take records: List<Record>, edit out: Outbox) {

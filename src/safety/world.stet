@@ -77,9 +77,9 @@ pub fn World.give_up(edit self, swaps: [Swap]) {
 }
 
 pub fn World.resend(edit self, at: Size) {
-  var out = Outbox {}
-  @sessions[at].resend(edit out)
-  @update_session(at, @sessions[at], out.letters)
+  var run = copy @sessions[at], out = Outbox {}
+  run.resend(edit out)
+  @update_session(at, run, out.letters)
 }
 
 pub fn World.gossip(edit self, id: NodeId, turn: Size) {

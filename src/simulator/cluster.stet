@@ -180,7 +180,7 @@ pub fn Cluster.advance(edit self) -> List<Event> {
   var out = Outbox {}
   for letter in take @network.advance() { @deliver(letter, edit out) }
   if @now % turn_length == 0 {
-    if @session is some(running) { running.resend(edit out) }
+    if edit @session is some(running) { running.resend(edit out) }
     for _, machine in @machines {
       if machine.health is :up { machine.node.gossip(@now / turn_length, edit out) }
     }
