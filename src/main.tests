@@ -786,3 +786,33 @@ test "a lost record is sent again during a swap that has no quorum" with scenari
     audit: no rule was broken in 1 acknowledged group and 0 recoveries
     """)
 }
+
+test "fenced nodes can't fill holes whose records are still being lost" with scenarios {
+  check_transcript("""
+    > lose 1 c1
+    > lose 2 c2
+    > write P1=412 P2=398
+         0 ms  group 1-2 is sent
+    > wait
+         8 ms  group 1-2 is acknowledged: durable point 2
+    > destroy a b
+    > crash writer
+    > start writer
+    > wait 5000
+    > show
+    writer: epoch 2, waiting for a recovery quorum
+    node  state      epoch  complete  holds  holes
+    a1    destroyed      -         -  -      -
+    a2    destroyed      -         -  -      -
+    b1    destroyed      -         -  -      -
+    b2    destroyed      -         -  -      -
+    c1    up             1         0  2      1
+    c2    up             1         1  1      -
+    > read
+    refused: no running writer has found the durable point
+    > read c1
+    no group to read
+    (from c1 alone: groups may be missing, or not yet acknowledged)
+    audit: no rule was broken in 1 acknowledged group and 0 recoveries
+    """)
+}

@@ -2,7 +2,7 @@
 import random { Rng }
 import ../protocol/membership { Membership, NodeId, NodeSet }
 import ../protocol/records { SparseLog }
-import ../protocol/samples { a1, c1, c3 }
+import ../protocol/samples { a1, c1, c2, c3 }
 import ./script
 import ./simulation { Simulation }
 import ./storm
@@ -706,4 +706,23 @@ test "a member that the writer can reach gets every record that it has yet to ac
       expect machine.node.log.get(record.position) == record or first <= record.position <= last
     }
   }
+}
+
+test "the last two nodes fill each other's holes, though a recovery has fenced them" (seed: Int) {
+  var world = Simulation.new(seed)
+  _ = printed_by(edit world, "lose 1 c1; lose 2 c2; write P1=412 P2=398; wait; destroy a b")
+  _ = printed_by(edit world, "crash writer; start writer; wait; heal")
+  expect printed_by(edit world, "wait").sorted()
+    == ["> wait", "c1 fills in record 1 from c2", "c2 fills in record 2 from c1"]
+  for id in [c1, c2] {
+    expect groups_on(edit world, id) == ["group 1-2: P1=412 P2=398"]
+  }
+}
+
+test "a fenced node that's behind catches up, even if it has missed a recovery" (seed: Int) {
+  between = each("wait", "crash writer; start writer; wait")
+  var world = Simulation.new(seed)
+  _ = printed_by(edit world, "crash c1; write P1=1; wait; {between}; write P1=2; wait; destroy a b")
+  _ = printed_by(edit world, "crash writer; start c1; start writer; wait")
+  expect groups_on(edit world, c1) == ["group 1: P1=1", "group 2: P1=2"]
 }
