@@ -143,6 +143,18 @@ pub fn Node.hear_peer(edit self, peer: NodeId, gossip: Gossip, edit out: Outbox)
   // It takes nothing from a node that it knows to have been given up.
   claim if (old @manifest.given_up).has(peer) { identical(self, old self) }
 
+  // Whatever writers have started, any other peer's offer fills every hole that it can, except with
+  // a record that the newer of their manifests cuts off.
+  claim if gossip is :offer(batch)
+      and not (old @manifest.given_up).has(peer)
+      and not batch.manifest.given_up.has(peer) {
+    @manifest.version >= batch.manifest.version
+      and every record in batch.records { @manifest.is_cut(record) or @log.has(record.position) }
+  }
+
+  // No writer hears of it, so one that has been fenced out can't count the new copies.
+  claim every at in old out.letters.size..out.letters.size { out.letters[at] is :gossip(_, _, _) }
+
   match gossip {
     :ask(version, gaps) => {
       missing = @log.missing_from(gaps)

@@ -726,3 +726,23 @@ test "a fenced node that's behind catches up, even if it has missed a recovery" 
   _ = printed_by(edit world, "crash writer; start c1; start writer; wait")
   expect groups_on(edit world, c1) == ["group 1: P1=1", "group 2: P1=2"]
 }
+
+test "in any script, two nodes that are left as each other's peers end up with the same log" (
+  seed: Int,
+) {
+  var world = Simulation.new(seed), rng = random.stream(seed, 0)
+  for step in 0..300 {
+    _ = printed_by(edit world, any_commands_or_rebuild(world, edit rng))
+    standing = world.cluster.machines.keys()
+      .filter(id => not world.cluster.is_destroyed(id) and not world.cluster.given_up.has(id))
+    if step % 10 != 0 or standing.size < 2 { continue }
+    [one, other] = rng.sample(standing, 2) else panic("two were drawn")
+    var left = copy world
+    _ = printed_by(edit left, "crash writer; crash a b c; wait 10; start {one} {other}")
+    _ = printed_by(edit left, "start writer; wait {rng.below(60)}; heal; wait 500")
+    (first, second) = (left.cluster.machines[one].node, left.cluster.machines[other].node)
+    if [first, second].all(node => [one, other].all(id => node.manifest.membership.has(id))) {
+      expect first.log.records() == second.log.records()
+    }
+  }
+}
