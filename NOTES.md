@@ -20,12 +20,15 @@
 14. Each group that `read NODE` prints is just as I wrote it, with all of its readings in order.
 15. Reading a node changes nothing: the rest of the script prints what it would without that line.
 16. A record that's waiting for its quorum gets to every member that the writer can reach, wherever it is in the log.
+17. Starting the writer never stops members from filling each other's holes.
+18. Filling a hole never lets an earlier writer acknowledge more, brings back a record that was cut off, or makes a given-up node count.
 
 ## Other rules
 - A cut is final, and writing resumes, only once four nodes have stored it. Three are enough to find the durable point and read every acknowledged group. Until it's final, an unacknowledged group that three nodes have dropped can still come back from the other three.
 - The writer remembers nothing after a crash. Each start is only given the nodes' addresses, who was given up for whom, and an epoch, which is a number above that of any earlier start.
 - A destroyed node's receipt counts toward acknowledging a group, for the writer that got it. So a group may be acknowledged with fewer than four copies left, or just one if three nodes were destroyed while it waited. Any three surviving members still recover it, and the next writer needs four copies of its own before its recovery is final.
-- A fenced node leaves its holes until a recovery finds the durable point, and one of its peers or the writer brings it that recovery's manifest or a later one. Meanwhile the same records are offered to it every turn.
+- Fenced or not, a node takes a peer's newer manifest, and any record that the newer of their manifests doesn't cut off. Two nodes that both missed a cut may pass on a record that it cut off, but neither a recovery nor `read NODE` gives it.
+- A node only asks the members that its own manifest names. So one that missed a swap can't catch up from the newcomer alone.
 - A whole group that was never acknowledged may be kept by a recovery, which can't tell it from one that was.
 - Until a recovery is final, the writer refuses every order but `abandon` and `rebuild`. If it crashes then, the next recovery may decide differently about the unacknowledged groups.
 - A command that's refused isn't queued, and the script goes on. A line that can't be parsed stops the script before it starts, and a node that doesn't exist stops it at that line.

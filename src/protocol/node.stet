@@ -7,7 +7,7 @@ import ./records { Epoch, Holdings, Record, SparseLog }
 
 pub type Node {
   pub readonly id: NodeId,
-  pub readonly fence: Epoch,  // Nothing is accepted from an epoch below this one.
+  pub readonly fence: Epoch,  // No writer from an epoch below this one is heeded.
   pub readonly manifest: Manifest,
   pub readonly log: SparseLog,
 }
@@ -53,11 +53,11 @@ pub spec fn Node.is_copied_in(self, manifest: Manifest, whole_log: [Record]) -> 
   manifest == @manifest and every record: Record { whole_log.has(record) == @log.holds(record) }
 }
 
-// Whatever it has gained came from the batch, and it took records only from the epoch that it's in.
+// Whatever it has gained came from the batch, and it took no records from an epoch after its own.
 pub spec fn Node.took_only(self, batch: Batch, before: Node) -> Bool {
   (@manifest == before.manifest or @manifest == batch.manifest) and every record: Record {
     if @log.holds(record) and not before.log.holds(record) {
-      batch.records.has(record) and batch.manifest.epoch() == @manifest.epoch()
+      batch.records.has(record) and batch.manifest.epoch() <= @manifest.epoch()
     }
   }
 }
@@ -105,7 +105,10 @@ pub fn Node.hear_writer(edit self, request: Request, edit out: Outbox) {
   }
 
   match request {
-    :store(batch) => if @store(batch, edit out) {
+    :store(batch) => if batch.manifest.epoch() < @fence {
+      @report_stale(batch, edit out)
+    } else {
+      @store(batch, edit out)
       out.letters.push(:reply(@id, :stored(@receipt_for(batch))))
     }
     :fence(epoch) => if epoch >= @fence {
@@ -134,11 +137,7 @@ pub fn Node.gossip(self, turn: Size, edit out: Outbox) {
 
 pub fn Node.hear_peer(edit self, peer: NodeId, gossip: Gossip, edit out: Outbox) {
   claim every at in old out.letters.size..out.letters.size { @stands_by(out.letters[at]) }
-  claim if gossip is :offer(batch) and batch.manifest.epoch() >= old @fence {
-    @took_only(batch, old self)
-  } else {
-    self == old self
-  }
+  claim if gossip is :offer(batch) { @took_only(batch, old self) } else { self == old self }
 
   // It takes nothing from a node that it knows to have been given up.
   claim if (old @manifest.given_up).has(peer) { identical(self, old self) }
@@ -168,7 +167,8 @@ pub fn Node.hear_peer(edit self, peer: NodeId, gossip: Gossip, edit out: Outbox)
     :offer(batch) => {
       if @manifest.given_up.has(peer) or batch.manifest.given_up.has(peer) { return }
       lacked = batch.records.filter(record => @log.get(record.position) != record)
-      _ = @store(batch, edit out)
+      @store(batch, edit out)
+      @report_stale(batch, edit out)
       filled = lacked.filter(record => @log.get(record.position) == record)
       if not filled.is_empty() {
         out.events.push(:filled(@id, peer, records.positions(filled)))
@@ -208,20 +208,13 @@ spec fn Node.is_uncut_to(self, point: Int, manifest: Manifest) -> Bool {
   }
 }
 
-// Returns false if the batch comes from an epoch that has been fenced out.
-fn Node.store(edit self, batch: Batch, edit out: Outbox) -> Bool {
+// The batch may be from an earlier epoch. Of all the records that were ever written at a position,
+// a manifest leaves at most one, so any that it doesn't cut off belongs here.
+fn Node.store(edit self, batch: Batch, edit out: Outbox) {
   claim @took_only(batch, old self)
-  claim if result {
-    every record in batch.records { @manifest.is_cut(record) or @log.has(record.position) }
-  }
+  claim every record in batch.records { @manifest.is_cut(record) or @log.has(record.position) }
 
-  if batch.manifest.epoch() < @fence {
-    late = batch.records.filter(record => @manifest.cuts_off(record))
-    if not late.is_empty() { out.events.push(:refused(@id, records.positions(late))) }
-    return false
-  }
-
-  @fence = batch.manifest.epoch()
+  @fence = max(@fence, batch.manifest.epoch())
   if batch.manifest.version > @manifest.version {
     @manifest = batch.manifest
     dropped = @log.remove_where(record => batch.manifest.cuts_off(record))
@@ -231,8 +224,11 @@ fn Node.store(edit self, batch: Batch, edit out: Outbox) -> Bool {
   for record in batch.records {
     if not @manifest.cuts_off(record) { @log.put(record) }
   }
+}
 
-  true
+fn Node.report_stale(self, batch: Batch, edit out: Outbox) {
+  stale = batch.records.filter(record => @manifest.cuts_off(record))
+  if not stale.is_empty() { out.events.push(:refused(@id, records.positions(stale))) }
 }
 
 // Beyond the complete point, it names only the batch's records, so it stays small behind a hole.
