@@ -1,4 +1,5 @@
 // What the writer and the nodes say to each other. Any letter may be lost, repeated or late.
+import ./given_up { GivenUp }
 import ./manifest { Manifest, Version }
 import ./membership { NodeId, NodeSet, Swap, SwapStep }
 import ./records { Epoch, Gaps, Holdings, Record }
@@ -12,7 +13,7 @@ pub data Receipt { version: Version, holdings: Holdings }
 // Asks a node whether it's there. Each order to rebuild has a number of its own within the epoch.
 pub data RollCall { epoch: Epoch, number: Size }
 
-pub type Request = store(Batch) | fence(Epoch) | call(RollCall)
+pub type Request = store(Batch) | fence(Epoch, GivenUp) | call(RollCall)
 pub type Reply = stored(Receipt) | fenced(Epoch, whole_log: Batch) | present(RollCall)
 pub type Gossip = ask(Version, Gaps) | offer(Batch)
 

@@ -1,5 +1,6 @@
 // The rules that each storage node follows. All of a Node is on its disk before it sends a letter,
 // so it's the same after a crash.
+import ./given_up { GivenUp }
 import ./manifest { Manifest }
 import ./membership { NodeId }
 import ./messages { Batch, Gossip, Letter, Outbox, Receipt, Request }
@@ -7,7 +8,8 @@ import ./records { Epoch, Holdings, Record, SparseLog }
 
 pub type Node {
   pub readonly id: NodeId,
-  pub readonly fence: Epoch,  // No writer from an epoch below this one is heeded.
+  pub readonly fence: Epoch,      // No writer from an epoch below this one is heeded.
+  pub readonly shunned: GivenUp,  // The latest fence's list, since the manifest may be older.
   pub readonly manifest: Manifest,
   pub readonly log: SparseLog,
 }
@@ -65,7 +67,7 @@ pub spec fn Node.took_only(self, batch: Batch, before: Node) -> Bool {
 // A newcomer starts like this too, and stays idle until a manifest names it.
 pub fn Node.new(id: NodeId) -> Node {
   manifest = Manifest.founding()
-  Node { id, fence: manifest.epoch(), manifest, log: SparseLog.new() }
+  Node { id, fence: manifest.epoch(), shunned: GivenUp.nobody(), manifest, log: SparseLog.new() }
 }
 
 pub fn Node.hear_writer(edit self, request: Request, edit out: Outbox) {
@@ -84,8 +86,9 @@ pub fn Node.hear_writer(edit self, request: Request, edit out: Outbox) {
       }
   }
 
-  claim if request is :fence(epoch) and epoch >= old @fence {
+  claim if request is :fence(epoch, given_up) and epoch >= old @fence {
     @fence == epoch
+      and @shunned == given_up
       and out.letters.size == old out.letters.size + 1
       and out.letters[old out.letters.size] is :reply(_, :fenced(_, _))
   }
@@ -101,7 +104,7 @@ pub fn Node.hear_writer(edit self, request: Request, edit out: Outbox) {
 
   claim match request {
     :store(batch) => @took_only(batch, old self)
-    :fence(_) | :call(_) => @manifest == old @manifest and @log == old @log
+    :fence(_, _) | :call(_) => @manifest == old @manifest and @log == old @log
   }
 
   match request {
@@ -111,13 +114,18 @@ pub fn Node.hear_writer(edit self, request: Request, edit out: Outbox) {
       @store(batch, edit out)
       out.letters.push(:reply(@id, :stored(@receipt_for(batch))))
     }
-    :fence(epoch) => if epoch >= @fence {
+    :fence(epoch, given_up) => if epoch >= @fence {
       @fence = epoch
+      @shunned = given_up
       whole_log = Batch { manifest: @manifest, records: @log.records() }
       out.letters.push(:reply(@id, :fenced(epoch, whole_log)))
     }
     :call(call) => if call.epoch >= @fence { out.letters.push(:reply(@id, :present(call))) }
   }
+}
+
+fn Node.knows_given_up(self, peer: NodeId) -> Bool {
+  @manifest.given_up.has(peer) or @shunned.has(peer)
 }
 
 // Asks a peer for whatever this node lacks. Successive turns go round all of its peers.
@@ -132,6 +140,7 @@ pub fn Node.gossip(self, turn: Size, edit out: Outbox) {
   nodes = @manifest.membership.nodes()
   seat = nodes.find(@id) else return
   peer = nodes[(seat + 1 + turn % (nodes.size - 1)) % nodes.size]
+  if @shunned.has(peer) { return }
   out.letters.push(:gossip(@id, peer, :ask(@manifest.version, @log.gaps())))
 }
 
@@ -140,12 +149,15 @@ pub fn Node.hear_peer(edit self, peer: NodeId, gossip: Gossip, edit out: Outbox)
   claim if gossip is :offer(batch) { @took_only(batch, old self) } else { self == old self }
 
   // It takes nothing from a node that it knows to have been given up.
-  claim if (old @manifest.given_up).has(peer) { identical(self, old self) }
+  claim if (old @manifest.given_up).has(peer) or (old @shunned).has(peer) {
+    identical(self, old self)
+  }
 
   // Whatever writers have started, any other peer's offer fills every hole that it can, except with
   // a record that the newer of their manifests cuts off.
   claim if gossip is :offer(batch)
       and not (old @manifest.given_up).has(peer)
+      and not (old @shunned).has(peer)
       and not batch.manifest.given_up.has(peer) {
     @manifest.version >= batch.manifest.version
       and every record in batch.records { @manifest.is_cut(record) or @log.has(record.position) }
@@ -165,7 +177,7 @@ pub fn Node.hear_peer(edit self, peer: NodeId, gossip: Gossip, edit out: Outbox)
       }
     }
     :offer(batch) => {
-      if @manifest.given_up.has(peer) or batch.manifest.given_up.has(peer) { return }
+      if @knows_given_up(peer) or batch.manifest.given_up.has(peer) { return }
       lacked = batch.records.filter(record => @log.get(record.position) != record)
       @store(batch, edit out)
       @report_stale(batch, edit out)

@@ -1,5 +1,5 @@
 import ./records { Record }
-import ./samples { a1, a2, a3, b1, b2, c1, c2, c3, gave_up, record }
+import ./samples { a1, a2, a3, b1, b2, c1, c2, c3, fence, gave_up, record }
 
 fn first_epoch(held: [Record]) -> Batch { Batch { manifest: Manifest.founding(), records: held } }
 
@@ -44,9 +44,9 @@ test "a node stores a record beyond a hole, and says so" {
 
 test "a fenced node hands over its log, and ignores older writers" {
   var node = holding(a1, first_epoch([record(1, 2)]))
-  expect node.told(:fence(3)).letters == [:reply(a1, :fenced(3, first_epoch([record(1, 2)])))]
+  expect node.told(fence(3)).letters == [:reply(a1, :fenced(3, first_epoch([record(1, 2)])))]
   expect node.told(:store(first_epoch([record(1, 1)]))) == Outbox {}
-  expect node.told(:fence(2)) == Outbox {}
+  expect node.told(fence(2)) == Outbox {}
   expect node.log.records() == [record(1, 2)]
 }
 

@@ -71,11 +71,11 @@ pub fn Recovery.new(epoch: Epoch, take directory: List<NodeId>, given_up: GivenU
 
 pub fn Recovery.resend(self, edit out: Outbox) {
   claim every at in old out.letters.size..out.letters.size {
-    out.letters[at] is :request(_, :fence(epoch)) and epoch == @epoch
+    out.letters[at] is :request(_, :fence(epoch, told)) and epoch == @epoch and told == @given_up
   }
 
   for node in @directory {
-    if @awaits(node) { out.letters.push(:request(node, :fence(@epoch))) }
+    if @awaits(node) { out.letters.push(:request(node, :fence(@epoch, @given_up))) }
   }
 }
 

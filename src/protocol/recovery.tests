@@ -42,7 +42,8 @@ test "repeats, outsiders and answers to an earlier start make no quorum" {
   recovery.hear(b1, 2, Batch { manifest: Manifest.founding(), records: [] })
   expect recovery.finding() is none
   recovery.resend(edit out)
-  expect out.letters == [b1, b2, c1, c2].map(node => messages.Letter.request(node, :fence(3)))
+  expect out.letters
+    == [b1, b2, c1, c2].map(node => messages.Letter.request(node, :fence(3, gave_up([]))))
 }
 
 test "an answer that reveals a swap calls for three nodes of each set" {
@@ -71,7 +72,8 @@ test "nodes that were given up are neither asked nor read, and the rebuild is ca
   for node in [a1, a2, b1] { recovery.hear_log(node, [record(1, 1), record(1, 2)]) }
   expect recovery.finding() is none
   recovery.resend(edit out)
-  expect out.letters == [b2, c1, c2, c3].map(node => messages.Letter.request(node, :fence(3)))
+  expect out.letters
+    == [b2, c1, c2, c3].map(node => messages.Letter.request(node, :fence(3, three_given_up())))
   for node in [b2, c1, c2] { recovery.hear_log(node, [record(1, 1)]) }
   found = recovery.finding() else panic("three have answered")
   expect found.log == [record(1, 1)] and found.sources == [b2, c1, c2]

@@ -1,6 +1,7 @@
 // Values that several modules' tests use.
 import ./given_up { GivenUp }
 import ./membership { NodeId, Swap }
+import ./messages { Request }
 import ./records { Epoch, Position, Reading, Record }
 
 pub const a1 = NodeId { site: :a, number: 1 }
@@ -24,6 +25,8 @@ pub fn swaps_of(pairs: [(NodeId, NodeId)]) -> List<Swap> {
 pub fn gave_up(pairs: [(NodeId, NodeId)]) -> GivenUp {
   GivenUp.nobody().followed_by(swaps_of(pairs))
 }
+
+pub fn fence(epoch: Epoch) -> Request { :fence(epoch, GivenUp.nobody()) }
 
 // Its reading tells it apart from every other record.
 pub fn record(epoch: Epoch, position: Position, ends_group: Bool = true) -> Record {

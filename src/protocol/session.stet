@@ -97,7 +97,7 @@ pub spec fn Session.learned_only(self, sender: NodeId, reply: Reply, before: Ses
 
 pub spec fn Session.stands_by(self, letter: Letter) -> Bool {
   match self {
-    :recovering(search) => letter is :request(_, :fence(epoch)) and epoch == search.epoch
+    :recovering(search) => letter is :request(_, :fence(epoch, _)) and epoch == search.epoch
     :writing(active) => active.stands_by(letter)
   }
 }

@@ -142,7 +142,7 @@ fn Adversary.trial_recovery(edit self) -> List<Record>? {
   @rng.shuffle(edit order)
   for edit asked in order {
     var out = Outbox {}
-    asked.hear_writer(:fence(epoch), edit out)
+    asked.hear_writer(:fence(epoch, @world.given_up()), edit out)
     some(:reply(from, reply)) = out.letters.pop() else panic("a node answers a new fence")
     trial.hear(from, reply, edit out)
     if trial is :writing(active) { return active.log }

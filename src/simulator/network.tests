@@ -1,7 +1,7 @@
 import ../protocol/manifest { Manifest }
 import ../protocol/messages { Batch }
 import ../protocol/records { Position }
-import ../protocol/samples { a1, a2, b1, record }
+import ../protocol/samples { a1, a2, b1, fence, record }
 
 fn batch(positions: [Position]) -> Batch {
   Batch { manifest: Manifest.founding(), records: positions.map(position => record(1, position)) }
@@ -17,7 +17,7 @@ fn Network.carry(edit self, letters: [Letter]) -> List<Letter> {
 
 test "a sound network reorders letters, and delivers each of them once" {
   var network = Network.new(random.new(1))
-  sent = List.filled_by(50, epoch => Letter.request(a1, :fence(epoch)))
+  sent = List.filled_by(50, epoch => Letter.request(a1, fence(epoch)))
   arrived = network.carry(sent)
   expect arrived != sent and arrived.size == 50 and sent.all(letter => arrived.has(letter))
 }
@@ -25,21 +25,21 @@ test "a sound network reorders letters, and delivers each of them once" {
 test "a lost letter is gone for good" {
   var network = Network.new(random.new(1))
   network.loss = 100
-  expect network.carry([:request(a1, :fence(2))]) == []
+  expect network.carry([:request(a1, fence(2))]) == []
   network.heal()
-  expect network.carry([:request(a1, :fence(3))]) == [:request(a1, :fence(3))]
+  expect network.carry([:request(a1, fence(3))]) == [:request(a1, fence(3))]
 }
 
 test "an isolated node's letters arrive late" {
   var network = Network.new(random.new(1))
   letter: Letter = each(
-    :request(a1, :fence(2)),
+    :request(a1, fence(2)),
     :reply(a1, :fenced(2, batch([]))),
     :gossip(a1, a2, :offer(batch([1]))),
     :gossip(a2, a1, :offer(batch([1]))),
   )
   network.isolate(a1)
-  expect network.carry([letter, :request(a2, :fence(2))]) == [:request(a2, :fence(2))]
+  expect network.carry([letter, :request(a2, fence(2))]) == [:request(a2, fence(2))]
   network.heal()
   expect network.carry([]) == [letter]
 }
@@ -56,7 +56,7 @@ test "a blocked record reaches its node from neither the writer nor a peer" {
 test "a long isolation keeps only the oldest letters" {
   var network = Network.new(random.new(1))
   network.isolate(a1)
-  sent = List.filled_by(max_held + 1, epoch => Letter.request(a1, :fence(epoch)))
+  sent = List.filled_by(max_held + 1, epoch => Letter.request(a1, fence(epoch)))
   for letter in sent { expect network.carry([letter]) == [] }
   network.heal()
   arrived = network.carry([])

@@ -746,3 +746,16 @@ test "in any script, two nodes that are left as each other's peers end up with t
     }
   }
 }
+
+test "a fenced member fills no hole from a given-up node, even if it missed the rebuild" (
+  seed: Int,
+) {
+  // Only the given-up nodes have group 2, and no node gets the rebuild's manifest.
+  var world = Simulation.new(seed)
+  _ = printed_by(edit world, "write P1=1; wait; lose 2 b2 c; write P1=2; wait; rebuild a b1")
+  _ = go_ahead(edit world)
+  _ = printed_by(edit world, "crash writer; crash a b c; wait; start a b c1; start writer; wait")
+  expect printed_by(edit world, "heal; wait") == ["> heal", "> wait"]
+  expect told_by(edit world, "crash writer; crash a b1 b3; start c2; start writer; wait")
+    == ["recovery reads b2 c1 c2 and finds durable point 1"]
+}
