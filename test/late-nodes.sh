@@ -17,3 +17,7 @@ swaps=$(printf 'replace %s; wait; finish; wait; ' c2 c1 b1 b2 a1 a2)
 run 'crash c2' "$swaps crash writer; start c; start writer; wait 10000000; show"
 grep -q '^writer: epoch 2, durable point 200000, written to 200000$' out
 grep -q '^members: a3 a4 b3 b4 c4 c3$' out
+
+# The only peer that c2 has left is one whose offers it refuses.
+run 'crash c2' 'rebuild a1; wait; destroy a2 b c1; crash writer; wait; start c2; wait 10000000; show'
+grep -q '^c2  *up  *1  *0 ' out

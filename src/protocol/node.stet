@@ -168,7 +168,8 @@ pub fn Node.hear_peer(edit self, peer: NodeId, gossip: Gossip, edit out: Outbox)
 
   match gossip {
     :ask(version, gaps) => {
-      missing = @log.missing_from(gaps)
+      // Its records would be refused if it has been given up, and asked for again every turn.
+      missing = if @manifest.given_up.has(@id) { List<Record>() } else { @log.missing_from(gaps) }
       if not missing.is_empty() or version < @manifest.version {
         out.letters.push(:gossip(@id, peer, :offer(Batch {
           manifest: @manifest,

@@ -117,3 +117,10 @@ test "a node's whole groups leave out what's cut off, and not what was written t
   current = holding(a2, second_epoch([record(1, 1), record(2, 2)]))
   expect current.whole_groups(cut) == [record(1, 1), record(2, 2)]
 }
+
+test "a node that knows it has been given up offers no records" {
+  rebuilding = Manifest.founding().giving_up(gave_up([(a2, a3)])) else panic("a2 is a member")
+  var node = holding(a2, Batch { manifest: rebuilding, records: [record(1, 1)] }), out = Outbox {}
+  node.hear_peer(a1, :ask(Manifest.founding().version, SparseLog.new().gaps()), edit out)
+  expect out.letters == [:gossip(a2, a1, :offer(Batch { manifest: rebuilding, records: [] }))]
+}
