@@ -13,7 +13,18 @@ run() {
     timeout 60 "$PROGRAM" run > out
 }
 
-for parting in 'isolate c1' 'destroy a b c2'; do
+for parting in 'isolate c1' 'destroy a b c2' 'loss 100'; do
   run 'crash c1' "start c1; write P1=0; wait 10; $parting"
   grep -q '^c1 .* 200001  *1-200000$' out
 done
+
+# Its one peer has the same holes, except for one whose record keeps being lost.
+run 'lose 1 c1; write P1=0; wait; crash c' 'start c; write P1=0; wait 10; destroy a b'
+grep -q '^c1 .* 200002  *1-200001$' out
+grep -q '^c2 .* 1, 200002  *2-200001$' out
+
+# The groups are sent at once, and all six nodes are left with the same scattered holes.
+grep -v '^wait' writes > burst
+mv burst writes
+run 'loss 80' 'crash writer; heal'
+test "$(grep '^c1 ' out | tr -cd , | wc -c)" -gt 50000
