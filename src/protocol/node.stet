@@ -4,7 +4,10 @@ import ./given_up { GivenUp }
 import ./manifest { Manifest }
 import ./membership { NodeId }
 import ./messages { Batch, Gossip, Letter, Outbox, Receipt, Request }
-import ./records { Epoch, Holdings, Record, SparseLog }
+import ./records { Epoch, Gaps, Holdings, Record, SparseLog }
+
+// The gaps of a peer that one edition of a node's own log could fill.
+data Fillable { own_edition: Size, gaps: Gaps }
 
 pub type Node {
   pub readonly id: NodeId,
@@ -12,6 +15,7 @@ pub type Node {
   pub readonly shunned: GivenUp,  // The latest fence's list, since the manifest may be older.
   pub readonly manifest: Manifest,
   pub readonly log: SparseLog,
+  fillable: Map<NodeId, Fillable> = Map(),
 }
   claim @fence >= @manifest.epoch()
   // A node never holds a record that its manifest cuts off.
@@ -62,6 +66,15 @@ pub spec fn Node.took_only(self, batch: Batch, before: Node) -> Bool {
       batch.records.has(record) and batch.manifest.epoch() <= @manifest.epoch()
     }
   }
+}
+
+// It's the same, except for what it remembers of its peers' gaps.
+pub spec fn Node.is_unchanged_from(self, before: Node) -> Bool {
+  @id == before.id
+    and @fence == before.fence
+    and @shunned == before.shunned
+    and @manifest == before.manifest
+    and identical(@log, before.log)
 }
 
 // A newcomer starts like this too, and stays idle until a manifest names it.
@@ -129,12 +142,12 @@ fn Node.knows_given_up(self, peer: NodeId) -> Bool {
 }
 
 // Asks a peer for whatever this node lacks. Successive turns go round all of its peers.
-pub fn Node.gossip(self, turn: Size, edit out: Outbox) {
+pub fn Node.gossip(edit self, turn: Size, edit out: Outbox) {
   claim every at in old out.letters.size..out.letters.size { @stands_by(out.letters[at]) }
 
   // It asks every turn, so the letter mustn't grow with the log, even behind a hole.
   claim every at in old out.letters.size..out.letters.size {
-    out.letters[at] is :gossip(_, _, :ask(_, gaps)) and gaps.holes.size == @log.holes.size
+    out.letters[at] is :gossip(_, _, :ask(_, gaps)) and gaps.holes.value.size == @log.holes.size
   }
 
   nodes = @manifest.membership.nodes()
@@ -146,11 +159,15 @@ pub fn Node.gossip(self, turn: Size, edit out: Outbox) {
 
 pub fn Node.hear_peer(edit self, peer: NodeId, gossip: Gossip, edit out: Outbox) {
   claim every at in old out.letters.size..out.letters.size { @stands_by(out.letters[at]) }
-  claim if gossip is :offer(batch) { @took_only(batch, old self) } else { self == old self }
+  claim if gossip is :offer(batch) {
+    @took_only(batch, old self)
+  } else {
+    @is_unchanged_from(old self)
+  }
 
   // It takes nothing from a node that it knows to have been given up.
   claim if (old @manifest.given_up).has(peer) or (old @shunned).has(peer) {
-    identical(self, old self)
+    @is_unchanged_from(old self)
   }
 
   // Whatever writers have started, any other peer's offer fills every hole that it can, except with
@@ -168,8 +185,7 @@ pub fn Node.hear_peer(edit self, peer: NodeId, gossip: Gossip, edit out: Outbox)
 
   match gossip {
     :ask(version, gaps) => {
-      // Its records would be refused if it has been given up, and asked for again every turn.
-      missing = if @manifest.given_up.has(@id) { List<Record>() } else { @log.missing_from(gaps) }
+      missing = @records_for(peer, gaps)
       if not missing.is_empty() or version < @manifest.version {
         out.letters.push(:gossip(@id, peer, :offer(Batch {
           manifest: @manifest,
@@ -188,6 +204,24 @@ pub fn Node.hear_peer(edit self, peer: NodeId, gossip: Gossip, edit out: Outbox)
       }
     }
   }
+}
+
+// A peer asks again and again, so its holes are only gone through when either log has changed.
+fn Node.records_for(edit self, peer: NodeId, gaps: Gaps) -> List<Record> {
+  claim @is_unchanged_from(old self)
+  claim every record in result { @log.holds(record) }
+
+  // A given-up node's records would be refused, and asked for again every turn.
+  if @manifest.given_up.has(@id) { return [] }
+  if gaps.holes.value.is_empty() { return @log.missing_from(gaps) }
+  is_known = @fillable.get(peer) is some(known)
+    and known.own_edition == @log.edition
+    and known.gaps.edition == gaps.edition
+  if not is_known {
+    @fillable[peer] = Fillable { own_edition: @log.edition, gaps: @log.narrowed(gaps) }
+  }
+
+  @log.missing_from(@fillable[peer].gaps)
 }
 
 // The whole groups on its disk, from the first up to a hole. A late node may never have heard of a

@@ -1,3 +1,4 @@
+import random
 import ./records { Record }
 import ./samples { a1, a2, a3, b1, b2, c1, c2, c3, fence, gave_up, record }
 
@@ -73,10 +74,10 @@ test "a late node learns of a cut from a peer, and takes the new record in its p
 }
 
 test "a member asks each peer in turn, and an outsider asks nobody" {
-  var out = Outbox {}
+  var member = Node.new(b1), outsider = Node.new(c3), out = Outbox {}
   for turn in 0..6 {
-    Node.new(b1).gossip(turn, edit out)
-    Node.new(c3).gossip(turn, edit out)
+    member.gossip(turn, edit out)
+    outsider.gossip(turn, edit out)
   }
 
   asked =
@@ -121,6 +122,30 @@ test "a node's whole groups leave out what's cut off, and not what was written t
 test "a node that knows it has been given up offers no records" {
   rebuilding = Manifest.founding().giving_up(gave_up([(a2, a3)])) else panic("a2 is a member")
   var node = holding(a2, Batch { manifest: rebuilding, records: [record(1, 1)] }), out = Outbox {}
-  node.hear_peer(a1, :ask(Manifest.founding().version, SparseLog.new().gaps()), edit out)
+  var empty = SparseLog.new()
+  node.hear_peer(a1, :ask(Manifest.founding().version, empty.gaps()), edit out)
   expect out.letters == [:gossip(a2, a1, :offer(Batch { manifest: rebuilding, records: [] }))]
+}
+
+test "a node offers just what was asked for, however the logs change and the letters come late" (
+  seed: Int,
+) {
+  var nodes = [a1, a2, b1].map(id => Node.new(id)), asks = Outbox {}, rng = random.new(seed)
+  for _ in 0..200 {
+    held = [record(1, rng.between(1, 30))]
+    batch = if rng.chance(0.02) { second_epoch([]) } else { first_epoch(held) }
+    if rng.chance(0.3) { _ = nodes[rng.below(3)].told(:store(batch)) }
+    nodes[rng.between(1, 2)].gossip(0, edit asks)
+    some(:gossip(peer, _, :ask(version, gaps))) =
+      rng.choice(asks.letters.last_items(5)) else panic("a member asks every turn")
+
+    var out = Outbox {}
+    nodes[0].hear_peer(peer, :ask(version, gaps), edit out)
+    lacked = nodes[0].log.records()
+      .filter(own => own.position > gaps.highest or gaps.holes.value.has(own.position))
+    match out.letters.first() {
+      some(:gossip(_, _, :offer(offered))) => expect offered.records == lacked
+      else => expect lacked == []
+    }
+  }
 }

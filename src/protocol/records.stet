@@ -33,15 +33,20 @@ pub fn Holdings.add_all(edit self, other: Holdings) {
   @beyond.add_all(other.beyond)
 }
 
-// What a log lacks: its holes, and all that comes after its highest record.
-pub data Gaps { holes: List<Int> = [], highest: Size }
+// What a log lacks: its holes, and all that comes after its highest record. The holes are shared,
+// since they're sent every turn.
+pub data Gaps { holes: Frozen<List<Int>>, highest: Size, edition: Size }
 
-pub spec fn Gaps.has(self, position: Int) -> Bool { position > @highest or @holes.has(position) }
+pub spec fn Gaps.has(self, position: Int) -> Bool {
+  position > @highest or @holes.value.has(position)
+}
 
 pub type SparseLog {
   pub readonly slots: List<Record?> = [],
   pub readonly complete: Size = 0,
   pub readonly holes: Set<Int> = Set(),  // Kept so that gossip needn't go through the whole log.
+  pub readonly edition: Size = 0,
+  listed_holes: Frozen<List<Int>>? = none,  // What `gaps` gave for this edition.
 }
   claim every at, slot in @slots {
     if slot is some(record) { record.position == at + 1 }
@@ -53,6 +58,11 @@ pub type SparseLog {
   claim @slots.is_empty() or @slots[@slots.size - 1] is not none
   claim every position: Int {
     @holes.has(position) == (1 <= position <= @slots.size and @slots[position - 1] is none)
+  }
+  claim if @listed_holes is some(listed) { listed.value == @holes.keys() }
+  // Each change makes a new edition.
+  claim every method {
+    @edition > old @edition or (@edition == old @edition and @slots == old @slots)
   }
 
 pub fn SparseLog.new() -> SparseLog { SparseLog {} }
@@ -73,6 +83,8 @@ pub fn SparseLog.put(edit self, record: Record) {
   }
 
   if @has(record.position) { return }
+  @edition += 1
+  @listed_holes = none
   for skipped in @slots.size + 1..record.position {
     invariant every position: Int {
       @holes.has(position) == ((old @holes).has(position) or @slots.size < position < skipped)
@@ -89,6 +101,8 @@ pub fn SparseLog.put(edit self, record: Record) {
 
 // Removes the records that `is_unwanted` picks, and returns their positions.
 pub fn SparseLog.remove_where(edit self, is_unwanted: fn(Record) -> Bool) -> List<Int> {
+  @edition += 1
+  @listed_holes = none
   var removed = List<Int>()
   for at in 0..@slots.size {
     if @slots[at] is some(record) and is_unwanted(record) {
@@ -107,10 +121,21 @@ pub fn SparseLog.remove_where(edit self, is_unwanted: fn(Record) -> Bool) -> Lis
   removed
 }
 
-pub fn SparseLog.gaps(self) -> Gaps {
+pub fn SparseLog.gaps(edit self) -> Gaps {
   claim every position: Position { result.has(position) == not @has(position) }
 
-  Gaps { holes: @holes.keys(), highest: @slots.size }
+  holes = @listed_holes.take() else Frozen.of(@holes.keys())
+  @listed_holes = holes
+  Gaps { holes, highest: @slots.size, edition: @edition }
+}
+
+// Leaves out the holes that this log can't fill.
+pub fn SparseLog.narrowed(self, other: Gaps) -> Gaps {
+  claim every position: Int {
+    if @has(position) { result.has(position) == other.has(position) }
+  }
+
+  Gaps { ..other, holes: Frozen.of(other.holes.value.filter(position => @has(position))) }
 }
 
 // The records here that another log lacks, in order.
@@ -119,7 +144,7 @@ pub fn SparseLog.missing_from(self, other: Gaps) -> List<Record> {
     result.has(record) == (@holds(record) and other.has(record.position))
   }
 
-  var missing = other.holes.filter_map(position => @get(position))
+  var missing = other.holes.value.filter_map(position => @get(position))
   missing.sort_by(record => record.position)
   if other.highest < @slots.size {
     missing.append(@slots[other.highest..].filter_map(slot => slot))

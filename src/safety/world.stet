@@ -83,9 +83,9 @@ pub fn World.resend(edit self, at: Size) {
 }
 
 pub fn World.gossip(edit self, id: NodeId, turn: Size) {
-  var out = Outbox {}
-  @nodes[id].gossip(turn, edit out)
-  @update_node(@nodes[id], out.letters)
+  var state = copy @nodes[id], out = Outbox {}
+  state.gossip(turn, edit out)
+  @update_node(state, out.letters)
 }
 
 // A reply isn't addressed to one start of the writer, so `listener` picks the session that gets it.

@@ -181,7 +181,7 @@ pub fn Cluster.advance(edit self) -> List<Event> {
   for letter in take @network.advance() { @deliver(letter, edit out) }
   if @now % turn_length == 0 {
     if edit @session is some(running) { running.resend(edit out) }
-    for _, machine in @machines {
+    for _, edit machine in @machines {
       if machine.health is :up { machine.node.gossip(@now / turn_length, edit out) }
     }
   }
