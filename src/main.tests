@@ -816,3 +816,39 @@ test "fenced nodes can't fill holes whose records are still being lost" with sce
     audit: no rule was broken in 1 acknowledged group and 0 recoveries
     """)
 }
+
+test "an abandon that a recovery keeps is told, though the swap never was" with scenarios {
+  check_transcript("""
+    > crash a b1
+    > replace c2
+    > wait
+    > abandon
+    > wait
+    > crash writer
+    > start writer
+    > wait
+       425 ms  recovery reads b2 c1 c2 c3 and finds durable point 0
+    > start a b1
+    > wait
+       605 ms  recovery is final: durable point 0, and anything later is cut off
+       605 ms  replacement of c2 by c3 is abandoned
+    audit: no rule was broken in 0 acknowledged groups and 1 recovery
+    """)
+}
+
+test "a recovery that forgets a swap and its abandon tells of neither" with scenarios {
+  check_transcript("""
+    > loss 100
+    > replace c2
+    > wait
+    > abandon
+    > wait
+    > crash writer
+    > heal
+    > start writer
+    > wait
+       425 ms  recovery reads a2 c1 c2 c3 and finds durable point 0
+       431 ms  recovery is final: durable point 0, and anything later is cut off
+    audit: no rule was broken in 0 acknowledged groups and 1 recovery
+    """)
+}
