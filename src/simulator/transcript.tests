@@ -1,5 +1,6 @@
 // Checks what's printed, by reading it as a user would.
 import random { Rng }
+import ../protocol/manifest { Version }
 import ../protocol/membership { Membership, NodeId, NodeSet }
 import ../protocol/records { SparseLog }
 import ../protocol/samples { a1, c1, c2, c3 }
@@ -758,4 +759,58 @@ test "a fenced member fills no hole from a given-up node, even if it missed the 
   expect printed_by(edit world, "heal; wait") == ["> heal", "> wait"]
   expect told_by(edit world, "crash writer; crash a b1 b3; start c2; start writer; wait")
     == ["recovery reads b2 c1 c2 and finds durable point 1"]
+}
+
+// The newest manifest among the nodes that a recovery is printed as reading.
+fn version_read(printed: [Text], before: Simulation) -> Version? {
+  line = try printed.first_where(text => text.starts_with("recovery reads"))
+  before.cluster.machines.values()
+    .filter(machine => line.words().has("{machine.node.id}"))
+    .map(machine => machine.node.manifest.version)
+    .max()
+}
+
+test "a final recovery has told the last step of a swap that it kept, once, and no later one" (
+  seed: Int,
+) {
+  var world = Simulation.new(seed), rng = random.stream(seed, each(0..8)), told = List<Text>()
+  var steps = Map<Version, Text>()  // The last step that each manifest stands for.
+  _ = printed_by(edit world, "replace c2")
+  steps[Version { epoch: 1, revision: 1 }] = "replacement of c2 by c3 is begun"
+  for _ in 0..8 {
+    running = rng.sample(world.cluster.machines.keys(), rng.between(1, 5)).map(id => "{id}")
+    var printed = printed_by(edit world, "crash a b c; start {running.join(" ")}; wait 400")
+    before = copy world
+    printed += printed_by(edit world, "start writer; wait")
+    if version_read(printed, before) is some(newest) and steps.get(newest) is some(step) {
+      steps[Version { epoch: world.cluster.epoch, revision: 0 }] = step
+    }
+
+    if rng.chance(0.5) and printed_by(edit world, "abandon") == ["> abandon"] {
+      version = world.cluster.writer()?.manifest.version else panic("it has taken an order")
+      steps[version] = "replacement of c2 by c3 is abandoned"
+      printed += printed_by(edit world, "wait {rng.below(40)}")
+    }
+
+    for line in printed.filter(text => text.starts_with("replacement")) {
+      expect not told.has(line)
+      told.push(line)
+    }
+
+    if world.cluster.writer() is some(active) and active.stage is :settled {
+      expect told.last() == steps.get(active.manifest.version)
+    }
+
+    _ = printed_by(edit world, "crash writer")
+  }
+}
+
+test "a recovery that forgets both orders tells neither, even if a recovery took the abandon" {
+  var world = Simulation.new(1)
+  _ = printed_by(edit world, "crash a b1; replace c2; wait; crash writer; start writer; wait")
+  _ = printed_by(edit world, "abandon; wait; crash writer; crash b c; wait; start a b1")
+  expect told_by(edit world, "start writer; wait; start b c; wait") == [
+    "recovery reads a1 a2 b1 and finds durable point 0",
+    "recovery is final: durable point 0, and anything later is cut off",
+  ]
 }
