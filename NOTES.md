@@ -34,7 +34,7 @@
 - A command that's refused isn't queued, and the script goes on. A line that can't be parsed stops the script before it starts, and a node that doesn't exist stops it at that line.
 - The positions after a cut are used again.
 - `replace` swaps one node at a time. The newcomer gets the next number at the same site, and a name is never used twice.
-- If the writer crashes before a step of a swap is confirmed, the next recovery may keep that step or forget it. If it's kept, it's printed when that recovery is final.
+- If the writer crashes before a step of a swap is confirmed, the next recovery may keep that step or forget it. If it's kept, it's printed once, when that recovery is final. That goes for an `abandon` even if its swap was never printed as begun. A recovery that forgets both orders prints neither.
 - A recovery also uses, and names, the logs of any nodes that answer but aren't members, unless they were given up. They don't count toward its quorum.
 - A site in a command stands for the nodes that it has then, so a later newcomer starts up and connected. In `rebuild` it stands for its members, destroyed or not.
 - `finish` is refused until the newcomer has every acknowledged record. Once taken, it's pending until four nodes of the new set, the newcomer among them, have answered with the manifest that it made, and the newcomer again has every acknowledged record. Then it goes ahead, needs no quorum of the old set, and can't be abandoned.

@@ -1,7 +1,7 @@
 // The manifest says who the members are, and what recoveries have cut off. Only a writer makes one,
 // and it travels with every record, so a node learns of a cut before it stores anything newer.
 import ./given_up { GivenUp }
-import ./membership { Membership, NodeId, NodeSet, Quorum }
+import ./membership { Membership, NodeId, NodeSet, Quorum, Swap }
 import ./records { Epoch, Record }
 
 // A recovery starts an epoch, and each step of a swap or a rebuild is a new revision within it.
@@ -18,6 +18,8 @@ pub type Manifest {
   pub readonly membership: Frozen<Membership>,
   // Some writer was told to finish the swap that's under way, and may have gone ahead.
   pub readonly finish_was_taken: Bool = false,
+  // The last swap that a writer was told to abandon. The members alone can't show that.
+  pub readonly last_abandoned: Frozen<Swap>? = none,
   pub readonly given_up: GivenUp,
   // The members from before a rebuild, for as long as the newcomers may lack acknowledged records.
   former: Frozen<NodeSet>? = none,
@@ -130,9 +132,15 @@ pub fn Manifest.with_membership(self, membership: Membership) -> Manifest {
   Manifest {
     version: Version { ..@version, revision: @version.revision + 1 },
     membership: Frozen.of(membership),
+    last_abandoned: @swap_abandoned_for(membership) else @last_abandoned,
     given_up: @given_up,
     cuts: @cuts,
   }
+}
+
+fn Manifest.swap_abandoned_for(self, next: Membership) -> Frozen<Swap>? {
+  if next != @membership.abandoned() { return none }
+  Frozen.of(try @membership.swap())
 }
 
 // Recoveries hand this mark on. The swap's last step clears it.
@@ -173,6 +181,7 @@ pub fn Manifest.giving_up(self, given_up: GivenUp) -> Manifest? {
   Manifest {
     version: Version { ..@version, revision: @version.revision + 1 },
     membership: Frozen.of(try Membership.of(set)),
+    last_abandoned: @last_abandoned,
     given_up,
     former: Frozen.of(@keepers()),
     cuts: @cuts,

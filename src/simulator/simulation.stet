@@ -1,6 +1,7 @@
 // Carries out a script's commands on a cluster, tells what happens, and has the audit check it.
 import random
-import ../protocol/membership { Membership, NodeId, Swap }
+import ../protocol/manifest { Manifest }
+import ../protocol/membership { Membership, NodeId }
 import ../protocol/messages { Event }
 import ../protocol/writer { Refusal }
 import ./audit { Audit }
@@ -13,8 +14,7 @@ pub data NoSuchNode { node: NodeId }
 pub type Simulation {
   pub readonly cluster: Cluster,
   audit: Audit,
-  told: Membership = Membership.founding(),  // The members, by the steps that have been printed.
-  turned_back: Swap? = none,  // A swap that has since been abandoned during a recovery.
+  told: Manifest = Manifest.founding(),  // The latest one whose steps have been printed.
   acknowledged: Size = 0,
   recoveries: Size = 0,
 }
@@ -67,7 +67,6 @@ fn Simulation.order(edit self, order: Order, say: fn(Str)) {
     }
   }
 
-  swap = @swap()
   @cluster.order(order) catch failure {
     match failure {
       Refusal(refusal) => say("refused: {refusal.reason}")
@@ -77,7 +76,6 @@ fn Simulation.order(edit self, order: Order, say: fn(Str)) {
     return
   }
 
-  if @swap() != swap and @cluster.writer()?.stage == :sealing { @turned_back = swap }
   if order is :write(group) {
     active = @cluster.writer() else panic("the writer has just taken an order")
     @audit.note_group(active.log.last_items(group.size))
@@ -85,8 +83,6 @@ fn Simulation.order(edit self, order: Order, say: fn(Str)) {
     say(@timed("group {positions} is sent"))
   }
 }
-
-fn Simulation.swap(self) -> Swap? { @cluster.writer()?.manifest.membership.swap() }
 
 fn Simulation.check_exists(self, node: NodeId) {
   if not @cluster.machines.has(node) { fail NoSuchNode { node } }
@@ -128,10 +124,7 @@ fn Simulation.wait(edit self, milliseconds: Size, say: fn(Str)) {
         say(@timed(report.describe_event(step)))
       }
 
-      if event is :sealed(_) | :swapped(_, _) {
-        @told = @members()
-        @turned_back = none
-      }
+      if event is :sealed(_) | :swapped(_, _) { @told = @manifest() }
     }
 
     // This comes last, so that the millisecond's promises are checked against the members they were
@@ -147,30 +140,35 @@ fn Simulation.go_ahead(edit self, say: fn(Str)) {
     @check(:given_up(swap))
   }
 
-  @told = @members()
-  @turned_back = none
+  @told = @manifest()
 }
 
 // Once a rebuild goes ahead, no recovery can bring back a swap, or undo the step that ended one.
 fn Simulation.step_ended_by_rebuild(self) -> Event? {
-  if @swap() is some(swap) { return :swapped(:abandoned, swap) }
+  if @members().swap() is some(swap) { return :swapped(:abandoned, swap) }
   if @cluster.writer()?.stage is some(:confirming(step, swap)) { return :swapped(step, swap) }
   @untold_step()
 }
 
-fn Simulation.members(self) -> Membership {
-  (@cluster.writer() else panic("only a running writer makes promises")).manifest.membership
+fn Simulation.manifest(self) -> read Manifest {
+  (@cluster.writer() else panic("only a running writer makes promises")).manifest
 }
 
+fn Simulation.members(self) -> Membership { @manifest().membership }
+
 // A writer may crash before it confirms a step of a swap. If the next recovery comes upon that step
-// it settles it too, but can't know that it's news. An `abandon` during a recovery is always news,
-// even if the swap was never told as begun.
+// it settles it too, but can't know that it's news. An `abandon` is news even if the swap was never
+// told as begun.
 fn Simulation.untold_step(self) -> Event? {
   members = @members()
-  if @turned_back is some(swap) and members.swap() is none { return :swapped(:abandoned, swap) }
-  if members == @told { return none }
-  match @told.swap() {
-    some(swap) => :swapped(if members == @told.finished() { :finished } else { :abandoned }, swap)
+  abandoned = @manifest().last_abandoned
+  if abandoned != @told.last_abandoned and abandoned is some(swap) {
+    return :swapped(:abandoned, swap)
+  }
+
+  if members == @told.membership.value { return none }
+  match @told.membership.swap() {
+    some(swap) => :swapped(:finished, swap)
     none => :swapped(:begun, members.swap() else panic("only a confirmed swap can be finished"))
   }
 }
