@@ -49,14 +49,11 @@ fn Writer.records_due(edit self, node: NodeId, stalled_turns: Size) -> List<Reco
   }
 
   window = @log[@covered..].first_items(resend_window)
-  var due = window.filter(record => not @receipts.holds(node, record.position))
+  due = window.filter(record => not @receipts.holds(node, record.position))
   if stalled_turns == 0 or not @answering.has(node) { return due }
   includes_covered = stalled_turns % turns_left_to_gossip == 0
-  for position in @backlogs.unreported(node, @receipts, @durable, @log.size) {
-    if position > @covered + resend_window or (includes_covered and position <= @covered) {
-      due.push(@log[position - 1])
-    }
-  }
-
-  due
+  outside = @backlogs.unreported(node, @receipts, @durable, @log.size).filter(
+    position => position > @covered + resend_window or (includes_covered and position <= @covered)
+  )
+  due + outside.map(position => @log[position - 1])
 }
