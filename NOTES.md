@@ -1,7 +1,7 @@
 # Notes
 
 ## Open questions about the spec
-- Should `read NODE` read a node that was given up? Its ticket doesn't list those, and rule 11 says that such a disk never counts again, so it's refused, even if it has the last copy. If rule 11 is only about quorums and recoveries, that refusal can go.
+None.
 
 ## Rules that must always hold
 1. My group is acknowledged only when it and every earlier record are each on four of the six nodes.
@@ -46,7 +46,7 @@
 - Going ahead abandons a swap that's under way, even one that was never printed as begun, and a finish that the writer knows to have gone ahead stands. Either is printed just before the nodes that are given up.
 - During a rebuild, a group needs four of the resulting six. The rebuild is finished once four of them each have every acknowledged record, any recovery is final, and four have stored that it's over. Rebuilds that overlap print one such line between them.
 - `show` says ", rebuilding" and ", given up" even while the writer is down or recovering. With a second order pending, it says ", rebuilding, rebuild pending".
-- A member that has heard of a rebuild, or been fenced since, takes nothing from the given-up nodes. One that hasn't yet may still fill a hole from them, and that copy is then its own. A given-up node may catch up once from a member, like any former member.
+- A member that has heard of a rebuild, or been fenced since, takes nothing from the given-up nodes. One that hasn't yet may still fill a hole from them, and that copy is then its own. A given-up node may catch up once from a member, like any former member, and offers no records after that.
 - `read NODE` stops at a record that a recovery has cut off, as it does at a hole, even if the node never heard of the cut (rule 4). A cut counts from when it's printed as final. Final cuts are kept outside the writer and the nodes, and only `read NODE` is told of them.
 - `read NODE` is refused with "a1 has been destroyed", or else with "a1 has been given up" (rule 11). A node that a swap left out can be read, and so can one whose rebuild is still pending.
 - A message takes 1 to 5 ms. Every 20 ms, each node asks one peer for what it lacks, and the writer sends each member what it lacks of the first 256 waiting records. If the first of those has waited a whole turn, a member that answered in that turn gets the later ones too.

@@ -67,9 +67,11 @@ While it's pending, nothing is given up, and `abandon`, another `rebuild` or a c
 - Going ahead can't be undone. A given-up node keeps its disk, but neither a recovery nor `read NODE` reads it, even if it was only cut off and the others are then lost. A group that was never acknowledged may be lost with it, if the writer crashes.
 - Until it's finished, a recovery needs three of the members that stayed, and the newcomers don't count. So after giving up three, you have none to spare until you see "rebuild is finished".
 - If it abandons a swap, and the writer crashes before a member hears of that, the next recovery still needs three of the swap's new set too.
-- Who was given up for whom has to be kept outside the writer, with the nodes' addresses. The nodes learn it from the writer and each other, so a member that hasn't heard yet may still fill a hole from a given-up node.
+- Who was given up for whom has to be kept outside the writer, with the nodes' addresses. The nodes learn it from the writer and each other, so a member that hasn't heard yet, from either the rebuild or a later start, may still fill a hole from a given-up node.
 
 ## Reading one node
+
+**With two sites lost, save what `read` prints before you stop the writer.** It prints from the writer's memory, even if every disk is gone, and a writer needn't mend a hole in a record that it has itself acknowledged. So that may be the only copy. A passed audit doesn't mean that a copy is left.
 
 `read` needs a writer, which needs three nodes to recover. `read NODE` needs only that node's disk. The writer may be running, recovering or down, and the node may be down, isolated or a newcomer. It takes no time, sends no message and changes nothing.
 
@@ -84,15 +86,15 @@ While it's pending, nothing is given up, and `abandon`, another `rebuild` or a c
     (from c1 alone: groups may be missing, or not yet acknowledged)
 
 **Its limits.**
-- Acknowledged groups may be missing. It stops before the group that has the node's first hole, and a node may be behind, so read each one that's left. With no group to print, it says "no group to read".
+- Acknowledged groups may be missing. It stops before the group that has the node's first hole, and a node may be behind, so read each one that's left. Members that can reach each other fill their holes during a `wait`, whether or not you've started the writer. With no group to print, it says "no group to read".
 - A group that it prints may never have been acknowledged, and a recovery may yet cut it off.
 - Once a recovery is printed as final, what it cut off isn't read, even if `show` says that a late node still holds it. Such a node can't know of the cut, so the final cuts have to be kept outside the writer and the nodes, like the list of who was given up.
 - It's refused for a node that has been destroyed or given up.
 
 ## How it works
 
-- **Writing.** Each record travels alone, so logs have holes, which the nodes fill from each other. The *durable point* is the end of the last group up to which every record is on four nodes.
-- **Recovery.** A new writer *fences* the nodes with a higher *epoch*, so that they ignore the old one. Once three members have answered, it merges the logs, and keeps the whole groups before the first hole. That much is enough to read. Once four nodes have those groups and know of the *cut* after them, it's final and writing resumes. A late node drops whatever was cut off.
+- **Writing.** Each record travels alone, so logs have holes, which the nodes fill from each other. The writer sends a waiting record again to each member that lacks it, however few are left. The *durable point* is the end of the last group up to which every record is on four nodes.
+- **Recovery.** A new writer *fences* the nodes with a higher *epoch*, so that they ignore the old one. They still fill each other's holes, which gives no writer a receipt. Once three members have answered, it merges the logs, and keeps the whole groups before the first hole. That much is enough to read. Once four nodes have those groups and know of the *cut* after them, it's final and writing resumes. A late node drops whatever was cut off.
 - **Replacement.** During a swap there are two sets of six, and every write and recovery needs its quorum in both. The members and the cuts are in a *manifest*, which travels with the records.
 - **Turning back.** `finish` first marks the manifest, and only goes ahead once four nodes of the new set, the newcomer among them, have answered with that mark. A recovery hears from three of that set, so if it finds no mark, no finish can have gone ahead, and four old members are enough to abandon the swap.
 - **Rebuilding.** The writer calls the roll, and goes ahead once three members that stay have answered, and have its manifest. Every later recovery ignores the given-up nodes, so it hears from one of those three. The next manifest names the resulting six for writes, and keeps the *former set* for recoveries. When four of the six have every acknowledged record, another manifest drops the former set, and the rebuild is finished once four have that.
@@ -120,6 +122,7 @@ To follow the proof, read lives, runs, history, lineage, agreement and durabilit
 - The durable point never moves back during a writer's run, and is always at a record that ends a group. It only moves on when four nodes of each set have reported every record up to it. Nothing beyond it is announced as acknowledged.
 - A cut is only called final, or a step of a swap confirmed, once four nodes of each set have reported its manifest. After an `abandon` that means just the old set, and in a rebuild just the resulting six. A rebuild that goes ahead ends a swap without those reports.
 - The writer needs no more than that. When it hears a receipt, and four nodes of each set have reported its manifest, no group, cut or step of a swap that has its quorums is left waiting. A pending finish waits for nothing from the old set.
+- What a stalled writer picks to send again to a member that's answering includes every waiting record that the member hasn't reported, unless the writer has acknowledged it.
 - Finishing a swap leaves the new set, abandoning it leaves the old one, and a step that's refused changes nothing.
 - A swap replaces one node at a time. A writer only finishes a swap after a `finish` that was given since it started. The order makes a new manifest, and the finish waits until four nodes of the new set, the newcomer among them, have reported that, and the newcomer has reported every acknowledged record.
 - A swap can be abandoned until a finish goes ahead, unless a rebuild is under way. A recovery that has found the durable point can abandon it too, unless it finds the mark of a `finish`. No swap begins with that mark.
@@ -128,20 +131,23 @@ To follow the proof, read lives, runs, history, lineage, agreement and durabilit
 - Going ahead puts the newcomers in those seats of the old set, and keeps every waiting group. The former set is dropped just when four of the resulting six have each reported the manifest and every acknowledged record, and any cut is final.
 - A recovery ignores answers to any other start, and from given-up nodes. It goes by the newest manifest in the answers, and waits for three nodes of each set that this names, the former set included. Those are enough, unless a rebuild that it was told of doesn't fit that manifest. It keeps every group that those answers have in full with no hole before it. It ends at the end of a group, and keeps nothing that the manifest cuts off. Its own manifest keeps those cuts.
 - A node that answers a fence has raised its own, and sends its whole log. It answers every request from a writer that it hasn't fenced out.
-- A node holds no record that its manifest cuts off, and gives up no other. Records sent to it by a writer that it has fenced out change nothing, and get no receipt. It takes nothing from a peer that its manifest has given up.
+- A node holds no record that its manifest cuts off, and gives up no other. Records sent to it by a writer that it has fenced out change nothing, and get no receipt. It takes nothing from a peer that its manifest or its latest fence names as given up.
+- Fenced or not, a node fills its holes with all that any other peer offers, except records that the newer of their manifests cuts off, or if the offer itself says that its sender was given up. It tells no writer.
 - Reading a node gives all of its whole groups before its first hole or cut record, in order, and nothing else. It's refused just if the node has been destroyed or is on the given-up list. It leaves the simulation exactly as it was.
 - A log's list of its holes is exact, and the records that it picks for a peer are just those of its own that the peer asked for. The letter that asks grows with a node's holes, and not with its log.
 - Each set has two nodes at each site. Losing a site leaves a write quorum, and losing one more node leaves a recovery quorum. This leaves out the former set, so during a rebuild, losing even one node can stop every recovery. A write quorum and a recovery quorum of the same set share a node.
 
 **Only tested:**
 - That things get done: groups are acknowledged, recoveries, swaps and rebuilds end, gossip fills holes, writing resumes after a repair, and nothing panics. The proofs above would allow a writer that never sent or announced anything, or that ignored its replies. The tests try every choice of nodes for a write and for its recovery, abandoning with four old members and rebuilding with three of each set at any point of a random script, a crash at each millisecond of a rebuild, random storms, and rival writers whose nodes are destroyed and whose messages come late and more than once.
+- That the writer notices a stall and who is answering, and sends what it picked. Drawn scripts with long groups, and as few as one member left, check that each gets all that's unacknowledged.
+- That a node offers all that a peer asks for, since it remembers which of the peer's holes it can fill, and that any two peers who are left alone end up with the same log.
 - That the `abandon` command reaches the proved rule for abandoning a swap.
-- The simulator, and what it prints. It calls the same rules as the proofs' world does, but isn't proved to keep to that world's steps. A test follows the transcripts of random scripts, and checks that `show`, `read` and `read NODE` agree with them. For `read NODE`, that covers the cuts and the given-up list that it goes by, and turning its records into printed groups.
-- Speed. Scripts write 100,000 groups, with and without a hole that stays, and rebuild or read a node with 200,000.
+- The simulator, and what it prints. It calls the same rules as the proofs' world does, but isn't proved to keep to that world's steps. A test follows the transcripts of random scripts, and checks that `show`, `read` and `read NODE` agree with them. For `read NODE`, that covers the cuts and the given-up list that it goes by, and turning its records into printed groups. Another checks that a recovery prints a swap as begun or abandoned just if it kept that step.
+- Speed. Scripts write 100,000 groups, with and without a hole that stays, and rebuild or read a node with 200,000. Others wait for hours with a node that's 100,000 groups behind, or has that many holes.
 - The audit. Tests give it clusters that have been tampered with, and see that it stops the run with exit code 1.
 
 **Neither proved nor tested:** that the code which hands a node's answer to the writer keeps the number of its roll call. A rebuild relies on that to ignore answers to an earlier order.
 
 **Checked on every run:** the audit compares each acknowledgment with the members and their disks as they are at the end of that millisecond, and each recovery with what was written, acknowledged and cut off. When a cut is final, a swap is confirmed as ended or a rebuild is finished, it counts the copies of every acknowledged record again. A given-up node never counts, and no recovery may name one. A destroyed node only counts for the records whose receipts reached the running writer.
 
-A node's disk is taken to be sound until it's destroyed. Logs are never trimmed, and a recovery reads them whole, so a storm's time grows faster than its length.
+A node's disk is taken to be sound until it's destroyed. Logs are never trimmed, and a recovery reads them whole, so a storm's time grows faster than its length. Writing is slower while a running member has very many holes that nobody can fill, since it lists them again whenever its log has changed.

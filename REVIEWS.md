@@ -1,5 +1,7 @@
 # Reviews
 
+The five bugs below have since been fixed, and fenced nodes now fill their holes. The owner has kept two limits: `read NODE` refuses a given-up node, and a writer needn't mend what it has acknowledged.
+
 ## 2027-01-08, at 6dd0a1b
 
 One bug, which is slowness. I found no wrong answer and no panic. In the scripts below, `;` is a new line and the seed is the default.
