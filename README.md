@@ -99,7 +99,7 @@ While it's pending, nothing is given up, and `abandon`, another `rebuild` or a c
 - **Turning back.** `finish` first marks the manifest, and only goes ahead once four nodes of the new set, the newcomer among them, have answered with that mark. A recovery hears from three of that set, so if it finds no mark, no finish can have gone ahead, and four old members are enough to abandon the swap.
 - **Rebuilding.** The writer calls the roll, and goes ahead once three members that stay have answered, and have its manifest. Every later recovery ignores the given-up nodes, so it hears from one of those three. The next manifest names the resulting six for writes, and keeps the *former set* for recoveries. When four of the six have every acknowledged record, another manifest drops the former set, and the rebuild is finished once four have that.
 
-src/protocol has these rules, which do no input or output. src/simulator has the network, the machines, the scripts and the audit. src/safety proves what the rules add up to, and isn't part of the built program. NOTES.md has the choices that the spec left open, and REVIEWS.md what reviews have found.
+src/protocol has these rules, which do no input or output. src/simulator has the network, the machines, the scripts and the audit. src/safety proves what the rules add up to, and isn't part of the built program. NOTES.md has the choices that the spec left open.
 
 ## What's proved, and what isn't
 
