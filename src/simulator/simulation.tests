@@ -1,19 +1,7 @@
 import ../protocol/membership { Swap, SwapStep }
 import ../protocol/samples { a1, b2, c1, c2, c3 }
 import ./audit { Breach }
-
-// The commands are separated by semicolons.
-fn Simulation.play(edit self, commands: Str) {
-  for line in commands.split(';') {
-    @run(script.parse_line(line) else panic("no command is blank"), _ => {})
-  }
-}
-
-fn after(commands: Str) -> Simulation {
-  var world = Simulation.new(1)
-  world.play(commands)
-  world
-}
+import ./playing { after, play }
 
 test "a command stops the script just if it names a node that doesn't exist" (command: Command) {
   if command is :wait(_) { return }  // It names no node, and may take years.
@@ -24,7 +12,7 @@ test "a command stops the script just if it names a node that doesn't exist" (co
   })
 
   var world = after("replace c2; {each("wait", "abandon; wait", "destroy c", "crash writer")}")
-  world.play(line) catch NoSuchNode(missing) {
+  play(edit world, line) catch NoSuchNode(missing) {
     expect unknown == "{missing.node}"
     return
   }
@@ -37,7 +25,7 @@ test "a command stops the script just if it names a node that doesn't exist" (co
 test "an acknowledgment is checked against what was written" {
   var world = after("write P1=1")
   world.cluster = after("write P1=2").cluster
-  expect world.play("wait") fails Breach.too_few_copies
+  expect play(edit world, "wait") fails Breach.too_few_copies
 }
 
 test "an acknowledgment or a final cut is caught if only three disks have a record" {
@@ -71,7 +59,7 @@ test "a recovery is caught as soon as it loses or changes a group" {
   world.cluster = after(instead).cluster
 
   // With three nodes the cut is never final, so only the check of the recovery can see it.
-  world.play("crash writer; crash a b1; start writer; wait") catch Breach(breach) {
+  play(edit world, "crash writer; crash a b1; start writer; wait") catch Breach(breach) {
     expect breach == expected
     return
   }
@@ -83,14 +71,14 @@ test "a recovery is caught if it brings back a group that was cut off" {
   written = "lose 1 a b; write P1=1; wait; crash writer"
   var world = after("{written}; crash c; start writer; wait")
   world.cluster = after(written).cluster
-  expect world.play("crash a b1; start writer; wait") fails Breach.unexpected
+  expect play(edit world, "crash a b1; start writer; wait") fails Breach.unexpected
 }
 
 test "a destroyed node's copy counts if its receipt arrived, even afterward" {
   // The record comes after a hole, so the receipt names it by itself.
   var world = after("lose 1 a1; lose 2 a2 b; write P1=1; write P1=2")
-  while not world.cluster.machines[a1].node.log.has(2) { world.play("wait 1") }
-  world.play("{each("wait", "isolate a1")}; destroy a1; crash b; wait; heal; wait")
+  while not world.cluster.machines[a1].node.log.has(2) { play(edit world, "wait 1") }
+  play(edit world, "{each("wait", "isolate a1")}; destroy a1; crash b; wait; heal; wait")
   expect world.audit.promised == 2
 }
 
@@ -98,7 +86,7 @@ test "a destroyed node's copy doesn't count if its receipt never arrived" {
   var world = after("lose 1 c; write P1=1; loss 100; wait")
   var intact = copy world
   expect intact.check(:acknowledged(1, 1)) succeeds
-  world.play("destroy a1")
+  play(edit world, "destroy a1")
   expect world.check(:acknowledged(1, 1)) fails Breach.too_few_copies
 }
 
@@ -106,21 +94,21 @@ test "a destroyed node's copy doesn't count for a later writer, which has to mak
   var world = after("lose 1 c; write P1=1; wait; destroy a1; crash writer; start writer; wait")
   expect world.audit.promised == 1
   expect world.check(:sealed(1)) fails Breach.too_few_copies
-  world.play("heal; wait")
+  play(edit world, "heal; wait")
   expect world.cluster.writer()?.durable == 1
 }
 
 test "a destroyed node's copy doesn't count if its receipt was meant for an earlier writer" {
   var world = after("lose 1 c; write P1=1")
-  while not world.cluster.machines[a1].node.log.has(1) { world.play("wait 1") }
-  world.play("destroy a1; crash writer; start writer; wait")
+  while not world.cluster.machines[a1].node.log.has(1) { play(edit world, "wait 1") }
+  play(edit world, "destroy a1; crash writer; start writer; wait")
   expect world.check(:sealed(1)) fails Breach.too_few_copies
 }
 
 test "the end of a swap counts again the copies that were counted before" {
   var world = after("write P1=1; wait")
   world.cluster = after("lose 1 a b1; write P1=1; wait").cluster
-  expect world.play("replace c2; abandon; wait") fails Breach.too_few_copies
+  expect play(edit world, "replace c2; abandon; wait") fails Breach.too_few_copies
 }
 
 test "a recovery is caught if it reads a node that was given up" {
@@ -132,13 +120,13 @@ test "a recovery is caught if it reads a node that was given up" {
 test "a given-up node's copy doesn't count, even for a writer that has it as a member" {
   var world = after("rebuild a1; wait; write P1=1")
   world.cluster = after("lose 1 c; write P1=1").cluster
-  expect world.play("wait") fails Breach.too_few_copies
+  expect play(edit world, "wait") fails Breach.too_few_copies
 }
 
 test "the end of a rebuild is caught if it leaves an acknowledged record on three disks" {
   var world = after("write P1=1; wait; rebuild a b1")
-  while not world.cluster.is_rebuilding { world.play("wait 1") }
-  world.play("lose 1 a b; wait")
+  while not world.cluster.is_rebuilding { play(edit world, "wait 1") }
+  play(edit world, "lose 1 a b; wait")
   expect world.cluster.is_rebuilding
   expect world.check(:rebuilt(world.members().old_set)) fails Breach.too_few_copies
 }

@@ -4,21 +4,9 @@ import ../protocol/manifest { Version }
 import ../protocol/membership { Membership, NodeId, NodeSet }
 import ../protocol/records { SparseLog }
 import ../protocol/samples { a1, c1, c2, c3 }
-import ./script
+import ./playing { after, groups_on, play, printed_by, told_by, wait_until_given_up }
 import ./simulation { Simulation }
 import ./storm
-
-// The lines that the commands print, without their times. Semicolons separate the commands.
-fn printed_by(edit world: Simulation, commands: Str) -> List<Text> {
-  var printed = List<Text>()
-  for command in commands.split(';') {
-    world.run(script.parse_line(command) else panic("no command is blank"), text => {
-      for line in text.lines() { printed.push(line.cut_text(" ms  ").1 else line) }
-    })
-  }
-
-  printed
-}
 
 test "a step of a swap is told even if it's a recovery that settles it" {
   (orders, step) = each(
@@ -37,8 +25,7 @@ test "a step of a swap is told even if it's a recovery that settles it" {
 }
 
 test "writing resumes when a finish for a dead newcomer is abandoned" {
-  var world = Simulation.new(1)
-  _ = printed_by(edit world, "write P1=1; wait; replace c2; wait; destroy a c3; finish; wait 1000")
+  var world = after("write P1=1; wait; replace c2; wait; destroy a c3; finish; wait 1000")
   expect printed_by(edit world, "abandon; write P1=2; wait") == [
     "> abandon",
     "> write P1=2",
@@ -50,8 +37,7 @@ test "writing resumes when a finish for a dead newcomer is abandoned" {
 }
 
 test "a finish that's pending when the writer crashes has to be ordered again" {
-  var world = Simulation.new(1)
-  _ = printed_by(edit world, "replace c2; wait; isolate c3; finish; wait; crash writer; heal")
+  var world = after("replace c2; wait; isolate c3; finish; wait; crash writer; heal")
   printed = printed_by(edit world, "start writer; wait 1000; show")
   expect not printed.any(line => line.starts_with("replacement"))
   expect printed.has("writer: epoch 2, durable point 0, written to 0")
@@ -63,11 +49,8 @@ test "a finish that's pending when the writer crashes has to be ordered again" {
 test "a restarted writer can abandon a swap whose newcomer has died, and write again" {
   // In the second case, the swap was never printed as begun.
   begin = each("replace c2; wait", "replace c2; wait 20; crash writer; wait")
-  var world = Simulation.new(1)
-  _ = printed_by(edit world, "write P1=1; wait; {begin}; destroy a c3")
-  for _ in 0..each(1, 3) {
-    _ = printed_by(edit world, "crash writer; start writer; wait 1000")
-  }
+  var world = after("write P1=1; wait; {begin}; destroy a c3")
+  for _ in 0..each(1, 3) { play(edit world, "crash writer; start writer; wait 1000") }
 
   expect printed_by(edit world, "abandon; wait; write P1=2; wait") == [
     "> abandon",
@@ -83,9 +66,8 @@ test "a restarted writer can abandon a swap whose newcomer has died, and write a
 
 test "an abandon during a recovery is told once, and only if it's kept" {
   (time, told) = each((0, "begun"), (20, "abandoned"))
-  var world = Simulation.new(1)
-  _ = printed_by(edit world, "replace c2; wait 20; crash writer; wait; crash a c3; start writer")
-  _ = printed_by(edit world, "wait; abandon; wait {time}; crash writer; wait; start a c3")
+  var world = after("replace c2; wait 20; crash writer; wait; crash a c3; start writer")
+  play(edit world, "wait; abandon; wait {time}; crash writer; wait; start a c3")
   printed = printed_by(edit world, "start writer; wait; crash writer; start writer; wait")
   expect printed.filter(line => line.starts_with("replacement"))
     == ["replacement of c2 by c3 is {told}"]
@@ -93,9 +75,8 @@ test "an abandon during a recovery is told once, and only if it's kept" {
 
 test "a finish that was never confirmed can't lose what's written after a recovery" {
   // The finish goes ahead, but only a1, a2 and c3 hear that it has. Then they're out of reach.
-  var world = Simulation.new(1)
-  _ = printed_by(edit world, "write P1=1; wait; replace c2; wait; finish; wait 39; crash b c1 c2")
-  _ = printed_by(edit world, "wait 10; crash writer; crash a c3; start b c1 c2")
+  var world = after("write P1=1; wait; replace c2; wait; finish; wait 39; crash b c1 c2")
+  play(edit world, "wait 10; crash writer; crash a c3; start b c1 c2")
   expect world.cluster.machines[a1].node.manifest.membership.old_set.has(c3)
 
   // A later recovery could hear from just those three, so the other four mustn't go on alone.
@@ -104,8 +85,8 @@ test "a finish that was never confirmed can't lose what's written after a recove
       == "refused: the writer is still recovering"
   }
 
-  _ = printed_by(edit world, "start c3; wait; abandon; wait; write P1=2; wait; crash writer")
-  _ = printed_by(edit world, "crash b c1; start a; start writer; wait")
+  play(edit world, "start c3; wait; abandon; wait; write P1=2; wait; crash writer")
+  play(edit world, "crash b c1; start a; start writer; wait")
   expect printed_by(edit world, "read").has("group 2: P1=2")
 }
 
@@ -238,7 +219,7 @@ test "a swap is never finished unless its newcomer could have answered since the
         reached.clear()
         newest = world.cluster.machines.keys().last() else panic("there are nodes")
         loss = rng.choice(["crash", "isolate", "destroy"]) else panic("there's a choice")
-        if rng.chance(0.5) { _ = printed_by(edit world, "{loss} {newest}") }
+        if rng.chance(0.5) { play(edit world, "{loss} {newest}") }
       }
     }
   }
@@ -247,15 +228,13 @@ test "a swap is never finished unless its newcomer could have answered since the
 // Leaves only these nodes running, and expects a group to be acknowledged after an `abandon`.
 fn check_turning_back(take world: Simulation, four: [NodeId], restarts: Int) {
   for id in world.cluster.machines.keys() {
-    _ = printed_by(edit world, "{if four.has(id) { "start" } else { "crash" }} {id}")
+    play(edit world, "{if four.has(id) { "start" } else { "crash" }} {id}")
   }
 
-  _ = printed_by(edit world, "heal")
-  for _ in 0..restarts {
-    _ = printed_by(edit world, "crash writer; start writer; wait 30")
-  }
+  play(edit world, "heal")
+  for _ in 0..restarts { play(edit world, "crash writer; start writer; wait 30") }
 
-  _ = printed_by(edit world, "wait 60; abandon; wait 60; write P9=9; wait 60")
+  play(edit world, "wait 60; abandon; wait 60; write P9=9; wait 60")
   expect printed_by(edit world, "read").any(line => line.ends_with(": P9=9"))
 }
 
@@ -282,25 +261,8 @@ test "until a finish is taken, any four old members are enough to abandon and wr
   }
 }
 
-// Waits until the pending rebuild goes ahead, and returns what's printed as it does.
-fn go_ahead(edit world: Simulation) -> List<Text> {
-  for _ in 0..1000 {
-    printed = printed_by(edit world, "wait 1")
-    if printed.any(line => line.contains("is given up")) { return copy printed[1..] }
-  }
-
-  panic("the rebuild is still pending")
-}
-
-// Leaves out the commands, and what the nodes do among themselves.
-fn told_by(edit world: Simulation, commands: Str) -> List<Text> {
-  printed_by(edit world, commands)
-    .filter(line => not [">", " fills ", " stale "].any(words => line.contains(words)))
-}
-
 test "three survivors are rebuilt from, and the waiting group is acknowledged" (seed: Int) {
-  var world = Simulation.new(seed)
-  _ = printed_by(edit world, "write P1=1; wait; destroy a b1; write P1=2")
+  var world = after("write P1=1; wait; destroy a b1; write P1=2", seed)
   expect told_by(edit world, "rebuild a b1; wait 1000") == [
     "a1 is given up for a3",
     "a2 is given up for a4",
@@ -313,7 +275,7 @@ test "three survivors are rebuilt from, and the waiting group is acknowledged" (
 test "nodes are given up in name order, for the next numbers at their sites" {
   var world = Simulation.new(1)
   for number in 2..10 {
-    _ = printed_by(edit world, "rebuild a{if number == 2 { 1 } else { number }}; wait")
+    play(edit world, "rebuild a{if number == 2 { 1 } else { number }}; wait")
   }
 
   expect told_by(edit world, "rebuild b2 a; wait") == [
@@ -325,16 +287,15 @@ test "nodes are given up in name order, for the next numbers at their sites" {
 }
 
 test "until a rebuild is finished it's shown, and no step of a swap is taken" {
-  var world = Simulation.new(1)
-  _ = printed_by(edit world, "write P1=1; wait; isolate a1; destroy a2; rebuild a b1")
-  _ = go_ahead(edit world)
+  var world = after("write P1=1; wait; isolate a1; destroy a2; rebuild a b1")
+  wait_until_given_up(edit world)
   shown = told_by(edit world, "crash a3 a4 b3; wait; show")
   expect shown[0] == "writer: epoch 1, durable point 1, written to 1, rebuilding"
   expect shown[1] == "members: a3 a4 b3 b2 c1 c2"
   expect shown[3].starts_with("a1    up, isolated, given up  ")
   expect shown[4].starts_with("a2    destroyed  ")
   expect told_by(edit world, "crash writer; show")[0] == "writer: down, rebuilding"
-  _ = printed_by(edit world, "start writer; wait")
+  play(edit world, "start writer; wait")
   expect told_by(edit world, "abandon; finish; replace c1; rebuild a1") == [
     "refused: a rebuild is under way",
     "refused: a rebuild is under way",
@@ -351,9 +312,8 @@ test "until a rebuild is finished it's shown, and no step of a swap is taken" {
 }
 
 test "a rebuild is taken again when its newcomers die" {
-  var world = Simulation.new(1)
-  _ = printed_by(edit world, "write P1=1; wait; destroy a b1; write P1=2; rebuild a b1")
-  _ = go_ahead(edit world)
+  var world = after("write P1=1; wait; destroy a b1; write P1=2; rebuild a b1")
+  wait_until_given_up(edit world)
   expect told_by(edit world, "destroy a b3; wait; rebuild a b3; wait") == [
     "a3 is given up for a5",
     "a4 is given up for a6",
@@ -374,8 +334,7 @@ test "a rebuild tells how it leaves a swap, once" {
     ("wait; finish; wait 39; crash a b1; wait; crash writer; start writer; wait", "finished", "c3"),
   )
 
-  var world = Simulation.new(1)
-  _ = printed_by(edit world, "write P1=1; wait; replace c2; {orders}; destroy a")
+  var world = after("write P1=1; wait; replace c2; {orders}; destroy a")
   told = told_by(edit world, "rebuild a; wait; crash writer; start writer; wait")
   expect told.filter(line => not line.starts_with("recovery") and not line.ends_with("begun")) == [
     "replacement of c2 by c3 is {step}",
@@ -387,11 +346,10 @@ test "a rebuild tells how it leaves a swap, once" {
 
 test "given-up nodes that all come back together count for nothing" (seed: Int) {
   // Only they have group 2, and they never hear that they've been given up.
-  var world = Simulation.new(seed)
-  _ = printed_by(edit world, "write P1=1; wait; lose 2 b2 c; write P1=2; wait; isolate a b1")
-  _ = printed_by(edit world, "wait; rebuild a b1")
-  _ = go_ahead(edit world)
-  _ = printed_by(edit world, "crash writer; wait; crash b2 c a3 a4 b3; heal; start writer")
+  var world = after("write P1=1; wait; lose 2 b2 c; write P1=2; wait; isolate a b1", seed)
+  play(edit world, "wait; rebuild a b1")
+  wait_until_given_up(edit world)
+  play(edit world, "crash writer; wait; crash b2 c a3 a4 b3; heal; start writer")
   expect told_by(edit world, "wait 1000; show")[0]
     == "writer: epoch 2, waiting for a recovery quorum, rebuilding"
   expect told_by(edit world, "start b2 c; wait; start a b; wait; write P1=3; wait; read") == [
@@ -406,8 +364,7 @@ test "given-up nodes that all come back together count for nothing" (seed: Int) 
 }
 
 test "a late offer from a given-up node fills no hole" {
-  var world = Simulation.new(1)
-  _ = printed_by(edit world, "lose 1 c2; write P1=1; wait; isolate a b1; wait; rebuild a b1; wait")
+  var world = after("lose 1 c2; write P1=1; wait; isolate a b1; wait; rebuild a b1; wait")
   expect not printed_by(edit world, "heal; wait").any(
     line => line.starts_with("c2 fills") and ["a1", "a2", "b1"].any(name => line.ends_with(name))
   )
@@ -455,9 +412,7 @@ test "no node is given up unless three that stay could have answered since the o
       // Half of the time, a site is cut off just as the order is taken.
       if commands.starts_with("rebuild") and printed.size == 1 {
         reached.clear()
-        if rng.chance(0.5) {
-          _ = printed_by(edit world, "isolate {["a", "b", "c"][rng.below(3)]}")
-        }
+        if rng.chance(0.5) { play(edit world, "isolate {["a", "b", "c"][rng.below(3)]}") }
       }
     }
   }
@@ -467,8 +422,7 @@ test "wherever in a rebuild the writer crashes, the next one finishes it and los
   loss = each("destroy", "isolate", "crash")
   before = each("wait", "crash writer; start writer; wait", "replace c2; wait")
   for time in 0..160 {
-    var world = Simulation.new(time)
-    _ = printed_by(edit world, "lose 1 c; write P1=1; wait; {before}; {loss} a b1; write P1=2")
+    var world = after("lose 1 c; write P1=1; wait; {before}; {loss} a b1; write P1=2", seed: time)
     var told = told_by(edit world, "heal; isolate a b1; rebuild a b1; wait {time}; crash writer")
     has_gone_ahead = told.has("a1 is given up for a3")
     told += told_by(edit world, "start a b; heal; start writer; wait 1000")
@@ -480,8 +434,8 @@ test "wherever in a rebuild the writer crashes, the next one finishes it and los
 
 // Orders a rebuild of the members that aren't running, once a writer can take it.
 fn rebuild_the_lost(edit world: Simulation) {
-  _ = printed_by(edit world, "start writer; wait 60")
-  if world.cluster.writer()?.stage is some(:finishing(_)) { _ = printed_by(edit world, "abandon") }
+  play(edit world, "start writer; wait 60")
+  if world.cluster.writer()?.stage is some(:finishing(_)) { play(edit world, "abandon") }
   members = world.cluster.writer()?.manifest.membership.old_set else panic("three can be reached")
   lost = members.filter(id => world.cluster.machines[id].health is not :up)
   if not lost.is_empty() {
@@ -491,26 +445,23 @@ fn rebuild_the_lost(edit world: Simulation) {
 
 // Leaves only these nodes running, and expects to write again, whatever befalls the first tries.
 fn check_rebuilding(take world: Simulation, survivors: [NodeId], edit rng: Rng) {
-  if world.cluster.writer()?.pending is not none { _ = printed_by(edit world, "abandon") }
+  if world.cluster.writer()?.pending is not none { play(edit world, "abandon") }
   for id in world.cluster.machines.keys() {
     is_up = survivors.has(id) or world.cluster.given_up.has(id)
-    _ = printed_by(edit world, "{if is_up { "start" } else { "crash" }} {id}")
+    play(edit world, "{if is_up { "start" } else { "crash" }} {id}")
   }
 
-  _ = printed_by(edit world, "heal")
+  play(edit world, "heal")
   for _ in 0..rng.below(4) {
     rebuild_the_lost(edit world)
-    _ = printed_by(
-      edit world,
-      "wait {rng.below(100)}{if rng.chance(0.5) { "; crash writer" } else { "" }}",
-    )
+    play(edit world, "wait {rng.below(100)}{if rng.chance(0.5) { "; crash writer" } else { "" }}")
     for id in world.cluster.machines.keys() {
-      if not survivors.has(id) and rng.chance(0.7) { _ = printed_by(edit world, "destroy {id}") }
+      if not survivors.has(id) and rng.chance(0.7) { play(edit world, "destroy {id}") }
     }
   }
 
   rebuild_the_lost(edit world)
-  _ = printed_by(edit world, "wait 300; write P9=9; wait 60")
+  play(edit world, "wait 300; write P9=9; wait 60")
   expect printed_by(edit world, "read").any(line => line.ends_with(": P9=9"))
   expect not world.cluster.is_rebuilding
 }
@@ -521,7 +472,7 @@ test "any three members of each set are enough to rebuild and write again" (seed
   // All since the writer was last settled.
   var sets: List<NodeSet> = [Membership.founding().old_set]
   for step in 0..300 {
-    _ = printed_by(edit world, any_commands_or_rebuild(world, edit rng))
+    play(edit world, any_commands_or_rebuild(world, edit rng))
     if world.cluster.writer() is some(active) {
       if active.stage is :settled { sets.clear() }
       sets.push_unique(active.manifest.membership.old_set)
@@ -549,22 +500,18 @@ test "a late node's group is read until the very millisecond that it's told as c
   seed: Int,
 ) {
   var world = Simulation.new(seed), is_final = false
-  _ = printed_by(edit world, "write P1=1; wait; lose 3 a b; write P1=2 P2=3; wait; crash c")
-  _ = printed_by(edit world, "crash writer; start writer")
+  play(edit world, "write P1=1; wait; lose 3 a b; write P1=2 P2=3; wait; crash c")
+  play(edit world, "crash writer; start writer")
   while not is_final {
     expect groups_on(edit world, c1) == ["group 1: P1=1", "group 2-3: P1=2 P2=3"]
     is_final = told_by(edit world, "wait 1").any(line => line.starts_with("recovery is final"))
   }
 
   for commands in ["wait 0", "crash writer; destroy a b", "wait; start c; start writer; wait"] {
-    _ = printed_by(edit world, commands)
+    play(edit world, commands)
     expect world.cluster.machines[c1].node.log.complete == 3
     expect groups_on(edit world, c1) == ["group 1: P1=1"]
   }
-}
-
-fn groups_on(edit world: Simulation, id: NodeId) -> List<Text> {
-  printed_by(edit world, "read {id}").filter(line => line.starts_with("group "))
 }
 
 // The groups that were sent and not cut off, up to the first that isn't all on the disk. `epochs`
@@ -612,7 +559,7 @@ test "in any script, reading a node gives its groups as they were sent, and chan
   var world = Simulation.new(seed), rng = random.stream(seed, 0), steps = List<Text>()
   for _ in 0..300 {
     commands = any_commands_or_rebuild(world, edit rng)
-    _ = printed_by(edit world, commands)
+    play(edit world, commands)
     steps.push(commands)
   }
 
@@ -651,11 +598,8 @@ test "nodes that miss cut after cut never give a group that was cut off" (seed: 
 }
 
 test "three members get a lost record wherever it is, so that the next recovery keeps it" {
-  var world = Simulation.new(1)
-  _ = printed_by(edit world, "destroy a b1; lose {each(256, 257, 1000)} b c")
-  for group in 1..=500 {
-    _ = printed_by(edit world, "write P1={group} P2={group}; wait 10")
-  }
+  var world = after("destroy a b1; lose {each(256, 257, 1000)} b c")
+  for group in 1..=500 { play(edit world, "write P1={group} P2={group}; wait 10") }
 
   expect told_by(edit world, "heal; wait; crash writer; start writer; wait")
     == ["recovery reads b2 c1 c2 and finds durable point 1000"]
@@ -666,7 +610,7 @@ fn any_nodes(world: Simulation, most: Int, edit rng: Rng) -> Text {
 }
 
 fn lose_all(edit world: Simulation, first: Int, last: Int, nodes: Str) {
-  for position in first..=last { _ = printed_by(edit world, "lose {position} {nodes}") }
+  for position in first..=last { play(edit world, "lose {position} {nodes}") }
 }
 
 // Writes up to 900 records, with holes that stay until a `heal`.
@@ -679,7 +623,7 @@ fn write_with_holes(edit world: Simulation, edit rng: Rng) {
       lose_all(edit world, first, last, any_nodes(world, 6, edit rng))
     }
 
-    _ = printed_by(edit world, "write{" P1=7".repeat(size)}; wait {rng.below(30)}")
+    play(edit world, "write{" P1=7".repeat(size)}; wait {rng.below(30)}")
   }
 }
 
@@ -690,15 +634,15 @@ test "a member that the writer can reach gets every record that it has yet to ac
   write_with_holes(edit world, edit rng)
   for _ in 0..rng.below(3) {
     step = ["replace a1", "rebuild b1", "crash writer; start writer"][rng.below(3)]
-    _ = printed_by(edit world, "start a b c; crash {any_nodes(world, 3, edit rng)}; {step}; wait")
+    play(edit world, "start a b c; crash {any_nodes(world, 3, edit rng)}; {step}; wait")
   }
 
   // However many records still can't get through, they mustn't hold up the others.
   first = rng.between(1, 300)
   last = first + if rng.chance(0.5) { 300 } else { -1 }
-  _ = printed_by(edit world, "crash a b c; start {any_nodes(world, 4, edit rng)}; wait 10; heal")
+  play(edit world, "crash a b c; start {any_nodes(world, 4, edit rng)}; wait 10; heal")
   lose_all(edit world, first, last, "a b c")
-  _ = printed_by(edit world, "wait 1500")
+  play(edit world, "wait 1500")
   active = world.cluster.writer() else return
   for id in active.manifest.membership.nodes() {
     machine = world.cluster.machines[id]
@@ -710,9 +654,8 @@ test "a member that the writer can reach gets every record that it has yet to ac
 }
 
 test "the last two nodes fill each other's holes, though a recovery has fenced them" (seed: Int) {
-  var world = Simulation.new(seed)
-  _ = printed_by(edit world, "lose 1 c1; lose 2 c2; write P1=412 P2=398; wait; destroy a b")
-  _ = printed_by(edit world, "crash writer; start writer; wait; heal")
+  var world = after("lose 1 c1; lose 2 c2; write P1=412 P2=398; wait; destroy a b", seed)
+  play(edit world, "crash writer; start writer; wait; heal")
   expect printed_by(edit world, "wait").sorted()
     == ["> wait", "c1 fills in record 1 from c2", "c2 fills in record 2 from c1"]
   for id in [c1, c2] {
@@ -722,9 +665,8 @@ test "the last two nodes fill each other's holes, though a recovery has fenced t
 
 test "a fenced node that's behind catches up, even if it has missed a recovery" (seed: Int) {
   between = each("wait", "crash writer; start writer; wait")
-  var world = Simulation.new(seed)
-  _ = printed_by(edit world, "crash c1; write P1=1; wait; {between}; write P1=2; wait; destroy a b")
-  _ = printed_by(edit world, "crash writer; start c1; start writer; wait")
+  var world = after("crash c1; write P1=1; wait; {between}; write P1=2; wait; destroy a b", seed)
+  play(edit world, "crash writer; start c1; start writer; wait")
   expect groups_on(edit world, c1) == ["group 1: P1=1", "group 2: P1=2"]
 }
 
@@ -733,14 +675,14 @@ test "in any script, two nodes that are left as each other's peers end up with t
 ) {
   var world = Simulation.new(seed), rng = random.stream(seed, 0)
   for step in 0..300 {
-    _ = printed_by(edit world, any_commands_or_rebuild(world, edit rng))
+    play(edit world, any_commands_or_rebuild(world, edit rng))
     standing = world.cluster.machines.keys()
       .filter(id => not world.cluster.is_destroyed(id) and not world.cluster.given_up.has(id))
     if step % 10 != 0 or standing.size < 2 { continue }
     [one, other] = rng.sample(standing, 2) else panic("two were drawn")
     var left = copy world
-    _ = printed_by(edit left, "crash writer; crash a b c; wait 10; start {one} {other}")
-    _ = printed_by(edit left, "start writer; wait {rng.below(60)}; heal; wait 500")
+    play(edit left, "crash writer; crash a b c; wait 10; start {one} {other}")
+    play(edit left, "start writer; wait {rng.below(60)}; heal; wait 500")
     (first, second) = (left.cluster.machines[one].node, left.cluster.machines[other].node)
     if [first, second].all(node => [one, other].all(id => node.manifest.membership.has(id))) {
       expect first.log.records() == second.log.records()
@@ -752,10 +694,9 @@ test "a fenced member fills no hole from a given-up node, even if it missed the 
   seed: Int,
 ) {
   // Only the given-up nodes have group 2, and no node gets the rebuild's manifest.
-  var world = Simulation.new(seed)
-  _ = printed_by(edit world, "write P1=1; wait; lose 2 b2 c; write P1=2; wait; rebuild a b1")
-  _ = go_ahead(edit world)
-  _ = printed_by(edit world, "crash writer; crash a b c; wait; start a b c1; start writer; wait")
+  var world = after("write P1=1; wait; lose 2 b2 c; write P1=2; wait; rebuild a b1", seed)
+  wait_until_given_up(edit world)
+  play(edit world, "crash writer; crash a b c; wait; start a b c1; start writer; wait")
   expect printed_by(edit world, "heal; wait") == ["> heal", "> wait"]
   expect told_by(edit world, "crash writer; crash a b1 b3; start c2; start writer; wait")
     == ["recovery reads b2 c1 c2 and finds durable point 1"]
@@ -775,7 +716,7 @@ test "a final recovery has told the last step of a swap that it kept, once, and 
 ) {
   var world = Simulation.new(seed), rng = random.stream(seed, each(0..8)), told = List<Text>()
   var steps = Map<Version, Text>()  // The last step that each manifest stands for.
-  _ = printed_by(edit world, "replace c2")
+  play(edit world, "replace c2")
   steps[Version { epoch: 1, revision: 1 }] = "replacement of c2 by c3 is begun"
   for _ in 0..8 {
     running = rng.sample(world.cluster.machines.keys(), rng.between(1, 5)).map(id => "{id}")
@@ -801,14 +742,13 @@ test "a final recovery has told the last step of a swap that it kept, once, and 
       expect told.last() == steps.get(active.manifest.version)
     }
 
-    _ = printed_by(edit world, "crash writer")
+    play(edit world, "crash writer")
   }
 }
 
 test "a recovery that forgets both orders tells neither, even if a recovery took the abandon" {
-  var world = Simulation.new(1)
-  _ = printed_by(edit world, "crash a b1; replace c2; wait; crash writer; start writer; wait")
-  _ = printed_by(edit world, "abandon; wait; crash writer; crash b c; wait; start a b1")
+  var world = after("crash a b1; replace c2; wait; crash writer; start writer; wait")
+  play(edit world, "abandon; wait; crash writer; crash b c; wait; start a b1")
   expect told_by(edit world, "start writer; wait; start b c; wait") == [
     "recovery reads a1 a2 b1 and finds durable point 0",
     "recovery is final: durable point 0, and anything later is cut off",
