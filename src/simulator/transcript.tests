@@ -4,6 +4,7 @@ import ../protocol/manifest { Version }
 import ../protocol/membership { Membership, NodeId, NodeSet }
 import ../protocol/records { SparseLog }
 import ../protocol/samples { a1, c1, c2, c3 }
+import ../transcripts/drawing { Mix, follow_script, standing_nodes }
 import ./playing { after, groups_on, play, printed_by, told_by, wait_until_given_up }
 import ./simulation { Simulation }
 import ./storm
@@ -162,32 +163,14 @@ fn Reader.check(self, edit world: Simulation) {
   }
 }
 
-// Unlike a storm, it takes no care to ask for what can be done, or to leave a way to repair it.
-fn any_commands(world: Simulation, edit rng: Rng) -> Text {
-  node = rng.choice(world.cluster.machines.keys()) else panic("there are nodes")
-  match rng.below(40) {
-    0..=5 => "write P1={rng.below(1000)}{" P2=7".repeat(rng.below(3))}"
-    6..=8 => "replace {node}"
-    9 | 10 => "finish"
-    11 => "abandon"
-    12 | 13 => "crash writer; start writer"
-    14 => "crash {node}"
-    15..=17 => "start {node.site.name}"
-    18 => "{if rng.chance(0.3) { "destroy" } else { "isolate" }} {node}"
-    19 => "lose {(world.cluster.writer()?.log.size else 0) + rng.between(1, 3)} a {node.site.name}"
-    20 => "loss {rng.between(0, 100)}"
-    21..=23 => "heal"
-    else => "wait {rng.between(1, 30)}"
-  }
-}
-
 test "the members and the readings are always what the transcript has said" (seed: Int) {
-  for index in 0..4 {
-    var world = Simulation.new(seed), rng = random.stream(seed, index), reader = Reader {}
-    for _ in 0..300 {
-      commands = any_commands(world, edit rng)
-      for line in printed_by(edit world, commands) { reader.note(commands, line) }
-      reader.check(edit world)
+  for (mix, scripts) in [(Mix.without_rebuilds, 4), (Mix.with_rebuilds, 2)] {
+    for index in 0..scripts {
+      var reader = Reader {}
+      follow_script(seed, index, mix, (step, edit world, edit _) => {
+        for line in step.printed { reader.note(step.commands, line) }
+        reader.check(edit world)
+      })
     }
   }
 }
@@ -196,32 +179,23 @@ test "a swap is never finished unless its newcomer could have answered since the
   seed: Int,
 ) {
   for index in 0..4 {
-    var world = Simulation.new(seed), rng = random.stream(seed, index), reached = Set<Text>()
-    for _ in 0..300 {
-      commands = any_commands(world, edit rng)
-      if commands.starts_with("wait") {
-        for id, machine in world.cluster.machines {
-          if machine.health is :up and not world.cluster.network.is_isolated(id) {
-            reached.add("{id}")
-          }
-        }
-      }
-
-      printed = printed_by(edit world, commands)
-      for line in printed {
+    var reached = Set<NodeId>()
+    follow_script(seed, index, :without_rebuilds, (step, edit world, edit rng) => {
+      reached.extend(step.reached)
+      for line in step.printed {
         if line.words().list() is [_, _, _, "by", newcomer, "is", "finished"] {
-          expect reached.has(newcomer)
+          expect reached.any(id => "{id}" == newcomer)
         }
       }
 
       // Half of the time, the newcomer is lost just as the order is taken.
-      if printed == ["> finish"] {
+      if step.took("finish") {
         reached.clear()
         newest = world.cluster.machines.keys().last() else panic("there are nodes")
         loss = rng.choice(["crash", "isolate", "destroy"]) else panic("there's a choice")
         if rng.chance(0.5) { play(edit world, "{loss} {newest}") }
       }
-    }
+    })
   }
 }
 
@@ -242,22 +216,19 @@ test "until a finish is taken, any four old members are enough to abandon and wr
   seed: Int,
 ) {
   for index in 0..4 {
-    var world = Simulation.new(seed), rng = random.stream(seed, index)
     var old_set: NodeSet? = Membership.founding().old_set
-    for step in 0..300 {
-      commands = any_commands(world, edit rng)
-      is_taken = printed_by(edit world, commands).size == 1
-      if is_taken and commands == "finish" { old_set = none }
-      if is_taken and commands.starts_with("replace") {
+    follow_script(seed, index, :without_rebuilds, (step, edit world, edit rng) => {
+      if step.took("finish") { old_set = none }
+      if step.took("replace") {
         old_set = world.cluster.writer()?.manifest.membership.old_set
       }
 
-      some(set) = old_set else continue
+      some(set) = old_set else return
       alive = set.filter(id => not world.cluster.is_destroyed(id))
-      if step % 10 == 0 and alive.size >= 4 {
+      if step.is_tenth() and alive.size >= 4 {
         check_turning_back(world, rng.sample(alive, 4), rng.below(3))
       }
-    }
+    })
   }
 }
 
@@ -370,51 +341,24 @@ test "a late offer from a given-up node fills no hole" {
   )
 }
 
-fn any_commands_or_rebuild(world: Simulation, edit rng: Rng) -> Text {
-  if rng.chance(0.93) { return any_commands(world, edit rng) }
-  nodes = world.cluster.writer()?.manifest.membership.nodes() else world.cluster.machines.keys()
-  "rebuild {rng.sample(nodes, rng.between(1, 3)).map(id => "{id}").join(" ")}"
-}
-
-test "with rebuilds too, the members and the readings are what the transcript has said" (
-  seed: Int,
-) {
-  for index in 0..2 {
-    var world = Simulation.new(seed), rng = random.stream(seed, index), reader = Reader {}
-    for _ in 0..300 {
-      commands = any_commands_or_rebuild(world, edit rng)
-      for line in printed_by(edit world, commands) { reader.note(commands, line) }
-      reader.check(edit world)
-    }
-  }
-}
-
 test "no node is given up unless three that stay could have answered since the order" (seed: Int) {
   for index in 0..4 {
-    var world = Simulation.new(seed), rng = random.stream(seed, index), reached = Set<NodeId>()
-    for _ in 0..300 {
-      commands = any_commands_or_rebuild(world, edit rng)
-      if commands.starts_with("wait") {
-        for id, machine in world.cluster.machines {
-          if machine.health is :up and not world.cluster.network.is_isolated(id) { reached.add(id) }
-        }
-      }
-
-      before = world.cluster.writer()?.manifest.membership
-      printed = printed_by(edit world, commands)
-      if printed.any(line => line.contains("is given up")) {
-        sets = before else panic("only a running writer goes ahead")
+    var reached = Set<NodeId>()
+    follow_script(seed, index, :with_rebuilds, (step, edit world, edit rng) => {
+      reached.extend(step.reached)
+      if step.printed.any(line => line.contains("is given up")) {
+        sets = step.members_before else panic("only a running writer goes ahead")
         for set in [sets.old_set, sets.new_set] {
           expect set.count(id => reached.has(id) and not world.cluster.given_up.has(id)) >= 3
         }
       }
 
       // Half of the time, a site is cut off just as the order is taken.
-      if commands.starts_with("rebuild") and printed.size == 1 {
+      if step.took("rebuild") {
         reached.clear()
         if rng.chance(0.5) { play(edit world, "isolate {["a", "b", "c"][rng.below(3)]}") }
       }
-    }
+    })
   }
 }
 
@@ -467,29 +411,25 @@ fn check_rebuilding(take world: Simulation, survivors: [NodeId], edit rng: Rng) 
 }
 
 test "any three members of each set are enough to rebuild and write again" (seed: Int) {
-  var world = Simulation.new(seed), rng = random.stream(seed, 0)
-
   // All since the writer was last settled.
   var sets: List<NodeSet> = [Membership.founding().old_set]
-  for step in 0..300 {
-    play(edit world, any_commands_or_rebuild(world, edit rng))
+  follow_script(seed, 0, :with_rebuilds, (step, edit world, edit rng) => {
     if world.cluster.writer() is some(active) {
       if active.stage is :settled { sets.clear() }
       sets.push_unique(active.manifest.membership.old_set)
       sets.push_unique(active.manifest.membership.new_set)
     }
 
-    if step % 10 != 0 { continue }
-    var survivors = world.cluster.machines.keys()
-      .filter(id => not world.cluster.is_destroyed(id) and not world.cluster.given_up.has(id))
-    if not has_three_of_each(sets, survivors) { continue }
+    if not step.is_tenth() { return }
+    var survivors = standing_nodes(world)
+    if not has_three_of_each(sets, survivors) { return }
     for id in rng.sample(survivors, survivors.size) {
       fewer = survivors.filter(other => other != id)
       if has_three_of_each(sets, fewer) { survivors = fewer }
     }
 
     check_rebuilding(world, survivors, edit rng)
-  }
+  })
 }
 
 fn has_three_of_each(sets: [NodeSet], nodes: [NodeId]) -> Bool {
@@ -556,13 +496,8 @@ fn check_reading_nodes(seed: Int, steps: [Text]) {
 test "in any script, reading a node gives its groups as they were sent, and changes nothing" (
   seed: Int,
 ) {
-  var world = Simulation.new(seed), rng = random.stream(seed, 0), steps = List<Text>()
-  for _ in 0..300 {
-    commands = any_commands_or_rebuild(world, edit rng)
-    play(edit world, commands)
-    steps.push(commands)
-  }
-
+  var steps = List<Text>()
+  follow_script(seed, 0, :with_rebuilds, (step, edit _, edit _) => steps.push(step.commands))
   check_reading_nodes(seed, steps)
 }
 
@@ -673,12 +608,9 @@ test "a fenced node that's behind catches up, even if it has missed a recovery" 
 test "in any script, two nodes that are left as each other's peers end up with the same log" (
   seed: Int,
 ) {
-  var world = Simulation.new(seed), rng = random.stream(seed, 0)
-  for step in 0..300 {
-    play(edit world, any_commands_or_rebuild(world, edit rng))
-    standing = world.cluster.machines.keys()
-      .filter(id => not world.cluster.is_destroyed(id) and not world.cluster.given_up.has(id))
-    if step % 10 != 0 or standing.size < 2 { continue }
+  follow_script(seed, 0, :with_rebuilds, (step, edit world, edit rng) => {
+    standing = standing_nodes(world)
+    if not step.is_tenth() or standing.size < 2 { return }
     [one, other] = rng.sample(standing, 2) else panic("two were drawn")
     var left = copy world
     play(edit left, "crash writer; crash a b c; wait 10; start {one} {other}")
@@ -687,7 +619,7 @@ test "in any script, two nodes that are left as each other's peers end up with t
     if [first, second].all(node => [one, other].all(id => node.manifest.membership.has(id))) {
       expect first.log.records() == second.log.records()
     }
-  }
+  })
 }
 
 test "a fenced member fills no hole from a given-up node, even if it missed the rebuild" (
