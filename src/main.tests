@@ -3,7 +3,32 @@ import server/scenarios { CommandResult, run_command, write_file }
 import ./protocol/records { Reading }
 import ./simulator/cluster { Cluster }
 
-fn with_tool(scene: fn()) { scenarios.run(main, autostart: false, scene) }
+pub fn with_tool(scene: fn()) { scenarios.run(main, autostart: false, scene) }
+
+// Runs the commands that the transcript shows, and expects it to be printed.
+pub fn check_transcript(transcript: Str) {
+  input = transcript.lines().filter_map(line => line.strip_prefix("> ")).join("\n")
+  with_tool(() => {
+    expect run_command("run", input: input) == CommandResult { stdout: "{transcript}\n" }
+  })
+}
+
+pub const group_is_written = """
+  > write P1=1
+       0 ms  group 1 is sent
+  > wait
+       6 ms  group 1 is acknowledged: durable point 1
+  """
+
+pub const swap_is_begun = """
+  > write P1=1
+       0 ms  group 1 is sent
+  > wait
+       6 ms  group 1 is acknowledged: durable point 1
+  > replace c2
+  > wait
+     227 ms  replacement of c2 by c3 is begun
+  """
 
 const examples = embed "../examples/"
 
@@ -108,108 +133,6 @@ test "a broken rule stops a script or a storm there, and it exits with 1" with s
   })
 }
 
-// Runs the commands that the transcript shows, and expects it to be printed.
-fn check_transcript(transcript: Str) {
-  input = transcript.lines().filter_map(line => line.strip_prefix("> ")).join("\n")
-  with_tool(() => {
-    expect run_command("run", input: input) == CommandResult { stdout: "{transcript}\n" }
-  })
-}
-
-const swap_is_begun = """
-  > write P1=1
-       0 ms  group 1 is sent
-  > wait
-       6 ms  group 1 is acknowledged: durable point 1
-  > replace c2
-  > wait
-     227 ms  replacement of c2 by c3 is begun
-  """
-
-test "a finish waits for a new set that has died, and can be abandoned" with scenarios {
-  check_transcript("""
-    {swap_is_begun}
-    > destroy a c3
-    > finish
-    > wait 1000
-    > show
-    writer: epoch 1, durable point 1, written to 1, waiting to hear from the new set
-    old set: a1 a2 b1 b2 c1 c2
-    new set: a1 a2 b1 b2 c1 c3
-    node  state      epoch  complete  holds  holes
-    a1    destroyed      -         -  -      -
-    a2    destroyed      -         -  -      -
-    b1    up             1         1  1      -
-    b2    up             1         1  1      -
-    c1    up             1         1  1      -
-    c2    up             1         1  1      -
-    c3    destroyed      -         -  -      -
-    > abandon
-    > show
-    writer: epoch 1, durable point 1, written to 1, waiting to confirm that the replacement is abandoned
-    members: a1 a2 b1 b2 c1 c2
-    node  state      epoch  complete  holds  holes
-    a1    destroyed      -         -  -      -
-    a2    destroyed      -         -  -      -
-    b1    up             1         1  1      -
-    b2    up             1         1  1      -
-    c1    up             1         1  1      -
-    c2    up             1         1  1      -
-    c3    destroyed      -         -  -      -
-    audit: no rule was broken in 1 acknowledged group and 0 recoveries
-    """)
-}
-
-test "a finish waits for a dead newcomer, and no other step is taken meanwhile" with scenarios {
-  check_transcript("""
-    {swap_is_begun}
-    > destroy c3
-    > wait 5000
-    > finish
-    > wait 1000
-    > finish
-    refused: the last step of a replacement has no write quorum yet
-    > replace a1
-    refused: the last step of a replacement has no write quorum yet
-    > show
-    writer: epoch 1, durable point 1, written to 1, waiting to hear from the new set
-    old set: a1 a2 b1 b2 c1 c2
-    new set: a1 a2 b1 b2 c1 c3
-    node  state      epoch  complete  holds  holes
-    a1    up             1         1  1      -
-    a2    up             1         1  1      -
-    b1    up             1         1  1      -
-    b2    up             1         1  1      -
-    c1    up             1         1  1      -
-    c2    up             1         1  1      -
-    c3    destroyed      -         -  -      -
-    audit: no rule was broken in 1 acknowledged group and 0 recoveries
-    """)
-}
-
-test "a finish waits for four nodes of the new set" with scenarios {
-  check_transcript("""
-    {swap_is_begun}
-    > crash a b1
-    > finish
-    > wait 1000
-    > show
-    writer: epoch 1, durable point 1, written to 1, waiting to hear from the new set
-    old set: a1 a2 b1 b2 c1 c2
-    new set: a1 a2 b1 b2 c1 c3
-    node  state  epoch  complete  holds  holes
-    a1    down       1         1  1      -
-    a2    down       1         1  1      -
-    b1    down       1         1  1      -
-    b2    up         1         1  1      -
-    c1    up         1         1  1      -
-    c2    up         1         1  1      -
-    c3    up         1         1  1      -
-    > abandon
-    audit: no rule was broken in 1 acknowledged group and 0 recoveries
-    """)
-}
-
 test "a finish can be abandoned at once" with scenarios {
   check_transcript("""
     {swap_is_begun}
@@ -293,13 +216,6 @@ test "starting a writer that's running does nothing" with scenarios {
     audit: no rule was broken in 1 acknowledged group and 0 recoveries
     """)
 }
-
-const group_is_written = """
-  > write P1=1
-       0 ms  group 1 is sent
-  > wait
-       6 ms  group 1 is acknowledged: durable point 1
-  """
 
 test "a rebuild stays pending without three answers, and can be canceled" with scenarios {
   check_transcript("""

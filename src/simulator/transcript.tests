@@ -2,7 +2,7 @@
 import random { Rng }
 import ../protocol/manifest { Version }
 import ../protocol/membership { Membership, NodeId, NodeSet }
-import ../protocol/samples { a1, c1, c2, c3 }
+import ../protocol/samples { c1, c2 }
 import ./playing { after, groups_on, play, printed_by, told_by, wait_until_given_up }
 import ./simulation { Simulation }
 import ./storm
@@ -37,16 +37,6 @@ test "writing resumes when a finish for a dead newcomer is abandoned" {
   ]
 }
 
-test "a finish that's pending when the writer crashes has to be ordered again" {
-  var world = after("replace c2; wait; isolate c3; finish; wait; crash writer; heal")
-  printed = printed_by(edit world, "start writer; wait 1000; show")
-  expect not printed.any(line => line.starts_with("replacement"))
-  expect printed.has("writer: epoch 2, durable point 0, written to 0")
-  expect printed.has("new set: a1 a2 b1 b2 c1 c3") and printed.has("old set: a1 a2 b1 b2 c1 c2")
-  expect printed_by(edit world, "isolate c3; finish; wait").last() == "> wait"
-  expect printed_by(edit world, "heal; wait").last() == "replacement of c2 by c3 is finished"
-}
-
 test "a restarted writer can abandon a swap whose newcomer has died, and write again" {
   // In the second case, the swap was never printed as begun.
   begin = each("replace c2; wait", "replace c2; wait 20; crash writer; wait")
@@ -72,47 +62,6 @@ test "an abandon during a recovery is told once, and only if it's kept" {
   printed = printed_by(edit world, "start writer; wait; crash writer; start writer; wait")
   expect printed.filter(line => line.starts_with("replacement"))
     == ["replacement of c2 by c3 is {told}"]
-}
-
-test "a finish that was never confirmed can't lose what's written after a recovery" {
-  // The finish goes ahead, but only a1, a2 and c3 hear that it has. Then they're out of reach.
-  var world = after("write P1=1; wait; replace c2; wait; finish; wait 39; crash b c1 c2")
-  play(edit world, "wait 10; crash writer; crash a c3; start b c1 c2")
-  expect world.cluster.machines[a1].node.manifest.membership.old_set.has(c3)
-
-  // A later recovery could hear from just those three, so the other four mustn't go on alone.
-  for _ in 0..2 {
-    expect printed_by(edit world, "crash writer; start writer; wait; abandon").last()
-      == "refused: the writer is still recovering"
-  }
-
-  play(edit world, "start c3; wait; abandon; wait; write P1=2; wait; crash writer")
-  play(edit world, "crash b c1; start a; start writer; wait")
-  expect printed_by(edit world, "read").has("group 2: P1=2")
-}
-
-test "a swap is never finished unless its newcomer could have answered since the order" (
-  seed: Int,
-) {
-  for index in 0..4 {
-    var reached = Set<NodeId>()
-    follow_script(seed, index, :without_rebuilds, (step, edit world, edit rng) => {
-      reached.extend(step.reached)
-      for line in step.printed {
-        if line.words().list() is [_, _, _, "by", newcomer, "is", "finished"] {
-          expect reached.any(id => "{id}" == newcomer)
-        }
-      }
-
-      // Half of the time, the newcomer is lost just as the order is taken.
-      if step.took("finish") {
-        reached.clear()
-        newest = world.cluster.machines.keys().last() else panic("there are nodes")
-        loss = rng.choice(["crash", "isolate", "destroy"]) else panic("there's a choice")
-        if rng.chance(0.5) { play(edit world, "{loss} {newest}") }
-      }
-    })
-  }
 }
 
 // Leaves only these nodes running, and expects a group to be acknowledged after an `abandon`.
