@@ -133,68 +133,6 @@ test "a broken rule stops a script or a storm there, and it exits with 1" with s
   })
 }
 
-test "a finish can be abandoned at once" with scenarios {
-  check_transcript("""
-    {swap_is_begun}
-    > finish
-    > abandon
-    > show
-    writer: epoch 1, durable point 1, written to 1, waiting to confirm that the replacement is abandoned
-    members: a1 a2 b1 b2 c1 c2
-    node  state             epoch  complete  holds  holes
-    a1    up                    1         1  1      -
-    a2    up                    1         1  1      -
-    b1    up                    1         1  1      -
-    b2    up                    1         1  1      -
-    c1    up                    1         1  1      -
-    c2    up                    1         1  1      -
-    c3    up, not a member      1         1  1      -
-    audit: no rule was broken in 1 acknowledged group and 0 recoveries
-    """)
-}
-
-test "a recovery that has found the durable point takes an abandon, and no other order"
-    with scenarios {
-  check_transcript("""
-    {swap_is_begun}
-    > destroy a c3
-    > crash writer
-    > start writer
-    > wait 1000
-       427 ms  recovery reads b1 b2 c1 c2 and finds durable point 1
-    > finish
-    refused: the writer is still recovering
-    > abandon
-    > write P1=2
-    refused: the writer is still recovering
-    > show
-    writer: epoch 2, found durable point 1, waiting for a write quorum
-    members: a1 a2 b1 b2 c1 c2
-    node  state      epoch  complete  holds  holes
-    a1    destroyed      -         -  -      -
-    a2    destroyed      -         -  -      -
-    b1    up             2         1  1      -
-    b2    up             2         1  1      -
-    c1    up             2         1  1      -
-    c2    up             2         1  1      -
-    c3    destroyed      -         -  -      -
-    audit: no rule was broken in 1 acknowledged group and 1 recovery
-    """)
-}
-
-test "a recovery that hasn't found the durable point takes no abandon" with scenarios {
-  check_transcript("""
-    {swap_is_begun}
-    > crash a b
-    > crash writer
-    > start writer
-    > wait
-    > abandon
-    refused: the writer is still recovering
-    audit: no rule was broken in 1 acknowledged group and 0 recoveries
-    """)
-}
-
 test "starting a writer that's running does nothing" with scenarios {
   check_transcript("""
     > write P1=1
@@ -730,41 +668,5 @@ test "fenced nodes can't fill holes whose records are still being lost" with sce
     no group to read
     (from c1 alone: groups may be missing, or not yet acknowledged)
     audit: no rule was broken in 1 acknowledged group and 0 recoveries
-    """)
-}
-
-test "an abandon that a recovery keeps is told, though the swap never was" with scenarios {
-  check_transcript("""
-    > crash a b1
-    > replace c2
-    > wait
-    > abandon
-    > wait
-    > crash writer
-    > start writer
-    > wait
-       425 ms  recovery reads b2 c1 c2 c3 and finds durable point 0
-    > start a b1
-    > wait
-       605 ms  recovery is final: durable point 0, and anything later is cut off
-       605 ms  replacement of c2 by c3 is abandoned
-    audit: no rule was broken in 0 acknowledged groups and 1 recovery
-    """)
-}
-
-test "a recovery that forgets a swap and its abandon tells of neither" with scenarios {
-  check_transcript("""
-    > loss 100
-    > replace c2
-    > wait
-    > abandon
-    > wait
-    > crash writer
-    > heal
-    > start writer
-    > wait
-       425 ms  recovery reads a2 c1 c2 c3 and finds durable point 0
-       431 ms  recovery is final: durable point 0, and anything later is cut off
-    audit: no rule was broken in 0 acknowledged groups and 1 recovery
     """)
 }

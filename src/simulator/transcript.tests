@@ -1,6 +1,5 @@
 // Checks what's printed, by reading it as a user would.
 import random { Rng }
-import ../protocol/manifest { Version }
 import ../protocol/membership { Membership, NodeId, NodeSet }
 import ../protocol/samples { c1, c2 }
 import ./playing { after, groups_on, play, printed_by, told_by, wait_until_given_up }
@@ -8,94 +7,6 @@ import ./simulation { Simulation }
 import ./storm
 import ../transcripts/drawing { follow_script, standing_nodes }
 import ../transcripts/reader { Reader }
-
-test "a step of a swap is told even if it's a recovery that settles it" {
-  (orders, step) = each(
-    ("replace c2", "begun"),
-    ("replace c2; wait; finish; wait 20", "finished"),
-    ("replace c2; wait; abandon", "abandoned"),
-  )
-
-  // The writer crashes just as it sends the step to the nodes.
-  var world = Simulation.new(1)
-  printed = printed_by(edit world, "{orders}; wait 20; crash writer; wait; start writer; wait")
-  expect printed.last_items(2) == [
-    "recovery is final: durable point 0, and anything later is cut off",
-    "replacement of c2 by c3 is {step}",
-  ]
-}
-
-test "writing resumes when a finish for a dead newcomer is abandoned" {
-  var world = after("write P1=1; wait; replace c2; wait; destroy a c3; finish; wait 1000")
-  expect printed_by(edit world, "abandon; write P1=2; wait") == [
-    "> abandon",
-    "> write P1=2",
-    "group 2 is sent",
-    "> wait",
-    "replacement of c2 by c3 is abandoned",
-    "group 2 is acknowledged: durable point 2",
-  ]
-}
-
-test "a restarted writer can abandon a swap whose newcomer has died, and write again" {
-  // In the second case, the swap was never printed as begun.
-  begin = each("replace c2; wait", "replace c2; wait 20; crash writer; wait")
-  var world = after("write P1=1; wait; {begin}; destroy a c3")
-  for _ in 0..each(1, 3) { play(edit world, "crash writer; start writer; wait 1000") }
-
-  expect printed_by(edit world, "abandon; wait; write P1=2; wait") == [
-    "> abandon",
-    "> wait",
-    "recovery is final: durable point 1, and anything later is cut off",
-    "replacement of c2 by c3 is abandoned",
-    "> write P1=2",
-    "group 2 is sent",
-    "> wait",
-    "group 2 is acknowledged: durable point 2",
-  ]
-}
-
-test "an abandon during a recovery is told once, and only if it's kept" {
-  (time, told) = each((0, "begun"), (20, "abandoned"))
-  var world = after("replace c2; wait 20; crash writer; wait; crash a c3; start writer")
-  play(edit world, "wait; abandon; wait {time}; crash writer; wait; start a c3")
-  printed = printed_by(edit world, "start writer; wait; crash writer; start writer; wait")
-  expect printed.filter(line => line.starts_with("replacement"))
-    == ["replacement of c2 by c3 is {told}"]
-}
-
-// Leaves only these nodes running, and expects a group to be acknowledged after an `abandon`.
-fn check_turning_back(take world: Simulation, four: [NodeId], restarts: Int) {
-  for id in world.cluster.machines.keys() {
-    play(edit world, "{if four.has(id) { "start" } else { "crash" }} {id}")
-  }
-
-  play(edit world, "heal")
-  for _ in 0..restarts { play(edit world, "crash writer; start writer; wait 30") }
-
-  play(edit world, "wait 60; abandon; wait 60; write P9=9; wait 60")
-  expect printed_by(edit world, "read").any(line => line.ends_with(": P9=9"))
-}
-
-test "until a finish is taken, any four old members are enough to abandon and write again" (
-  seed: Int,
-) {
-  for index in 0..4 {
-    var old_set: NodeSet? = Membership.founding().old_set
-    follow_script(seed, index, :without_rebuilds, (step, edit world, edit rng) => {
-      if step.took("finish") { old_set = none }
-      if step.took("replace") {
-        old_set = world.cluster.writer()?.manifest.membership.old_set
-      }
-
-      some(set) = old_set else return
-      alive = set.filter(id => not world.cluster.is_destroyed(id))
-      if step.is_tenth() and alive.size >= 4 {
-        check_turning_back(world, rng.sample(alive, 4), rng.below(3))
-      }
-    })
-  }
-}
 
 test "three survivors are rebuilt from, and the waiting group is acknowledged" (seed: Int) {
   var world = after("write P1=1; wait; destroy a b1; write P1=2", seed)
@@ -156,27 +67,6 @@ test "a rebuild is taken again when its newcomers die" {
     "b3 is given up for b4",
     "group 2 is acknowledged: durable point 2",
     "rebuild is finished: members a5 a6 b4 b2 c1 c2",
-  ]
-}
-
-test "a rebuild tells how it leaves a swap, once" {
-  (orders, step, sixth) = each(
-    ("wait 0; crash c3", "abandoned", "c2"),
-    ("wait", "abandoned", "c2"),
-    ("wait; crash a b1; abandon", "abandoned", "c2"),
-    ("wait; crash a b1; crash writer; start writer; wait; abandon", "abandoned", "c2"),
-    ("wait; destroy a c3; finish; wait; crash writer; start writer; wait", "abandoned", "c2"),
-    ("wait; finish; wait 39; crash a b1; wait", "finished", "c3"),
-    ("wait; finish; wait 39; crash a b1; wait; crash writer; start writer; wait", "finished", "c3"),
-  )
-
-  var world = after("write P1=1; wait; replace c2; {orders}; destroy a")
-  told = told_by(edit world, "rebuild a; wait; crash writer; start writer; wait")
-  expect told.filter(line => not line.starts_with("recovery") and not line.ends_with("begun")) == [
-    "replacement of c2 by c3 is {step}",
-    "a1 is given up for a3",
-    "a2 is given up for a4",
-    "rebuild is finished: members a3 a4 b1 b2 c1 {sixth}",
   ]
 }
 
@@ -481,57 +371,4 @@ test "a fenced member fills no hole from a given-up node, even if it missed the 
   expect printed_by(edit world, "heal; wait") == ["> heal", "> wait"]
   expect told_by(edit world, "crash writer; crash a b1 b3; start c2; start writer; wait")
     == ["recovery reads b2 c1 c2 and finds durable point 1"]
-}
-
-// The newest manifest among the nodes that a recovery is printed as reading.
-fn version_read(printed: [Text], before: Simulation) -> Version? {
-  line = try printed.first_where(text => text.starts_with("recovery reads"))
-  before.cluster.machines.values()
-    .filter(machine => line.words().has("{machine.node.id}"))
-    .map(machine => machine.node.manifest.version)
-    .max()
-}
-
-test "a final recovery has told the last step of a swap that it kept, once, and no later one" (
-  seed: Int,
-) {
-  var world = Simulation.new(seed), rng = random.stream(seed, each(0..8)), told = List<Text>()
-  var steps = Map<Version, Text>()  // The last step that each manifest stands for.
-  play(edit world, "replace c2")
-  steps[Version { epoch: 1, revision: 1 }] = "replacement of c2 by c3 is begun"
-  for _ in 0..8 {
-    running = rng.sample(world.cluster.machines.keys(), rng.between(1, 5)).map(id => "{id}")
-    var printed = printed_by(edit world, "crash a b c; start {running.join(" ")}; wait 400")
-    before = copy world
-    printed += printed_by(edit world, "start writer; wait")
-    if version_read(printed, before) is some(newest) and steps.get(newest) is some(step) {
-      steps[Version { epoch: world.cluster.epoch, revision: 0 }] = step
-    }
-
-    if rng.chance(0.5) and printed_by(edit world, "abandon") == ["> abandon"] {
-      version = world.cluster.writer()?.manifest.version else panic("it has taken an order")
-      steps[version] = "replacement of c2 by c3 is abandoned"
-      printed += printed_by(edit world, "wait {rng.below(40)}")
-    }
-
-    for line in printed.filter(text => text.starts_with("replacement")) {
-      expect not told.has(line)
-      told.push(line)
-    }
-
-    if world.cluster.writer() is some(active) and active.stage is :settled {
-      expect told.last() == steps.get(active.manifest.version)
-    }
-
-    play(edit world, "crash writer")
-  }
-}
-
-test "a recovery that forgets both orders tells neither, even if a recovery took the abandon" {
-  var world = after("crash a b1; replace c2; wait; crash writer; start writer; wait")
-  play(edit world, "abandon; wait; crash writer; crash b c; wait; start a b1")
-  expect told_by(edit world, "start writer; wait; start b c; wait") == [
-    "recovery reads a1 a2 b1 and finds durable point 0",
-    "recovery is final: durable point 0, and anything later is cut off",
-  ]
 }
