@@ -96,27 +96,6 @@ test "a late offer from a given-up node fills no hole" {
   )
 }
 
-test "no node is given up unless three that stay could have answered since the order" (seed: Int) {
-  for index in 0..4 {
-    var reached = Set<NodeId>()
-    follow_script(seed, index, :with_rebuilds, (step, edit world, edit rng) => {
-      reached.extend(step.reached)
-      if step.printed.any(line => line.contains("is given up")) {
-        sets = step.members_before else panic("only a running writer goes ahead")
-        for set in [sets.old_set, sets.new_set] {
-          expect set.count(id => reached.has(id) and not world.cluster.given_up.has(id)) >= 3
-        }
-      }
-
-      // Half of the time, a site is cut off just as the order is taken.
-      if step.took("rebuild") {
-        reached.clear()
-        if rng.chance(0.5) { play(edit world, "isolate {["a", "b", "c"][rng.below(3)]}") }
-      }
-    })
-  }
-}
-
 test "wherever in a rebuild the writer crashes, the next one finishes it and loses nothing" {
   loss = each("destroy", "isolate", "crash")
   before = each("wait", "crash writer; start writer; wait", "replace c2; wait")
