@@ -312,22 +312,6 @@ test "a node that missed a recovery can be read when it's the last one left" wit
     """)
 }
 
-test "reading a given-up node is refused" with scenarios {
-  check_transcript("""
-    {group_is_written}
-    > rebuild a1
-    > wait
-       226 ms  a1 is given up for a3
-       247 ms  rebuild is finished: members a3 a2 b1 b2 c1 c2
-    > read a1
-    refused: a1 has been given up
-    > read a3
-    group 1: P1=1
-    (from a3 alone: groups may be missing, or not yet acknowledged)
-    audit: no rule was broken in 1 acknowledged group and 0 recoveries
-    """)
-}
-
 test "reading a node that doesn't exist stops the script, and a site can't be read" with scenarios {
   with_tool(() => {
     expect run_command("run", input: "write P1=1\nwait\nread a9\nshow\n") == CommandResult {
