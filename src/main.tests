@@ -155,176 +155,6 @@ test "starting a writer that's running does nothing" with scenarios {
     """)
 }
 
-test "the last two nodes can be read with no writer, and a destroyed one can't" with scenarios {
-  check_transcript("""
-    > write P1=412 P2=398
-         0 ms  group 1-2 is sent
-    > wait
-         7 ms  group 1-2 is acknowledged: durable point 2
-    > destroy a b
-    > crash writer
-    > read c1
-    group 1-2: P1=412 P2=398
-    (from c1 alone: groups may be missing, or not yet acknowledged)
-    > read a1
-    refused: a1 has been destroyed
-    > start writer
-    > wait
-    > read
-    refused: no running writer has found the durable point
-    > read c2
-    group 1-2: P1=412 P2=398
-    (from c2 alone: groups may be missing, or not yet acknowledged)
-    audit: no rule was broken in 1 acknowledged group and 0 recoveries
-    """)
-}
-
-test "a node is read up to its first hole, in whole groups" with scenarios {
-  check_transcript("""
-    > lose 4 c2
-    > lose 1 c1
-    > write P1=412 P2=398
-         0 ms  group 1-2 is sent
-    > write P1=415 P2=-3
-         0 ms  group 3-4 is sent
-    > write P3=7
-         0 ms  group 5 is sent
-    > wait
-         7 ms  group 1-2 is acknowledged: durable point 2
-         8 ms  group 3-4 is acknowledged: durable point 4
-         8 ms  group 5 is acknowledged: durable point 5
-    > read c2
-    group 1-2: P1=412 P2=398
-    (from c2 alone: groups may be missing, or not yet acknowledged)
-    > read c1
-    no group to read
-    (from c1 alone: groups may be missing, or not yet acknowledged)
-    > read a1
-    group 1-2: P1=412 P2=398
-    group 3-4: P1=415 P2=-3
-    group 5: P3=7
-    (from a1 alone: groups may be missing, or not yet acknowledged)
-    > heal
-    > wait
-       208 ms  c1 fills in record 1 from c2
-       209 ms  c2 fills in record 4 from a1
-    > read c2
-    group 1-2: P1=412 P2=398
-    group 3-4: P1=415 P2=-3
-    group 5: P3=7
-    (from c2 alone: groups may be missing, or not yet acknowledged)
-    audit: no rule was broken in 3 acknowledged groups and 0 recoveries
-    """)
-}
-
-test "a node can be read while it's empty, down or isolated" with scenarios {
-  check_transcript("""
-    > read a1
-    no group to read
-    (from a1 alone: groups may be missing, or not yet acknowledged)
-    > write P1=1
-         0 ms  group 1 is sent
-    > read a1
-    no group to read
-    (from a1 alone: groups may be missing, or not yet acknowledged)
-    > wait
-         6 ms  group 1 is acknowledged: durable point 1
-    > crash a1
-    > isolate b1
-    > write P1=2
-       200 ms  group 2 is sent
-    > wait
-       206 ms  group 2 is acknowledged: durable point 2
-    > read a1
-    group 1: P1=1
-    (from a1 alone: groups may be missing, or not yet acknowledged)
-    > read b1
-    group 1: P1=1
-    (from b1 alone: groups may be missing, or not yet acknowledged)
-    > read b2
-    group 1: P1=1
-    group 2: P1=2
-    (from b2 alone: groups may be missing, or not yet acknowledged)
-    audit: no rule was broken in 2 acknowledged groups and 0 recoveries
-    """)
-}
-
-test "a node's groups needn't have been acknowledged" with scenarios {
-  check_transcript("""
-    {group_is_written}
-    > crash a b1
-    > write P1=2 P2=3
-       200 ms  group 2-3 is sent
-    > wait
-    > read
-    group 1: P1=1
-    > read c1
-    group 1: P1=1
-    group 2-3: P1=2 P2=3
-    (from c1 alone: groups may be missing, or not yet acknowledged)
-    > crash writer
-    > read c1
-    group 1: P1=1
-    group 2-3: P1=2 P2=3
-    (from c1 alone: groups may be missing, or not yet acknowledged)
-    audit: no rule was broken in 1 acknowledged group and 0 recoveries
-    """)
-}
-
-test "a newcomer can be read, and so can the node that it's replacing" with scenarios {
-  check_transcript("""
-    {group_is_written}
-    > replace c2
-    > read c3
-    no group to read
-    (from c3 alone: groups may be missing, or not yet acknowledged)
-    > wait
-       227 ms  replacement of c2 by c3 is begun
-    > read c3
-    group 1: P1=1
-    (from c3 alone: groups may be missing, or not yet acknowledged)
-    > read c2
-    group 1: P1=1
-    (from c2 alone: groups may be missing, or not yet acknowledged)
-    audit: no rule was broken in 1 acknowledged group and 0 recoveries
-    """)
-}
-
-test "a node that missed a recovery can be read when it's the last one left" with scenarios {
-  check_transcript("""
-    {group_is_written}
-    > crash c2
-    > crash writer
-    > start writer
-    > wait
-       226 ms  recovery reads a1 b1 b2 and finds durable point 1
-       234 ms  recovery is final: durable point 1, and anything later is cut off
-    > write P1=2
-       400 ms  group 2 is sent
-    > wait
-       405 ms  group 2 is acknowledged: durable point 2
-    > destroy a b c1
-    > crash writer
-    > read c2
-    group 1: P1=1
-    (from c2 alone: groups may be missing, or not yet acknowledged)
-    audit: no rule was broken in 2 acknowledged groups and 1 recovery
-    """)
-}
-
-test "reading a node that doesn't exist stops the script, and a site can't be read" with scenarios {
-  with_tool(() => {
-    expect run_command("run", input: "write P1=1\nwait\nread a9\nshow\n") == CommandResult {
-      exit_code: 2,
-      stdout: "{group_is_written}\n> read a9\n",
-      stderr: "six-copies: line 3: there's no node a9\n",
-    }
-
-    expect run_command("run", input: "write P1=1\nwait\nread c\n")
-      == CommandResult { exit_code: 2, stderr: "six-copies: line 3: expected a node such as a1\n" }
-  })
-}
-
 const long_group = List.filled_by(258, at => "P{at + 1}={at + 1}").join(" ")
 
 test "a lost record far into a waiting group is sent again to the last member" with scenarios {

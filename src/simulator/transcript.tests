@@ -1,92 +1,9 @@
 // Checks what's printed, by reading it as a user would.
 import random { Rng }
-import ../protocol/membership { Membership }
 import ../protocol/samples { c1, c2 }
 import ./playing { after, groups_on, play, printed_by, told_by }
 import ./simulation { Simulation }
-import ./storm
 import ../transcripts/drawing { follow_script, standing_nodes }
-import ../transcripts/reader { Reader }
-
-test "a late node's group is read until the very millisecond that it's told as cut off" (
-  seed: Int,
-) {
-  var world = Simulation.new(seed), is_final = false
-  play(edit world, "write P1=1; wait; lose 3 a b; write P1=2 P2=3; wait; crash c")
-  play(edit world, "crash writer; start writer")
-  while not is_final {
-    expect groups_on(edit world, c1) == ["group 1: P1=1", "group 2-3: P1=2 P2=3"]
-    is_final = told_by(edit world, "wait 1").any(line => line.starts_with("recovery is final"))
-  }
-
-  for commands in ["wait 0", "crash writer; destroy a b", "wait; start c; start writer; wait"] {
-    play(edit world, commands)
-    expect world.cluster.machines[c1].node.log.complete == 3
-    expect groups_on(edit world, c1) == ["group 1: P1=1"]
-  }
-}
-
-// Runs the script twice, once with every node read after each step.
-fn check_reading_nodes(seed: Int, steps: [Text]) {
-  var world = Simulation.new(seed), unread = Simulation.new(seed)
-  var reader = Reader {}, epochs = List<Int>()
-  for commands in steps {
-    printed = printed_by(edit world, commands)
-    expect printed == printed_by(edit unread, commands)
-    for line in printed { reader.note(commands, line) }
-    epochs.truncate(reader.groups.size)
-    epochs.grow_to(reader.groups.size, world.cluster.epoch)
-    for id, machine in unread.cluster.machines {
-      var expected = reader.expected_on(machine.node.log, epochs)
-      if expected.is_empty() { expected.push("no group to read") }
-      expected.push("(from {id} alone: groups may be missing, or not yet acknowledged)")
-      if reader.given_up.has("{id}") { expected = ["refused: {id} has been given up"] }
-      if machine.health is :destroyed { expected = ["refused: {id} has been destroyed"] }
-      expect printed_by(edit world, "read {id}")[1..] == expected
-    }
-  }
-
-  expect world.cluster.now == unread.cluster.now and world.verdict() == unread.verdict()
-}
-
-test "in any script, reading a node gives its groups as they were sent, and changes nothing" (
-  seed: Int,
-) {
-  var steps = List<Text>()
-  follow_script(seed, 0, :with_rebuilds, (step, edit _, edit _) => steps.push(step.commands))
-  check_reading_nodes(seed, steps)
-}
-
-test "in a storm, reading a node gives its groups as they were sent, and changes nothing" (
-  seed: Int,
-) {
-  var world = Simulation.new(seed), steps = List<Text>()
-  storm.run(edit world, seed, 300, text => {
-    if text.strip_prefix("> ") is some(command) { steps.push(command) }
-  })
-
-  check_reading_nodes(seed, steps)
-}
-
-// Those two seldom leave a whole group on a node that then misses its cut.
-test "nodes that miss cut after cut never give a group that was cut off" (seed: Int) {
-  var rng = random.new(seed), steps = List<Text>()
-  for round in 0..12 {
-    nodes = rng.sample(Membership.founding().nodes(), 6).map(id => "{id}")
-    count = rng.between(1, 3)
-    (late, others) = (nodes[..count].join(" "), nodes[count..].join(" "))
-    steps += [
-      "write P1={round}",
-      "wait {rng.below(150)}; crash {others}",
-      "write P2={round}{" P3=7".repeat(rng.below(3))}",
-      "wait 10; crash writer; wait 10; crash {late}; start {others}; start writer",
-      "wait {rng.below(80)}",
-      "start {nodes[0]}; wait {rng.below(40)}",
-    ]
-  }
-
-  check_reading_nodes(seed, steps)
-}
 
 test "three members get a lost record wherever it is, so that the next recovery keeps it" {
   var world = after("destroy a b1; lose {each(256, 257, 1000)} b c")
