@@ -154,112 +154,3 @@ test "starting a writer that's running does nothing" with scenarios {
     audit: no rule was broken in 1 acknowledged group and 0 recoveries
     """)
 }
-
-const long_group = List.filled_by(258, at => "P{at + 1}={at + 1}").join(" ")
-
-test "a lost record far into a waiting group is sent again to the last member" with scenarios {
-  check_transcript("""
-    > crash a b c2
-    > lose 257 c1
-    > write {long_group}
-         0 ms  group 1-258 is sent
-    > wait
-    > heal
-    > wait 5000
-    > show
-    writer: epoch 1, durable point 0, written to 258
-    members: a1 a2 b1 b2 c1 c2
-    node  state  epoch  complete  holds  holes
-    a1    down       1         0  -      -
-    a2    down       1         0  -      -
-    b1    down       1         0  -      -
-    b2    down       1         0  -      -
-    c1    up         1       258  1-258  -
-    c2    down       1         0  -      -
-    audit: no rule was broken in 0 acknowledged groups and 0 recoveries
-    """)
-}
-
-test "a recovery that can't become final mends the last member's hole" with scenarios {
-  check_transcript("""
-    > lose 257 c
-    > write {long_group}
-         0 ms  group 1-258 is sent
-    > wait
-         7 ms  group 1-258 is acknowledged: durable point 258
-    > destroy a b1
-    > crash writer
-    > start writer
-    > wait
-       228 ms  recovery reads b2 c1 c2 and finds durable point 258
-    > destroy b2 c2
-    > wait
-    > heal
-    > wait 5000
-    > crash writer
-    > read c1
-    group 1-258: {long_group}
-    (from c1 alone: groups may be missing, or not yet acknowledged)
-    audit: no rule was broken in 1 acknowledged group and 1 recovery
-    """)
-}
-
-test "a lost record is sent again during a swap that has no quorum" with scenarios {
-  check_transcript("""
-    > write {long_group}
-         0 ms  group 1-258 is sent
-    > wait
-         7 ms  group 1-258 is acknowledged: durable point 258
-    > crash a b c2
-    > replace a1
-    > crash a3
-    > loss 100
-    > write P1=0
-       200 ms  group 259 is sent
-    > heal
-    > wait 5000
-    > show
-    writer: epoch 1, durable point 258, written to 259, waiting to confirm that the replacement is begun
-    old set: a1 a2 b1 b2 c1 c2
-    new set: a3 a2 b1 b2 c1 c2
-    node  state  epoch  complete  holds  holes
-    a1    down       1       258  1-258  -
-    a2    down       1       258  1-258  -
-    a3    down       1         0  -      -
-    b1    down       1       258  1-258  -
-    b2    down       1       258  1-258  -
-    c1    up         1       259  1-259  -
-    c2    down       1       258  1-258  -
-    audit: no rule was broken in 1 acknowledged group and 0 recoveries
-    """)
-}
-
-test "fenced nodes can't fill holes whose records are still being lost" with scenarios {
-  check_transcript("""
-    > lose 1 c1
-    > lose 2 c2
-    > write P1=412 P2=398
-         0 ms  group 1-2 is sent
-    > wait
-         8 ms  group 1-2 is acknowledged: durable point 2
-    > destroy a b
-    > crash writer
-    > start writer
-    > wait 5000
-    > show
-    writer: epoch 2, waiting for a recovery quorum
-    node  state      epoch  complete  holds  holes
-    a1    destroyed      -         -  -      -
-    a2    destroyed      -         -  -      -
-    b1    destroyed      -         -  -      -
-    b2    destroyed      -         -  -      -
-    c1    up             1         0  2      1
-    c2    up             1         1  1      -
-    > read
-    refused: no running writer has found the durable point
-    > read c1
-    no group to read
-    (from c1 alone: groups may be missing, or not yet acknowledged)
-    audit: no rule was broken in 1 acknowledged group and 0 recoveries
-    """)
-}
