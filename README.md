@@ -145,8 +145,7 @@ To follow the proof, read lives, runs, history, lineage, agreement and durabilit
 - The simulator, and what it prints. It calls the same rules as the proofs' world does, but isn't proved to keep to that world's steps. A test follows the transcripts of random scripts, and checks that `show`, `read` and `read NODE` agree with them. For `read NODE`, that covers the cuts and the given-up list that it goes by, and turning its records into printed groups. Another checks that a recovery prints a swap as begun or abandoned just if it kept that step.
 - Speed. Scripts write 100,000 groups, with and without a hole that stays, and rebuild or read a node with 200,000. Others wait for hours with a node that's 100,000 groups behind, or has that many holes.
 - The audit. Tests give it clusters that have been tampered with, and see that it stops the run with exit code 1.
-
-**Neither proved nor tested:** that the code which hands a node's answer to the writer keeps the number of its roll call. A rebuild relies on that to ignore answers to an earlier order.
+- That a node's answer reaches the writer with the number of its roll call, so that a rebuild ignores answers to an earlier order.
 
 **Checked on every run:** the audit compares each acknowledgment with the members and their disks as they are at the end of that millisecond, and each recovery with what was written, acknowledged and cut off. When a cut is final, a swap is confirmed as ended or a rebuild is finished, it counts the copies of every acknowledged record again. A given-up node never counts, and no recovery may name one. A destroyed node only counts for the records whose receipts reached the running writer.
 

@@ -6,10 +6,10 @@ import ./simulator/cluster { Cluster }
 pub fn with_tool(scene: fn()) { scenarios.run(main, autostart: false, scene) }
 
 // Runs the commands that the transcript shows, and expects it to be printed.
-pub fn check_transcript(transcript: Str) {
+pub fn check_transcript(transcript: Str, arguments: Str = "run") {
   input = transcript.lines().filter_map(line => line.strip_prefix("> ")).join("\n")
   with_tool(() => {
-    expect run_command("run", input: input) == CommandResult { stdout: "{transcript}\n" }
+    expect run_command(arguments, input: input) == CommandResult { stdout: "{transcript}\n" }
   })
 }
 
@@ -94,6 +94,75 @@ test "replacing a node that doesn't exist stops the script" with scenarios {
       stdout: "> replace a7\n",
       stderr: "six-copies: line 1: there's no node a7\n",
     }
+  })
+}
+
+test "a seed always gives the same storm" with scenarios {
+  stdout = """
+    > isolate b2
+    > wait 79
+    > crash b2
+    > wait 79
+    > wait 65
+    > wait 29
+    > wait 52
+    > wait 46
+    > write P1=406 P2=397
+       350 ms  group 1-2 is sent
+    > replace a2
+    > crash a
+    > write P1=419 P2=422 P3=405 P4=403
+       350 ms  group 3-6 is sent
+    > write P1=443 P2=400 P3=382
+       350 ms  group 7-9 is sent
+    > wait 65
+    > start b
+    > wait 24
+    > wait 1
+    > start b
+    > wait 3
+    > finish
+    refused: the last step of a replacement has no write quorum yet
+    > show
+    writer: epoch 1, durable point 0, written to 9, waiting to confirm that the replacement is begun
+    old set: a1 a2 b1 b2 c1 c2
+    new set: a1 a3 b1 b2 c1 c2
+    node  state         epoch  complete  holds  holes
+    a1    down              1         0  -      -
+    a2    down              1         0  -      -
+    a3    down              1         0  -      -
+    b1    up                1         9  1-9    -
+    b2    up, isolated      1         0  -      -
+    c1    up                1         9  1-9    -
+    c2    up                1         9  1-9    -
+    > heal
+    > start a b c
+    > start writer
+    > wait 1000
+       446 ms  replacement of a2 by a3 is begun
+       446 ms  group 1-2 is acknowledged: durable point 2
+       446 ms  group 3-6 is acknowledged: durable point 6
+       446 ms  group 7-9 is acknowledged: durable point 9
+       446 ms  a2 fills in records 1-9 from b2
+       448 ms  a1 fills in records 1-9 from b2
+       484 ms  a3 fills in records 1-9 from b1
+    > show
+    writer: epoch 1, durable point 9, written to 9
+    old set: a1 a2 b1 b2 c1 c2
+    new set: a1 a3 b1 b2 c1 c2
+    node  state  epoch  complete  holds  holes
+    a1    up         1         9  1-9    -
+    a2    up         1         9  1-9    -
+    a3    up         1         9  1-9    -
+    b1    up         1         9  1-9    -
+    b2    up         1         9  1-9    -
+    c1    up         1         9  1-9    -
+    c2    up         1         9  1-9    -
+    audit: no rule was broken in 3 acknowledged groups and 0 recoveries
+
+    """
+  with_tool(() => {
+    expect run_command("storm --seed 7 --steps 20") == CommandResult { stdout }
   })
 }
 

@@ -90,6 +90,46 @@ test "a finish waits for a new set that has died, and can be abandoned" with sce
     """)
 }
 
+test "a finish goes ahead once an isolated newcomer can answer" with scenarios {
+  check_transcript(
+    """
+      > write P1=1
+           0 ms  group 1 is sent
+      > wait
+           8 ms  group 1 is acknowledged: durable point 1
+      > replace c2
+      > wait
+         225 ms  replacement of c2 by c3 is begun
+      > isolate c3
+      > finish
+      > wait
+      > heal
+      > wait
+         625 ms  replacement of c2 by c3 is finished
+      > write P1=2
+         800 ms  group 2 is sent
+      > wait
+         807 ms  group 2 is acknowledged: durable point 2
+      > show
+      writer: epoch 1, durable point 2, written to 2
+      members: a1 a2 b1 b2 c1 c3
+      node  state             epoch  complete  holds  holes
+      a1    up                    1         2  1-2    -
+      a2    up                    1         2  1-2    -
+      b1    up                    1         2  1-2    -
+      b2    up                    1         2  1-2    -
+      c1    up                    1         2  1-2    -
+      c2    up, not a member      1         1  1      -
+      c3    up                    1         2  1-2    -
+      > read c2
+      group 1: P1=1
+      (from c2 alone: groups may be missing, or not yet acknowledged)
+      audit: no rule was broken in 2 acknowledged groups and 0 recoveries
+      """,
+    arguments: "run --seed 5",
+  )
+}
+
 test "a finish that's pending when the writer crashes has to be ordered again" {
   var world = after("replace c2; wait; isolate c3; finish; wait; crash writer; heal")
   printed = printed_by(edit world, "start writer; wait 1000; show")

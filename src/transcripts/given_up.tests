@@ -22,6 +22,52 @@ test "given-up nodes that all come back together count for nothing" (seed: Int) 
   ]
 }
 
+test "a given-up node that was only isolated keeps its disk, but is never read" with scenarios {
+  check_transcript("""
+    > write P1=1
+         0 ms  group 1 is sent
+    > wait
+         6 ms  group 1 is acknowledged: durable point 1
+    > destroy a
+    > isolate b1
+    > write P1=2
+       200 ms  group 2 is sent
+    > rebuild a b1
+    > wait
+       225 ms  a1 is given up for a3
+       225 ms  a2 is given up for a4
+       225 ms  b1 is given up for b3
+       231 ms  group 2 is acknowledged: durable point 2
+       247 ms  rebuild is finished: members a3 a4 b3 b2 c1 c2
+    > heal
+    > wait
+    > crash writer
+    > start writer
+    > wait
+       627 ms  recovery reads a3 a4 b2 and finds durable point 2
+       633 ms  recovery is final: durable point 2, and anything later is cut off
+    > show
+    writer: epoch 2, durable point 2, written to 2
+    members: a3 a4 b3 b2 c1 c2
+    node  state         epoch  complete  holds  holes
+    a1    destroyed         -         -  -      -
+    a2    destroyed         -         -  -      -
+    a3    up                2         2  1-2    -
+    a4    up                2         2  1-2    -
+    b1    up, given up      1         2  1-2    -
+    b2    up                2         2  1-2    -
+    b3    up                2         2  1-2    -
+    c1    up                2         2  1-2    -
+    c2    up                2         2  1-2    -
+    > read
+    group 1: P1=1
+    group 2: P1=2
+    > read b1
+    refused: b1 has been given up
+    audit: no rule was broken in 2 acknowledged groups and 1 recovery
+    """)
+}
+
 test "a late offer from a given-up node fills no hole" {
   var world = after("lose 1 c2; write P1=1; wait; isolate a b1; wait; rebuild a b1; wait")
   expect not printed_by(edit world, "heal; wait").any(

@@ -15,6 +15,32 @@ test "the last two nodes fill each other's holes, though a recovery has fenced t
   }
 }
 
+test "fenced nodes fill their holes as soon as the records can get through" with scenarios {
+  check_transcript("""
+    > lose 1 c1
+    > lose 2 c2
+    > write P1=412 P2=398
+         0 ms  group 1-2 is sent
+    > wait
+         8 ms  group 1-2 is acknowledged: durable point 2
+    > destroy a b
+    > crash writer
+    > start writer
+    > wait
+    > heal
+    > wait
+       407 ms  c1 fills in record 1 from c2
+       487 ms  c2 fills in record 2 from c1
+    > read c1
+    group 1-2: P1=412 P2=398
+    (from c1 alone: groups may be missing, or not yet acknowledged)
+    > read c2
+    group 1-2: P1=412 P2=398
+    (from c2 alone: groups may be missing, or not yet acknowledged)
+    audit: no rule was broken in 1 acknowledged group and 0 recoveries
+    """)
+}
+
 test "a fenced node that's behind catches up, even if it has missed a recovery" (seed: Int) {
   between = each("wait", "crash writer; start writer; wait")
   var world = after("crash c1; write P1=1; wait; {between}; write P1=2; wait; destroy a b", seed)

@@ -226,6 +226,32 @@ test "canceling a rebuild leaves a swap under way" with scenarios {
     """)
 }
 
+test "a late answer to an earlier roll call doesn't count for the latest" with scenarios {
+  check_transcript("""
+    > crash c1
+    > rebuild a b1
+    > wait 22
+    > isolate c2
+    > wait
+    > destroy c2
+    > start c1
+    > rebuild a b1
+    > heal
+    > wait
+    > show
+    writer: epoch 1, durable point 0, written to 0, rebuild pending
+    members: a1 a2 b1 b2 c1 c2
+    node  state      epoch  complete  holds  holes
+    a1    up             1         0  -      -
+    a2    up             1         0  -      -
+    b1    up             1         0  -      -
+    b2    up             1         0  -      -
+    c1    up             1         0  -      -
+    c2    destroyed      -         -  -      -
+    audit: no rule was broken in 0 acknowledged groups and 0 recoveries
+    """)
+}
+
 test "no node is given up unless three that stay could have answered since the order" (seed: Int) {
   for index in 0..4 {
     var reached = Set<NodeId>()

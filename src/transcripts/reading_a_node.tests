@@ -167,6 +167,48 @@ test "a node that missed a recovery can be read when it's the last one left" wit
     """)
 }
 
+test "a late node gives no group that was cut off, and then gives the one in its place"
+    with scenarios {
+  check_transcript("""
+    > write P1=1
+         0 ms  group 1 is sent
+    > wait
+         6 ms  group 1 is acknowledged: durable point 1
+    > lose 2 a b c1
+    > write P1=2
+       200 ms  group 2 is sent
+    > wait
+    > crash c2
+    > crash writer
+    > wait
+    > heal
+    > read c2
+    group 1: P1=1
+    group 2: P1=2
+    (from c2 alone: groups may be missing, or not yet acknowledged)
+    > start writer
+    > wait
+       626 ms  recovery reads a1 b1 b2 and finds durable point 1
+       634 ms  recovery is final: durable point 1, and anything later is cut off
+    > read c2
+    group 1: P1=1
+    (from c2 alone: groups may be missing, or not yet acknowledged)
+    > write P1=3
+       800 ms  group 2 is sent
+    > wait
+       806 ms  group 2 is acknowledged: durable point 2
+    > start c2
+    > wait
+      1005 ms  c2 drops stale record 2
+      1025 ms  c2 fills in record 2 from a2
+    > read c2
+    group 1: P1=1
+    group 2: P1=3
+    (from c2 alone: groups may be missing, or not yet acknowledged)
+    audit: no rule was broken in 2 acknowledged groups and 1 recovery
+    """)
+}
+
 test "reading a node that doesn't exist stops the script, and a site can't be read" with scenarios {
   with_tool(() => {
     expect run_command("run", input: "write P1=1\nwait\nread a9\nshow\n") == CommandResult {

@@ -50,6 +50,34 @@ test "an abandon that a recovery keeps is told, though the swap never was" with 
     """)
 }
 
+test "an abandon that one recovery takes is told once, by the first that's final" with scenarios {
+  check_transcript("""
+    > crash a b1
+    > replace c2
+    > wait
+    > crash writer
+    > start writer
+    > wait
+       228 ms  recovery reads b2 c1 c2 c3 and finds durable point 0
+    > abandon
+    > wait
+    > crash writer
+    > start writer
+    > wait
+       628 ms  recovery reads b2 c1 c2 c3 and finds durable point 0
+    > start a b1
+    > wait
+       804 ms  recovery is final: durable point 0, and anything later is cut off
+       804 ms  replacement of c2 by c3 is abandoned
+    > crash writer
+    > start writer
+    > wait
+      1025 ms  recovery reads b2 c1 c2 and finds durable point 0
+      1029 ms  recovery is final: durable point 0, and anything later is cut off
+    audit: no rule was broken in 0 acknowledged groups and 3 recoveries
+    """)
+}
+
 test "a recovery that forgets a swap and its abandon tells of neither" with scenarios {
   check_transcript("""
     > loss 100
