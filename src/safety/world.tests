@@ -110,6 +110,20 @@ fn Adversary.deliver(edit self, letter: Size) {
   }
 }
 
+fn Adversary.go_ahead(edit self) {
+  some(:writing(active)) = @world.sessions.last() else return
+  some(order) = active.pending else return
+  if not active.is_ready_to_rebuild() { return }
+  swaps = List.filled_by(order.leaving.size, at => Swap {
+    doubtful: order.leaving[at],
+    newcomer: NodeId { site: order.leaving[at].site, number: @world.nodes.size + at },
+  })
+
+  @world.give_up(swaps)
+  for swap in swaps { @world.add_node(swap.newcomer) }
+  if @rng.chance(2.0 * @odds.restart) { @world.start_writer(@world.nodes.keys()) }
+}
+
 // Delivers some of the letters within a random part of the network. The rest wait, or are lost.
 fn Adversary.exchange(edit self) {
   reached = @world.nodes.keys().filter(id => @rng.chance(@odds.reach) and not @cut_off.has(id))
@@ -160,18 +174,26 @@ fn check_later_log(earlier: Writer, later: [Record]) {
   }
 }
 
-fn Adversary.check(edit self) {
+// Every later writer keeps to what each earlier one promised, and so would one that started now.
+fn Adversary.check_recoveries(edit self) {
   trials = List.filled_by(4, _ => @trial_recovery()).filter_map(found => found)
   expect trials.size == 4 or @members_left() < 3
   for at, running in @world.sessions {
     :writing(earlier) = running else continue
     for found in trials { check_later_log(earlier, found) }
     for next in @world.sessions[at + 1..] {
-      if next is :writing(later) { check_later_log(earlier, later.log) }
+      :writing(later) = next else continue
+      check_later_log(earlier, later.log)
+      expect not later.manifest.membership.nodes().any(id => earlier.manifest.given_up.has(id))
     }
+  }
+}
 
-    for record in earlier.log[..earlier.durable] {
-      expect earlier.manifest.membership.old_set.count(
+fn Adversary.check_four_copies(self) {
+  for running in @world.sessions {
+    :writing(active) = running else continue
+    for record in active.log[..active.durable] {
+      expect active.manifest.membership.old_set.count(
         id => @world.nodes[id].log.get(record.position) == record
       ) >= 4
     }
@@ -181,7 +203,8 @@ fn Adversary.check(edit self) {
 fn Adversary.take_turn(edit self) {
   @act() catch writer.Refusal(_) {}
   @exchange()
-  @check()
+  @check_recoveries()
+  @check_four_copies()
 }
 
 // Runs a new writer on a network that loses nothing, and says whether it gets a group acknowledged.
@@ -191,7 +214,8 @@ fn Adversary.can_write_again(edit self) -> Bool {
   @exchange()
   @world.order(at, :write([Reading { pile: 9, value: 0 }])) catch writer.Refusal(_) { return false }
   @exchange()
-  @check()
+  @check_recoveries()
+  @check_four_copies()
   @world.sessions[at] is :writing(active) and active.log[..active.durable].last()?.reading.pile == 9
 }
 
@@ -242,34 +266,7 @@ test "those worlds acknowledge, cut and swap, and some lose half of a set" {
   })
 }
 
-fn Adversary.go_ahead(edit self) {
-  some(:writing(active)) = @world.sessions.last() else return
-  some(order) = active.pending else return
-  if not active.is_ready_to_rebuild() { return }
-  swaps = List.filled_by(order.leaving.size, at => Swap {
-    doubtful: order.leaving[at],
-    newcomer: NodeId { site: order.leaving[at].site, number: @world.nodes.size + at },
-  })
-
-  @world.give_up(swaps)
-  for swap in swaps { @world.add_node(swap.newcomer) }
-  if @rng.chance(2.0 * @odds.restart) { @world.start_writer(@world.nodes.keys()) }
-}
-
 // No node is destroyed here, so those that were given up go on answering, gossiping and storing.
-fn Adversary.check_rebuilds(edit self) {
-  trials = List.filled_by(4, _ => @trial_recovery() else panic("every node answers"))
-  for at, running in @world.sessions {
-    :writing(earlier) = running else continue
-    for found in trials { check_later_log(earlier, found) }
-    for next in @world.sessions[at + 1..] {
-      :writing(later) = next else continue
-      check_later_log(earlier, later.log)
-      expect not later.manifest.membership.nodes().any(id => earlier.manifest.given_up.has(id))
-    }
-  }
-}
-
 fn after_rebuilds(take rng: Rng) -> Adversary {
   var adversary = Adversary.new(rng)
   adversary.odds.rebuild = 0.3 * adversary.rng.float()
@@ -281,7 +278,7 @@ fn after_rebuilds(take rng: Rng) -> Adversary {
 
     adversary.act() catch writer.Refusal(_) {}
     adversary.exchange()
-    adversary.check_rebuilds()
+    adversary.check_recoveries()  // During a rebuild, there needn't be four copies.
   }
 
   adversary
