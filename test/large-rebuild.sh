@@ -3,22 +3,15 @@
 # pending. Then it rebuilds, with a crash of the writer on the way, and reads every group back from
 # the three newcomers.
 set -e
+. "$(dirname "$0")/helpers.sh"
 
-awk 'BEGIN {
-  for (group = 1; group <= 200000; group++) {
-    if (group == 100001) print "destroy a b1\nrebuild c"
-    print "write P1=" group " P2=-" group "\nwait 10"
-  }
-  print "rebuild a b1\nwait 35\ncrash writer\nstart writer\nwait 60000"
-  print "destroy b2 c\ncrash writer\nstart writer\nwait\nread"
-}' > script
-awk 'BEGIN {
-  for (group = 1; group <= 200000; group++) {
-    print "group " (2 * group - 1) "-" (2 * group) ": P1=" group " P2=-" group
-  }
-}' > expected
-
-timeout 120 "$PROGRAM" run script > out
+{
+  write_groups 1 100000
+  echo 'destroy a b1; rebuild c'
+  write_groups 100001 200000
+  echo 'rebuild a b1; wait 35; crash writer; start writer; wait 60000'
+  echo 'destroy b2 c; crash writer; start writer; wait; read'
+} | run 120
 grep -q 'rebuild is finished: members a3 a4 b3 b2 c1 c2$' out
 grep -q 'recovery reads a3 a4 b3 and finds durable point 400000$' out
-grep '^group ' out | cmp - expected
+check_groups_read 200000
