@@ -1,6 +1,6 @@
 #!/bin/sh
-# Writes 100,000 groups, loses a site and the writer, rebuilds the site, and reads every group back
-# from one old node and the two new ones.
+# Writes 100,000 groups, loses a site and the writer, replaces the site's nodes, and reads every
+# group back from one old node and the two new ones.
 set -e
 . "$(dirname "$0")/helpers.sh"
 

@@ -53,7 +53,7 @@ test "a receipt from another epoch doesn't count" {
   expect writer.covered == 0
 }
 
-test "a record is only sent again while it lacks a quorum, to the nodes that lack it" {
+test "before a stall, only a record with no quorum is sent again, to the nodes that lack it" {
   var writer = having_written([1, 1]), out = Outbox {}
   _ = writer.hear_from([a1, a2, b1, b2], [1])
   _ = writer.hear_from([a1, a2, c1], [2])

@@ -72,7 +72,7 @@ test "a whole group that was cut off doesn't return when the late nodes outnumbe
   expect cluster.values() == [1]
 }
 
-test "a destroyed site is rebuilt a node at a time, and can then outlive another" {
+test "a destroyed site is replaced a node at a time, and can then outlive another" {
   (lost, next) = each((Site.a, Site.b), (Site.b, Site.c), (Site.c, Site.a))
   var cluster = Cluster.new(random.new(1))
   dead = founders.filter(id => id.site == lost)

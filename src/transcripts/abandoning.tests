@@ -51,7 +51,7 @@ test "a recovery that hasn't found the durable point takes no abandon" with scen
     """)
 }
 
-test "a recovery that has found the durable point takes an abandon, and no other order"
+test "a recovery that has found the durable point takes an abandon, but no finish or write"
     with scenarios {
   check_transcript("""
     {swap_is_begun}
