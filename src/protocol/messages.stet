@@ -26,7 +26,7 @@ pub type Letter =
 pub type Event =
   | acknowledged(first: Int, last: Int)
   | found(point: Size, sources: List<NodeId>)
-  | sealed(point: Size)
+  | cut_is_final(point: Size)
   | swapped(SwapStep, Swap)
   | given_up(Swap)
   | rebuilt(members: NodeSet)

@@ -225,14 +225,17 @@ fn Node.records_for(edit self, peer: NodeId, gaps: Gaps) -> List<Record> {
 }
 
 // The whole groups on its disk, from the first up to a hole. A late node may never have heard of a
-// cut, so a record that `last_final` cuts off counts as a hole too.
-pub fn Node.whole_groups(self, last_final: Manifest) -> List<Record> {
-  claim every at, record in result { @log.get(at + 1) == record and not last_final.is_cut(record) }
+// cut, so a record that `final_manifest` cuts off counts as a hole too.
+pub fn Node.whole_groups(self, final_manifest: Manifest) -> List<Record> {
+  claim every at, record in result {
+    @log.get(at + 1) == record and not final_manifest.is_cut(record)
+  }
+
   claim result.is_empty() or result[result.size - 1].ends_group
 
   // No other group is left out.
   claim every point in 1..=@log.complete {
-    if @log.get(point) is some(last) and last.ends_group and @is_uncut_to(point, last_final) {
+    if @log.get(point) is some(last) and last.ends_group and @is_uncut_to(point, final_manifest) {
       point <= result.size
     }
   }
@@ -240,7 +243,7 @@ pub fn Node.whole_groups(self, last_final: Manifest) -> List<Record> {
   var standing = List<Record>(), group_end = 0
   for slot in @log.slots[..@log.complete] {
     record = slot else panic("there's no hole before the complete point")
-    if last_final.cuts_off(record) { break }
+    if final_manifest.cuts_off(record) { break }
     standing.push(record)
     if record.ends_group { group_end = standing.size }
   }

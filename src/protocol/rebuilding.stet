@@ -119,7 +119,7 @@ pub fn Writer.give_up(edit self, swaps: [Swap], edit out: Outbox) {
   proof three_secure_the_manifest(before, @manifest)
   @pending = none
   @covered = 0  // Each record now needs a quorum among the resulting six.
-  if @stage is not :sealing { @stage = :rebuilding }
+  if @stage is not :finalizing_cut { @stage = :rebuilding }
 
   // The sooner the members know, the sooner they stop listening to those that were given up.
   @resend(edit out)

@@ -33,7 +33,11 @@ pub fn Session.given_up(self) -> GivenUp {
 
 // Returns none until its cut is final.
 pub fn Session.final_manifest(self) -> read Manifest? {
-  if self is :writing(active) and active.stage is not :sealing { active.manifest } else { none }
+  if self is :writing(active) and active.stage is not :finalizing_cut {
+    active.manifest
+  } else {
+    none
+  }
 }
 
 // The answers that its recovery has so far, or that it went by.
@@ -105,7 +109,8 @@ pub spec fn Session.stands_by(self, letter: Letter) -> Bool {
 spec fn Session.can_announce(self, event: Event) -> Bool {
   self is :writing(active) and match event {
     :found(point, _) => not active.is_final() and point == active.log.size
-    :sealed(point) => active.is_final() and point == active.durable and point == active.log.size
+    :cut_is_final(point) =>
+      active.is_final() and point == active.durable and point == active.log.size
     :acknowledged(_, last) => last <= active.durable
     :swapped(_, _) => active.stage is :settled
     :given_up(_) | :rebuilt(_) | :filled(_, _, _) | :dropped(_, _) | :refused(_, _) => false

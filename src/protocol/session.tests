@@ -27,6 +27,6 @@ test "three nodes find the durable point, and a fourth makes the cut final" {
   var session = Session.recovering(Recovery.new(2, [a1, a2, b1, b2, c1, c2], gave_up([])))
   expect session.talk_to(edit nodes[..2]) == []
   expect session.talk_to(edit nodes[..3]) == [:found(1, [a1, a2, b1]), :dropped(a1, [2])]
-  expect session.talk_to(edit nodes) == [:sealed(1)]
+  expect session.talk_to(edit nodes) == [:cut_is_final(1)]
   expect nodes.all(member => member.log.records() == [record(1, 1)])
 }

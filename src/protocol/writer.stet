@@ -25,14 +25,15 @@ pub table Refusal  | reason: Str {
 }
 
 // Two sets of three nodes needn't overlap, so the next recovery could reach another verdict. While
-// `sealing`, the writer rules that out by getting its cut and the records it kept onto four nodes.
+// `finalizing_cut`, the writer rules that out by getting its cut and the records it kept onto four
+// nodes.
 //
 // While `finishing`, it has been told to finish the swap, and is waiting to hear from the new set.
 //
 // While `rebuilding`, it's waiting for four of the resulting six to have every acknowledged record.
 // Then it drops the former set from the manifest, and is `ending_rebuild` until four have that.
 pub type Stage =
-  | sealing
+  | finalizing_cut
   | finishing(Swap)
   | confirming(SwapStep, Swap)
   | rebuilding
@@ -85,7 +86,7 @@ pub type Writer {
     some(found) => @grew_from(found)
     none => @manifest.epoch() == 1 and @is_final() and every record in @log { record.epoch == 1 }
   }
-  claim if @stage is :sealing { @durable == 0 }
+  claim if @stage is :finalizing_cut { @durable == 0 }
   claim if @is_final() {
     every at in @durable..@covered { not @log[at].ends_group }
   }
@@ -109,7 +110,7 @@ pub type Writer {
   }
 
 // Its recovery's cut is final, or it had nothing to recover.
-pub spec fn Writer.is_final(self) -> Bool { @stage is not :sealing }
+pub spec fn Writer.is_final(self) -> Bool { @stage is not :finalizing_cut }
 
 pub spec fn Writer.holds(self, record: Record) -> Bool { @log.get(record.position - 1) == record }
 
@@ -248,7 +249,7 @@ pub fn Writer.founding() -> Writer {
 
 pub fn Writer.after_recovery(found: Finding) -> Writer {
   Writer {
-    stage: :sealing,
+    stage: :finalizing_cut,
     manifest: found.manifest,
     log: found.log,
     receipts: Receipts.new(),
@@ -258,7 +259,7 @@ pub fn Writer.after_recovery(found: Finding) -> Writer {
 
 // Each record goes in a letter of its own, so a node may get any part of a group.
 pub fn Writer.write(edit self, group: Group, edit out: Outbox) {
-  claim fails == (old @stage is :sealing)
+  claim fails == (old @stage is :finalizing_cut)
   claim if fails { identical(self, old self) and identical(out, old out) }
 
   // It adds the readings after the earlier log, in order, and only the last one ends the group.
@@ -276,7 +277,7 @@ pub fn Writer.write(edit self, group: Group, edit out: Outbox) {
 
   claim every at in old out.letters.size..out.letters.size { @stands_by(out.letters[at]) }
 
-  if @stage is :sealing { fail Refusal.recovering }
+  if @stage is :finalizing_cut { fail Refusal.recovering }
   added = List.filled_by(group.size, at => Record {
     epoch: @manifest.epoch(),
     position: @log.size + at + 1,
@@ -300,7 +301,7 @@ pub fn Writer.hear(edit self, node: NodeId, receipt: Receipt, edit out: Outbox) 
   // A cut or a step of a swap is only announced as it's settled.
   claim every at in old out.events.size..out.events.size {
     match out.events[at] {
-      :sealed(point) => old @stage is :sealing
+      :cut_is_final(point) => old @stage is :finalizing_cut
         and @is_final()
         and @receipts.confirm(old @manifest)
         and point == @durable
@@ -383,12 +384,12 @@ pub fn Writer.hear(edit self, node: NodeId, receipt: Receipt, edit out: Outbox) 
   if @stage is :ending_rebuild(_) { @stage = :settled }
   @cover_records(edit out)
   proof quorums_end_at_covered(self)
-  if @stage is :sealing and @covered == @log.size {
+  if @stage is :finalizing_cut and @covered == @log.size {
     proof four_secure_the_log(@receipts, @manifest, @covered)
     proof confirming_stores_the_cut(self)
     @durable = @covered
     @stage = if @manifest.former_set() is none { :settled } else { :rebuilding }
-    out.events.push(:sealed(@durable))
+    out.events.push(:cut_is_final(@durable))
   }
 
   if @stage is :rebuilding { @end_rebuild_if_caught_up() }
@@ -445,7 +446,7 @@ fn Writer.cover_records(edit self, edit out: Outbox) {
 
   while @covered < @log.size and @receipts.has_quorum(@manifest.membership, @covered + 1) {
     @covered += 1
-    if @stage is not :sealing and @covered > @durable and @log[@covered - 1].ends_group {
+    if @stage is not :finalizing_cut and @covered > @durable and @log[@covered - 1].ends_group {
       out.events.push(:acknowledged(@durable + 1, @covered))
       @durable = @covered
     }
@@ -531,7 +532,7 @@ pub fn Writer.abandon_swap(edit self) {
       and if (old self).is_final() {
         @stage is :confirming(:abandoned, _)
       } else {
-        @stage is :sealing
+        @stage is :finalizing_cut
       }
   }
 
@@ -540,7 +541,7 @@ pub fn Writer.abandon_swap(edit self) {
   // A finish only goes ahead once four nodes of the new set know that it was taken, and the
   // recovery heard from three. So if it found no such order, no writer has left the old set, or
   // ever will.
-  if @stage is :sealing
+  if @stage is :finalizing_cut
       and @manifest.membership.swap() is not none
       and not @manifest.finish_was_taken {
     @manifest = @manifest.with_membership(@manifest.membership.abandoned())
@@ -556,7 +557,7 @@ pub fn Writer.abandon_swap(edit self) {
 // there, the sets that it then used could miss the ones that such a recovery asks.
 fn Writer.check_settled(self) {
   match @stage {
-    :sealing => fail Refusal.recovering
+    :finalizing_cut => fail Refusal.recovering
     :finishing(_) | :confirming(_, _) => fail Refusal.unconfirmed
     :rebuilding | :ending_rebuild(_) => fail Refusal.rebuilding
     :settled => {}

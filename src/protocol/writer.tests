@@ -80,7 +80,7 @@ test "writing resumes once four nodes have the cut, and each record that was kep
   expect writer.hear_from([a1, b1, c1], [1, 2]) == []
   expect writer.hear_from([c2], [1]) == []
   expect writer.write_groups([1]) fails :recovering
-  expect writer.hear_from([c2], [2]) == [:sealed(2)]
+  expect writer.hear_from([c2], [2]) == [:cut_is_final(2)]
   writer.write_groups([1])
   expect writer.hear_from([a1, b1, c1, c2], [3]) == [:acknowledged(3, 3)]
 }
@@ -193,15 +193,15 @@ test "a swap whose new set has no quorum can be abandoned, and writing goes on" 
 }
 
 test "steps out of turn are refused" {
-  var writer = swapping(), idle = Writer.founding(), sealing = recovered()
+  var writer = swapping(), idle = Writer.founding(), recovering = recovered()
   expect writer.begin_swap(swap_c2) fails :unconfirmed
   _ = writer.hear_from([a1, a2, b1, b2], [])
   expect writer.begin_swap(swap_c2) fails :already_swapping
   expect idle.finish_swap() fails :not_swapping
   expect idle.abandon_swap() fails :not_swapping
   expect idle.begin_swap(Swap { doubtful: a1, newcomer: c3 }) fails :ineligible
-  expect sealing.begin_swap(swap_c2) fails :recovering
-  expect sealing.abandon_swap() fails :recovering
+  expect recovering.begin_swap(swap_c2) fails :recovering
+  expect recovering.abandon_swap() fails :recovering
 }
 
 fn Writer.hear_call(edit self, nodes: [NodeId]) {
@@ -337,7 +337,7 @@ test "a rebuild during a recovery is only over after the cut is final" {
   writer.rebuild([(a1, a3), (a2, a4), (b1, b3)])
   for node in [a1, b2, c1, c2] { writer.hear_complete(node) }
   expect writer.write_groups([1]) fails :recovering
-  expect writer.hear_from([a3], [1, 2]) == [:sealed(2)]
+  expect writer.hear_from([a3], [1, 2]) == [:cut_is_final(2)]
   expect writer.stage == :rebuilding
   writer.hear_complete(a3)
   expect writer.stage is :ending_rebuild(_)

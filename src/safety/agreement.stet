@@ -8,19 +8,19 @@ import ./lineage { asks_the_set_in_use, descends_from_parent, parent }
 import ./runs { Runs }
 
 // The latest epoch up to this one whose cut is final, or 0.
-pub spec fn last_final(all: Runs, epoch: Int) -> Int {
+pub spec fn last_final_epoch(all: Runs, epoch: Int) -> Int {
   claim result == 0 or (result <= epoch and all.is_final(result))
   claim every other in 1..=epoch {
     if all.is_final(other) { other <= result }
   }
 
-  if epoch < 1 { 0 } else if all.is_final(epoch) { epoch } else { last_final(all, epoch - 1) }
+  if epoch < 1 { 0 } else if all.is_final(epoch) { epoch } else { last_final_epoch(all, epoch - 1) }
 }
 
 // A recovery misses no final cut.
 pub proof fn misses_no_final_cut(past: History, epoch: Int) {
   require past.is_sound(), past.runs.has_finding(epoch)
-  claim 1 <= last_final(past.runs, epoch - 1) <= parent(past.runs, epoch)
+  claim 1 <= last_final_epoch(past.runs, epoch - 1) <= parent(past.runs, epoch)
 
   asks_the_set_in_use(past, epoch)
 }

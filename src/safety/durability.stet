@@ -7,7 +7,9 @@ import ../protocol/receipts { secures_position }
 import ../protocol/records { Record }
 import ../protocol/recovery { ends_whole_group, has_answered, is_filled }
 import ../protocol/writer { Writer, four_secure_the_log }
-import ./agreement { misses_no_final_cut, holds_nothing_cut, holds_what_is_not_cut, last_final }
+import ./agreement {
+  misses_no_final_cut, holds_nothing_cut, holds_what_is_not_cut, last_final_epoch,
+}
 import ./history {
   History, answers_were_given, log_was_written, recovery_was_told, writer_is_borne_out,
 }
@@ -86,7 +88,7 @@ proof fn keepers_have_the_log(manifest: Manifest, writer: Writer) {
 
 // A writer whose cut isn't final hands down the keepers that it found.
 proof fn asks_the_keepers(past: History, epoch: Int) {
-  spec last = last_final(past.runs, epoch - 1)
+  spec last = last_final_epoch(past.runs, epoch - 1)
 
   require past.is_sound(), past.runs.has_finding(epoch), last >= 1
   decreases epoch
@@ -108,7 +110,8 @@ proof fn asks_the_keepers(past: History, epoch: Int) {
 
 proof fn is_in_an_answer(past: History, last: Int, epoch: Int, record: Record) {
   require past.is_sound(), past.runs.has_finding(epoch), is_acknowledged(past.runs, last, record)
-  require last == last_final(past.runs, epoch - 1), is_kept(past.runs, record, last, epoch - 1)
+  require last == last_final_epoch(past.runs, epoch - 1),
+    is_kept(past.runs, record, last, epoch - 1)
 
   spec found = past.runs.finding(epoch)
   claim is_filled(found.newest, found.answers, record.position)
@@ -140,7 +143,7 @@ proof fn is_in_an_answer(past: History, last: Int, epoch: Int, record: Record) {
 
 proof fn finds_the_durable_point(past: History, last: Int, epoch: Int) {
   require past.is_sound(), past.runs.has_finding(epoch), past.runs.has_writer(last)
-  require last == last_final(past.runs, epoch - 1)
+  require last == last_final_epoch(past.runs, epoch - 1)
   require every record: Record {
     if is_acknowledged(past.runs, last, record) { is_kept(past.runs, record, last, epoch - 1) }
   }
@@ -181,7 +184,7 @@ pub proof fn acknowledged_stays(past: History, earlier: Int, later: Int, record:
 
   if earlier == later { return }
   log_was_written(past, earlier)
-  last = last_final(past.runs, later - 1)
+  last = last_final_epoch(past.runs, later - 1)
   if earlier < last {
     // That writer made the record durable again before its cut was final.
     acknowledged_stays(past, earlier, last, record)

@@ -6,7 +6,7 @@ import ../protocol/manifest { Manifest, Version }
 import ../protocol/membership { NodeId, NodeSet }
 import ../protocol/receipts { secures_position }
 import ../protocol/records { Record }
-import ./agreement { follows_as_written, holds_nothing_cut, last_final, was_kept }
+import ./agreement { follows_as_written, holds_nothing_cut, last_final_epoch, was_kept }
 import ./durability { acknowledged_stays, four_reported, node_agrees, reported_stays }
 import ./history { log_was_written, recovery_was_told, version_was_issued, writer_is_borne_out }
 import ./world { World }
@@ -193,7 +193,7 @@ pub proof fn no_group_is_spliced(world: World, epoch: Int, first: Size, last: Si
 // The manifest has the cuts of the latest writer whose own is final.
 spec fn has_the_final_cuts(world: World, manifest: Manifest) -> Bool {
   runs = world.history().runs
-  manifest.epoch() == last_final(runs, runs.sessions.size)
+  manifest.epoch() == last_final_epoch(runs, runs.sessions.size)
     and runs.has_writer(manifest.epoch())
     and runs.writer(manifest.epoch()).manifest.revises(manifest)
 }

@@ -61,7 +61,7 @@ fn Adversary.act(edit self) {
   if @rng.chance(@odds.restart) { @world.start_writer(@world.nodes.keys()) }
   at = max(@world.sessions.size - 1 - @rng.below(3) / 2, 0)
   :writing(active) = @world.sessions[at] else return
-  if @odds.rebuild > 0.0 and (active.stage is :sealing or @rng.chance(@odds.rebuild)) {
+  if @odds.rebuild > 0.0 and (active.stage is :finalizing_cut or @rng.chance(@odds.rebuild)) {
     members = active.manifest.membership.old_set
     silent = members.filter(id => @cut_off.has(id))
     if active.pending is some(order) and order.leaving.all(id => silent.has(id)) { return }
@@ -168,7 +168,7 @@ fn Adversary.trial_recovery(edit self) -> List<Record>? {
 fn check_later_log(earlier: Writer, later: [Record]) {
   expect later.first_items(earlier.durable) == earlier.log[..earlier.durable]
   expect later.is_empty() or later[later.size - 1].reading.value == 0
-  if earlier.stage is :sealing { return }
+  if earlier.stage is :finalizing_cut { return }
   for at, record in later {
     if record.epoch < earlier.manifest.epoch() { expect earlier.log.get(at) == record }
   }
@@ -302,7 +302,7 @@ test "those worlds rebuild, some before their cut is final" {
   expect ends.any(end => end.world.given_up().size() >= 6)
   expect ends.any(end => any at in 1..end.world.sessions.size {
     end.world.sessions[at] is :writing(active)
-      and active.stage is :sealing
+      and active.stage is :finalizing_cut
       and active.manifest.given_up != end.world.sessions[at - 1].given_up()
   })
 }

@@ -67,16 +67,17 @@ pub type Cluster {
   pub readonly is_rebuilding: Bool = false,  // This is for onlookers. No writer is told of it.
   // The manifest that the latest final cut was made with. It's only for reading a disk, whose node
   // may have missed that cut and outlived all who knew of it.
-  last_final: Manifest,
+  final_manifest: Manifest,
   pub network: Network,
 }
   // It has all the cuts of a writer whose own is final.
   claim if @session is some(:writing(active)) and active.is_final() {
-    active.manifest.revises(@last_final)
+    active.manifest.revises(@final_manifest)
   }
   // Nothing but a final cut changes it, so it outlasts the writer and the nodes.
   claim every method {
-    @last_final == old @last_final or (@session is some(:writing(active)) and active.is_final())
+    @final_manifest == old @final_manifest
+      or (@session is some(:writing(active)) and active.is_final())
   }
 
 pub fn Cluster.new(take rng: Rng) -> Cluster {
@@ -85,7 +86,7 @@ pub fn Cluster.new(take rng: Rng) -> Cluster {
     machines: Map.of(first.manifest.membership.nodes(), id => (id, Machine { node: Node.new(id) })),
     epoch: first.manifest.epoch(),
     given_up: GivenUp.nobody(),
-    last_final: first.manifest,
+    final_manifest: first.manifest,
     session: Session.writing(first),
     network: Network.new(rng),
   }
@@ -149,11 +150,11 @@ pub fn Cluster.read_disk(self, id: NodeId) -> List<Record> {
   require @machines.has(id)
 
   claim fails == (@machines[id].health is :destroyed or @given_up.has(id))
-  claim if succeeds { result == @machines[id].node.whole_groups(@last_final) }
+  claim if succeeds { result == @machines[id].node.whole_groups(@final_manifest) }
 
   if @is_destroyed(id) { fail Unreadable.destroyed }
   if @given_up.has(id) { fail Unreadable.given_up }
-  @machines[id].node.whole_groups(@last_final)
+  @machines[id].node.whole_groups(@final_manifest)
 }
 
 // Does nothing to a node that has been destroyed.
@@ -210,7 +211,7 @@ fn Cluster.deliver(edit self, take letter: Letter, edit out: Outbox) {
 
       was_final = running.final_manifest() is not none
       running.hear(from, reply, edit out)
-      if not was_final and running.final_manifest() is some(sealed) { @last_final = sealed }
+      if not was_final and running.final_manifest() is some(latest) { @final_manifest = latest }
     }
   }
 }

@@ -11,7 +11,8 @@ pub fn describe_event(event: Event) -> Text {
     :acknowledged(first, last) => "group {span(first, last)} is acknowledged: durable point {last}"
     :found(point, sources) =>
       "recovery reads {names(by_name(sources))} and finds durable point {point}"
-    :sealed(point) => "recovery is final: durable point {point}, and anything later is cut off"
+    :cut_is_final(point) =>
+      "recovery is final: durable point {point}, and anything later is cut off"
     :swapped(step, swap) => "replacement of {swap.doubtful} by {swap.newcomer} is {step.name}"
     :given_up(swap) => "{swap.doubtful} is given up for {swap.newcomer}"
     :rebuilt(members) => "rebuild is finished: members {names(members)}"
@@ -41,7 +42,7 @@ fn writer_state(cluster: Cluster) -> Text {
   active = cluster.writer() else return "{epoch}, waiting for a recovery quorum"
   progress = "{epoch}, durable point {active.durable}, written to {active.log.size}"
   match active.stage {
-    :sealing => "{epoch}, found durable point {active.log.size}, waiting for a write quorum"
+    :finalizing_cut => "{epoch}, found durable point {active.log.size}, waiting for a write quorum"
     :finishing(_) => "{progress}, waiting to hear from the new set"
     :confirming(step, _) => "{progress}, waiting to confirm that the replacement is {step.name}"
     :rebuilding | :ending_rebuild(_) | :settled => progress
@@ -71,7 +72,7 @@ fn machine_row(cluster: Cluster, machine: Machine) -> List<Text> {
 
 // A line for each durable group. Until a recovery is final, that's each group that it found.
 pub fn describe_readings(active: Writer) -> Text {
-  is_provisional = active.stage is :sealing
+  is_provisional = active.stage is :finalizing_cut
   point = if is_provisional { active.log.size } else { active.durable }
   var text = group_lines(active.log[..point])
   if point == 0 { text.add("no group is durable\n") }

@@ -120,11 +120,11 @@ fn Simulation.wait(edit self, milliseconds: Size, say: fn(Str)) {
     for event in @cluster.advance() {
       say(@timed(report.describe_event(event)))
       @check(event)
-      if event is :sealed(_) and @untold_step() is some(step) {
+      if event is :cut_is_final(_) and @untold_step() is some(step) {
         say(@timed(report.describe_event(step)))
       }
 
-      if event is :sealed(_) | :swapped(_, _) { @told = @manifest() }
+      if event is :cut_is_final(_) | :swapped(_, _) { @told = @manifest() }
     }
 
     // This comes last, so that the millisecond's promises are checked against the members they were
@@ -187,7 +187,7 @@ fn Simulation.check(edit self, event: Event) {
       @audit.check_recovery(active.log)
       @recoveries += 1
     }
-    :sealed(point) => {
+    :cut_is_final(point) => {
       @audit.forget_counts()
       @check_promise(point)
       @audit.note_cut()

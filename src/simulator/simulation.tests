@@ -30,7 +30,9 @@ test "an acknowledgment is checked against what was written" {
 
 test "an acknowledgment or a final cut is caught if only three disks have a record" {
   var world = after("lose 1 a b1; write P1=1 P2=2; wait")
-  expect world.check(each(Event.acknowledged(1, 2), Event.sealed(2))) fails Breach.too_few_copies
+  expect world.check(
+    each(Event.acknowledged(1, 2), Event.cut_is_final(2))
+  ) fails Breach.too_few_copies
 }
 
 test "an acknowledgment during a swap is caught if either set has only three copies" {
@@ -93,7 +95,7 @@ test "a destroyed node's copy doesn't count if its receipt never arrived" {
 test "a destroyed node's copy doesn't count for a later writer, which has to make another" {
   var world = after("lose 1 c; write P1=1; wait; destroy a1; crash writer; start writer; wait")
   expect world.audit.promised == 1
-  expect world.check(:sealed(1)) fails Breach.too_few_copies
+  expect world.check(:cut_is_final(1)) fails Breach.too_few_copies
   play(edit world, "heal; wait")
   expect world.cluster.writer()?.durable == 1
 }
@@ -102,7 +104,7 @@ test "a destroyed node's copy doesn't count if its receipt was meant for an earl
   var world = after("lose 1 c; write P1=1")
   while not world.cluster.machines[a1].node.log.has(1) { play(edit world, "wait 1") }
   play(edit world, "destroy a1; crash writer; start writer; wait")
-  expect world.check(:sealed(1)) fails Breach.too_few_copies
+  expect world.check(:cut_is_final(1)) fails Breach.too_few_copies
 }
 
 test "the end of a swap counts again the copies that were counted before" {

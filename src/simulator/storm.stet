@@ -76,7 +76,7 @@ fn command_for(move: Move, cluster: Cluster, edit rng: Rng) -> Command? {
   node = try rng.choice(cluster.machines.keys().filter(id => not cluster.is_destroyed(id)))
   match move {
     :write => {
-      if (try cluster.writer()).stage is :sealing { return none }
+      if (try cluster.writer()).stage is :finalizing_cut { return none }
       size = rng.between(1, 4)
       :order(:write(List.filled_by(size, at => Reading {
         pile: at + 1,
