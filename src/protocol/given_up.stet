@@ -16,13 +16,13 @@ pub fn GivenUp.followed_by(self, more: [Swap]) -> GivenUp {
 
 pub fn GivenUp.size(self) -> Size { @swaps.value.size }
 
-pub fn GivenUp.has(self, node: NodeId) -> Bool { @swaps.value.any(swap => swap.doubtful == node) }
+pub fn GivenUp.has(self, node: NodeId) -> Bool { @swaps.value.any(swap => swap.leaving == node) }
 
 // The newcomer that took the node's place, or else the node itself.
 pub fn GivenUp.heir(self, node: NodeId) -> NodeId {
   claim result == node or @has(node)
 
-  @swaps.value.first_where(swap => swap.doubtful == node)?.newcomer else node
+  @swaps.value.first_where(swap => swap.leaving == node)?.newcomer else node
 }
 
 pub spec fn GivenUp.includes(self, other: GivenUp) -> Bool {

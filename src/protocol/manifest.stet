@@ -169,11 +169,11 @@ pub fn Manifest.giving_up(self, given_up: GivenUp) -> Manifest? {
 
   if given_up == @given_up or not given_up.extends(@given_up) { return none }
   before = @membership.old_set
-  if not given_up.swaps.value[@given_up.size()..].all(swap => before.has(swap.doubtful)) {
+  if not given_up.swaps.value[@given_up.size()..].all(swap => before.has(swap.leaving)) {
     return none
   }
 
-  spec first = given_up.swaps.value[@given_up.size()].doubtful
+  spec first = given_up.swaps.value[@given_up.size()].leaving
   prove before.has(first) and given_up.has(first)
   var set = before
   for seat in 0..6 { set[seat] = given_up.heir(before[seat]) }

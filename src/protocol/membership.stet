@@ -22,7 +22,8 @@ pub fn Quorum.is_met(self, set: NodeSet, agrees: fn(NodeId) -> Bool) -> Bool {
   set.count(node => agrees(node)) >= @needed
 }
 
-pub data Swap { doubtful: NodeId, newcomer: NodeId }
+// One node in the place of another, whether a replacement swaps it out or a rebuild gives it up.
+pub data Swap { leaving: NodeId, newcomer: NodeId }
 pub type SwapStep = begun | finished | abandoned
 
 // Six different nodes, two at each site.
@@ -88,23 +89,23 @@ pub fn Membership.nodes(self) -> List<NodeId> {
 pub fn Membership.swap(self) -> Swap? {
   for seat in 0..6 {
     if @old_set[seat] != @new_set[seat] {
-      return Swap { doubtful: @old_set[seat], newcomer: @new_set[seat] }
+      return Swap { leaving: @old_set[seat], newcomer: @new_set[seat] }
     }
   }
 
   none
 }
 
-// Returns none unless the doubtful node is a member, and the newcomer is an outsider at its site.
+// Returns none unless the leaving node is a member, and the newcomer is an outsider at its site.
 pub fn Membership.begun(self, swap: Swap) -> Membership? {
   claim if result is some(next) {
     next.old_set == @old_set
       and next.new_set.has(swap.newcomer)
-      and not next.new_set.has(swap.doubtful)
+      and not next.new_set.has(swap.leaving)
   }
 
-  seat = try @old_set.find(swap.doubtful)
-  if @has(swap.newcomer) or swap.newcomer.site != swap.doubtful.site { return none }
+  seat = try @old_set.find(swap.leaving)
+  if @has(swap.newcomer) or swap.newcomer.site != swap.leaving.site { return none }
   var new_set = @old_set
   new_set[seat] = swap.newcomer
   Membership { old_set: @old_set, new_set }

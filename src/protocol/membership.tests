@@ -1,7 +1,7 @@
 import ./samples { a1, a2, b1, b2, c1, c2, c3 }
 
 fn swapping() -> Membership {
-  Membership.founding().begun(Swap { doubtful: c2, newcomer: c3 }) else panic("c3 can replace c2")
+  Membership.founding().begun(Swap { leaving: c2, newcomer: c3 }) else panic("c3 can replace c2")
 }
 
 fn quorums(membership: Membership, nodes: [NodeId]) -> List<Quorum> {
@@ -24,7 +24,7 @@ test "during a swap, a quorum has to hold in both sets" {
 }
 
 test "a swap can be finished or abandoned" {
-  expect swapping().swap() == Swap { doubtful: c2, newcomer: c3 }
+  expect swapping().swap() == Swap { leaving: c2, newcomer: c3 }
   expect swapping().nodes() == [a1, a2, b1, b2, c1, c2, c3]
   expect swapping().finished().nodes() == [a1, a2, b1, b2, c1, c3]
   expect swapping().finished().swap() is none
@@ -32,6 +32,6 @@ test "a swap can be finished or abandoned" {
 }
 
 test "only an outsider at the same site can replace a member" {
-  (doubtful, newcomer) = each((a1, c3), (c2, c1), (c2, c2), (c3, c3))
-  expect Membership.founding().begun(Swap { doubtful, newcomer }) is none
+  (leaving, newcomer) = each((a1, c3), (c2, c1), (c2, c2), (c3, c3))
+  expect Membership.founding().begun(Swap { leaving, newcomer }) is none
 }

@@ -103,8 +103,8 @@ fn Writer.stays(self, order: PendingRebuild, node: NodeId) -> Bool {
 pub fn Writer.give_up(edit self, swaps: [Swap], edit out: Outbox) {
   require @is_ready_to_rebuild()
     and @pending is some(order)
-    and order.leaving.all(node => swaps.any(swap => swap.doubtful == node))
-    and swaps.all(swap => order.leaving.has(swap.doubtful))
+    and order.leaving.all(node => swaps.any(swap => swap.leaving == node))
+    and swaps.all(swap => order.leaving.has(swap.leaving))
 
   // The newcomers take those seats in the old set, and no waiting group is dropped.
   claim @manifest.rebuilds(old @manifest)

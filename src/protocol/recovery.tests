@@ -48,7 +48,7 @@ test "repeats, outsiders and answers to an earlier start make no quorum" {
 
 test "an answer that reveals a swap calls for three nodes of each set" {
   swapping =
-    Membership.founding().begun(Swap { doubtful: c2, newcomer: c3 }) else panic("c3 can replace c2")
+    Membership.founding().begun(Swap { leaving: c2, newcomer: c3 }) else panic("c3 can replace c2")
   var recovery = started()
   recovery.hear_log(a1, [], Manifest.founding().with_membership(swapping))
   for node in [a2, c2] { recovery.hear_log(node, []) }
@@ -92,7 +92,7 @@ test "until a rebuild is over, its newcomers don't count toward a recovery" {
 
 test "a recovery doesn't go by a finish that a rebuild has since abandoned" {
   swapping =
-    Membership.founding().begun(Swap { doubtful: c2, newcomer: c3 }) else panic("c3 can replace c2")
+    Membership.founding().begun(Swap { leaving: c2, newcomer: c3 }) else panic("c3 can replace c2")
   taken = Manifest.founding().with_membership(swapping).with_finish_taken()
   var recovery = started(gave_up([(c2, c4)]))
   for node in [a1, a2, c3] {

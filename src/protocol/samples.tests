@@ -19,7 +19,7 @@ pub const c4 = NodeId { site: :c, number: 4 }
 
 // Each pair is a node and the newcomer that it's given up for.
 pub fn swaps_of(pairs: [(NodeId, NodeId)]) -> List<Swap> {
-  pairs.map(((doubtful, newcomer)) => Swap { doubtful, newcomer })
+  pairs.map(((leaving, newcomer)) => Swap { leaving, newcomer })
 }
 
 pub fn gave_up(pairs: [(NodeId, NodeId)]) -> GivenUp {

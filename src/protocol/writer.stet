@@ -467,10 +467,10 @@ pub fn Writer.begin_swap(edit self, swap: Swap) {
     == (old @stage is :settled
       and not (old self).has_rebuild()
       and not (old self).is_swapping()
-      and (old @manifest.membership.old_set).has(swap.doubtful)
+      and (old @manifest.membership.old_set).has(swap.leaving)
       and not (old @manifest.membership.old_set).has(swap.newcomer)
       and not (old @manifest.given_up).has(swap.newcomer)
-      and swap.newcomer.site == swap.doubtful.site)
+      and swap.newcomer.site == swap.leaving.site)
 
   claim if fails {
     identical(self, old self)

@@ -85,7 +85,7 @@ test "writing resumes once four nodes have the cut, and each record that was kep
   expect writer.hear_from([a1, b1, c1, c2], [3]) == [:acknowledged(3, 3)]
 }
 
-const swap_c2 = Swap { doubtful: c2, newcomer: c3 }
+const swap_c2 = Swap { leaving: c2, newcomer: c3 }
 
 // Record 1 was acknowledged on the doubtful node's word, and then the swap was begun.
 fn swapping() -> Writer {
@@ -199,7 +199,7 @@ test "steps out of turn are refused" {
   expect writer.begin_swap(swap_c2) fails :already_swapping
   expect idle.finish_swap() fails :not_swapping
   expect idle.abandon_swap() fails :not_swapping
-  expect idle.begin_swap(Swap { doubtful: a1, newcomer: c3 }) fails :ineligible
+  expect idle.begin_swap(Swap { leaving: a1, newcomer: c3 }) fails :ineligible
   expect recovering.begin_swap(swap_c2) fails :recovering
   expect recovering.abandon_swap() fails :recovering
 }

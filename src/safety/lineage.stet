@@ -219,10 +219,10 @@ proof fn asks_a_set_with_the_cut(found: Finding, missed: Writer, cut: Manifest, 
     same_swap(newest.membership, cut.membership)
   } else if not missed.has_secured(in_use, cut.version) {
     // Then the doubtful node was given up, and no recovery goes by a manifest that lacks it.
-    doubtful = cut.membership.old_set.first_where(
+    leaving = cut.membership.old_set.first_where(
       node => missed.manifest.given_up.has(node) and not in_use.has(node)
     ) else never
-    prove not newest.given_up.has(doubtful) and found.basis.given_up.has(doubtful)
+    prove not newest.given_up.has(leaving) and found.basis.given_up.has(leaving)
     prove found.basis.rebuilds(newest)
   }
 }

@@ -76,9 +76,9 @@ fn Adversary.act(edit self) {
   match @rng.below(8) {
     0 | 1 => {
       set = active.manifest.membership.old_set
-      doubtful = set.first_where(id => @destroyed.has(id)) else set[@rng.below(6)]
-      newcomer = NodeId { site: doubtful.site, number: @world.nodes.size }
-      @world.order(at, :begin_swap(Swap { doubtful, newcomer }))
+      leaving = set.first_where(id => @destroyed.has(id)) else set[@rng.below(6)]
+      newcomer = NodeId { site: leaving.site, number: @world.nodes.size }
+      @world.order(at, :begin_swap(Swap { leaving, newcomer }))
       @world.add_node(newcomer)
     }
     2 | 3 => @world.order(at, :finish_swap)
@@ -115,7 +115,7 @@ fn Adversary.go_ahead(edit self) {
   some(order) = active.pending else return
   if not active.is_ready_to_rebuild() { return }
   swaps = List.filled_by(order.leaving.size, at => Swap {
-    doubtful: order.leaving[at],
+    leaving: order.leaving[at],
     newcomer: NodeId { site: order.leaving[at].site, number: @world.nodes.size + at },
   })
 

@@ -103,9 +103,9 @@ pub fn Cluster.order(edit self, order: Order) {
   var out = Outbox {}
   match order {
     :write(group) => active.write(group, edit out)
-    :replace(doubtful) => {
-      newcomer = next_name(@machines, doubtful.site)
-      active.begin_swap(Swap { doubtful, newcomer })
+    :replace(leaving) => {
+      newcomer = next_name(@machines, leaving.site)
+      active.begin_swap(Swap { leaving, newcomer })
       @machines[newcomer] = Machine { node: Node.new(newcomer) }
     }
     :finish => active.finish_swap()
@@ -132,10 +132,10 @@ pub fn Cluster.give_up(edit self) -> List<Swap> {
   some(:writing(active)) = edit @session else panic("only a running writer is ready to rebuild")
   order = active.pending else panic("a rebuild is pending until it goes ahead")
   var swaps = List<Swap>(), out = Outbox {}
-  for doubtful in by_name(order.leaving) {
-    newcomer = next_name(@machines, doubtful.site)
+  for leaving in by_name(order.leaving) {
+    newcomer = next_name(@machines, leaving.site)
     @machines[newcomer] = Machine { node: Node.new(newcomer) }
-    swaps.push(Swap { doubtful, newcomer })
+    swaps.push(Swap { leaving, newcomer })
   }
 
   active.give_up(swaps, edit out)  // allow(slow-guard): it checks three swaps at most.

@@ -13,8 +13,8 @@ pub fn describe_event(event: Event) -> Text {
       "recovery reads {names(by_name(sources))} and finds durable point {point}"
     :cut_is_final(point) =>
       "recovery is final: durable point {point}, and anything later is cut off"
-    :swapped(step, swap) => "replacement of {swap.doubtful} by {swap.newcomer} is {step.name}"
-    :given_up(swap) => "{swap.doubtful} is given up for {swap.newcomer}"
+    :swapped(step, swap) => "replacement of {swap.leaving} by {swap.newcomer} is {step.name}"
+    :given_up(swap) => "{swap.leaving} is given up for {swap.newcomer}"
     :rebuilt(members) => "rebuild is finished: members {names(members)}"
     :filled(node, peer, positions) => "{node} fills in {numbered(positions)} from {peer}"
     :dropped(node, positions) => "{node} drops stale {numbered(positions)}"

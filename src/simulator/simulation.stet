@@ -60,7 +60,7 @@ fn Simulation.read_node(self, node: NodeId) -> Text {
 }
 
 fn Simulation.order(edit self, order: Order, say: fn(Str)) {
-  if order is :replace(doubtful) { @check_exists(doubtful) }
+  if order is :replace(leaving) { @check_exists(leaving) }
   if order is :rebuild(targets) {
     for target in targets {
       if target is :node(node) { @check_exists(node) }
@@ -192,7 +192,7 @@ fn Simulation.check(edit self, event: Event) {
       @check_promise(point)
       @audit.note_cut()
     }
-    :given_up(swap) => @audit.note_given_up(swap.doubtful)
+    :given_up(swap) => @audit.note_given_up(swap.leaving)
     :swapped(:finished | :abandoned, _) | :rebuilt(_) => {
       @audit.forget_counts()
       @check_promise(@audit.promised)

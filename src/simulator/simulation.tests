@@ -43,10 +43,7 @@ test "an acknowledgment during a swap is caught if either set has only three cop
 test "the end of a swap is caught if it leaves an acknowledged record on three disks" {
   var world = after("lose 1 a; write P1=1; wait; replace c2; lose 1 c3; wait")
   step = each(SwapStep.finished, SwapStep.abandoned)
-  expect world.check(:swapped(step, Swap {
-    doubtful: c2,
-    newcomer: c3,
-  })) fails Breach.too_few_copies
+  expect world.check(:swapped(step, Swap { leaving: c2, newcomer: c3 })) fails Breach.too_few_copies
 }
 
 test "a recovery is caught as soon as it loses or changes a group" {

@@ -58,7 +58,7 @@ test "a storm destroys up to three members at a time, and rebuilds some that are
     members = cluster.writer()?.manifest.membership.nodes() else continue
     most = max(most, members.count(id => cluster.is_destroyed(id)))
     for swap in cluster.given_up.swaps.value[before..] {
-      if cluster.network.is_isolated(swap.doubtful) and not cluster.is_destroyed(swap.doubtful) {
+      if cluster.network.is_isolated(swap.leaving) and not cluster.is_destroyed(swap.leaving) {
         rebuilds_isolated = true
       }
     }

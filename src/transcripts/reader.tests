@@ -36,8 +36,8 @@ pub fn Reader.note(edit self, command: Str, line: Str) {
       @durable = number(point)
       @groups.retain(((end, _)) => end <= number(point))
     }
-    ["replacement", "of", doubtful, "by", newcomer, "is", step] => {
-      swapped = @old_set.words().map(name => if name == doubtful { newcomer } else { name })
+    ["replacement", "of", leaving, "by", newcomer, "is", step] => {
+      swapped = @old_set.words().map(name => if name == leaving { newcomer } else { name })
       expect not @is_rebuilding
       expect step != "begun" or @new_set == @old_set
       expect step != "finished" or @new_set != @old_set
