@@ -116,7 +116,7 @@ pub fn Writer.give_up(edit self, swaps: [Swap], edit out: Outbox) {
   spec before = self
   @manifest = @manifest.giving_up(@manifest.given_up.followed_by(swaps))
     else panic("each newcomer is a new node at the same site")
-  proof three_secure_the_manifest(before, @manifest)
+  proof three_keep_it_recoverable(before, @manifest)
   @pending = none
   @covered = 0  // Each record now needs a quorum among the resulting six.
   if @stage is not :finalizing_cut { @stage = :rebuilding }
@@ -126,7 +126,7 @@ pub fn Writer.give_up(edit self, swaps: [Swap], edit out: Outbox) {
 }
 
 // One node given up and three that stay do the work of four receipts.
-proof fn three_secure_the_manifest(before: Writer, next: Manifest) {
+proof fn three_keep_it_recoverable(before: Writer, next: Manifest) {
   spec last = before.manifest
   spec receipts = before.receipts
   spec members = last.membership
@@ -142,8 +142,8 @@ proof fn three_secure_the_manifest(before: Writer, next: Manifest) {
 
   claim every version: Version {
     if version <= last.version {
-      receipts.secure(members.old_set, next.given_up, version)
-        and (receipts.secure(members.new_set, next.given_up, version)
+      receipts.is_recoverable(members.old_set, next.given_up, version)
+        and (receipts.is_recoverable(members.new_set, next.given_up, version)
           or any node in members.old_set {
             next.given_up.has(node) and not members.new_set.has(node)
           })
@@ -151,18 +151,18 @@ proof fn three_secure_the_manifest(before: Writer, next: Manifest) {
   }
 
   claim has_three_left(next)
-  claim receipts.secure_log(last.keepers(), next.given_up, before.durable)
+  claim receipts.is_log_recoverable(last.keepers(), next.given_up, before.durable)
   claim every set: NodeSet {
     every version: Version {
-      if receipts.secure(set, last.given_up, version) {
-        receipts.secure(set, next.given_up, version)
+      if receipts.is_recoverable(set, last.given_up, version) {
+        receipts.is_recoverable(set, next.given_up, version)
       }
     }
   } by {
-    stays_secured(receipts, set, last.given_up, set, next.given_up)
+    stays_recoverable(receipts, set, last.given_up, set, next.given_up)
   }
 
-  stays_secured(receipts, last.keepers(), last.given_up, last.keepers(), next.given_up)
+  stays_recoverable(receipts, last.keepers(), last.given_up, last.keepers(), next.given_up)
   gone = members.old_set.first_where(node => next.given_up.has(node)) else never
   pending = before.pending else never
   prove last.keepers().count(node => not next.given_up.has(node)) >= 3
@@ -182,7 +182,7 @@ proof fn three_and_one(
   require writer.three_stay(order, set), set.has(gone), given_up.has(gone)
   require order.leaving.has(gone) or writer.manifest.given_up.has(gone)
   claim every version: Version {
-    if version <= writer.manifest.version { writer.receipts.secure(set, given_up, version) }
+    if version <= writer.manifest.version { writer.receipts.is_recoverable(set, given_up, version) }
   } by {
     prove every seat in 0..6 {
       if writer.receipts.follows(set[seat], writer.manifest.version) {
@@ -194,7 +194,7 @@ proof fn three_and_one(
 
 // From the next manifest on, any three of the resulting six are enough for a recovery.
 fn Writer.end_rebuild_if_caught_up(edit self) {
-  proved require @stage is :rebuilding and @receipts.confirm(@manifest)
+  proved require @stage is :rebuilding and @receipts.has_manifest_quorum(@manifest)
 
   spec set = old @manifest.membership.old_set
 
@@ -215,7 +215,7 @@ fn Writer.end_rebuild_if_caught_up(edit self) {
   if not Quorum.write.is_met(members.old_set, node => @is_caught_up(node, @durable)) { return }
   @stage = :ending_rebuild(@manifest.keepers())
   @manifest = @manifest.with_membership(members)
-  proof four_secure_the_log(@receipts, @manifest, @durable)
+  proof four_copies_are_recoverable(@receipts, @manifest, @durable)
 }
 
 // Cancels a pending rebuild if there is one, and otherwise abandons the swap.

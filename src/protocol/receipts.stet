@@ -31,8 +31,8 @@ pub spec fn Receipts.are_sum_of(self, before: Receipts, node: NodeId, receipt: R
 
 pub fn Receipts.add(edit self, node: NodeId, receipt: Receipt) {
   claim @are_sum_of(old self, node, receipt)
-  claim @confirm_as_much_as(old self)
-  claim @secure_as_much_as(old self)
+  claim @has_every_quorum_of(old self)
+  claim @is_as_recoverable_as(old self)
 
   edit known = @by_node.get(node) else {
     @by_node[node] = receipt
@@ -61,12 +61,12 @@ pub spec fn Receipts.four_have_reached(self, set: NodeSet, version: Version) -> 
   set.count(node => @has_reached(node, version)) >= 4
 }
 
-pub spec fn Receipts.confirm(self, manifest: Manifest) -> Bool {
+pub spec fn Receipts.has_manifest_quorum(self, manifest: Manifest) -> Bool {
   @four_have_reached(manifest.membership.old_set, manifest.version)
     and @four_have_reached(manifest.membership.new_set, manifest.version)
 }
 
-pub spec fn Receipts.confirm_as_much_as(self, before: Receipts) -> Bool {
+pub spec fn Receipts.has_every_quorum_of(self, before: Receipts) -> Bool {
   every set: NodeSet {
     every version: Version {
       if before.four_have_reached(set, version) { @four_have_reached(set, version) }
@@ -75,7 +75,12 @@ pub spec fn Receipts.confirm_as_much_as(self, before: Receipts) -> Bool {
 }
 
 // Any three of the set that haven't been given up include one that has reported the version.
-pub spec fn Receipts.secure(self, set: NodeSet, given_up: GivenUp, version: Version) -> Bool {
+pub spec fn Receipts.is_recoverable(
+  self,
+  set: NodeSet,
+  given_up: GivenUp,
+  version: Version,
+) -> Bool {
   opaque
 
   claim if @four_have_reached(set, version) { result }
@@ -84,39 +89,41 @@ pub spec fn Receipts.secure(self, set: NodeSet, given_up: GivenUp, version: Vers
 }
 
 // The same goes for each record up to the point.
-pub spec fn Receipts.secure_log(self, set: NodeSet, given_up: GivenUp, point: Int) -> Bool {
+pub spec fn Receipts.is_log_recoverable(self, set: NodeSet, given_up: GivenUp, point: Int) -> Bool {
   opaque
   every position in 1..=point {
     set.count(node => @holds(node, position) or given_up.has(node)) >= 4
   }
 }
 
-pub spec fn Receipts.secure_as_much_as(self, before: Receipts) -> Bool {
+pub spec fn Receipts.is_as_recoverable_as(self, before: Receipts) -> Bool {
   every set: NodeSet {
     every given_up: GivenUp {
       (every version: Version {
-        if before.secure(set, given_up, version) { @secure(set, given_up, version) }
+        if before.is_recoverable(set, given_up, version) { @is_recoverable(set, given_up, version) }
       })
         and every point: Int {
-          if before.secure_log(set, given_up, point) { @secure_log(set, given_up, point) }
+          if before.is_log_recoverable(set, given_up, point) {
+            @is_log_recoverable(set, given_up, point)
+          }
         }
     }
   }
 }
 
-pub proof fn secures_position(
+pub proof fn position_is_recoverable(
   receipts: Receipts,
   set: NodeSet,
   given_up: GivenUp,
   point: Int,
   position: Int,
 ) {
-  require receipts.secure_log(set, given_up, point), 1 <= position <= point
+  require receipts.is_log_recoverable(set, given_up, point), 1 <= position <= point
   claim set.count(node => receipts.holds(node, position) or given_up.has(node)) >= 4
 }
 
-// What's secured in a set is secured in an earlier one, and stays so as more nodes are given up.
-pub proof fn stays_secured(
+// What's recoverable from a set is so from an earlier one, and stays so as more nodes are given up.
+pub proof fn stays_recoverable(
   receipts: Receipts,
   set: NodeSet,
   fewer: GivenUp,
@@ -125,11 +132,15 @@ pub proof fn stays_secured(
 ) {
   require more.includes(fewer), is_left_in(earlier, set, more)
   claim every version: Version {
-    if receipts.secure(set, fewer, version) { receipts.secure(earlier, more, version) }
+    if receipts.is_recoverable(set, fewer, version) {
+      receipts.is_recoverable(earlier, more, version)
+    }
   }
 
   claim every point: Int {
-    if receipts.secure_log(set, fewer, point) { receipts.secure_log(earlier, more, point) }
+    if receipts.is_log_recoverable(set, fewer, point) {
+      receipts.is_log_recoverable(earlier, more, point)
+    }
   }
 
   prove every position: Int {

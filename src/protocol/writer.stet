@@ -6,7 +6,7 @@ import ./given_up { GivenUp }
 import ./manifest { Manifest, Version, has_none_of }
 import ./membership { Membership, NodeId, NodeSet, Quorum, Swap, SwapStep }
 import ./messages { Batch, Letter, Outbox, Receipt, RollCall }
-import ./receipts { Receipts, stays_secured }
+import ./receipts { Receipts, stays_recoverable }
 import ./records { Holdings, Reading, Record }
 import ./recovery { Finding }
 
@@ -65,7 +65,7 @@ pub type Writer {
   claim if @manifest.former_set() is none {
     is_on_four(@receipts, @manifest.membership.old_set, @durable)
   }
-  claim @receipts.secure_log(@manifest.keepers(), @manifest.given_up, @durable)
+  claim @receipts.is_log_recoverable(@manifest.keepers(), @manifest.given_up, @durable)
   claim has_three_left(@manifest)
   claim @backlogs.agree_with(@receipts, @durable)
   claim if @is_final() {
@@ -81,7 +81,7 @@ pub type Writer {
   }
   // A cut is only final, or a step of a swap confirmed, once four nodes of each set have its
   // manifest.
-  claim if @stage is :settled { @receipts.confirm(@manifest) }
+  claim if @stage is :settled { @receipts.has_manifest_quorum(@manifest) }
   claim match @start {
     some(found) => @grew_from(found)
     none => @manifest.epoch() == 1 and @is_final() and every record in @log { record.epoch == 1 }
@@ -114,8 +114,8 @@ pub spec fn Writer.is_final(self) -> Bool { @stage is not :finalizing_cut }
 
 pub spec fn Writer.holds(self, record: Record) -> Bool { @log.get(record.position - 1) == record }
 
-pub spec fn Writer.has_secured(self, set: NodeSet, version: Version) -> Bool {
-  @receipts.secure(set, @manifest.given_up, version)
+pub spec fn Writer.is_recoverable(self, set: NodeSet, version: Version) -> Bool {
+  @receipts.is_recoverable(set, @manifest.given_up, version)
 }
 
 // It has only added records of its own to what it found. Until its cut was final it added none,
@@ -143,9 +143,9 @@ pub spec fn Writer.grew_from(self, found: Finding) -> Bool {
 // No recovery can miss the cut, whichever set an earlier writer may have left in use. If it was the
 // doubtful node that was given up, a recovery that goes by the new set sees that this doesn't fit.
 pub spec fn Writer.has_stored_cut(self, cut: Manifest) -> Bool {
-  @has_secured(cut.membership.old_set, cut.version)
+  @is_recoverable(cut.membership.old_set, cut.version)
     and (not cut.finish_was_taken
-      or @has_secured(cut.membership.new_set, cut.version)
+      or @is_recoverable(cut.membership.new_set, cut.version)
       or any node in cut.membership.old_set {
         @manifest.given_up.has(node) and not cut.membership.new_set.has(node)
       })
@@ -158,8 +158,8 @@ pub spec fn Writer.continues(self, before: Writer) -> Bool {
     and before.log.is_prefix_of(@log)
     and @durable >= before.durable
     and (@is_final() or not before.is_final())
-    and @receipts.confirm_as_much_as(before.receipts)
-    and @receipts.secure_as_much_as(before.receipts)
+    and @receipts.has_every_quorum_of(before.receipts)
+    and @receipts.is_as_recoverable_as(before.receipts)
     and @manifest.revises(before.manifest)
     and (@stage is not :finishing(_)
       or (before.stage is :settled | :finishing(_)
@@ -168,24 +168,24 @@ pub spec fn Writer.continues(self, before: Writer) -> Bool {
       @steps_on_from(before)
     } else {
       @manifest.rebuilds(before.manifest)
-        and @has_secured(before.manifest.membership.old_set, before.manifest.version)
+        and @is_recoverable(before.manifest.membership.old_set, before.manifest.version)
     }
 }
 
-// Outside a swap, nothing moves on until the manifest is secured.
+// Outside a swap, nothing moves on until the manifest is recoverable.
 pub spec fn Writer.steps_on_from(self, before: Writer) -> Bool {
   earlier = before.manifest
   set = earlier.membership.old_set
   (@manifest == earlier or @manifest.former_set() is none)
     and (before.is_swapping()
-      or @has_secured(set, earlier.version)
+      or @is_recoverable(set, earlier.version)
       or (@manifest == earlier and @stage == before.stage and @durable == before.durable))
     and (@manifest.membership.old_set == set
       or (before.stage is :finishing(swap)
         and @stage == :confirming(:finished, swap)
         and @manifest.membership.old_set == earlier.membership.new_set
         and @receipts.four_have_reached(@manifest.membership.old_set, earlier.version)
-        and @receipts.secure_log(set, earlier.given_up, @durable)))
+        and @receipts.is_log_recoverable(set, earlier.given_up, @durable)))
 }
 
 // It only sends its own manifest, with records from its log, and its latest roll call.
@@ -207,13 +207,13 @@ pub spec fn has_three_left(manifest: Manifest) -> Bool {
     or manifest.keepers().count(node => not manifest.given_up.has(node)) >= 3
 }
 
-pub proof fn four_secure_the_log(receipts: Receipts, manifest: Manifest, point: Int) {
+pub proof fn four_copies_are_recoverable(receipts: Receipts, manifest: Manifest, point: Int) {
   require is_on_four(receipts, manifest.membership.old_set, point)
-  claim receipts.secure_log(manifest.keepers(), manifest.given_up, point)
+  claim receipts.is_log_recoverable(manifest.keepers(), manifest.given_up, point)
 
   set = manifest.membership.old_set
-  prove receipts.secure_log(set, manifest.given_up, point)
-  stays_secured(receipts, set, manifest.given_up, manifest.keepers(), manifest.given_up)
+  prove receipts.is_log_recoverable(set, manifest.given_up, point)
+  stays_recoverable(receipts, set, manifest.given_up, manifest.keepers(), manifest.given_up)
 }
 
 spec fn Writer.has_quorums_to(self, point: Int) -> Bool {
@@ -303,7 +303,7 @@ pub fn Writer.hear(edit self, node: NodeId, receipt: Receipt, edit out: Outbox) 
     match out.events[at] {
       :cut_is_final(point) => old @stage is :finalizing_cut
         and @is_final()
-        and @receipts.confirm(old @manifest)
+        and @receipts.has_manifest_quorum(old @manifest)
         and point == @durable
         and point == @log.size
       :swapped(step, swap) => old @stage == :confirming(step, swap) and @stage is :settled
@@ -385,7 +385,7 @@ pub fn Writer.hear(edit self, node: NodeId, receipt: Receipt, edit out: Outbox) 
   @cover_records(edit out)
   proof quorums_end_at_covered(self)
   if @stage is :finalizing_cut and @covered == @log.size {
-    proof four_secure_the_log(@receipts, @manifest, @covered)
+    proof four_copies_are_recoverable(@receipts, @manifest, @covered)
     proof confirming_stores_the_cut(self)
     @durable = @covered
     @stage = if @manifest.former_set() is none { :settled } else { :rebuilding }
@@ -394,7 +394,7 @@ pub fn Writer.hear(edit self, node: NodeId, receipt: Receipt, edit out: Outbox) 
 
   if @stage is :rebuilding { @end_rebuild_if_caught_up() }
   prove @manifest.given_up == old @manifest.given_up
-  prove @has_secured(old @manifest.membership.old_set, old @manifest.version)
+  prove @is_recoverable(old @manifest.membership.old_set, old @manifest.version)
   prove @manifest.revises(old @manifest)
   prove @steps_on_from(old self)
 }
@@ -407,7 +407,7 @@ proof fn quorums_end_at_covered(writer: Writer) {
 }
 
 proof fn confirming_stores_the_cut(writer: Writer) {
-  require writer.receipts.confirm(writer.manifest)
+  require writer.receipts.has_manifest_quorum(writer.manifest)
   claim if writer.start is some(found) { writer.has_stored_cut(found.manifest) }
 
   some(found) = writer.start else return
@@ -417,7 +417,7 @@ proof fn confirming_stores_the_cut(writer: Writer) {
 }
 
 fn Writer.is_manifest_stored(self) -> Bool {
-  claim if result { @receipts.confirm(@manifest) }
+  claim if result { @receipts.has_manifest_quorum(@manifest) }
 
   @manifest.membership.has_quorum(:write, node => @receipts.follows(node, @manifest.version))
 }
@@ -452,8 +452,8 @@ fn Writer.cover_records(edit self, edit out: Outbox) {
     }
   }
 
-  prove @receipts.secure_log(@manifest.keepers(), @manifest.given_up, @durable) by {
-    if @durable > old @durable { four_secure_the_log(@receipts, @manifest, @durable) }
+  prove @receipts.is_log_recoverable(@manifest.keepers(), @manifest.given_up, @durable) by {
+    if @durable > old @durable { four_copies_are_recoverable(@receipts, @manifest, @durable) }
   }
 }
 
@@ -573,7 +573,7 @@ fn Writer.propose(edit self, membership: Membership, step: SwapStep, swap: Swap)
 
   @manifest = @manifest.with_membership(membership)
   @stage = :confirming(step, swap)
-  proof four_secure_the_log(@receipts, @manifest, @durable)
+  proof four_copies_are_recoverable(@receipts, @manifest, @durable)
 }
 
 fn Writer.is_caught_up(self, node: NodeId, point: Size) -> Bool {

@@ -3,10 +3,10 @@
 import ../protocol/manifest { Manifest }
 import ../protocol/membership { NodeId }
 import ../protocol/node { Node }
-import ../protocol/receipts { secures_position }
+import ../protocol/receipts { position_is_recoverable }
 import ../protocol/records { Record }
 import ../protocol/recovery { ends_whole_group, has_answered, is_filled }
-import ../protocol/writer { Writer, four_secure_the_log }
+import ../protocol/writer { Writer, four_copies_are_recoverable }
 import ./agreement {
   misses_no_final_cut, holds_nothing_cut, holds_what_is_not_cut, last_final_epoch,
 }
@@ -78,11 +78,15 @@ proof fn receipt_was_true(past: History, epoch: Int, id: NodeId, position: Size)
 
 proof fn keepers_have_the_log(manifest: Manifest, writer: Writer) {
   require is_current(manifest, writer)
-  claim writer.receipts.secure_log(manifest.keepers(), writer.manifest.given_up, writer.durable)
+  claim writer.receipts.is_log_recoverable(
+    manifest.keepers(),
+    writer.manifest.given_up,
+    writer.durable,
+  )
 
   if manifest == writer.manifest or writer.manifest.rebuilds(manifest) { return }
   if not is_being_finished(manifest, writer) {
-    four_secure_the_log(writer.receipts, manifest, writer.durable)
+    four_copies_are_recoverable(writer.receipts, manifest, writer.durable)
   }
 }
 
@@ -95,7 +99,7 @@ proof fn asks_the_keepers(past: History, epoch: Int) {
 
   spec writer = past.runs.writer(last)
   spec keepers = past.runs.finding(epoch).newest.keepers()
-  claim writer.receipts.secure_log(keepers, writer.manifest.given_up, writer.durable)
+  claim writer.receipts.is_log_recoverable(keepers, writer.manifest.given_up, writer.durable)
 
   earlier = parent(past.runs, epoch)
   descends_from_parent(past, epoch)
@@ -126,7 +130,7 @@ proof fn is_in_an_answer(past: History, last: Int, epoch: Int, record: Record) {
 
   // The quorums meet: of the same six nodes, four reported the record or were given up, and three
   // answered.
-  secures_position(receipts, set, given_up, past.runs.writer(last).durable, record.position)
+  position_is_recoverable(receipts, set, given_up, past.runs.writer(last).durable, record.position)
   prove set.count(node => has_answered(found.answers, node)) >= 3
   witness = set.first_where(
     node => (receipts.holds(node, record.position) or given_up.has(node))

@@ -58,13 +58,13 @@ pub spec fn has_heard_three(found: Finding, set: NodeSet) -> Bool {
 }
 
 // One of the nodes that reported the version is among the three that answered.
-proof fn hears_of_secured(past: History, set: NodeSet, version: Version, epoch: Int) {
+proof fn hears_of_recoverable(past: History, set: NodeSet, version: Version, epoch: Int) {
   require past.is_sound(),
     past.runs.has_finding(epoch),
     has_heard_three(past.runs.finding(epoch), set)
   require version.epoch < epoch, version.epoch > 1 or version.revision > 0
   require past.runs.has_writer(version.epoch)
-  require past.runs.writer(version.epoch).has_secured(set, version)
+  require past.runs.writer(version.epoch).is_recoverable(set, version)
   claim past.runs.finding(epoch).newest.version >= version
 
   found = past.runs.finding(epoch)
@@ -92,10 +92,10 @@ pub proof fn goes_by_nothing_superseded(past: History, epoch: Int) {
 
   prove every later: Version { not is_superseded_by(newest, issuer, later) } by {
     if later.epoch == newest.epoch() and later.revision > newest.version.revision {
-      if issuer.has_secured(newest.membership.old_set, later) {
-        hears_of_secured(past, newest.membership.old_set, later, epoch)
-      } else if issuer.has_secured(newest.membership.new_set, later) {
-        hears_of_secured(past, newest.membership.new_set, later, epoch)
+      if issuer.is_recoverable(newest.membership.old_set, later) {
+        hears_of_recoverable(past, newest.membership.old_set, later, epoch)
+      } else if issuer.is_recoverable(newest.membership.new_set, later) {
+        hears_of_recoverable(past, newest.membership.new_set, later, epoch)
       }
     }
   }
@@ -168,7 +168,7 @@ proof fn makes_the_same_rebuild(found: Finding, decider: Writer) {
   }
 }
 
-// The first decision that a recovery missed would be secured in a set that it asked.
+// The first decision that a recovery missed would be recoverable from a set that it asked.
 proof fn misses_no_decision(past: History, epoch: Int, up_to: Int) {
   require past.is_sound(), past.runs.has_finding(epoch), parent(past.runs, epoch) <= up_to < epoch
 
@@ -191,9 +191,9 @@ proof fn misses_no_decision(past: History, epoch: Int, up_to: Int) {
   cut = past.runs.finding(up_to).manifest
   asks_a_set_with_the_cut(found, missed, cut, past.runs.writer(known))
   if has_heard_three(found, cut.membership.old_set) {
-    hears_of_secured(past, cut.membership.old_set, cut.version, epoch)
+    hears_of_recoverable(past, cut.membership.old_set, cut.version, epoch)
   } else {
-    hears_of_secured(past, cut.membership.new_set, cut.version, epoch)
+    hears_of_recoverable(past, cut.membership.new_set, cut.version, epoch)
   }
 }
 
@@ -203,7 +203,7 @@ proof fn asks_a_set_with_the_cut(found: Finding, missed: Writer, cut: Manifest, 
   require missed.manifest.given_up.includes(cut.given_up)
   claim has_heard_three(found, cut.membership.old_set)
     or (has_heard_three(found, cut.membership.new_set)
-      and missed.has_secured(cut.membership.new_set, cut.version))
+      and missed.is_recoverable(cut.membership.new_set, cut.version))
 
   newest = found.newest
   in_use = decider.manifest.membership.old_set
@@ -217,7 +217,7 @@ proof fn asks_a_set_with_the_cut(found: Finding, missed: Writer, cut: Manifest, 
   if cut.membership.old_set == in_use { return }
   if is_being_finished(newest, decider) {
     same_swap(newest.membership, cut.membership)
-  } else if not missed.has_secured(in_use, cut.version) {
+  } else if not missed.is_recoverable(in_use, cut.version) {
     // Then the doubtful node was given up, and no recovery goes by a manifest that lacks it.
     leaving = cut.membership.old_set.first_where(
       node => missed.manifest.given_up.has(node) and not in_use.has(node)

@@ -4,7 +4,7 @@
 // point or its cut. So what's said here of `earlier` covers all that it has ever announced.
 import ../protocol/manifest { Manifest, Version }
 import ../protocol/membership { NodeId, NodeSet }
-import ../protocol/receipts { secures_position }
+import ../protocol/receipts { position_is_recoverable }
 import ../protocol/records { Record }
 import ./agreement { follows_as_written, holds_nothing_cut, last_final_epoch, was_kept }
 import ./durability { acknowledged_stays, four_reported, node_agrees, reported_stays }
@@ -99,7 +99,7 @@ pub proof fn no_rebuild_takes_the_last_copies(world: World, epoch: Int, at: Size
   claim keepers.count(id => not given_up.has(id)) >= 3
   claim keepers.count(id => not has_copy(world, id, writer.log[at]) and not given_up.has(id)) <= 2
 
-  secures_position(writer.receipts, keepers, given_up, writer.durable, at + 1)
+  position_is_recoverable(writer.receipts, keepers, given_up, writer.durable, at + 1)
   prove every seat in 0..6 {
     if writer.receipts.holds(keepers[seat], at + 1) {
       has_copy(world, keepers[seat], writer.log[at])

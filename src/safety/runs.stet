@@ -4,7 +4,7 @@ import ../protocol/manifest { Manifest, Version }
 import ../protocol/membership { NodeSet }
 import ../protocol/messages { Letter }
 import ../protocol/node { Node }
-import ../protocol/receipts { stays_secured }
+import ../protocol/receipts { stays_recoverable }
 import ../protocol/records { Record }
 import ../protocol/recovery { Finding }
 import ../protocol/session { Session }
@@ -59,7 +59,9 @@ pub spec fn is_being_finished(manifest: Manifest, writer: Writer) -> Bool {
     and manifest.membership.swap() == swap
     and manifest.finish_was_taken
     and manifest.membership.new_set == writer.manifest.membership.old_set
-    and writer.receipts.secure_log(manifest.membership.old_set, manifest.given_up, writer.durable)
+    and writer.receipts.is_log_recoverable(
+      manifest.membership.old_set, manifest.given_up, writer.durable,
+    )
 }
 
 // Any three that are left of one of its sets include one that follows a later revision.
@@ -71,8 +73,8 @@ pub spec fn is_superseded(manifest: Manifest, writer: Writer) -> Bool {
 pub spec fn is_superseded_by(manifest: Manifest, writer: Writer, later: Version) -> Bool {
   later.epoch == manifest.epoch()
     and later.revision > manifest.version.revision
-    and (writer.has_secured(manifest.membership.old_set, later)
-      or writer.has_secured(manifest.membership.new_set, later))
+    and (writer.is_recoverable(manifest.membership.old_set, later)
+      or writer.is_recoverable(manifest.membership.new_set, later))
 }
 
 // During a rebuild, only its manifest and the one before are left to come upon. While a finish is
@@ -104,33 +106,33 @@ proof fn still_leads_to(manifest: Manifest, before: Writer, after: Writer) {
     still_superseded(manifest, before, after)
   } else if manifest == before.manifest {
     prove is_current(manifest, after)
-  } else if after.has_secured(before.manifest.membership.old_set, before.manifest.version) {
-    securing_supersedes(manifest, before, after)
+  } else if after.is_recoverable(before.manifest.membership.old_set, before.manifest.version) {
+    recoverable_version_supersedes(manifest, before, after)
   } else {
     still_current(manifest, before, after)
   }
 }
 
 proof fn still_superseded(manifest: Manifest, before: Writer, after: Writer) {
-  require is_superseded(manifest, before), after.receipts.secure_as_much_as(before.receipts)
+  require is_superseded(manifest, before), after.receipts.is_as_recoverable_as(before.receipts)
   require after.manifest.given_up.includes(before.manifest.given_up)
   claim is_superseded(manifest, after)
 
   sets = manifest.membership
   fewer = before.manifest.given_up
-  stays_secured(after.receipts, sets.old_set, fewer, sets.old_set, after.manifest.given_up)
-  stays_secured(after.receipts, sets.new_set, fewer, sets.new_set, after.manifest.given_up)
+  stays_recoverable(after.receipts, sets.old_set, fewer, sets.old_set, after.manifest.given_up)
+  stays_recoverable(after.receipts, sets.new_set, fewer, sets.new_set, after.manifest.given_up)
   prove every later: Version {
     if is_superseded_by(manifest, before, later) { is_superseded_by(manifest, after, later) }
   }
 }
 
 // Each current manifest names the set in use, or the one that it was rebuilt from.
-proof fn securing_supersedes(manifest: Manifest, before: Writer, after: Writer) {
+proof fn recoverable_version_supersedes(manifest: Manifest, before: Writer, after: Writer) {
   spec latest = before.manifest
 
   require is_current(manifest, before), latest.revises(manifest), manifest != latest
-  require after.has_secured(latest.membership.old_set, latest.version)
+  require after.is_recoverable(latest.membership.old_set, latest.version)
   require after.manifest.given_up.includes(latest.given_up)
 
   claim is_superseded(manifest, after)
@@ -138,22 +140,23 @@ proof fn securing_supersedes(manifest: Manifest, before: Writer, after: Writer) 
   if latest.rebuilds(manifest) {
     given_up = after.manifest.given_up
     set = latest.membership.old_set
-    stays_secured(after.receipts, set, given_up, manifest.membership.old_set, given_up)
+    stays_recoverable(after.receipts, set, given_up, manifest.membership.old_set, given_up)
   }
 
   prove is_superseded_by(manifest, after, latest.version)
 }
 
-// Until its manifest is secured, a writer only takes steps of a swap that's under way.
+// Until its manifest is recoverable, a writer only takes steps of a swap that's under way.
 proof fn still_current(manifest: Manifest, before: Writer, after: Writer) {
   spec latest = before.manifest
 
   require is_current(manifest, before), latest.revises(manifest), manifest != latest
-  require after.continues(before), not after.has_secured(latest.membership.old_set, latest.version)
+  require after.continues(before),
+    not after.is_recoverable(latest.membership.old_set, latest.version)
 
   claim is_current(manifest, after) or is_superseded(manifest, after)
 
-  // A settled writer has secured its manifest.
+  // A settled writer's manifest is recoverable.
   prove before.stage is not :settled
 
   // A finish only goes ahead once the new set has the manifest that says it was taken.
