@@ -1,9 +1,11 @@
 // The rules that each storage node follows. All of a Node is on its disk before it sends a letter,
 // so it's the same after a crash.
+part gossip
+
 import ./given_up { GivenUp }
-import ./manifest { Manifest }
+import ./manifest { Manifest, Version }
 import ./membership { NodeId }
-import ./messages { Batch, Gossip, Letter, Outbox, Receipt, Request }
+import ./messages { Batch, Letter, Outbox, Receipt, Request }
 import ./records { Epoch, Gaps, Holdings, Record, SparseLog }
 
 // The gaps of a peer that one edition of a node's own log could fill.
@@ -135,93 +137,6 @@ pub fn Node.hear_writer(edit self, request: Request, edit out: Outbox) {
     }
     :call(call) => if call.epoch >= @fence { out.letters.push(:reply(@id, :present(call))) }
   }
-}
-
-fn Node.knows_given_up(self, peer: NodeId) -> Bool {
-  @manifest.given_up.has(peer) or @shunned.has(peer)
-}
-
-// Asks a peer for whatever this node lacks. Successive turns go round all of its peers.
-pub fn Node.gossip(edit self, turn: Size, edit out: Outbox) {
-  claim every at in old out.letters.size..out.letters.size { @stands_by(out.letters[at]) }
-
-  // It asks every turn, so the letter mustn't grow with the log, even behind a hole.
-  claim every at in old out.letters.size..out.letters.size {
-    out.letters[at] is :gossip(_, _, :ask(_, gaps)) and gaps.holes.value.size == @log.holes.size
-  }
-
-  nodes = @manifest.membership.nodes()
-  seat = nodes.find(@id) else return
-  peer = nodes[(seat + 1 + turn % (nodes.size - 1)) % nodes.size]
-  if @shunned.has(peer) { return }
-  out.letters.push(:gossip(@id, peer, :ask(@manifest.version, @log.gaps())))
-}
-
-pub fn Node.hear_peer(edit self, peer: NodeId, gossip: Gossip, edit out: Outbox) {
-  claim every at in old out.letters.size..out.letters.size { @stands_by(out.letters[at]) }
-  claim if gossip is :offer(batch) {
-    @took_only(batch, old self)
-  } else {
-    @is_unchanged_from(old self)
-  }
-
-  // It takes nothing from a node that it knows to have been given up.
-  claim if (old @manifest.given_up).has(peer) or (old @shunned).has(peer) {
-    @is_unchanged_from(old self)
-  }
-
-  // Whatever writers have started, any other peer's offer fills every hole that it can, except with
-  // a record that the newer of their manifests cuts off.
-  claim if gossip is :offer(batch)
-      and not (old @manifest.given_up).has(peer)
-      and not (old @shunned).has(peer)
-      and not batch.manifest.given_up.has(peer) {
-    @manifest.version >= batch.manifest.version
-      and every record in batch.records { @manifest.is_cut(record) or @log.has(record.position) }
-  }
-
-  // No writer hears of it, so one that has been fenced out can't count the new copies.
-  claim every at in old out.letters.size..out.letters.size { out.letters[at] is :gossip(_, _, _) }
-
-  match gossip {
-    :ask(version, gaps) => {
-      missing = @records_for(peer, gaps)
-      if not missing.is_empty() or version < @manifest.version {
-        out.letters.push(:gossip(@id, peer, :offer(Batch {
-          manifest: @manifest,
-          records: missing,
-        })))
-      }
-    }
-    :offer(batch) => {
-      if @knows_given_up(peer) or batch.manifest.given_up.has(peer) { return }
-      lacked = batch.records.filter(record => @log.get(record.position) != record)
-      @store(batch, edit out)
-      @report_stale(batch, edit out)
-      filled = lacked.filter(record => @log.get(record.position) == record)
-      if not filled.is_empty() {
-        out.events.push(:filled(@id, peer, records.positions(filled)))
-      }
-    }
-  }
-}
-
-// A peer asks again and again, so its holes are only gone through when either log has changed.
-fn Node.records_for(edit self, peer: NodeId, gaps: Gaps) -> List<Record> {
-  claim @is_unchanged_from(old self)
-  claim every record in result { @log.holds(record) }
-
-  // A given-up node's records would be refused, and asked for again every turn.
-  if @manifest.given_up.has(@id) { return [] }
-  if gaps.holes.value.is_empty() { return @log.missing_from(gaps) }
-  is_known = @fillable.get(peer) is some(known)
-    and known.own_edition == @log.edition
-    and known.gaps.edition == gaps.edition
-  if not is_known {
-    @fillable[peer] = Fillable { own_edition: @log.edition, gaps: @log.narrowed(gaps) }
-  }
-
-  @log.missing_from(@fillable[peer].gaps)
 }
 
 // The whole groups on its disk, from the first up to a hole. A late node may never have heard of a

@@ -1,6 +1,5 @@
-import random
 import ./records { Record }
-import ./samples { a1, a2, a3, b1, b2, c1, c2, c3, fence, gave_up, record }
+import ./samples { a1, a2, fence, record }
 
 fn first_epoch(held: [Record]) -> Batch { Batch { manifest: Manifest.founding(), records: held } }
 
@@ -21,21 +20,6 @@ fn holding(id: NodeId, batch: Batch) -> Node {
   node
 }
 
-// Runs one exchange with the peer that this node asks first.
-fn Node.ask(edit self, edit peer: Node) -> List<messages.Event> {
-  var out = Outbox {}
-  @gossip(0, edit out)
-  while out.letters.pop() is some(:gossip(from, to, gossip)) {
-    if to == peer.id {
-      peer.hear_peer(from, gossip, edit out)
-    } else {
-      @hear_peer(from, gossip, edit out)
-    }
-  }
-
-  out.events
-}
-
 test "a node stores a record beyond a hole, and says so" {
   var node = holding(a1, first_epoch([record(1, 1)]))
   holdings = Holdings { complete: 1, beyond: Set.of([3]) }
@@ -51,56 +35,11 @@ test "a fenced node hands over its log, and ignores older writers" {
   expect node.log.records() == [record(1, 2)]
 }
 
-test "gossip fills a hole" {
-  var node = holding(a1, first_epoch([record(1, 1), record(1, 3)]))
-  var peer = holding(a2, first_epoch([record(1, 2), record(1, 3)]))
-  expect node.ask(edit peer) == [:filled(a1, a2, [2])]
-  expect node.log.complete == 3
-}
-
-test "a late node can't hand on a record that was cut off" {
-  var node = holding(a1, second_epoch([record(1, 1)]))
-  var late = holding(a2, first_epoch([record(1, 1), record(1, 2)]))
-  expect node.ask(edit late) == [:refused(a1, [2])]
-  expect node.log.records() == [record(1, 1)]
-}
-
-test "a late node learns of a cut from a peer, and takes the new record in its place" {
-  var late = holding(a1, first_epoch([record(1, 1), record(1, 2)]))
-  var peer = holding(a2, second_epoch([record(1, 1), record(2, 2)]))
-  expect late.ask(edit peer) == [:dropped(a1, [2])]
-  expect late.ask(edit peer) == [:filled(a1, a2, [2])]
-  expect late.log.records() == [record(1, 1), record(2, 2)]
-}
-
-test "a member asks each peer in turn, and an outsider asks nobody" {
-  var member = Node.new(b1), outsider = Node.new(c3), out = Outbox {}
-  for turn in 0..6 {
-    member.gossip(turn, edit out)
-    outsider.gossip(turn, edit out)
-  }
-
-  asked =
-    out.letters.filter_map(letter => if letter is :gossip(_, to, _) { some(to) } else { none })
-  expect asked == [b2, c1, c2, a1, a2, b2]
-}
-
 test "a node answers a roll call, unless it has fenced that writer out" {
   var node = holding(a1, second_epoch([]))
   call = messages.RollCall { epoch: 2, number: 7 }
   expect node.told(:call(call)).letters == [:reply(a1, :present(call))]
   expect node.told(:call(messages.RollCall { ..call, epoch: 1 })) == Outbox {}
-}
-
-test "a node takes nothing from one that either of them knows to have been given up" {
-  rebuilding = Manifest.founding().giving_up(gave_up([(a2, a3)])) else panic("a2 is a member")
-  (own, offered) = each((rebuilding, Manifest.founding()), (Manifest.founding(), rebuilding))
-  var node = holding(a1, Batch { manifest: own, records: [] }), out = Outbox {}
-  offer = Gossip.offer(Batch { manifest: offered, records: [record(1, 1)] })
-  node.hear_peer(a2, offer, edit out)
-  expect out == Outbox {} and node.log.records() == []
-  node.hear_peer(b1, offer, edit out)
-  expect out.events == [:filled(a1, b1, [1])]
 }
 
 test "a node's whole groups end before the group that has its first hole" {
@@ -117,35 +56,4 @@ test "a node's whole groups leave out what's cut off, and not what was written t
   expect late.whole_groups(cut) == [record(1, 1)]
   current = holding(a2, second_epoch([record(1, 1), record(2, 2)]))
   expect current.whole_groups(cut) == [record(1, 1), record(2, 2)]
-}
-
-test "a node that knows it has been given up offers no records" {
-  rebuilding = Manifest.founding().giving_up(gave_up([(a2, a3)])) else panic("a2 is a member")
-  var node = holding(a2, Batch { manifest: rebuilding, records: [record(1, 1)] }), out = Outbox {}
-  var empty = SparseLog.new()
-  node.hear_peer(a1, :ask(Manifest.founding().version, empty.gaps()), edit out)
-  expect out.letters == [:gossip(a2, a1, :offer(Batch { manifest: rebuilding, records: [] }))]
-}
-
-test "a node offers just what was asked for, however the logs change and the letters come late" (
-  seed: Int,
-) {
-  var nodes = [a1, a2, b1].map(id => Node.new(id)), asks = Outbox {}, rng = random.new(seed)
-  for _ in 0..200 {
-    held = [record(1, rng.between(1, 30))]
-    batch = if rng.chance(0.02) { second_epoch([]) } else { first_epoch(held) }
-    if rng.chance(0.3) { _ = nodes[rng.below(3)].told(:store(batch)) }
-    nodes[rng.between(1, 2)].gossip(0, edit asks)
-    some(:gossip(peer, _, :ask(version, gaps))) =
-      rng.choice(asks.letters.last_items(5)) else panic("a member asks every turn")
-
-    var out = Outbox {}
-    nodes[0].hear_peer(peer, :ask(version, gaps), edit out)
-    lacked = nodes[0].log.records()
-      .filter(own => own.position > gaps.highest or gaps.holes.value.has(own.position))
-    match out.letters.first() {
-      some(:gossip(_, _, :offer(offered))) => expect offered.records == lacked
-      else => expect lacked == []
-    }
-  }
 }

@@ -84,7 +84,7 @@ pub fn World.resend(edit self, at: Size) {
 
 pub fn World.gossip(edit self, id: NodeId, turn: Size) {
   var state = copy @nodes[id], out = Outbox {}
-  state.gossip(turn, edit out)
+  state.ask_peer(turn, edit out)
   @update_node(state, out.letters)
 }
 
@@ -101,10 +101,16 @@ pub fn World.deliver(edit self, letter: Size, listener: Size) {
       state.hear_writer(request, edit out)
       @update_node(state, out.letters)
     }
-    :gossip(from, to, gossip) => {
+    :gossip(from, to, :ask(version, gaps)) => {
       var state = copy @nodes[to]
       prove @history().runs.explain_node(state)
-      state.hear_peer(from, gossip, edit out)
+      state.answer_peer(from, version, gaps, edit out)
+      @update_node(state, out.letters)
+    }
+    :gossip(from, to, :offer(batch)) => {
+      var state = copy @nodes[to]
+      prove @history().runs.explain_node(state)
+      state.take_offer(from, batch, edit out)
       @update_node(state, out.letters)
     }
     :reply(from, reply) => {

@@ -183,7 +183,7 @@ pub fn Cluster.advance(edit self) -> List<Event> {
   if @now % turn_length == 0 {
     if edit @session is some(running) { running.resend(edit out) }
     for _, edit machine in @machines {
-      if machine.health is :up { machine.node.gossip(@now / turn_length, edit out) }
+      if machine.health is :up { machine.node.ask_peer(@now / turn_length, edit out) }
     }
   }
 
@@ -201,8 +201,11 @@ pub fn Cluster.advance(edit self) -> List<Event> {
 fn Cluster.deliver(edit self, take letter: Letter, edit out: Outbox) {
   match take letter {
     :request(to, request) => if @is_up(to) { @machines[to].node.hear_writer(request, edit out) }
-    :gossip(from, to, gossip) => if @is_up(to) {
-      @machines[to].node.hear_peer(from, gossip, edit out)
+    :gossip(from, to, :ask(version, gaps)) => if @is_up(to) {
+      @machines[to].node.answer_peer(from, version, gaps, edit out)
+    }
+    :gossip(from, to, :offer(batch)) => if @is_up(to) {
+      @machines[to].node.take_offer(from, batch, edit out)
     }
     :reply(from, reply) => if edit @session is some(running) {
       if reply is :stored(receipt) and receipt.version.epoch == @epoch {
