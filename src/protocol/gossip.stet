@@ -5,7 +5,10 @@
 part of node
 
 // Asks a peer for whatever this node lacks. Successive turns go round all of its peers.
-pub fn Node.ask_peer(edit self, turn: Size, edit out: Outbox) {
+pub fn Node.ask_peer(self, turn: Size, edit cache: GapCache, edit out: Outbox) {
+  proved require cache.agrees_with(@log)
+
+  claim cache.agrees_with(@log)
   claim every at in old out.letters.size..out.letters.size { @stands_by(out.letters[at]) }
 
   // It asks every turn, so the letter mustn't grow with the log, even behind a hole.
@@ -23,19 +26,31 @@ pub fn Node.ask_peer(edit self, turn: Size, edit out: Outbox) {
 
   // No member of a manifest is on that manifest's own list, which leaves just the fence's.
   if @shunned.has(peer) { return }
-  out.letters.push(:gossip(@id, peer, :ask(@manifest.version, @log.gaps())))
+  out.letters.push(:gossip(@id, peer, :ask(@manifest.version, cache.gaps_of(@log))))
 }
 
 // Offers a peer the records that it lacks, and this node's manifest, unless neither would be news.
-pub fn Node.answer_peer(edit self, peer: NodeId, version: Version, gaps: Gaps, edit out: Outbox) {
-  claim @is_unchanged_from(old self)
+pub fn Node.answer_peer(
+  self,
+  peer: NodeId,
+  version: Version,
+  gaps: Gaps,
+  edit cache: GapCache,
+  edit out: Outbox,
+) {
+  claim if (old cache).agrees_with(@log) { cache.agrees_with(@log) }
   claim every at in old out.letters.size..out.letters.size {
     out.letters[at] is :gossip(_, _, _) and @stands_by(out.letters[at])
   }
 
   // No fence is sent to a given-up node, so only its manifest can tell it that it is one. Its
   // records would then be turned down, and asked for again every turn.
-  missing = if @manifest.given_up.has(@id) { List<Record>() } else { @records_for(peer, gaps) }
+  missing = if @manifest.given_up.has(@id) {
+    List<Record>()
+  } else {
+    cache.records_for(@log, peer, gaps)
+  }
+
   if not missing.is_empty() or version < @manifest.version {
     out.letters.push(:gossip(@id, peer, :offer(Batch { manifest: @manifest, records: missing })))
   }
@@ -71,20 +86,4 @@ pub fn Node.take_offer(edit self, peer: NodeId, batch: Batch, edit out: Outbox) 
 
 fn Node.knows_given_up(self, peer: NodeId) -> Bool {
   @manifest.given_up.has(peer) or @shunned.has(peer)
-}
-
-// A peer asks again and again, so its holes are only gone through when either log has changed.
-fn Node.records_for(edit self, peer: NodeId, gaps: Gaps) -> List<Record> {
-  claim @is_unchanged_from(old self)
-  claim every record in result { @log.holds(record) }
-
-  if gaps.holes.value.is_empty() { return @log.missing_from(gaps) }
-  is_known = @fillable.get(peer) is some(known)
-    and known.own_edition == @log.edition
-    and known.gaps.edition == gaps.edition
-  if not is_known {
-    @fillable[peer] = Fillable { own_edition: @log.edition, gaps: @log.narrowed(gaps) }
-  }
-
-  @log.missing_from(@fillable[peer].gaps)
 }

@@ -2,14 +2,12 @@
 // so it's the same after a crash.
 part gossip
 
+import ./gap_cache { GapCache }
 import ./given_up { GivenUp }
 import ./manifest { Manifest, Version }
 import ./membership { NodeId }
 import ./messages { Batch, Letter, Outbox, Receipt, Request }
 import ./records { Epoch, Gaps, Holdings, Record, SparseLog }
-
-// The gaps of a peer that one edition of a node's own log could fill.
-data Fillable { own_edition: Size, gaps: Gaps }
 
 pub type Node {
   pub readonly id: NodeId,
@@ -17,7 +15,6 @@ pub type Node {
   pub readonly shunned: GivenUp,  // The latest fence's list, since the manifest may be older.
   pub readonly manifest: Manifest,
   pub readonly log: SparseLog,
-  fillable: Map<NodeId, Fillable> = Map(),
 }
   claim @fence >= @manifest.epoch()
   // A node never holds a record that its manifest cuts off.
@@ -28,6 +25,7 @@ pub type Node {
   claim every method {
     @fence >= old @fence and @manifest.version >= old @manifest.version
   }
+  claim every method { @log.continues(old @log) }
   // It only ever gives up a record that has been cut off.
   claim every method {
     every slot in old @log.slots {
@@ -68,15 +66,6 @@ pub spec fn Node.took_only(self, batch: Batch, before: Node) -> Bool {
       batch.records.has(record) and batch.manifest.epoch() <= @manifest.epoch()
     }
   }
-}
-
-// It's the same, except for what it remembers of its peers' gaps.
-pub spec fn Node.is_unchanged_from(self, before: Node) -> Bool {
-  @id == before.id
-    and @fence == before.fence
-    and @shunned == before.shunned
-    and @manifest == before.manifest
-    and identical(@log, before.log)
 }
 
 // A newcomer starts like this too, and stays idle until a manifest names it.

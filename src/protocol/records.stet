@@ -34,7 +34,8 @@ pub fn Holdings.add_all(edit self, other: Holdings) {
 }
 
 // What a log lacks: its holes, and all that comes after its highest record. The holes are shared,
-// since they're sent every turn.
+// since they're sent every turn. By the log's edition, a peer can tell that it has seen these holes
+// before without going through them.
 pub data Gaps { holes: Frozen<List<Int>>, highest: Size, edition: Size }
 
 pub spec fn Gaps.has(self, position: Int) -> Bool {
@@ -45,8 +46,7 @@ pub type SparseLog {
   pub readonly slots: List<Record?> = [],
   pub readonly complete: Size = 0,
   pub readonly holes: Set<Int> = Set(),  // Kept so that gossip needn't go through the whole log.
-  pub readonly edition: Size = 0,
-  listed_holes: Frozen<List<Int>>? = none,  // What `gaps` gave for this edition.
+  pub readonly edition: Size = 0,        // It counts the changes.
 }
   claim every at, slot in @slots {
     if slot is some(record) { record.position == at + 1 }
@@ -59,11 +59,12 @@ pub type SparseLog {
   claim every position: Int {
     @holes.has(position) == (1 <= position <= @slots.size and @slots[position - 1] is none)
   }
-  claim if @listed_holes is some(listed) { listed.value == @holes.keys() }
-  // Each change makes a new edition.
-  claim every method {
-    @edition > old @edition or (@edition == old @edition and @slots == old @slots)
-  }
+  claim every method { @continues(old self) }
+
+// Each change makes a new edition.
+pub spec fn SparseLog.continues(self, before: SparseLog) -> Bool {
+  @edition > before.edition or identical(self, before)
+}
 
 pub fn SparseLog.new() -> SparseLog { SparseLog {} }
 
@@ -84,7 +85,6 @@ pub fn SparseLog.put(edit self, record: Record) {
 
   if @has(record.position) { return }
   @edition += 1
-  @listed_holes = none
   for skipped in @slots.size + 1..record.position {
     invariant every position: Int {
       @holes.has(position) == ((old @holes).has(position) or @slots.size < position < skipped)
@@ -102,7 +102,6 @@ pub fn SparseLog.put(edit self, record: Record) {
 // Removes the records that `is_unwanted` picks, and returns their positions.
 pub fn SparseLog.remove_where(edit self, is_unwanted: fn(Record) -> Bool) -> List<Int> {
   @edition += 1
-  @listed_holes = none
   var removed = List<Int>()
   for at in 0..@slots.size {
     if @slots[at] is some(record) and is_unwanted(record) {
@@ -121,12 +120,10 @@ pub fn SparseLog.remove_where(edit self, is_unwanted: fn(Record) -> Bool) -> Lis
   removed
 }
 
-pub fn SparseLog.gaps(edit self) -> Gaps {
+pub fn SparseLog.gaps(self) -> Gaps {
   claim every position: Position { result.has(position) == not @has(position) }
 
-  holes = @listed_holes.take() else Frozen.of(@holes.keys())
-  @listed_holes = holes
-  Gaps { holes, highest: @slots.size, edition: @edition }
+  Gaps { holes: Frozen.of(@holes.keys()), highest: @slots.size, edition: @edition }
 }
 
 // Leaves out the holes that this log can't fill.

@@ -6,6 +6,7 @@ import ../protocol/messages { Letter }
 import ../protocol/node { Node }
 import ../protocol/recovery { Answer, is_reported }
 import ../protocol/session { Session }
+import ../protocol/writer { Writer }
 import ./lives { Lives, has_followed, has_given, is_life, is_next_state, still_borne_out }
 import ./runs { Runs, still_explained }
 
@@ -26,6 +27,30 @@ pub spec fn History.is_sound(self) -> Bool {
 
 pub spec fn is_from_sender(past: Lives, letter: Letter) -> Bool {
   if letter is :reply(from, reply) { past.have_sent(from, reply) }
+}
+
+// There's only the first writer, which has heard nothing yet.
+pub proof fn begins_sound(first: Writer, history: History) {
+  require first.start is none, first.manifest == Manifest.founding()
+  require every id: NodeId {
+    every position: Int { not first.receipts.holds(id, position) }
+  }
+
+  require every id: NodeId {
+    every version: Version {
+      if first.receipts.has_reached(id, version) { version <= first.manifest.version }
+    }
+  }
+
+  require identical(history.runs.sessions, [Session.writing(first)])
+  require history.lives.states.is_empty(), history.letters.is_empty()
+  claim history.is_sound()
+
+  prove history.runs.is_final(1)
+  prove history.runs.issued(Manifest.founding())
+  prove history.lives.bear_out(history.runs.sessions[0])
+  prove history.runs.hand_on_who_was_given_up()
+  prove every id: NodeId { is_life(history.lives.of(id)) }
 }
 
 // A node is now in this state, and has sent these letters.

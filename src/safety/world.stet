@@ -1,6 +1,7 @@
 // The real nodes and writers, in the worst world that the rules are meant for. Old writers never
 // stop, and any letter that was ever sent may arrive at any time, any number of times. A machine
 // that's down or destroyed is one that takes no steps. The claims hold after any steps at all.
+import ../protocol/gap_cache { GapCache }
 import ../protocol/given_up { GivenUp }
 import ../protocol/membership { NodeId, Swap }
 import ../protocol/messages { Batch, Letter, Outbox }
@@ -8,7 +9,7 @@ import ../protocol/node { Node }
 import ../protocol/recovery { Recovery }
 import ../protocol/session { Session }
 import ../protocol/writer { Group, Writer }
-import ./history { History, network_steps, node_steps, session_steps }
+import ./history { History, begins_sound, network_steps, node_steps, session_steps }
 import ./lives { Lives, reply_is_borne_out }
 import ./runs { Runs }
 
@@ -16,10 +17,14 @@ pub type World {
   pub readonly nodes: Map<NodeId, Node> = Map(),
   pub readonly sessions: List<Session>,     // Every start of the writer, in order.
   pub readonly letters: List<Letter> = [],  // Every letter that was ever sent.
+  caches: Map<NodeId, GapCache> = Map(),
   past: ProofOnly<Lives> = proof_only(Lives { states: [] }),
 }
   claim history_of(@sessions, @past, @letters).is_sound()
   claim every id: NodeId { @nodes.get(id) == @past.of(id).last() }
+  claim every id, cache in @caches {
+    @nodes.get(id) is some(state) and cache.agrees_with(state.log)
+  }
   // No step forgets a writer, or takes back what it has promised.
   claim every method {
     @sessions.size >= old @sessions.size
@@ -34,12 +39,17 @@ pub spec fn World.history(self) -> History { history_of(@sessions, @past, @lette
 
 pub type Order = write(Group) | begin_swap(Swap) | finish_swap | abandon | rebuild(List<NodeId>)
 
-pub fn World.new() -> World { World { sessions: [:writing(Writer.founding())] } }
+pub fn World.new() -> World {
+  first = Writer.founding()
+  proof begins_sound(first, history_of([:writing(first)], Lives { states: [] }, []))
+  World { sessions: [:writing(first)] }
+}
 
 // Does nothing if the name has been used.
 pub fn World.add_node(edit self, id: NodeId) {
   if @nodes.has(id) { return }
   @update_node(Node.new(id), [])
+  @caches[id] = GapCache.new()
 }
 
 pub fn World.given_up(self) -> GivenUp { @sessions[@sessions.size - 1].given_up() }
@@ -83,9 +93,9 @@ pub fn World.resend(edit self, at: Size) {
 }
 
 pub fn World.gossip(edit self, id: NodeId, turn: Size) {
-  var state = copy @nodes[id], out = Outbox {}
-  state.ask_peer(turn, edit out)
-  @update_node(state, out.letters)
+  var out = Outbox {}
+  @nodes[id].ask_peer(turn, edit @caches[id], edit out)
+  @update_node(@nodes[id], out.letters)
 }
 
 // A reply isn't addressed to one start of the writer, so `listener` picks the session that gets it.
@@ -102,10 +112,8 @@ pub fn World.deliver(edit self, letter: Size, listener: Size) {
       @update_node(state, out.letters)
     }
     :gossip(from, to, :ask(version, gaps)) => {
-      var state = copy @nodes[to]
-      prove @history().runs.explain_node(state)
-      state.answer_peer(from, version, gaps, edit out)
-      @update_node(state, out.letters)
+      @nodes[to].answer_peer(from, version, gaps, edit @caches[to], edit out)
+      @update_node(@nodes[to], out.letters)
     }
     :gossip(from, to, :offer(batch)) => {
       var state = copy @nodes[to]
@@ -145,7 +153,10 @@ fn without(batch: Batch, position: Int) -> Batch {
 
 fn World.update_node(edit self, take state: Node, sent: [Letter]) {
   proved require @history().runs.explain_node(state)
-  proved require if @nodes.get(state.id) is some(previous) { lives.is_next_state(previous, state) }
+  proved require if @nodes.get(state.id) is some(previous) {
+    lives.is_next_state(previous, state) and state.log.continues(previous.log)
+  }
+
   proved require every letter in sent { state.stands_by(letter) }
 
   spec before = @history()

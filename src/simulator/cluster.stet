@@ -1,5 +1,6 @@
 // The nodes and the writer, on machines that can fail, joined by the simulated network.
 import random { Rng }
+import ../protocol/gap_cache { GapCache }
 import ../protocol/given_up { GivenUp }
 import ../protocol/manifest { Manifest }
 import ../protocol/membership { NodeId, NodeSet, Site, Swap, by_name }
@@ -17,11 +18,13 @@ const turn_length = 20
 // A node that's down keeps its disk. One that's destroyed never runs again.
 pub type Health = up | down | destroyed
 
-pub data Machine {
-  node: Node,
-  health: Health = :up,
+pub type Machine {
+  pub readonly node: Node,
+  pub readonly health: Health = :up,
+  cache: GapCache = GapCache.new(),  // A crash needn't clear this, since it changes no letter.
   reported: Holdings = Holdings {},  // What its receipts have told the latest writer.
 }
+  claim @cache.agrees_with(@node.log)
 
 // A writer can't know that a node was destroyed after it sent a receipt, so the audit still counts
 // that copy. It counts nothing else on a destroyed node's disk.
@@ -183,7 +186,9 @@ pub fn Cluster.advance(edit self) -> List<Event> {
   if @now % turn_length == 0 {
     if edit @session is some(running) { running.resend(edit out) }
     for _, edit machine in @machines {
-      if machine.health is :up { machine.node.ask_peer(@now / turn_length, edit out) }
+      if machine.health is :up {
+        machine.node.ask_peer(@now / turn_length, edit machine.cache, edit out)
+      }
     }
   }
 
@@ -202,7 +207,8 @@ fn Cluster.deliver(edit self, take letter: Letter, edit out: Outbox) {
   match take letter {
     :request(to, request) => if @is_up(to) { @machines[to].node.hear_writer(request, edit out) }
     :gossip(from, to, :ask(version, gaps)) => if @is_up(to) {
-      @machines[to].node.answer_peer(from, version, gaps, edit out)
+      edit machine = @machines[to]
+      machine.node.answer_peer(from, version, gaps, edit machine.cache, edit out)
     }
     :gossip(from, to, :offer(batch)) => if @is_up(to) {
       @machines[to].node.take_offer(from, batch, edit out)
