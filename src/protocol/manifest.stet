@@ -31,10 +31,11 @@ pub type Manifest {
     @membership.old_set == @membership.new_set
       and is_left_in(former, @membership.old_set, @given_up)
   }
+  claim if @finish_was_taken { @membership.old_set != @membership.new_set }
   claim every cut in @cuts.value { cut.epoch <= @version.epoch }
   claim is_rising(@cuts.value)
 
-pub spec fn has_none_of(membership: Membership, given_up: GivenUp) -> Bool {
+spec fn has_none_of(membership: Membership, given_up: GivenUp) -> Bool {
   every seat in 0..6 {
     not given_up.has(membership.old_set[seat]) and not given_up.has(membership.new_set[seat])
   }
@@ -124,28 +125,58 @@ pub fn Manifest.after_recovery(self, epoch: Epoch, kept: Size) -> Manifest {
   Manifest { ..self, version: Version { epoch, revision: 0 }, cuts: Frozen.of(cuts) }
 }
 
-pub fn Manifest.with_membership(self, membership: Membership) -> Manifest {
-  proved require has_none_of(membership, @given_up)
+fn Manifest.next_version(self) -> Version {
+  Version { ..@version, revision: @version.revision + 1 }
+}
 
-  claim every record: Record { result.is_cut(record) == @is_cut(record) }
+// Returns none unless a member makes way for an outsider at its site, which was never given up.
+pub fn Manifest.with_swap_begun(self, swap: Swap) -> Manifest? {
+  proved require @membership.swap() is none and @former_set() is none
+
+  claim if result is some(next) { next.revises(self) }
+
+  if @given_up.has(swap.newcomer) { return none }
+  Manifest { ..self, version: @next_version(), membership: Frozen.of(try @membership.begun(swap)) }
+}
+
+// Recoveries hand this mark on, until the swap ends.
+pub fn Manifest.with_finish_taken(self) -> Manifest {
+  proved require @membership.swap() is not none
+
+  claim result.revises(self)
+
+  Manifest { ..self, version: @next_version(), finish_was_taken: true }
+}
+
+pub fn Manifest.with_swap_finished(self) -> Manifest {
+  claim result.revises(self)
 
   Manifest {
-    version: Version { ..@version, revision: @version.revision + 1 },
-    membership: Frozen.of(membership),
-    last_abandoned: @swap_abandoned_for(membership) else @last_abandoned,
-    given_up: @given_up,
-    cuts: @cuts,
+    ..self,
+    version: @next_version(),
+    membership: Frozen.of(@membership.finished()),
+    finish_was_taken: false,
   }
 }
 
-fn Manifest.swap_abandoned_for(self, next: Membership) -> Frozen<Swap>? {
-  if next != @membership.abandoned() { return none }
-  Frozen.of(try @membership.swap())
+pub fn Manifest.with_swap_abandoned(self, swap: Swap) -> Manifest {
+  proved require @membership.swap() == swap
+
+  claim result.revises(self)
+
+  Manifest {
+    ..self,
+    version: @next_version(),
+    membership: Frozen.of(@membership.abandoned()),
+    finish_was_taken: false,
+    last_abandoned: Frozen.of(swap),
+  }
 }
 
-// Recoveries hand this mark on. The swap's last step clears it.
-pub fn Manifest.with_finish_taken(self) -> Manifest {
-  Manifest { ..@with_membership(@membership), finish_was_taken: true }
+pub fn Manifest.with_rebuild_ended(self) -> Manifest {
+  claim result.revises(self)
+
+  Manifest { ..self, version: @next_version(), former: none }
 }
 
 // This is the next manifest, with newcomers in the places of some of the earlier one's old set.
@@ -179,7 +210,7 @@ pub fn Manifest.giving_up(self, given_up: GivenUp) -> Manifest? {
   for seat in 0..6 { set[seat] = given_up.heir(before[seat]) }
   if set.any(node => given_up.has(node)) { return none }
   Manifest {
-    version: Version { ..@version, revision: @version.revision + 1 },
+    version: @next_version(),
     membership: Frozen.of(try Membership.of(set)),
     last_abandoned: @last_abandoned,
     given_up,

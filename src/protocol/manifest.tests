@@ -25,7 +25,8 @@ test "every cut stays in force, whether later ones are deeper or not" (points: L
 
 test "a new epoch outranks every revision of the old one" {
   founding = Manifest.founding()
-  revised = founding.with_membership(founding.membership)
+  revised =
+    founding.with_swap_begun(Swap { leaving: a1, newcomer: a3 }) else panic("a1 is a member")
   expect founding.version < revised.version < founding.after_recovery(2, 0).version
 }
 
@@ -34,7 +35,7 @@ test "rebuilds that overlap keep the set from before the first" {
   second = first.giving_up(gave_up([(a1, a3), (a3, a4)])) else panic("a3 is a member")
   expect second.membership.nodes() == [a4, a2, b1, b2, c1, c2]
   expect second.keepers() == [a1, a2, b1, b2, c1, c2]
-  expect second.with_membership(second.membership).keepers() == [a4, a2, b1, b2, c1, c2]
+  expect second.with_rebuild_ended().keepers() == [a4, a2, b1, b2, c1, c2]
 }
 
 test "only members are given up, for outsiders at their sites that never were" {

@@ -214,7 +214,7 @@ fn Writer.end_rebuild_if_caught_up(edit self) {
   members = @manifest.membership
   if not Quorum.write.is_met(members.old_set, node => @is_caught_up(node, @durable)) { return }
   @stage = :ending_rebuild(@manifest.keepers())
-  @manifest = @manifest.with_membership(members)
+  @manifest = @manifest.with_rebuild_ended()
   proof four_copies_are_recoverable(@receipts, @manifest, @durable)
 }
 

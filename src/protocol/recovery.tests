@@ -46,15 +46,18 @@ test "repeats, outsiders and answers to an earlier start make no quorum" {
     == [b1, b2, c1, c2].map(node => messages.Letter.request(node, :fence(3, gave_up([]))))
 }
 
+fn swapping() -> Manifest {
+  Manifest.founding().with_swap_begun(Swap { leaving: c2, newcomer: c3 })
+    else panic("c3 can replace c2")
+}
+
 test "an answer that reveals a swap calls for three nodes of each set" {
-  swapping =
-    Membership.founding().begun(Swap { leaving: c2, newcomer: c3 }) else panic("c3 can replace c2")
   var recovery = started()
-  recovery.hear_log(a1, [], Manifest.founding().with_membership(swapping))
+  recovery.hear_log(a1, [], swapping())
   for node in [a2, c2] { recovery.hear_log(node, []) }
   expect recovery.finding() is none
   recovery.hear_log(c3, [])
-  expect recovery.finding()?.manifest.membership.value == swapping
+  expect recovery.finding()?.manifest.membership == swapping().membership
 }
 
 test "an outsider is named as a source, since it may be the only one that has a group" {
@@ -91,13 +94,9 @@ test "until a rebuild is over, its newcomers don't count toward a recovery" {
 }
 
 test "a recovery doesn't go by a finish that a rebuild has since abandoned" {
-  swapping =
-    Membership.founding().begun(Swap { leaving: c2, newcomer: c3 }) else panic("c3 can replace c2")
-  taken = Manifest.founding().with_membership(swapping).with_finish_taken()
+  taken = swapping().with_finish_taken()
   var recovery = started(gave_up([(c2, c4)]))
-  for node in [a1, a2, c3] {
-    recovery.hear_log(node, [], taken.with_membership(swapping.finished()))
-  }
+  for node in [a1, a2, c3] { recovery.hear_log(node, [], taken.with_swap_finished()) }
 
   expect recovery.finding() is none
   recovery.hear_log(b1, [], taken.after_recovery(2, 0))

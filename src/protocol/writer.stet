@@ -3,7 +3,7 @@ part rebuilding, resending
 
 import ./backlogs { Backlogs }
 import ./given_up { GivenUp }
-import ./manifest { Manifest, Version, has_none_of }
+import ./manifest { Manifest, Version }
 import ./membership { Membership, NodeId, NodeSet, Quorum, Swap, SwapStep }
 import ./messages { Batch, Letter, Outbox, Receipt, RollCall }
 import ./receipts { Receipts, stays_recoverable }
@@ -367,7 +367,7 @@ pub fn Writer.hear(edit self, node: NodeId, receipt: Receipt, edit out: Outbox) 
   if @stage is :finishing(swap) {
     @cover_records(edit out)
     proof quorums_end_at_covered(self)
-    if @is_new_set_ready(swap) { @propose(@manifest.membership.finished(), :finished, swap) }
+    if @is_new_set_ready(swap) { @propose(@manifest.with_swap_finished(), :finished, swap) }
     return
   }
 
@@ -484,10 +484,9 @@ pub fn Writer.begin_swap(edit self, swap: Swap) {
   @check_no_rebuild()
   @check_settled()
   if @manifest.membership.swap() is not none { fail Refusal.already_swapping }
-  if @manifest.given_up.has(swap.newcomer) { fail Refusal.ineligible }
-  both = @manifest.membership.begun(swap) else fail Refusal.ineligible
+  next = @manifest.with_swap_begun(swap) else fail Refusal.ineligible
   @covered = 0  // Each record now needs a quorum in the new set too.
-  @propose(both, :begun, swap)
+  @propose(next, :begun, swap)
 }
 
 spec fn Writer.uses_only(self, set: NodeSet) -> Bool {
@@ -542,15 +541,15 @@ pub fn Writer.abandon_swap(edit self) {
   // recovery heard from three. So if it found no such order, no writer has left the old set, or
   // ever will.
   if @stage is :finalizing_cut
-      and @manifest.membership.swap() is not none
+      and @manifest.membership.swap() is some(found)
       and not @manifest.finish_was_taken {
-    @manifest = @manifest.with_membership(@manifest.membership.abandoned())
+    @manifest = @manifest.with_swap_abandoned(found)
     return
   }
 
   if @stage is not (:confirming(:begun, _) | :finishing(_)) { @check_settled() }
   swap = @manifest.membership.swap() else fail Refusal.not_swapping
-  @propose(@manifest.membership.abandoned(), :abandoned, swap)
+  @propose(@manifest.with_swap_abandoned(swap), :abandoned, swap)
 }
 
 // A recovery may miss a manifest that has no write quorum. If the writer took another step from
@@ -565,13 +564,14 @@ fn Writer.check_settled(self) {
 }
 
 // The nodes hear of it at the next `resend` or `write`.
-fn Writer.propose(edit self, membership: Membership, step: SwapStep, swap: Swap) {
-  proved require @is_final() and has_none_of(membership, @manifest.given_up)
-  proved require step is :begun or membership.old_set == membership.new_set
-  proved require is_on_four(@receipts, membership.old_set, @durable)
-  proved require every position in 1..=@covered { @receipts.has_quorum(membership, position) }
+fn Writer.propose(edit self, take next: Manifest, step: SwapStep, swap: Swap) {
+  proved require @is_final() and next.revises(@manifest)
+  proved require next.given_up == @manifest.given_up and next.former_set() is none
+  proved require step is :begun or next.membership.old_set == next.membership.new_set
+  proved require is_on_four(@receipts, next.membership.old_set, @durable)
+  proved require every position in 1..=@covered { @receipts.has_quorum(next.membership, position) }
 
-  @manifest = @manifest.with_membership(membership)
+  @manifest = next
   @stage = :confirming(step, swap)
   proof four_copies_are_recoverable(@receipts, @manifest, @durable)
 }
