@@ -27,7 +27,8 @@ pub type Event =
   | acknowledged(first: Int, last: Int)
   | found(point: Size, sources: List<NodeId>)
   | cut_is_final(point: Size)
-  | swapped(SwapStep, Swap)
+  | swapped(SwapStep, Swap)       // The writer that took the step has confirmed it.
+  | swap_decided(SwapStep, Swap)  // It hasn't, but a recovery or a rebuild has made it certain.
   | given_up(Swap)
   | rebuilt(members: NodeSet)
   | filled(NodeId, peer: NodeId, positions: List<Int>)

@@ -113,7 +113,8 @@ spec fn Session.can_announce(self, event: Event) -> Bool {
       active.is_final() and point == active.durable and point == active.log.size
     :acknowledged(_, last) => last <= active.durable
     :swapped(_, _) => active.stage is :settled
-    :given_up(_) | :rebuilt(_) | :filled(_, _, _) | :dropped(_, _) | :refused(_, _) => false
+    :swap_decided(_, _) | :given_up(_) | :rebuilt(_) => false
+    :filled(_, _, _) | :dropped(_, _) | :refused(_, _) => false
   }
 }
 

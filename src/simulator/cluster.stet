@@ -10,6 +10,7 @@ import ../protocol/records { Epoch, Holdings, Record }
 import ../protocol/recovery { Recovery }
 import ../protocol/session { Session }
 import ../protocol/writer { Group, Refusal, Writer }
+import ./narrator { Narrator }
 import ./network { Network }
 
 // The milliseconds between the writer's resends, and between a node's turns at gossip.
@@ -66,11 +67,11 @@ pub type Cluster {
   pub readonly machines: Map<NodeId, Machine>,
   pub readonly session: Session?,  // This is none while the writer is down.
   pub readonly epoch: Epoch,
-  pub readonly given_up: GivenUp,            // Like the addresses, this outlasts the writer.
-  pub readonly is_rebuilding: Bool = false,  // This is for onlookers. No writer is told of it.
+  pub readonly given_up: GivenUp,  // Like the addresses, this outlasts the writer.
   // The manifest that the latest final cut was made with. It's only for reading a disk, whose node
   // may have missed that cut and outlived all who knew of it.
   final_manifest: Manifest,
+  pub readonly narrator: Narrator = Narrator.new(),
   pub network: Network,
 }
   // It has all the cuts of a writer whose own is final.
@@ -131,7 +132,7 @@ pub fn Cluster.is_ready_to_rebuild(self) -> Bool {
 }
 
 // Makes the newcomers for a rebuild that's ready, and has the writer go ahead with it.
-pub fn Cluster.give_up(edit self) -> List<Swap> {
+pub fn Cluster.give_up(edit self) -> List<Event> {
   some(:writing(active)) = edit @session else panic("only a running writer is ready to rebuild")
   order = active.pending else panic("a rebuild is pending until it goes ahead")
   var swaps = List<Swap>(), out = Outbox {}
@@ -141,11 +142,12 @@ pub fn Cluster.give_up(edit self) -> List<Swap> {
     swaps.push(Swap { leaving, newcomer })
   }
 
+  stage = active.stage
+  before = active.manifest
   active.give_up(swaps, edit out)  // allow(slow-guard): it checks three swaps at most.
   @given_up = active.manifest.given_up
-  @is_rebuilding = true
   for letter in take out.letters { @network.send(letter) }
-  swaps
+  @narrator.tell_going_ahead(stage, before, active.manifest)
 }
 
 // The node's whole groups. It needs no writer, and the node needn't be running.
@@ -192,13 +194,7 @@ pub fn Cluster.advance(edit self) -> List<Event> {
     }
   }
 
-  // A recovery that comes upon the last step of a rebuild settles it, but can't know that it's
-  // news.
-  if @is_rebuilding and @writer() is some(active) and active.stage is :settled {
-    out.events.push(:rebuilt(active.manifest.membership.old_set))
-    @is_rebuilding = false
-  }
-
+  if @session is some(:writing(active)) { @narrator.complete(edit out.events, active) }
   for letter in take out.letters { @network.send(letter) }
   out.events
 }

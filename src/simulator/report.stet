@@ -13,7 +13,8 @@ pub fn describe_event(event: Event) -> Text {
       "recovery reads {names(by_name(sources))} and finds durable point {point}"
     :cut_is_final(point) =>
       "recovery is final: durable point {point}, and anything later is cut off"
-    :swapped(step, swap) => "replacement of {swap.leaving} by {swap.newcomer} is {step.name}"
+    :swapped(step, swap) | :swap_decided(step, swap) =>
+      "replacement of {swap.leaving} by {swap.newcomer} is {step.name}"
     :given_up(swap) => "{swap.leaving} is given up for {swap.newcomer}"
     :rebuilt(members) => "rebuild is finished: members {names(members)}"
     :filled(node, peer, positions) => "{node} fills in {numbered(positions)} from {peer}"
@@ -24,7 +25,7 @@ pub fn describe_event(event: Event) -> Text {
 
 pub fn describe_cluster(cluster: Cluster) -> Text {
   var text = "writer: {writer_state(cluster)}"
-  if cluster.is_rebuilding { text.add(", rebuilding") }
+  if cluster.narrator.is_rebuilding { text.add(", rebuilding") }
   if cluster.writer()?.pending is not none { text.add(", rebuild pending") }
   text.add("\n")
   if cluster.writer() is some(active) { text.add(describe_sets(active.manifest.membership)) }

@@ -1,6 +1,5 @@
 // Carries out a script's commands on a cluster, tells what happens, and has the audit check it.
 import random
-import ../protocol/manifest { Manifest }
 import ../protocol/membership { Membership, NodeId }
 import ../protocol/messages { Event }
 import ../protocol/writer { Refusal }
@@ -14,7 +13,6 @@ pub data NoSuchNode { node: NodeId }
 pub type Simulation {
   pub readonly cluster: Cluster,
   audit: Audit,
-  told: Manifest = Manifest.founding(),  // The latest one whose steps have been printed.
   acknowledged: Size = 0,
   recoveries: Size = 0,
 }
@@ -117,60 +115,23 @@ fn Simulation.act(edit self, action: Action, node: NodeId, say: fn(Str)) {
 
 fn Simulation.wait(edit self, milliseconds: Size, say: fn(Str)) {
   for _ in 0..milliseconds {
-    for event in @cluster.advance() {
-      say(@timed(report.describe_event(event)))
-      @check(event)
-      if event is :cut_is_final(_) and @untold_step() is some(step) {
-        say(@timed(report.describe_event(step)))
-      }
-
-      if event is :cut_is_final(_) | :swapped(_, _) { @told = @manifest() }
-    }
+    for event in @cluster.advance() { @tell(event, say) }
 
     // This comes last, so that the millisecond's promises are checked against the members they were
     // made for.
-    if @cluster.is_ready_to_rebuild() { @go_ahead(say) }
+    if @cluster.is_ready_to_rebuild() {
+      for event in @cluster.give_up() { @tell(event, say) }
+    }
   }
 }
 
-fn Simulation.go_ahead(edit self, say: fn(Str)) {
-  if @step_ended_by_rebuild() is some(step) { say(@timed(report.describe_event(step))) }
-  for swap in @cluster.give_up() {
-    say(@timed(report.describe_event(:given_up(swap))))
-    @check(:given_up(swap))
-  }
-
-  @told = @manifest()
+fn Simulation.tell(edit self, event: Event, say: fn(Str)) {
+  say(@timed(report.describe_event(event)))
+  @check(event)
 }
 
-// Once a rebuild goes ahead, no recovery can bring back a swap, or undo the step that ended one.
-fn Simulation.step_ended_by_rebuild(self) -> Event? {
-  if @members().swap() is some(swap) { return :swapped(:abandoned, swap) }
-  if @cluster.writer()?.stage is some(:confirming(step, swap)) { return :swapped(step, swap) }
-  @untold_step()
-}
-
-fn Simulation.manifest(self) -> read Manifest {
-  (@cluster.writer() else panic("only a running writer makes promises")).manifest
-}
-
-fn Simulation.members(self) -> Membership { @manifest().membership }
-
-// A writer may crash before it confirms a step of a swap. If the next recovery comes upon that step
-// it settles it too, but can't know that it's news. An `abandon` is news even if the swap was never
-// told as begun.
-fn Simulation.untold_step(self) -> Event? {
-  members = @members()
-  abandoned = @manifest().last_abandoned
-  if abandoned != @told.last_abandoned and abandoned is some(swap) {
-    return :swapped(:abandoned, swap)
-  }
-
-  if members == @told.membership.value { return none }
-  match @told.membership.swap() {
-    some(swap) => :swapped(:finished, swap)
-    none => :swapped(:begun, members.swap() else panic("only a confirmed swap can be finished"))
-  }
+fn Simulation.members(self) -> Membership {
+  (@cluster.writer() else panic("only a running writer makes promises")).manifest.membership
 }
 
 fn Simulation.timed(self, text: Str) -> Text { "{"{@cluster.now}".pad_start(6)} ms  {text}" }
@@ -197,6 +158,7 @@ fn Simulation.check(edit self, event: Event) {
       @audit.forget_counts()
       @check_promise(@audit.promised)
     }
+    :swap_decided(_, _) => {}  // The copies are counted as its recovery or its rebuild ends.
     :swapped(:begun, _) | :filled(_, _, _) | :dropped(_, _) | :refused(_, _) => {}
   }
 }

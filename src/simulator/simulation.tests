@@ -124,8 +124,8 @@ test "a given-up node's copy doesn't count, even for a writer that has it as a m
 
 test "the end of a rebuild is caught if it leaves an acknowledged record on three disks" {
   var world = after("write P1=1; wait; rebuild a b1")
-  while not world.cluster.is_rebuilding { play(edit world, "wait 1") }
+  while not world.cluster.narrator.is_rebuilding { play(edit world, "wait 1") }
   play(edit world, "lose 1 a b; wait")
-  expect world.cluster.is_rebuilding
+  expect world.cluster.narrator.is_rebuilding
   expect world.check(:rebuilt(world.members().old_set)) fails Breach.too_few_copies
 }

@@ -112,7 +112,7 @@ fn check_rebuilding(take world: Simulation, survivors: [NodeId], edit rng: Rng) 
   rebuild_the_lost(edit world)
   play(edit world, "wait 300; write P9=9; wait 60")
   expect printed_by(edit world, "read").any(line => line.ends_with(": P9=9"))
-  expect not world.cluster.is_rebuilding
+  expect not world.cluster.narrator.is_rebuilding
 }
 
 fn has_three_of_each(sets: [NodeSet], nodes: [NodeId]) -> Bool {
