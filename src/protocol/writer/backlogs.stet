@@ -1,7 +1,7 @@
 // Which unacknowledged records each node has yet to report. The receipts say that too, but a writer
 // that's stalled would have to go through its whole log every turn.
-import ./membership { NodeId }
-import ./receipts { Receipts }
+import ../membership { NodeId }
+import ../receipts { Receipts }
 
 // The positions after `listed_to` have yet to be looked at.
 data Backlog { positions: List<Int> = [], listed_to: Size = 0 }
