@@ -217,16 +217,3 @@ fn Writer.end_rebuild_if_caught_up(edit self) {
   @manifest = @manifest.with_rebuild_ended()
   proof four_copies_are_recoverable(@receipts, @manifest, @durable)
 }
-
-// Cancels a pending rebuild if there is one, and otherwise abandons the swap.
-pub fn Writer.abandon(edit self) {
-  claim if old @pending is not none {
-    succeeds and identical(self, Writer { ..old self, pending: none })
-  }
-
-  if @pending is none { @abandon_swap() } else { @pending = none }
-}
-
-fn Writer.check_no_rebuild(self) {
-  if @has_rebuild() { fail Refusal.rebuilding }
-}
