@@ -55,9 +55,7 @@ pub type Writer {
   pub readonly pending: PendingRebuild? = none,
   pub readonly roll_calls: Size = 0,  // How many orders to rebuild it has taken.
   pub readonly start: ProofOnly<Finding?> = proof_only(none),  // The first writer has none.
-  stall: Stall? = none,
-  answering: List<NodeId> = [],  // The nodes that have sent a receipt since the last `resend`.
-  backlogs: Backlogs = Backlogs.new(),
+  resending: Resending = Resending {},
 }
   claim @covered <= @log.size and @durable <= @log.size
   claim every position in 1..=@covered { @receipts.has_quorum(@manifest.membership, position) }
@@ -72,7 +70,7 @@ pub type Writer {
   }
   claim @receipts.is_log_recoverable(@manifest.keepers(), @manifest.given_up, @durable)
   claim has_three_left(@manifest)
-  claim @backlogs.agree_with(@receipts, @durable)
+  claim @resending.backlogs.agree_with(@receipts, @durable)
   claim if @is_final() {
     (@stage is :rebuilding) == (@manifest.former_set() is not none)
   }

@@ -70,7 +70,7 @@ pub fn Writer.hear(edit self, node: NodeId, receipt: Receipt, edit out: Outbox) 
   // In another epoch, the same positions may have held other records.
   if receipt.version.epoch != @manifest.epoch() { return }
   @receipts.add(node, receipt)
-  @answering.push_unique(node)
+  @resending.note_answer(node)
 
   // The sets were confirmed before the order to finish, so groups needn't wait for its manifest.
   if @stage is :finishing(swap) {
