@@ -9,7 +9,7 @@ part writer/specs
 import ./given_up { GivenUp }
 import ./manifest { Manifest, Version }
 import ./membership { Membership, NodeId, NodeSet, Quorum, Swap, SwapStep }
-import ./messages { Batch, Letter, Outbox, Receipt, RollCall }
+import ./messages { Batch, Event, Letter, Outbox, Receipt, RollCall }
 import ./receipts { Receipts, stays_recoverable }
 import ./records { Holdings, Reading, Record }
 import ./recovery { Finding }

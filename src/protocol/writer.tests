@@ -1,5 +1,4 @@
 // Helpers for the tests of the writer's parts.
-import ./messages { Event }
 import ./samples { a1, a2, b1, b2, c1, c2, c3, gave_up, record }
 
 fn Writer.write_groups(edit self, sizes: [Size]) {

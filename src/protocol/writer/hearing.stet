@@ -76,7 +76,7 @@ pub fn Writer.hear(edit self, node: NodeId, receipt: Receipt, edit out: Outbox) 
   if @stage is :finishing(swap) {
     @cover_records(edit out)
     proof quorums_end_at_covered(self)
-    if @is_new_set_ready(swap) { @propose(@manifest.with_swap_finished(), :finished, swap) }
+    @finish_if_ready(swap)
     return
   }
 
@@ -85,27 +85,57 @@ pub fn Writer.hear(edit self, node: NodeId, receipt: Receipt, edit out: Outbox) 
 
   // Nothing is promised under a manifest that a recovery could miss.
   if not @is_manifest_stored() { return }
-  if @stage is :confirming(step, swap) {
-    out.events.push(:swapped(step, swap))
-    @stage = :settled
-  }
-
-  if @stage is :ending_rebuild(_) { @stage = :settled }
+  @confirm_step(edit out)
   @cover_records(edit out)
   proof quorums_end_at_covered(self)
-  if @stage is :finalizing_cut and @covered == @log.size {
-    proof four_copies_are_recoverable(@receipts, @manifest, @covered)
-    proof confirming_stores_the_cut(self)
-    @durable = @covered
-    @stage = if @manifest.former_set() is none { :settled } else { :rebuilding }
-    out.events.push(:cut_is_final(@durable))
-  }
-
+  if @stage is :finalizing_cut { @finalize_cut_if_covered(edit out) }
   if @stage is :rebuilding { @end_rebuild_if_caught_up() }
   prove @manifest.given_up == old @manifest.given_up
   prove @is_recoverable(old @manifest.membership.old_set, old @manifest.version)
   prove @manifest.revises(old @manifest)
   prove @steps_on_from(old self)
+}
+
+// Ends a stage that was only waiting for its manifest to be stored.
+fn Writer.confirm_step(edit self, edit out: Outbox) {
+  proved require @receipts.has_manifest_quorum(@manifest)
+
+  claim identical(self, Writer { ..old self, stage: @stage })
+  claim if old @stage is :confirming(_, _) | :ending_rebuild(_) {
+    @stage is :settled
+  } else {
+    @stage == old @stage
+  }
+
+  claim if old @stage is :confirming(step, swap) {
+    adds_event(out.events, old out.events, :swapped(step, swap))
+  } else {
+    identical(out, old out)
+  }
+
+  if @stage is :confirming(step, swap) { out.events.push(:swapped(step, swap)) }
+  if @stage is :confirming(_, _) | :ending_rebuild(_) { @stage = :settled }
+}
+
+// The cut is final once every record that the recovery kept has its quorums.
+fn Writer.finalize_cut_if_covered(edit self, edit out: Outbox) {
+  proved require @stage is :finalizing_cut and @receipts.has_manifest_quorum(@manifest)
+
+  claim identical(self, Writer { ..old self, stage: @stage, durable: @durable })
+  claim if @covered < @log.size {
+    identical(self, old self) and identical(out, old out)
+  } else {
+    @stage is :settled | :rebuilding
+      and @durable == @log.size
+      and adds_event(out.events, old out.events, :cut_is_final(@durable))
+  }
+
+  if @covered < @log.size { return }
+  proof four_copies_are_recoverable(@receipts, @manifest, @covered)
+  proof confirming_stores_the_cut(self)
+  @durable = @covered
+  @stage = if @manifest.former_set() is none { :settled } else { :rebuilding }
+  out.events.push(:cut_is_final(@durable))
 }
 
 fn Writer.is_manifest_stored(self) -> Bool {

@@ -98,6 +98,12 @@ pub spec fn Writer.stands_by(self, letter: Letter) -> Bool {
   }
 }
 
+spec fn adds_event(after: [Event], before: [Event], event: Event) -> Bool {
+  after.size == before.size + 1
+    and after[before.size] == event
+    and every at in 0..before.size { after[at] == before[at] }
+}
+
 pub spec fn is_on_four(receipts: Receipts, set: NodeSet, point: Int) -> Bool {
   every position in 1..=point { set.count(node => receipts.holds(node, position)) >= 4 }
 }

@@ -29,7 +29,7 @@ pub fn Writer.begin_swap(edit self, swap: Swap) {
   @propose(next, :begun, swap)
 }
 
-// The finish is only pending. It goes ahead in `hear`, once the new set has answered.
+// The finish is only pending. It goes ahead in `finish_if_ready`, once the new set has answered.
 pub fn Writer.finish_swap(edit self) {
   // The order itself gives up no node, and no answer from before it names the latest manifest.
   claim @manifest.membership == old @manifest.membership
@@ -50,6 +50,30 @@ pub fn Writer.finish_swap(edit self) {
 
   @manifest = @manifest.with_finish_taken()
   @stage = :finishing(swap)
+}
+
+// Goes ahead with the pending finish, if the newcomer has caught up and four of the new set know.
+fn Writer.finish_if_ready(edit self, swap: Swap) {
+  proved require @stage == :finishing(swap)
+
+  spec taken = old @manifest
+  spec set = taken.membership.new_set
+
+  claim identical(self, Writer { ..old self, stage: @stage, manifest: @manifest })
+  claim if (old self).is_caught_up(swap.newcomer, @durable)
+      and set.count(id => @receipts.follows(id, taken.version)) >= 4 {
+    @stage == :confirming(:finished, swap)
+      and @uses_only(set)
+      and @manifest.revises(taken)
+      and @manifest.former_set() is none
+      and @manifest.given_up == taken.given_up
+      and @receipts.four_have_reached(set, taken.version)
+      and every node in set { node == swap.newcomer or taken.membership.old_set.has(node) }
+  } else {
+    identical(self, old self)
+  }
+
+  if @is_new_set_ready(swap) { @propose(@manifest.with_swap_finished(), :finished, swap) }
 }
 
 fn Writer.is_new_set_ready(self, swap: Swap) -> Bool {
