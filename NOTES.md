@@ -46,7 +46,7 @@
 - A step of a swap is confirmed, and printed, once four nodes of each set that it leaves in use have stored it. If the writer crashes first, the next recovery may keep that step or forget it. If it's kept, it's printed once, when that recovery is final. That goes for an `abandon` even if its swap was never printed as begun. A recovery that forgets both orders prints neither.
 - `finish` is refused until the newcomer has every acknowledged record, and only goes ahead once it again has them all. From then on it needs no quorum of the old set, and can't be abandoned.
 - While a finish is pending, groups need both sets' quorums, and `finish` and `replace` are refused. If the writer crashes, the next one has the swap under way, and needs a new `finish`.
-- A recovery takes `abandon` once it has found the durable point with a swap under way, unless it finds that a `finish` was taken for that swap. Four old members then make the cut final.
+- A recovery takes `abandon` once it has found the durable point with a swap under way, unless it finds that a `finish` was taken for that swap. Four old members then make the cut final, and the swap is printed as abandoned after that.
 
 ### Rebuilds
 - For `rebuild`, the members are the old set during a swap, and the resulting six during an earlier rebuild. It's refused, in this order, if the writer is down, has yet to find the durable point or has a `finish` pending, if a node isn't a member, or if fewer than three would stay. A refused one leaves an earlier one pending.
@@ -58,3 +58,4 @@
 
 ### Reading one node
 - `read NODE` is refused with "a1 has been destroyed", or else with "a1 has been given up". Any other node can be read, even one that's down, isolated, new, left out by a swap or named in a pending rebuild. With no group to print, it says "no group to read".
+- A late node can't know what was cut off, so the final cuts are kept outside the writer and the nodes. Only `read NODE` is told of them.

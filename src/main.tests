@@ -45,6 +45,21 @@ test "each example prints its transcript" with scenarios {
   })
 }
 
+const readme: [u8] = embed "../README.md"
+
+fn between(text: Str, opening: Str, closing: Str) -> Text {
+  (text.cut_text(opening).1 else panic("the text has such a part")).cut_text(closing).0
+}
+
+test "the script in README.md prints what's shown there" with scenarios {
+  page = readme.utf8_lossy()
+  input = between(page, "<<'END'\n", "END\n")
+  stdout = between(page, "```text\n", "```")
+  with_tool(() => {
+    expect run_command("run", input: input) == CommandResult { stdout }
+  })
+}
+
 test "what can't be done is refused, and the script goes on" with scenarios {
   with_tool(() => {
     input = "read\nfinish\ndestroy a1\nstart a1\nstart a\ncrash writer\nwrite P1=1\nread\n"
