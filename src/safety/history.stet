@@ -46,11 +46,7 @@ pub proof fn begins_sound(first: Writer, history: History) {
   require history.lives.states.is_empty(), history.letters.is_empty()
   claim history.is_sound()
 
-  prove history.runs.is_final(1)
-  prove history.runs.issued(Manifest.founding())
   prove history.lives.bear_out(history.runs.sessions[0])
-  prove history.runs.hand_on_who_was_given_up()
-  prove every id: NodeId { is_life(history.lives.of(id)) }
 }
 
 // A node is now in this state, and has sent these letters.
