@@ -1,12 +1,12 @@
 // Why an acknowledged record is never lost. If each writer so far has kept it, no manifest has cut
 // it off, so it's still on the four nodes that reported it. One of those answers the next recovery.
 import ../protocol/manifest { Manifest }
-import ../protocol/membership { NodeId }
+import ../protocol/membership { NodeId, NodeSet }
 import ../protocol/node { Node }
-import ../protocol/receipts { position_is_recoverable }
+import ../protocol/receipts { Receipts, position_is_recoverable }
 import ../protocol/records { Record }
 import ../protocol/recovery { ends_whole_group, has_answered, is_filled }
-import ../protocol/writer { Writer, four_copies_are_recoverable }
+import ../protocol/writer { Writer, four_copies_are_recoverable, is_on_four }
 import ./agreement {
   misses_no_final_cut, holds_nothing_cut, holds_what_is_not_cut, last_final_epoch,
 }
@@ -67,6 +67,15 @@ pub proof fn four_reported(writer: Writer, position: Size) {
   }
 
   if position <= writer.covered { prove writer.receipts.has_quorum(members, position) }
+  if writer.manifest.former_set() is none {
+    // Among all of the writer's claims, the prover only finds this by a long search.
+    position_is_on_four(writer.receipts, members.old_set, writer.durable, position)
+  }
+}
+
+proof fn position_is_on_four(receipts: Receipts, set: NodeSet, point: Int, position: Int) {
+  require is_on_four(receipts, set, point), 1 <= position <= point
+  claim set.count(node => receipts.holds(node, position)) >= 4
 }
 
 proof fn receipt_was_true(past: History, epoch: Int, id: NodeId, position: Size) {
